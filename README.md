@@ -1,0 +1,2 @@
+# floorplan
+Grows grid floor plans from a wish list of rooms and connections.
