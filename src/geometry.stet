@@ -1,0 +1,71 @@
+// Points and rectangles on a grid, where x grows to the east and y to the south.
+
+pub data Point { x: Int, y: Int }
+
+pub table Direction | dx: Int | dy: Int {
+  north             | 0       | -1
+  east              | 1       | 0
+  south             | 0       | 1
+  west              | -1      | 0
+}
+
+// The cells from left and top up to, but not including, right and bottom.
+pub data Rect { left: Int, top: Int, right: Int, bottom: Int }
+
+pub fn Point.step(self, direction: Direction, distance: Int = 1) -> Point {
+  Point { x: @x + direction.dx * distance, y: @y + direction.dy * distance }
+}
+
+pub fn Direction.clockwise(self) -> Direction {
+  match self {
+    :north => :east
+    :east => :south
+    :south => :west
+    :west => :north
+  }
+}
+
+pub fn Rect.of_cell(at: Point) -> Rect {
+  Rect { left: at.x, top: at.y, right: at.x + 1, bottom: at.y + 1 }
+}
+
+pub fn Rect.width(self) -> Int { @right - @left }
+
+pub fn Rect.height(self) -> Int { @bottom - @top }
+
+pub fn Rect.has(self, at: Point) -> Bool { @left <= at.x < @right and @top <= at.y < @bottom }
+
+// Adds one cell on every side, which takes a room's floor to the outside of its walls.
+pub fn Rect.with_border(self) -> Rect {
+  Rect { left: @left - 1, top: @top - 1, right: @right + 1, bottom: @bottom + 1 }
+}
+
+// Returns the rectangle's own cells along one side.
+pub fn Rect.edge(self, side: Direction) -> List<Point> {
+  match side {
+    :north => List.filled_by(@width(), i => Point { x: @left + i, y: @top })
+    :east => List.filled_by(@height(), i => Point { x: @right - 1, y: @top + i })
+    :south => List.filled_by(@width(), i => Point { x: @left + i, y: @bottom - 1 })
+    :west => List.filled_by(@height(), i => Point { x: @left, y: @top + i })
+  }
+}
+
+// Returns every rectangle of this size that faces the given side across a wall one cell thick.
+pub fn Rect.across_wall(self, side: Direction, width: Int, height: Int) -> List<Rect> {
+  (left, top) = match side {
+    :north => (@left - width + 1, @top - 1 - height)
+    :east => (@right + 1, @top - height + 1)
+    :south => (@left - width + 1, @bottom + 1)
+    :west => (@left - 1 - width, @top - height + 1)
+  }
+
+  if side is :north | :south {
+    List.filled_by(@width() + width - 1, i => sized(left + i, top, width, height))
+  } else {
+    List.filled_by(@height() + height - 1, i => sized(left, top + i, width, height))
+  }
+}
+
+fn sized(left: Int, top: Int, width: Int, height: Int) -> Rect {
+  Rect { left, top, right: left + width, bottom: top + height }
+}

@@ -1,0 +1,25 @@
+type Side = Int where 1 <= it <= 4
+
+test "a rectangle has its left and top, but not its right or bottom" {
+  rect = sized(2, 3, 4, 1)
+  expect rect.has(Point { x: 2, y: 3 }) and rect.has(Point { x: 5, y: 3 })
+  expect not rect.has(Point { x: 6, y: 3 }) and not rect.has(Point { x: 2, y: 4 })
+  expect rect.with_border() == sized(1, 2, 6, 3)
+}
+
+test "across_wall lists just the rectangles that a door could lead to" (
+  side: Direction,
+  width: Side,
+  height: Side,
+) {
+  host = sized(0, 0, 3, 2)
+  found = host.across_wall(side, width, height)
+  for left in -8..8 {
+    for top in -8..8 {
+      rect = sized(left, top, width, height)
+      faces_host =
+        host.edge(side).any(at => rect.has(at.step(side, 2)) and not rect.has(at.step(side)))
+      expect found.has(rect) == faces_host
+    }
+  }
+}

@@ -1,0 +1,98 @@
+// The shape that a plan has to stay within, walls and all, and where people may come into it.
+
+import ./geometry { Direction, Point, Rect }
+
+pub type Outline {
+  pub readonly width: Size,
+  pub readonly height: Size,
+  rows: List<List<Bool>>,
+
+  // Where people cross the outline. If it's none, each plan picks its own place.
+  pub readonly entrance: Point? = none,
+}
+
+pub type OutlineError = unknown_mark(Point) | second_entrance(Point) | entrance_not_on_edge(Point)
+
+OutlineError is Shown {
+  fn text(self) -> Text {
+    match self {
+      :unknown_mark(at) => "the mark at ({at.x}, {at.y}) isn't '#', 'E', '.' or a space"
+      :second_entrance(at) => "there's a second entrance at ({at.x}, {at.y})"
+      :entrance_not_on_edge(at) => "the entrance at ({at.x}, {at.y}) isn't on the outline's edge"
+    }
+  }
+}
+
+// A cell on the outline's edge, and the way that someone faces as they come in there.
+internal data Gate { at: Point, inward: Direction }
+
+pub fn Outline.rectangle(width: Size, height: Size) -> Outline {
+  Outline.of(width, height, _ => true)
+}
+
+// Makes an outline of any shape, by asking about each cell of a grid.
+pub fn Outline.of(width: Size, height: Size, is_inside: fn(Point) -> Bool) -> Outline {
+  rows = List.filled_by(height, y => List.filled_by(width, x => is_inside(Point { x, y })))
+  Outline { width, height, rows }
+}
+
+// Reads a drawing with a line for each row. '#' is inside, '.' or a space is outside, and one 'E'
+// may mark the entrance. A short line is outside from where it ends.
+pub fn Outline.parse(drawing: Str) -> Outline fails OutlineError {
+  lines = drawing.lines()
+  var entrance: Point? = none
+  for y, line in lines {
+    for x, mark in line.bytes {
+      match mark {
+        '#' | '.' | ' ' => {}
+        'E' if entrance is none => entrance = Point { x, y }
+        'E' => fail :second_entrance(Point { x, y })
+        else => fail :unknown_mark(Point { x, y })
+      }
+    }
+  }
+
+  width = lines.map(line => line.size).max() else 0
+  outline = Outline.of(width, lines.size, at => lines[at.y].get(at.x) is some('#' | 'E'))
+  if entrance is some(at) { outline.with_entrance(at) } else { outline }
+}
+
+// Fixes the entrance at a cell that's inside the outline, and next to one that isn't.
+pub fn Outline.with_entrance(self, at: Point) -> Outline fails OutlineError {
+  if not @has(at) or @gates_at(at).is_empty() { fail :entrance_not_on_edge(at) }
+  Outline { ..self, entrance: at }
+}
+
+pub fn Outline.has(self, at: Point) -> Bool {
+  @rows.get(at.y) is some(row) and row.get(at.x) is some(true)
+}
+
+// Returns the ways in. Unless the entrance is fixed, that's all of the edge that faces the open
+// air, since an entrance from a closed courtyard would be no way out of the building.
+internal fn Outline.gates(self) -> List<Gate> {
+  if @entrance is some(at) { return @gates_at(at) }
+
+  // This floods the outside, starting from a margin around the grid.
+  bounds = Rect { left: 0, top: 0, right: @width, bottom: @height }.with_border()
+  corner = Point { x: -1, y: -1 }
+  var is_seen = List.filled(@height + 2, List.filled(@width + 2, false))
+  var pending: List<Point> = [corner], gates = List<Gate>()
+  is_seen[0][0] = true
+  while pending.pop() is some(outside) {
+    for inward in Direction.all {
+      at = outside.step(inward)
+      if @has(at) {
+        gates.push(Gate { at, inward })
+      } else if bounds.has(at) and not is_seen[at.y + 1][at.x + 1] {
+        is_seen[at.y + 1][at.x + 1] = true
+        pending.push(at)
+      }
+    }
+  }
+
+  gates
+}
+
+fn Outline.gates_at(self, at: Point) -> List<Gate> {
+  Direction.all.filter(inward => not @has(at.step(inward, -1))).map(inward => Gate { at, inward })
+}

@@ -1,0 +1,32 @@
+test "a drawing gives the shape and the entrance" {
+  outline = Outline.parse("##\r\n#E#\n. #\n")
+  expect (outline.width, outline.height) == (3, 3)
+  expect outline.entrance == Point { x: 1, y: 1 }
+  expect outline.has(Point { x: 1, y: 1 }) and outline.has(Point { x: 2, y: 2 })
+  for (x, y) in [(2, 0), (0, 2), (1, 2), (-1, 0), (0, 3)] { expect not outline.has(Point { x, y }) }
+  expect outline.gates() == [Gate { at: Point { x: 1, y: 1 }, inward: :north }]
+}
+
+test "a bad drawing is refused, with the place of its fault" {
+  expect Outline.parse("##\n#é") fails :unknown_mark(Point { x: 1, y: 1 })
+  expect Outline.parse("E#E") fails :second_entrance(Point { x: 2, y: 0 })
+  expect Outline.parse("###\n#E#\n###") fails :entrance_not_on_edge(Point { x: 1, y: 1 })
+}
+
+test "an entrance can't be outside" {
+  at = Point { x: each(-1, 3, Int.max_value(), Int.min_value()), y: 0 }
+  expect Outline.rectangle(3, 3).with_entrance(at) fails :entrance_not_on_edge(_)
+}
+
+test "a courtyard is only a way in if it's marked" {
+  ring = Outline.parse("###\n#.#\n###")
+  courtyard = Point { x: 1, y: 1 }
+  expect ring.gates().size == 12
+  expect ring.gates().all(gate => gate.at.step(gate.inward, -1) != courtyard)
+  expect ring.with_entrance(Point { x: 1, y: 0 }).gates().size == 2
+}
+
+test "an empty outline has no way in" {
+  expect Outline.parse("").gates().is_empty()
+  expect Outline.rectangle(each(0, 5), 0).gates().is_empty()
+}
