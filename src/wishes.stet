@@ -1,0 +1,50 @@
+// The wish list that a plan is grown from.
+
+// A number of cells from min to max, including both.
+pub data Span { min: Int, max: Int }
+
+// The sizes are of the floor, without its walls. A room may be turned, so its length can run either
+// from north to south or from east to west.
+pub data RoomKind { name: Text, width: Span, length: Span, count: Int = 1 }
+
+// Asks that each room of one kind has a door or a corridor to some other room of the second kind.
+pub data Connection { from: Text, to: Text }
+
+// The entrance leads into the first kind. Earlier kinds get their space before later ones.
+pub data Wishes { kinds: List<RoomKind>, connections: List<Connection> = [] }
+
+// Each case holds the name of the kind.
+pub type WishError = duplicate_kind(Text) | unknown_kind(Text) | bad_size(Text) | bad_count(Text)
+
+WishError is Shown {
+  fn text(self) -> Text {
+    match self {
+      :duplicate_kind(name) => "there are two kinds of room named '{name}'"
+      :unknown_kind(name) => "a connection names '{name}', which isn't a kind of room"
+      :bad_size(name) => "the sizes of '{name}' need a min of at least 1, and a max that's no less"
+      :bad_count(name) => "the count of '{name}' is negative"
+    }
+  }
+}
+
+pub fn Span.new(min: Int, max: Int) -> Span { Span { min, max } }
+
+pub fn Span.has(self, cells: Int) -> Bool { @min <= cells <= @max }
+
+// Fails if the list makes no sense. One that merely asks for too much is fine.
+pub fn Wishes.check(self) fails WishError {
+  var names = Set<Text>()
+  for kind in @kinds {
+    if names.has(kind.name) { fail :duplicate_kind(kind.name) }
+    if not (is_size(kind.width) and is_size(kind.length)) { fail :bad_size(kind.name) }
+    if kind.count < 0 { fail :bad_count(kind.name) }
+    names.add(kind.name)
+  }
+
+  for connection in @connections {
+    if not names.has(connection.from) { fail :unknown_kind(connection.from) }
+    if not names.has(connection.to) { fail :unknown_kind(connection.to) }
+  }
+}
+
+fn is_size(span: Span) -> Bool { 1 <= span.min <= span.max }

@@ -1,0 +1,23 @@
+fn hall() -> RoomKind {
+  RoomKind { name: "hall", width: Span(1, 1), length: Span(2, 9) }
+}
+
+test "a list may be empty, ask for none of a kind, or connect a kind to itself" {
+  Wishes { kinds: [] }.check()
+  Wishes { kinds: [RoomKind { ..hall(), count: 0 }] }.check()
+  Wishes { kinds: [hall()], connections: [Connection { from: "hall", to: "hall" }] }.check()
+}
+
+test "a name has to stand for exactly one kind" {
+  expect Wishes { kinds: [hall(), hall()] }.check() fails :duplicate_kind("hall")
+
+  connection = each(Connection { from: "hall", to: "den" }, Connection { from: "den", to: "hall" })
+  expect Wishes { kinds: [hall()], connections: [connection] }.check() fails :unknown_kind("den")
+}
+
+test "sizes and counts have to be possible" {
+  span = each(Span(0, 3), Span(4, 3), Span(-2, -1))
+  expect Wishes { kinds: [RoomKind { ..hall(), width: span }] }.check() fails :bad_size("hall")
+  expect Wishes { kinds: [RoomKind { ..hall(), length: span }] }.check() fails :bad_size("hall")
+  expect Wishes { kinds: [RoomKind { ..hall(), count: -1 }] }.check() fails :bad_count("hall")
+}
