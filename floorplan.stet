@@ -2,8 +2,11 @@
 
 pub module
 
+import ./src/drawing
 import ./src/geometry
+import ./src/grid
 import ./src/outline
+import ./src/plan
 import ./src/wishes
 
 pub type Point = geometry.Point
@@ -18,3 +21,14 @@ pub type RoomKind = wishes.RoomKind
 pub type Span = wishes.Span
 pub type Connection = wishes.Connection
 pub type WishError = wishes.WishError
+
+pub type Plan = plan.Plan
+pub type Cell = grid.Cell
+pub type Room = plan.Room
+pub type Door = plan.Door
+pub type Link = plan.Link
+
+// Draws a plan as text, with a line for each row. '#' is a wall, '+' a door, ':' a corridor, 'E'
+// the entrance, '=' its approach and '.' unused ground. A room's floor is blank, apart from its
+// name.
+pub fn draw(floor_plan: Plan) -> Text { drawing.draw(floor_plan) }

@@ -16,6 +16,11 @@ pub fn Point.step(self, direction: Direction, distance: Int = 1) -> Point {
   Point { x: @x + direction.dx * distance, y: @y + direction.dy * distance }
 }
 
+// Diagonal neighbors don't count.
+pub fn Point.is_next_to(self, other: Point) -> Bool {
+  (@x - other.x).abs() + (@y - other.y).abs() == 1
+}
+
 pub fn Direction.clockwise(self) -> Direction {
   match self {
     :north => :east
