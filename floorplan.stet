@@ -2,9 +2,12 @@
 
 pub module
 
+import random { Rng }
 import ./src/drawing
 import ./src/geometry
 import ./src/grid
+import ./src/growth
+import ./src/outcome
 import ./src/outline
 import ./src/plan
 import ./src/wishes
@@ -22,11 +25,18 @@ pub type Span = wishes.Span
 pub type Connection = wishes.Connection
 pub type WishError = wishes.WishError
 
+pub type Outcome = outcome.Outcome
 pub type Plan = plan.Plan
 pub type Cell = grid.Cell
 pub type Room = plan.Room
 pub type Door = plan.Door
 pub type Link = plan.Link
+
+// Grows a plan within the outline, and returns it with the wishes that didn't fit. Call it again
+// with the same generator for another plan.
+pub fn grow(wish_list: Wishes, within: Outline, edit rng: Rng) -> Outcome fails WishError {
+  growth.grow(wish_list, within, edit rng)
+}
 
 // Draws a plan as text, with a line for each row. '#' is a wall, '+' a door, ':' a corridor, 'E'
 // the entrance, '=' its approach and '.' unused ground. A room's floor is blank, apart from its

@@ -55,6 +55,15 @@ pub fn Rect.edge(self, side: Direction) -> List<Point> {
   }
 }
 
+// Returns the side that the other rectangle's near edge is one wall away from, if there is one.
+pub fn Rect.side_facing(self, other: Rect) -> Direction? {
+  if other.bottom + 1 == @top { return :north }
+  if other.left - 1 == @right { return :east }
+  if other.top - 1 == @bottom { return :south }
+  if other.right + 1 == @left { return :west }
+  none
+}
+
 // Returns every rectangle of this size that faces the given side across a wall one cell thick.
 pub fn Rect.across_wall(self, side: Direction, width: Int, height: Int) -> List<Rect> {
   (left, top) = match side {

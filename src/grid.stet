@@ -1,6 +1,6 @@
 // The labeled cells of a plan. Nothing here ever changes a cell that people can walk on.
 
-import ./geometry { Direction, Point, Rect }
+import ./geometry { Point, Rect }
 import ./outline { Outline }
 
 pub type Cell =
@@ -47,12 +47,6 @@ internal fn Grid.has_space_for(self, floor: Rect) -> Bool {
   }
 
   true
-}
-
-// Says whether someone who walks this way through a cell has a wall on each hand.
-internal fn Grid.has_jambs(self, at: Point, direction: Direction) -> Bool {
-  across = direction.clockwise()
-  @cell(at.step(across)) is :wall and @cell(at.step(across, -1)) is :wall
 }
 
 // Labels the unused cells of an area, and leaves the others as they are.

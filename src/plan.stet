@@ -44,6 +44,12 @@ internal fn Plan.new(outline: Outline) -> Plan {
 
 internal fn Plan.has_space_for(self, floor: Rect) -> Bool { @grid.has_space_for(floor) }
 
+// A door needs a wall to stand in, with more wall on each hand.
+internal fn Plan.allows_door(self, opening: Opening) -> Bool {
+  across = opening.direction.clockwise()
+  [-1, 0, 1].all(offset => @cell(opening.at.step(across, offset)) is :wall)
+}
+
 // Builds the first room. The approach is how many cells lie between the entrance and the outside.
 internal fn Plan.begin(edit self, take room: Room, entrance: Opening, approach: Size) {
   require @rooms.is_empty() and @has_space_for(room.floor)

@@ -1,0 +1,15 @@
+// Wish lists and outlines that several tests use.
+
+import floorplan { Outline, Point, RoomKind, Span }
+
+pub fn kind(name: Str, width: (Int, Int), length: (Int, Int), count: Int = 1) -> RoomKind {
+  RoomKind { name, width: Span(width.0, width.1), length: Span(length.0, length.1), count }
+}
+
+pub fn diamond(radius: Size) -> Outline {
+  Outline.of(2 * radius + 1, 2 * radius + 1, at => {
+    (at.x - radius).abs() + (at.y - radius).abs() <= radius
+  })
+}
+
+pub fn point(x: Int, y: Int) -> Point { Point { x, y } }
