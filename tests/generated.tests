@@ -1,0 +1,65 @@
+// Grows plans from random wishes within random outlines, and checks every rule on each.
+
+import floorplan { Outline, Rect, RoomKind, Wishes }
+import random { Rng }
+import ./rules { expect_rules }
+import ./samples { diamond, kind, point }
+
+fn random_kind(name: Str, edit rng: Rng) -> RoomKind {
+  (width, length) = (rng.between(1, 4), rng.between(1, 6))
+  kind(name, (width, width + rng.below(3)), (length, length + rng.below(4)), rng.below(6))
+}
+
+fn random_wishes(edit rng: Rng) -> Wishes {
+  kinds = List.filled_by(rng.between(1, 6), index => random_kind("kind {index}", edit rng))
+  Wishes { kinds }
+}
+
+// The holes make notches, courtyards, pillars and islands.
+fn random_outline(edit rng: Rng) -> Outline {
+  if rng.below(8) == 0 { return diamond(rng.below(14)) }
+
+  (width, height) = (rng.between(3, 32), rng.between(3, 24))
+  holes = List.filled_by(rng.below(6), _ => {
+    (left, top) = (rng.between(-3, width), rng.between(-3, height))
+    Rect { left, top, right: left + rng.between(1, 9), bottom: top + rng.between(1, 9) }
+  })
+
+  outline = Outline.of(width, height, at => not holes.any(hole => hole.has(at)))
+
+  // If the point isn't on the edge, the plan picks its own entrance.
+  entrance = point(rng.below(width), if rng.below(2) == 0 { 0 } else { rng.below(height) })
+  outline.with_entrance(entrance) catch :entrance_not_on_edge(_) { outline }
+}
+
+fn expect_rules_for(seed: Int) {
+  var rng = random.new(seed)
+  wishes = random_wishes(edit rng)
+  outline = random_outline(edit rng)
+  expect_rules(floorplan.grow(wishes, outline, edit rng), wishes, outline)
+}
+
+test "the rules hold for any seed" (seed: Int) {
+  set_time_limit(120s)
+  expect_rules_for(seed)
+}
+
+test "the rules hold for the first few hundred seeds" {
+  set_time_limit(120s)
+  for seed in 0..400 { expect_rules_for(seed) }
+}
+
+test "the same random numbers give the same plan, and later ones give others" {
+  wishes = Wishes { kinds: [kind("den", (2, 5), (3, 6), 8)] }
+  outline = Outline.rectangle(30, 20)
+  var rng = random.new(each(0..5))
+  var twin = copy rng
+  var drawings = Set<Text>()
+  for _ in 0..10 {
+    drawing = floorplan.draw(floorplan.grow(wishes, outline, edit rng).plan)
+    expect drawing == floorplan.draw(floorplan.grow(wishes, outline, edit twin).plan)
+    drawings.add(drawing)
+  }
+
+  expect drawings.size == 10
+}

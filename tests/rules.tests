@@ -1,0 +1,166 @@
+// Checks the rules in NOTES.md on a finished plan, as a user would see it.
+
+import floorplan { Cell, Direction, Outcome, Outline, Plan, Point, Rect, RoomKind, Wishes }
+import ./samples { point }
+
+pub fn expect_rules(outcome: Outcome, wishes: Wishes, outline: Outline) {
+  plan = outcome.plan
+  expect_outline_kept(plan, outline)
+  expect_rooms_apart(plan)
+  expect_all_reachable(plan)
+  expect_doors_on_floor(plan)
+  expect_graph_matches_cells(plan)
+  expect_walls_closed(plan)
+  expect_rooms_accounted_for(outcome, wishes)
+  for kind in wishes.kinds {
+    if outcome.left_out.has(kind.name) { expect_no_space_for(plan, kind) }
+  }
+}
+
+fn cells_of(area: Rect) -> List<Point> {
+  var cells = List<Point>()
+  for y in area.top..area.bottom {
+    for x in area.left..area.right { cells.push(point(x, y)) }
+  }
+
+  cells
+}
+
+fn every_cell(plan: Plan) -> List<Point> {
+  cells_of(Rect { left: -1, top: -1, right: plan.width + 1, bottom: plan.height + 1 })
+}
+
+fn is_floor(cell: Cell) -> Bool { cell is :floor(_) | :corridor(_) }
+
+fn expect_outline_kept(plan: Plan, outline: Outline) {
+  for at in every_cell(plan) { expect (plan.cell(at) is :outside) == not outline.has(at) }
+}
+
+fn expect_rooms_apart(plan: Plan) {
+  for index, room in plan.rooms {
+    for at in cells_of(room.floor) { expect plan.cell(at) == :floor(index) }
+  }
+
+  for at in every_cell(plan) {
+    if plan.cell(at) is :floor(index) { expect plan.rooms[index].floor.has(at) }
+  }
+}
+
+fn expect_all_reachable(plan: Plan) {
+  expect (plan.entrance is none) == plan.rooms.is_empty()
+  var reached = Set<Point>(), pending = List<Point>()
+  if plan.entrance is some(at) {
+    expect plan.cell(at) == :entrance
+    expect Direction.all.any(inward => leads_outside(plan, at, inward))
+    pending.push(at)
+  }
+
+  while pending.pop() is some(at) {
+    if reached.has(at) or not plan.cell(at).is_walkable() { continue }
+    reached.add(at)
+    for direction in Direction.all { pending.push(at.step(direction)) }
+  }
+
+  for at in every_cell(plan) { expect plan.cell(at).is_walkable() == reached.has(at) }
+}
+
+fn leads_outside(plan: Plan, entrance: Point, inward: Direction) -> Bool {
+  var at = entrance.step(inward, -1)
+  while plan.cell(at) is :approach { at = at.step(inward, -1) }
+  plan.cell(at) is :outside and plan.cell(entrance.step(inward)) == :floor(0)
+}
+
+fn expect_doors_on_floor(plan: Plan) {
+  expect every_cell(plan).count(at => plan.cell(at) is :door(_)) == plan.doors.size
+  for index, door in plan.doors {
+    expect plan.cell(door.at) == :door(index)
+    for offset in [-1, 1] {
+      expect is_floor(plan.cell(door.at.step(door.direction, offset)))
+      expect plan.cell(door.at.step(door.direction.clockwise(), offset)) == :wall
+    }
+  }
+}
+
+// Walks along each link, and expects to see just its own doors and corridor.
+fn expect_graph_matches_cells(plan: Plan) {
+  corridor_cells = every_cell(plan).count(at => plan.cell(at) is :corridor(_))
+  expect corridor_cells == plan.links.sum(link => link.corridor.size)
+
+  var pairs = Set<(Int, Int)>()
+  for index, link in plan.links {
+    pair = (min(link.from, link.to), max(link.from, link.to))
+    expect link.from != link.to and not pairs.has(pair)
+    pairs.add(pair)
+
+    doors = plan.doors.filter(door => door.link == index)
+    expect doors.size == if link.corridor.is_empty() { 1 } else { 2 }
+    (first, last) = (doors[0], doors[doors.size - 1])
+    expect plan.cell(first.at.step(first.direction, -1)) == :floor(link.from)
+    expect plan.cell(last.at.step(last.direction)) == :floor(link.to)
+
+    var before = first.at
+    for at in link.corridor {
+      expect plan.cell(at) == :corridor(index)
+      expect Direction.all.any(direction => before.step(direction) == at)
+      before = at
+    }
+
+    expect link.corridor.is_empty() or before.step(last.direction) == last.at
+  }
+}
+
+// Nobody can leave a room or a corridor but by a door, even with a diagonal step.
+fn expect_walls_closed(plan: Plan) {
+  for at in every_cell(plan).filter(at => is_floor(plan.cell(at))) {
+    for near in cells_of(Rect.of_cell(at).with_border()) {
+      expect plan.cell(near) == plan.cell(at) or plan.cell(near) is :wall | :door(_) | :entrance
+    }
+  }
+}
+
+fn expect_rooms_accounted_for(outcome: Outcome, wishes: Wishes) {
+  rooms = outcome.plan.rooms
+  expect rooms.all(room => wishes.kinds.any(kind => kind.name == room.kind))
+  expect outcome.left_out.all((name, count) => {
+    count > 0 and wishes.kinds.any(kind => kind.name == name)
+  })
+
+  for kind in wishes.kinds {
+    placed = rooms.filter(room => room.kind == kind.name)
+    expect placed.size + (outcome.left_out.get(kind.name) else 0) == kind.count
+    for room in placed {
+      (a, b) = (room.floor.right - room.floor.left, room.floor.bottom - room.floor.top)
+      expect [(a, b), (b, a)].any(((width, length)) => {
+        kind.width.min <= width <= kind.width.max and kind.length.min <= length <= kind.length.max
+      })
+    }
+  }
+}
+
+// Tries the kind's least size everywhere. Wherever it fits, no door could lead to it from a room.
+fn expect_no_space_for(plan: Plan, kind: RoomKind) {
+  for (width, height) in [(kind.width.min, kind.length.min), (kind.length.min, kind.width.min)] {
+    for at in every_cell(plan).filter(at => plan.cell(at) is :unused) {
+      floor = Rect { left: at.x, top: at.y, right: at.x + width, bottom: at.y + height }
+      fits = cells_of(floor).all(cell => plan.cell(cell) is :unused)
+        and cells_of(floor.with_border()).all(cell => plan.cell(cell) is :unused | :wall)
+
+      if fits { expect rooms_a_door_away(plan, floor).is_empty() }
+    }
+  }
+}
+
+// Returns the rooms that a new door in this floor's walls could lead to.
+fn rooms_a_door_away(plan: Plan, floor: Rect) -> List<Int> {
+  var rooms = List<Int>()
+  for at in cells_of(floor) {
+    for direction in Direction.all {
+      wall = at.step(direction)
+      across = direction.clockwise()
+      is_solid = [-1, 0, 1].all(offset => plan.cell(wall.step(across, offset)) is :wall)
+      if is_solid and plan.cell(wall.step(direction)) is :floor(room) { rooms.push(room) }
+    }
+  }
+
+  rooms
+}
