@@ -26,6 +26,7 @@ pub type Connection = wishes.Connection
 pub type WishError = wishes.WishError
 
 pub type Outcome = outcome.Outcome
+pub type Missed = outcome.Missed
 pub type Plan = plan.Plan
 pub type Cell = grid.Cell
 pub type Room = plan.Room

@@ -1,66 +1,124 @@
 // Grows a plan outward from its entrance, one room at a time.
 
 import random { Rng }
+import ./needs { Needs }
 import ./outcome { Outcome }
 import ./outline { Outline }
-import ./plan { Plan, Room }
-import ./sites { Entry }
+import ./plan { Passage, Plan, Room }
+import ./sites { Entry, Footprint, Site }
 import ./wishes { RoomKind, Wishes }
 
-// How far one kind of room has got. Free ground only ever shrinks, so a room that had no space
-// beside it for this kind never will, and isn't tried again.
-type Progress { placed: Int = 0, next_host: Size = 0 }
+// A plan that's being grown. A kind is an index in the wishes, and a host is the room that a new
+// one is attached to.
+type Grower { kinds: [RoomKind], plan: Plan, needs: Needs, progress: List<Progress> }
+
+// How far one kind has got. Free ground only ever shrinks, so a host that had no space for this
+// kind never will, and isn't tried again.
+type Progress {
+  placed: Int = 0,
+
+  // The hosts that could meet a need. They take turns, so that bathrooms spread over the bedrooms.
+  partners: Deque<Int> = Deque(),
+
+  // If none of those will do, any room may be the host, starting from the entrance.
+  next_host: Size = 0,
+}
 
 pub fn grow(wishes: Wishes, outline: Outline, edit rng: Rng) -> Outcome {
   wishes.check()
-  Outcome.of(grow_plan(wishes, outline, edit rng), wishes)
-}
-
-fn grow_plan(wishes: Wishes, outline: Outline, edit rng: Rng) -> Plan {
-  var plan = Plan.new(outline)
-  kinds = wishes.kinds.filter(kind => kind.count > 0)
-  var progress = List.filled(kinds.size, Progress {})
-  first = begin(edit plan, kinds, sites.entries_of(outline), edit rng) else return plan
-  progress[first].placed = 1
-
-  // A kind that ran out of space may find more beside the rooms that came after it.
-  loop {
-    before = plan.rooms.size
-    for index, kind in kinds {
-      edit so_far = progress[index]
-      while so_far.placed < kind.count and place(edit plan, kind, edit so_far, edit rng) {
-        so_far.placed += 1
-      }
-    }
-
-    if plan.rooms.size == before { return plan }
+  var grower = Grower {
+    kinds: wishes.kinds,
+    plan: Plan.new(outline),
+    needs: Needs.new(wishes),
+    progress: List.filled(wishes.kinds.size, Progress {}),
   }
+
+  if grower.begin(sites.entries_of(outline), edit rng) is some(first) {
+    grower.spread(first, edit rng)
+  }
+
+  Outcome.of(grower.plan, wishes)
 }
 
-// Builds a room of the first kind that fits at an entrance, and returns that kind's index.
-fn begin(edit plan: Plan, kinds: [RoomKind], entries: [Entry], edit rng: Rng) -> Int? {
-  for index, kind in kinds {
-    footprints = sites.draw_footprints(kind, plan, edit rng)
-    (floor, entry) = sites.at_entrance(plan, entries, footprints, edit rng) else continue
-    plan.begin(Room { kind: kind.name, floor }, entry.opening, entry.approach)
-    return index
+// Builds a room of the first kind that fits at an entrance, and returns that kind.
+fn Grower.begin(edit self, entries: [Entry], edit rng: Rng) -> Int? {
+  for kind in 0..@kinds.size {
+    if @is_done(kind) { continue }
+    footprints = sites.draw_footprints(@kinds[kind], @plan, edit rng)
+    (floor, entry) = sites.at_entrance(@plan, entries, footprints, edit rng) else continue
+    @plan.begin(Room { kind: @kinds[kind].name, floor }, entry.opening, entry.approach)
+    @record_room(0, kind)
+    return kind
   }
 
   none
 }
 
-// Adds one room, or returns false if there's no space for it.
-fn place(edit plan: Plan, kind: RoomKind, edit progress: Progress, edit rng: Rng) -> Bool {
-  footprints = sites.draw_footprints(kind, plan, edit rng)
-  while progress.next_host < plan.rooms.size {
-    host = progress.next_host
-    if sites.beside(plan, plan.rooms[host].floor, footprints, edit rng) is some(site) {
-      plan.add_room(Room { kind: kind.name, floor: site.floor }, host, site.passage)
-      return true
+// A kind that ran out of space may find more beside the rooms that came after it, so this goes
+// round until nothing more fits.
+fn Grower.spread(edit self, first: Int, edit rng: Rng) {
+  order = @needs.placing_order(first)
+  loop {
+    before = @plan.rooms.size
+    for kind in order {
+      while not @is_done(kind) and @find_site(kind, edit rng) is some((host, site)) {
+        @build(kind, host, site, edit rng)
+      }
     }
 
-    progress.next_host += 1
+    if @plan.rooms.size == before { return }
+  }
+}
+
+fn Grower.is_done(self, kind: Int) -> Bool { @progress[kind].placed == @kinds[kind].count }
+
+// Returns a host and a site for one more room, or none if there's no space for it.
+fn Grower.find_site(edit self, kind: Int, edit rng: Rng) -> (Int, Site)? {
+  footprints = sites.draw_footprints(@kinds[kind], @plan, edit rng)
+  while @progress[kind].partners.pop_front() is some(host) {
+    if @needs.met_by(kind, [host]) == 0 { continue }
+    site = @site_at(host, kind, footprints, edit rng) else continue
+    @progress[kind].partners.push_back(host)
+    return (host, site)
   }
 
-  false
+  while @progress[kind].next_host < @plan.rooms.size {
+    host = @progress[kind].next_host
+    if @site_at(host, kind, footprints, edit rng) is some(site) { return (host, site) }
+    @progress[kind].next_host += 1
+  }
+
+  none
+}
+
+fn Grower.site_at(self, host: Int, kind: Int, footprints: [Footprint], edit rng: Rng) -> Site? {
+  sites.beside(@plan, @plan.rooms[host].floor, footprints, edit rng, floor => {
+    @needs.met_by(kind, sites.neighbors(@plan, floor))
+  })
+}
+
+// Builds a room, and then makes the required connections that it allows.
+fn Grower.build(edit self, kind: Int, host: Int, site: Site, edit rng: Rng) {
+  room = @plan.rooms.size
+  @plan.add_room(Room { kind: @kinds[kind].name, floor: site.floor }, host, site.passage)
+  @record_room(room, kind)
+  @needs.add_link(host, room)
+
+  for neighbor in sites.neighbors(@plan, site.floor) {
+    if not @needs.wants_link(room, neighbor) { continue }
+    doors = sites.doors_between(@plan, site.floor, @plan.rooms[neighbor].floor)
+    door = rng.choice(doors) else panic("a neighbor has a place for a door")
+    @connect(room, neighbor, Passage.shared_door(door))
+  }
+}
+
+fn Grower.record_room(edit self, room: Int, kind: Int) {
+  @needs.add_room(kind)
+  @progress[kind].placed += 1
+  for partner in @needs.partners_of(kind) { @progress[partner].partners.push_back(room) }
+}
+
+fn Grower.connect(edit self, from: Int, to: Int, passage: Passage) {
+  @plan.connect(from, to, passage)
+  @needs.add_link(from, to)
 }

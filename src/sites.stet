@@ -72,7 +72,7 @@ internal fn at_entrance(
     for footprint in footprints {
       for entry in equally_near {
         floors = floors_beyond(plan, entry.opening, footprint)
-        if best_floor(plan, floors, edit rng) is some(floor) { return (floor, entry) }
+        if best_floor(plan, floors, edit rng, _ => 0) is some(floor) { return (floor, entry) }
       }
     }
   }
@@ -80,8 +80,14 @@ internal fn at_entrance(
   none
 }
 
-// Finds a floor that can share a door with the host.
-internal fn beside(plan: Plan, host: Rect, footprints: [Footprint], edit rng: Rng) -> Site? {
+// Finds a floor that can share a door with the host, preferring those of more worth.
+internal fn beside(
+  plan: Plan,
+  host: Rect,
+  footprints: [Footprint],
+  edit rng: Rng,
+  worth: fn(Rect) -> Int,
+) -> Site? {
   sides = Direction.all.filter(side => not exits(plan, host, side).is_empty())
   for footprint in footprints {
     floors = sides
@@ -90,7 +96,7 @@ internal fn beside(plan: Plan, host: Rect, footprints: [Footprint], edit rng: Rn
         floor => has_free_corners(plan, floor) and not doors_between(plan, host, floor).is_empty()
       )
 
-    floor = best_floor(plan, floors, edit rng) else continue
+    floor = best_floor(plan, floors, edit rng, worth) else continue
     door =
       rng.choice(doors_between(plan, host, floor)) else panic("each floor has a place for a door")
     return Site { floor, passage: Passage.shared_door(door) }
@@ -99,19 +105,35 @@ internal fn beside(plan: Plan, host: Rect, footprints: [Footprint], edit rng: Rn
   none
 }
 
+// Returns the rooms that a floor could share a door with.
+internal fn neighbors(plan: Plan, floor: Rect) -> List<Int> {
+  var rooms = List<Int>()
+  for side in Direction.all {
+    for opening in openings(floor, side) {
+      if plan.cell(opening.ahead()) is :floor(room) and plan.allows_door(opening) {
+        _ = rooms.push_unique(room)
+      }
+    }
+  }
+
+  rooms
+}
+
+fn openings(floor: Rect, side: Direction) -> List<Opening> {
+  floor.edge(side).map(at => Opening { at: at.step(side), direction: side })
+}
+
 // Returns the places in one of a room's walls where a door would open onto free ground.
 fn exits(plan: Plan, floor: Rect, side: Direction) -> List<Opening> {
-  floor.edge(side).map(at => Opening { at: at.step(side), direction: side }).filter(opening => {
+  openings(floor, side).filter(opening => {
     plan.has_space_for(Rect.of_cell(opening.ahead())) and plan.allows_door(opening)
   })
 }
 
 // Returns the places for a door in the wall that two floors share, if they share one.
-fn doors_between(plan: Plan, from: Rect, to: Rect) -> List<Opening> {
+internal fn doors_between(plan: Plan, from: Rect, to: Rect) -> List<Opening> {
   side = from.side_facing(to) else return []
-  from.edge(side)
-    .map(at => Opening { at: at.step(side), direction: side })
-    .filter(opening => { to.has(opening.ahead()) and plan.allows_door(opening) })
+  openings(from, side).filter(opening => to.has(opening.ahead()) and plan.allows_door(opening))
 }
 
 // Returns the floors that an opening could lead onto, leaving out some that plainly don't fit.
@@ -128,11 +150,12 @@ fn has_free_corners(plan: Plan, floor: Rect) -> Bool {
   })
 }
 
-// Returns the snuggest of the floors that fit, with ties settled at random.
-fn best_floor(plan: Plan, floors: [Rect], edit rng: Rng) -> Rect? {
-  var scored = floors.map(floor => (snugness(plan, floor), floor))
+// Of the floors that fit, returns the one of most worth, and then the snuggest. Ties are settled at
+// random.
+fn best_floor(plan: Plan, floors: [Rect], edit rng: Rng, worth: fn(Rect) -> Int) -> Rect? {
+  var scored = floors.map(floor => ((-worth(floor), -snugness(plan, floor)), floor))
   rng.shuffle(edit scored)
-  scored.sort_by_int(((score, _)) => -score)
+  scored.sort_by(((rank, _)) => rank)
   scored.first_where(((_, floor)) => plan.has_space_for(floor))?.1
 }
 

@@ -3,7 +3,7 @@
 import floorplan { Outline, Rect, RoomKind, Wishes }
 import random { Rng }
 import ./rules { expect_rules }
-import ./samples { diamond, kind, point }
+import ./samples { connection, diamond, kind, point }
 
 fn random_kind(name: Str, edit rng: Rng) -> RoomKind {
   (width, length) = (rng.between(1, 4), rng.between(1, 6))
@@ -12,7 +12,11 @@ fn random_kind(name: Str, edit rng: Rng) -> RoomKind {
 
 fn random_wishes(edit rng: Rng) -> Wishes {
   kinds = List.filled_by(rng.between(1, 6), index => random_kind("kind {index}", edit rng))
-  Wishes { kinds }
+  connections = List.filled_by(rng.below(8), _ => {
+    connection(kinds[rng.below(kinds.size)].name, kinds[rng.below(kinds.size)].name)
+  })
+
+  Wishes { kinds, connections }
 }
 
 // The holes make notches, courtyards, pillars and islands.

@@ -1,7 +1,7 @@
 // Checks the rules in NOTES.md on a finished plan, as a user would see it.
 
-import floorplan { Cell, Direction, Outcome, Outline, Plan, Point, Rect, RoomKind, Wishes }
-import ./samples { point }
+import floorplan { Cell, Direction, Missed, Outcome, Outline, Plan, Point, Rect, RoomKind, Wishes }
+import ./samples { linked_kinds, point }
 
 pub fn expect_rules(outcome: Outcome, wishes: Wishes, outline: Outline) {
   plan = outcome.plan
@@ -12,6 +12,7 @@ pub fn expect_rules(outcome: Outcome, wishes: Wishes, outline: Outline) {
   expect_graph_matches_cells(plan)
   expect_walls_closed(plan)
   expect_rooms_accounted_for(outcome, wishes)
+  expect_connections_accounted_for(outcome, wishes)
   for kind in wishes.kinds {
     if outcome.left_out.has(kind.name) { expect_no_space_for(plan, kind) }
   }
@@ -135,6 +136,24 @@ fn expect_rooms_accounted_for(outcome: Outcome, wishes: Wishes) {
       })
     }
   }
+}
+
+fn expect_connections_accounted_for(outcome: Outcome, wishes: Wishes) {
+  plan = outcome.plan
+  var missed = Set<Missed>()
+  for index, room in plan.rooms {
+    linked = linked_kinds(plan, index)
+    for connection in wishes.connections {
+      if connection.from != room.kind or linked.has(connection.to) { continue }
+      missed.add(Missed { room: index, to: connection.to })
+
+      // It wasn't given up while one more door would have made it.
+      expect rooms_a_door_away(plan, room.floor)
+        .all(other => plan.rooms[other].kind != connection.to)
+    }
+  }
+
+  expect Set.of(outcome.missed) == missed and outcome.missed.size == missed.size
 }
 
 // Tries the kind's least size everywhere. Wherever it fits, no door could lead to it from a room.

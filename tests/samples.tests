@@ -1,6 +1,6 @@
 // Wish lists and outlines that several tests use.
 
-import floorplan { Outline, Point, RoomKind, Span }
+import floorplan { Connection, Outline, Plan, Point, RoomKind, Span }
 
 pub fn kind(name: Str, width: (Int, Int), length: (Int, Int), count: Int = 1) -> RoomKind {
   RoomKind { name, width: Span(width.0, width.1), length: Span(length.0, length.1), count }
@@ -13,3 +13,11 @@ pub fn diamond(radius: Size) -> Outline {
 }
 
 pub fn point(x: Int, y: Int) -> Point { Point { x, y } }
+
+pub fn connection(from: Str, to: Str) -> Connection { Connection { from, to } }
+
+pub fn linked_kinds(plan: Plan, room: Int) -> List<Text> {
+  plan.links
+    .filter(link => link.from == room or link.to == room)
+    .map(link => plan.rooms[link.from + link.to - room].kind)
+}

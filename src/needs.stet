@@ -1,0 +1,80 @@
+// Tracks which required connections are still to be made while a plan grows. Kinds and rooms are
+// known here by their indexes in the wishes and in the plan.
+
+import ./wishes { Wishes }
+
+internal type Needs {
+  // For each kind, the kinds that its rooms have to connect to.
+  targets: List<List<Int>>,
+
+  // For each kind, the kinds that it shares a connection with, in either direction.
+  partners: List<List<Int>>,
+
+  // For each room, its kind, and the targets that it isn't connected to yet.
+  kinds: List<Int> = [],
+  unmet: List<List<Int>> = [],
+}
+
+internal fn Needs.new(wishes: Wishes) -> Needs {
+  var indexes = Map<Text, Int>()
+  for index, kind in wishes.kinds { indexes[kind.name] = index }
+
+  var targets = List.filled(wishes.kinds.size, List<Int>())
+  var partners = List.filled(wishes.kinds.size, List<Int>())
+  for connection in wishes.connections {
+    from = indexes.get(connection.from) else panic("the wishes were checked")
+    to = indexes.get(connection.to) else panic("the wishes were checked")
+    _ = targets[from].push_unique(to)
+    _ = partners[from].push_unique(to)
+    _ = partners[to].push_unique(from)
+  }
+
+  Needs { targets, partners }
+}
+
+internal fn Needs.partners_of(self, kind: Int) -> [Int] { @partners[kind] }
+
+internal fn Needs.add_room(edit self, kind: Int) {
+  @kinds.push(kind)
+  @unmet.push(@targets[kind])
+}
+
+internal fn Needs.add_link(edit self, a: Int, b: Int) {
+  @unmet[a].retain(kind => kind != @kinds[b])
+  @unmet[b].retain(kind => kind != @kinds[a])
+}
+
+// Says whether a link between two rooms would meet a need of either.
+internal fn Needs.wants_link(self, a: Int, b: Int) -> Bool {
+  a != b and (@unmet[a].has(@kinds[b]) or @unmet[b].has(@kinds[a]))
+}
+
+// Counts the needs that a new room would meet if it were linked to all of these rooms.
+internal fn Needs.met_by(self, kind: Int, neighbors: [Int]) -> Int {
+  own = @targets[kind].count(target => neighbors.any(room => @kinds[room] == target))
+  own + neighbors.count(room => @unmet[room].has(kind))
+}
+
+// Returns the order to place the kinds in. It's the order of the list, except that a kind waits for
+// one that it shares a connection with. If all that are left are waiting, one that needs no other
+// goes next, so that a bathroom hangs off its bedroom and not the bedroom off the bathroom.
+internal fn Needs.placing_order(self, first: Int) -> List<Int> {
+  roots = List
+    .filled_by(@targets.size, kind => kind)
+    .sorted_by(kind => (kind != first, @targets[kind].any(target => target != kind)))
+
+  var order = List<Int>(), is_ordered = List.filled(@targets.size, false), ready = Heap<Int>()
+  for root in roots {
+    ready.push(root, is_earlier)
+    while ready.pop(is_earlier) is some(kind) {
+      if is_ordered[kind] { continue }
+      is_ordered[kind] = true
+      order.push(kind)
+      for partner in @partners[kind] { ready.push(partner, is_earlier) }
+    }
+  }
+
+  order
+}
+
+fn is_earlier(a: Int, b: Int) -> Bool { a < b }
