@@ -23,6 +23,8 @@ pub type Wishes = wishes.Wishes
 pub type RoomKind = wishes.RoomKind
 pub type Span = wishes.Span
 pub type Connection = wishes.Connection
+pub type Options = wishes.Options
+pub type Percent = wishes.Percent
 pub type WishError = wishes.WishError
 
 pub type Outcome = outcome.Outcome
@@ -35,8 +37,13 @@ pub type Link = plan.Link
 
 // Grows a plan within the outline, and returns it with the wishes that didn't fit. Call it again
 // with the same generator for another plan.
-pub fn grow(wish_list: Wishes, within: Outline, edit rng: Rng) -> Outcome fails WishError {
-  growth.grow(wish_list, within, edit rng)
+pub fn grow(
+  wish_list: Wishes,
+  within: Outline,
+  edit rng: Rng,
+  options: Options = Options {},
+) -> Outcome fails WishError {
+  growth.grow(wish_list, within, edit rng, options)
 }
 
 // Draws a plan as text, with a line for each row. '#' is a wall, '+' a door, ':' a corridor, 'E'

@@ -1,16 +1,24 @@
 // Grows a plan outward from its entrance, one room at a time.
 
 import random { Rng }
+import ./corridors
+import ./geometry { Rect }
 import ./needs { Needs }
 import ./outcome { Outcome }
 import ./outline { Outline }
 import ./plan { Passage, Plan, Room }
 import ./sites { Entry, Footprint, Site }
-import ./wishes { RoomKind, Wishes }
+import ./wishes { Options, RoomKind, Wishes }
 
 // A plan that's being grown. A kind is an index in the wishes, and a host is the room that a new
 // one is attached to.
-type Grower { kinds: [RoomKind], plan: Plan, needs: Needs, progress: List<Progress> }
+type Grower {
+  kinds: [RoomKind],
+  options: Options,
+  plan: Plan,
+  needs: Needs,
+  progress: List<Progress>,
+}
 
 // How far one kind has got. Free ground only ever shrinks, so a host that had no space for this
 // kind never will, and isn't tried again.
@@ -24,10 +32,11 @@ type Progress {
   next_host: Size = 0,
 }
 
-pub fn grow(wishes: Wishes, outline: Outline, edit rng: Rng) -> Outcome {
+pub fn grow(wishes: Wishes, outline: Outline, edit rng: Rng, options: Options) -> Outcome {
   wishes.check()
   var grower = Grower {
     kinds: wishes.kinds,
+    options,
     plan: Plan.new(outline),
     needs: Needs.new(wishes),
     progress: List.filled(wishes.kinds.size, Progress {}),
@@ -91,10 +100,36 @@ fn Grower.find_site(edit self, kind: Int, edit rng: Rng) -> (Int, Site)? {
   none
 }
 
+// Tries both a shared door and a corridor, in an order that the options decide.
 fn Grower.site_at(self, host: Int, kind: Int, footprints: [Footprint], edit rng: Rng) -> Site? {
-  sites.beside(@plan, @plan.rooms[host].floor, footprints, edit rng, floor => {
-    @needs.met_by(kind, sites.neighbors(@plan, floor))
-  })
+  floor = @plan.rooms[host].floor
+  is_corridor_first = rng.below(100) < @options.corridor_percent
+  for by_corridor in [is_corridor_first, not is_corridor_first] {
+    site = if by_corridor {
+      longest = @options.max_corridor_length
+      corridors.to_new_room(
+        @plan,
+        floor,
+        footprints,
+        longest,
+        edit rng,
+        new => @worth(kind, host, new),
+      )
+    } else {
+      sites.beside(@plan, floor, footprints, edit rng, new => @worth(kind, host, new))
+    }
+
+    if site is not none { return site }
+  }
+
+  none
+}
+
+// Counts the needs that a new room would meet on this floor, with no corridor but to its host.
+fn Grower.worth(self, kind: Int, host: Int, floor: Rect) -> Int {
+  var linked = sites.neighbors(@plan, floor)
+  _ = linked.push_unique(host)
+  @needs.met_by(kind, linked)
 }
 
 // Builds a room, and then makes the required connections that it allows.
@@ -103,12 +138,33 @@ fn Grower.build(edit self, kind: Int, host: Int, site: Site, edit rng: Rng) {
   @plan.add_room(Room { kind: @kinds[kind].name, floor: site.floor }, host, site.passage)
   @record_room(room, kind)
   @needs.add_link(host, room)
+  @connect_by_doors(room, edit rng)
+  @connect_by_corridors(room, edit rng)
+}
 
-  for neighbor in sites.neighbors(@plan, site.floor) {
+fn Grower.connect_by_doors(edit self, room: Int, edit rng: Rng) {
+  floor = @plan.rooms[room].floor
+  for neighbor in sites.neighbors(@plan, floor) {
     if not @needs.wants_link(room, neighbor) { continue }
-    doors = sites.doors_between(@plan, site.floor, @plan.rooms[neighbor].floor)
+    doors = sites.doors_between(@plan, floor, @plan.rooms[neighbor].floor)
     door = rng.choice(doors) else panic("a neighbor has a place for a door")
     @connect(room, neighbor, Passage.shared_door(door))
+  }
+}
+
+fn Grower.connect_by_corridors(edit self, room: Int, edit rng: Rng) {
+  floor = @plan.rooms[room].floor
+  while @needs.may_want_link(room) {
+    found = corridors.to_placed_room(
+      @plan,
+      floor,
+      @options.max_corridor_length,
+      edit rng,
+      other => { @needs.wants_link(room, other) },
+    )
+
+    (to, passage) = found else return
+    @connect(room, to, passage)
   }
 }
 

@@ -10,6 +10,9 @@ internal type Needs {
   // For each kind, the kinds that it shares a connection with, in either direction.
   partners: List<List<Int>>,
 
+  // For each kind, how many rooms still need a link to it.
+  demand: List<Int>,
+
   // For each room, its kind, and the targets that it isn't connected to yet.
   kinds: List<Int> = [],
   unmet: List<List<Int>> = [],
@@ -29,7 +32,7 @@ internal fn Needs.new(wishes: Wishes) -> Needs {
     _ = partners[to].push_unique(from)
   }
 
-  Needs { targets, partners }
+  Needs { targets, partners, demand: List.filled(wishes.kinds.size, 0) }
 }
 
 internal fn Needs.partners_of(self, kind: Int) -> [Int] { @partners[kind] }
@@ -37,11 +40,20 @@ internal fn Needs.partners_of(self, kind: Int) -> [Int] { @partners[kind] }
 internal fn Needs.add_room(edit self, kind: Int) {
   @kinds.push(kind)
   @unmet.push(@targets[kind])
+  for target in @targets[kind] { @demand[target] += 1 }
 }
 
 internal fn Needs.add_link(edit self, a: Int, b: Int) {
-  @unmet[a].retain(kind => kind != @kinds[b])
-  @unmet[b].retain(kind => kind != @kinds[a])
+  for (room, kind) in [(a, @kinds[b]), (b, @kinds[a])] {
+    at = @unmet[room].find(kind) else continue
+    _ = @unmet[room].remove(at)
+    @demand[kind] -= 1
+  }
+}
+
+// Says whether it's worth looking for another link to this room.
+internal fn Needs.may_want_link(self, room: Int) -> Bool {
+  not @unmet[room].is_empty() or @demand[@kinds[room]] > 0
 }
 
 // Says whether a link between two rooms would meet a need of either.

@@ -26,7 +26,8 @@ test "a link meets the needs of both its rooms, once" {
   expect needs.met_by(1, [0]) == 2 and needs.met_by(0, [0]) == 0
 
   needs.add_room(1)
-  expect needs.wants_link(0, 1)
+  expect needs.wants_link(0, 1) and needs.may_want_link(0)
   needs.add_link(0, 1)
   expect not needs.wants_link(0, 1) and needs.met_by(1, [0]) == 1
+  expect not needs.may_want_link(0) and not needs.may_want_link(1)
 }

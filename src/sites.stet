@@ -124,7 +124,7 @@ fn openings(floor: Rect, side: Direction) -> List<Opening> {
 }
 
 // Returns the places in one of a room's walls where a door would open onto free ground.
-fn exits(plan: Plan, floor: Rect, side: Direction) -> List<Opening> {
+internal fn exits(plan: Plan, floor: Rect, side: Direction) -> List<Opening> {
   openings(floor, side).filter(opening => {
     plan.has_space_for(Rect.of_cell(opening.ahead())) and plan.allows_door(opening)
   })
@@ -137,7 +137,7 @@ internal fn doors_between(plan: Plan, from: Rect, to: Rect) -> List<Opening> {
 }
 
 // Returns the floors that an opening could lead onto, leaving out some that plainly don't fit.
-fn floors_beyond(plan: Plan, opening: Opening, footprint: Footprint) -> List<Rect> {
+internal fn floors_beyond(plan: Plan, opening: Opening, footprint: Footprint) -> List<Rect> {
   Rect.of_cell(opening.behind())
     .across_wall(opening.direction, footprint.width, footprint.height)
     .filter(floor => has_free_corners(plan, floor))
@@ -152,7 +152,7 @@ fn has_free_corners(plan: Plan, floor: Rect) -> Bool {
 
 // Of the floors that fit, returns the one of most worth, and then the snuggest. Ties are settled at
 // random.
-fn best_floor(plan: Plan, floors: [Rect], edit rng: Rng, worth: fn(Rect) -> Int) -> Rect? {
+internal fn best_floor(plan: Plan, floors: [Rect], edit rng: Rng, worth: fn(Rect) -> Int) -> Rect? {
   var scored = floors.map(floor => ((-worth(floor), -snugness(plan, floor)), floor))
   rng.shuffle(edit scored)
   scored.sort_by(((rank, _)) => rank)

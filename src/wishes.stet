@@ -13,6 +13,18 @@ pub data Connection { from: Text, to: Text }
 // The entrance leads into the first kind. Earlier kinds get their space before later ones.
 pub data Wishes { kinds: List<RoomKind>, connections: List<Connection> = [] }
 
+pub type Percent = Int where 0 <= it <= 100
+
+// How a plan is grown.
+pub data Options {
+  // The most cells in a corridor, not counting its doors. With 0, rooms only share doors.
+  max_corridor_length: Size = 12,
+
+  // How often a corridor is tried before a shared door. With 0, there's only a corridor where no
+  // shared door will do, as in a house. A dungeon wants more.
+  corridor_percent: Percent = 0,
+}
+
 // Each case holds the name of the kind.
 pub type WishError = duplicate_kind(Text) | unknown_kind(Text) | bad_size(Text) | bad_count(Text)
 

@@ -1,6 +1,6 @@
 // Grows plans from random wishes within random outlines, and checks every rule on each.
 
-import floorplan { Outline, Rect, RoomKind, Wishes }
+import floorplan { Options, Outline, Rect, RoomKind, Wishes }
 import random { Rng }
 import ./rules { expect_rules }
 import ./samples { connection, diamond, kind, point }
@@ -40,7 +40,10 @@ fn expect_rules_for(seed: Int) {
   var rng = random.new(seed)
   wishes = random_wishes(edit rng)
   outline = random_outline(edit rng)
-  expect_rules(floorplan.grow(wishes, outline, edit rng), wishes, outline)
+  options = Options { max_corridor_length: rng.below(16), corridor_percent: 50 * rng.below(3) }
+  outcome = floorplan.grow(wishes, outline, edit rng, options)
+  expect_rules(outcome, wishes, outline)
+  expect outcome.plan.links.all(link => link.corridor.size <= options.max_corridor_length)
 }
 
 test "the rules hold for any seed" (seed: Int) {
