@@ -3,8 +3,9 @@
 
 import random { Rng }
 import ./geometry { Direction, Point, Rect }
+import ./needs { Needs }
 import ./plan { Opening, Passage, Plan }
-import ./sites { Footprint, Site }
+import ./sites { Search, Site }
 
 // A corridor to a new room is as near to a length in this range as it can be. A shorter one looks
 // like a cupboard with two doors, and a longer one wastes ground.
@@ -15,19 +16,13 @@ const longest_preferred = 6
 // there of the route that's one cell shorter.
 type Route { first: Opening, end: Point, heading: Direction, length: Int, previous: Int? }
 
-// Finds a floor that a corridor from the host can lead to, preferring those of more worth.
-internal fn to_new_room(
-  plan: Plan,
-  host: Rect,
-  footprints: [Footprint],
-  max_length: Size,
-  edit rng: Rng,
-  worth: fn(Rect) -> Int,
-) -> Site? {
-  routes = routes_from(plan, host, max_length, edit rng)
+// Finds a floor that a corridor from the host can lead to.
+internal fn to_new_room(search: Search, host: Int, max_length: Size, edit rng: Rng) -> Site? {
+  plan = search.plan
+  routes = routes_from(plan, plan.rooms[host].floor, max_length, edit rng)
   preferred = rng.between(shortest_preferred, longest_preferred)
   ends = routes.sorted_by(route => (route.length - preferred).abs())
-  for footprint in footprints {
+  for footprint in search.footprints {
     for route in ends {
       for last in route.ways_on() {
         floors = sites.floors_beyond(plan, last, footprint)
@@ -35,7 +30,7 @@ internal fn to_new_room(
 
         passage = route.passage(routes, last)
         clear = floors.filter(floor => not passage.corridor.any(at => floor.with_border().has(at)))
-        if sites.best_floor(plan, clear, edit rng, worth) is some(floor) {
+        if search.best_floor(clear, host, edit rng) is some(floor) {
           return Site { floor, passage }
         }
       }
@@ -45,19 +40,23 @@ internal fn to_new_room(
   none
 }
 
-// Finds the shortest corridor from a floor to any room that's wanted, and returns that room too.
+// Finds the shortest corridor from a room to another that would meet a need, and returns that room
+// too.
 internal fn to_placed_room(
   plan: Plan,
-  from: Rect,
+  needs: Needs,
+  from: Int,
   max_length: Size,
   edit rng: Rng,
-  is_wanted: fn(Int) -> Bool,
 ) -> (Int, Passage)? {
-  routes = routes_from(plan, from, max_length, edit rng)
+  if not needs.may_want_link(from) { return none }
+
+  routes = routes_from(plan, plan.rooms[from].floor, max_length, edit rng)
   for route in routes {
     for last in route.ways_on() {
-      if plan.cell(last.ahead()) is :floor(room) and is_wanted(room) and plan.allows_door(last) {
-        return (room, route.passage(routes, last))
+      :floor(to) = plan.cell(last.ahead()) else continue
+      if needs.wants_link(from, to) and plan.allows_door(last) {
+        return (to, route.passage(routes, last))
       }
     }
   }

@@ -2,12 +2,11 @@
 
 import random { Rng }
 import ./corridors
-import ./geometry { Rect }
 import ./needs { Needs }
 import ./outcome { Outcome }
 import ./outline { Outline }
 import ./plan { Passage, Plan, Room }
-import ./sites { Entry, Footprint, Site }
+import ./sites { Entry, Search, Site }
 import ./wishes { Options, RoomKind, Wishes }
 
 // A plan that's being grown. A kind is an index in the wishes, and a host is the room that a new
@@ -54,7 +53,8 @@ fn Grower.begin(edit self, entries: [Entry], edit rng: Rng) -> Int? {
   for kind in 0..@kinds.size {
     if @is_done(kind) { continue }
     footprints = sites.draw_footprints(@kinds[kind], @plan, edit rng)
-    (floor, entry) = sites.at_entrance(@plan, entries, footprints, edit rng) else continue
+    search = Search { plan: @plan, needs: @needs, kind, footprints }
+    (floor, entry) = search.at_entrance(entries, edit rng) else continue
     @plan.begin(Room { kind: @kinds[kind].name, floor }, entry.opening, entry.approach)
     @record_room(0, kind)
     return kind
@@ -84,86 +84,48 @@ fn Grower.is_done(self, kind: Int) -> Bool { @progress[kind].placed == @kinds[ki
 // Returns a host and a site for one more room, or none if there's no space for it.
 fn Grower.find_site(edit self, kind: Int, edit rng: Rng) -> (Int, Site)? {
   footprints = sites.draw_footprints(@kinds[kind], @plan, edit rng)
-  while @progress[kind].partners.pop_front() is some(host) {
+  search = Search { plan: @plan, needs: @needs, kind, footprints }
+  edit progress = @progress[kind]
+  while progress.partners.pop_front() is some(host) {
     if @needs.met_by(kind, [host]) == 0 { continue }
-    site = @site_at(host, kind, footprints, edit rng) else continue
-    @progress[kind].partners.push_back(host)
+    site = site_at(search, host, @options, edit rng) else continue
+    progress.partners.push_back(host)
     return (host, site)
   }
 
-  while @progress[kind].next_host < @plan.rooms.size {
-    host = @progress[kind].next_host
-    if @site_at(host, kind, footprints, edit rng) is some(site) { return (host, site) }
-    @progress[kind].next_host += 1
+  while progress.next_host < @plan.rooms.size {
+    host = progress.next_host
+    if site_at(search, host, @options, edit rng) is some(site) { return (host, site) }
+    progress.next_host += 1
   }
 
   none
 }
 
 // Tries both a shared door and a corridor, in an order that the options decide.
-fn Grower.site_at(self, host: Int, kind: Int, footprints: [Footprint], edit rng: Rng) -> Site? {
-  floor = @plan.rooms[host].floor
-  is_corridor_first = rng.below(100) < @options.corridor_percent
-  for by_corridor in [is_corridor_first, not is_corridor_first] {
-    site = if by_corridor {
-      longest = @options.max_corridor_length
-      corridors.to_new_room(
-        @plan,
-        floor,
-        footprints,
-        longest,
-        edit rng,
-        new => @worth(kind, host, new),
-      )
-    } else {
-      sites.beside(@plan, floor, footprints, edit rng, new => @worth(kind, host, new))
-    }
-
-    if site is not none { return site }
+fn site_at(search: Search, host: Int, options: Options, edit rng: Rng) -> Site? {
+  longest = options.max_corridor_length
+  if rng.below(100) < options.corridor_percent {
+    corridors.to_new_room(search, host, longest, edit rng) else search.beside(host, edit rng)
+  } else {
+    search.beside(host, edit rng) else corridors.to_new_room(search, host, longest, edit rng)
   }
-
-  none
 }
 
-// Counts the needs that a new room would meet on this floor, with no corridor but to its host.
-fn Grower.worth(self, kind: Int, host: Int, floor: Rect) -> Int {
-  var linked = sites.neighbors(@plan, floor)
-  _ = linked.push_unique(host)
-  @needs.met_by(kind, linked)
-}
-
-// Builds a room, and then makes the required connections that it allows.
+// Builds a room, and then makes the required connections that it allows, by doors where it can.
 fn Grower.build(edit self, kind: Int, host: Int, site: Site, edit rng: Rng) {
   room = @plan.rooms.size
   @plan.add_room(Room { kind: @kinds[kind].name, floor: site.floor }, host, site.passage)
   @record_room(room, kind)
   @needs.add_link(host, room)
-  @connect_by_doors(room, edit rng)
-  @connect_by_corridors(room, edit rng)
-}
 
-fn Grower.connect_by_doors(edit self, room: Int, edit rng: Rng) {
-  floor = @plan.rooms[room].floor
-  for neighbor in sites.neighbors(@plan, floor) {
-    if not @needs.wants_link(room, neighbor) { continue }
-    doors = sites.doors_between(@plan, floor, @plan.rooms[neighbor].floor)
-    door = rng.choice(doors) else panic("a neighbor has a place for a door")
-    @connect(room, neighbor, Passage.shared_door(door))
+  for to in sites.neighbors(@plan, site.floor) {
+    if not @needs.wants_link(room, to) { continue }
+    @connect(room, to, sites.shared_door(@plan, site.floor, @plan.rooms[to].floor, edit rng))
   }
-}
 
-fn Grower.connect_by_corridors(edit self, room: Int, edit rng: Rng) {
-  floor = @plan.rooms[room].floor
-  while @needs.may_want_link(room) {
-    found = corridors.to_placed_room(
-      @plan,
-      floor,
-      @options.max_corridor_length,
-      edit rng,
-      other => { @needs.wants_link(room, other) },
-    )
-
-    (to, passage) = found else return
+  longest = @options.max_corridor_length
+  while corridors.to_placed_room(@plan, @needs, room, longest, edit rng) is some((to, passage)) {
     @connect(room, to, passage)
   }
 }

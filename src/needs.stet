@@ -10,8 +10,11 @@ internal type Needs {
   // For each kind, the kinds that it shares a connection with, in either direction.
   partners: List<List<Int>>,
 
-  // For each kind, how many rooms still need a link to it.
+  // For each kind, how many placed rooms still need a link to it.
   demand: List<Int>,
+
+  // For each kind, by how many the unplaced rooms that need it outnumber its own rooms.
+  crowding: List<i128>,
 
   // For each room, its kind, and the targets that it isn't connected to yet.
   kinds: List<Int> = [],
@@ -24,23 +27,34 @@ internal fn Needs.new(wishes: Wishes) -> Needs {
 
   var targets = List.filled(wishes.kinds.size, List<Int>())
   var partners = List.filled(wishes.kinds.size, List<Int>())
+  var crowding = wishes.kinds.map(kind => -i128(kind.count))
   for connection in wishes.connections {
     from = indexes.get(connection.from) else panic("the wishes were checked")
     to = indexes.get(connection.to) else panic("the wishes were checked")
-    _ = targets[from].push_unique(to)
+    if targets[from].has(to) { continue }
+    targets[from].push(to)
+    crowding[to] += wishes.kinds[from].count
     _ = partners[from].push_unique(to)
     _ = partners[to].push_unique(from)
   }
 
-  Needs { targets, partners, demand: List.filled(wishes.kinds.size, 0) }
+  Needs { targets, partners, demand: List.filled(wishes.kinds.size, 0), crowding }
 }
 
 internal fn Needs.partners_of(self, kind: Int) -> [Int] { @partners[kind] }
 
+internal fn Needs.kind_of(self, room: Int) -> Int { @kinds[room] }
+
+// A hub is a kind, such as a hallway, whose rooms each have more than one yet to attach to them.
+internal fn Needs.is_hub(self, kind: Int) -> Bool { @crowding[kind] > 0 }
+
 internal fn Needs.add_room(edit self, kind: Int) {
   @kinds.push(kind)
   @unmet.push(@targets[kind])
-  for target in @targets[kind] { @demand[target] += 1 }
+  for target in @targets[kind] {
+    @demand[target] += 1
+    @crowding[target] -= 1
+  }
 }
 
 internal fn Needs.add_link(edit self, a: Int, b: Int) {

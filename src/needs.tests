@@ -31,3 +31,10 @@ test "a link meets the needs of both its rooms, once" {
   expect not needs.wants_link(0, 1) and needs.met_by(1, [0]) == 1
   expect not needs.may_want_link(0) and not needs.may_want_link(1)
 }
+
+test "a kind is a hub while more rooms are waiting for it than it has" {
+  var needs = needs_of(3, [(1, 0), (2, 0), (2, 0), (2, 1)])
+  expect needs.is_hub(0) and not needs.is_hub(1) and not needs.is_hub(2)
+  needs.add_room(1)
+  expect not needs.is_hub(0)
+}

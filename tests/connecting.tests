@@ -1,4 +1,4 @@
-import floorplan { Missed, Outline, Wishes }
+import floorplan { Missed, Options, Outline, Wishes }
 import random
 import ./samples { connection, kind, linked_kinds, point }
 
@@ -53,4 +53,15 @@ test "a room doesn't count as connected to itself" {
   }
 
   expect floorplan.grow(wishes, Outline.rectangle(12, 12), edit rng).is_complete() == (count == 2)
+}
+
+test "a hallway runs into the building, so that offices fit on both sides" {
+  var rng = random.new(each(0..20))
+  wishes = Wishes {
+    kinds: [kind("hallway", (1, 1), (15, 15)), kind("office", (3, 3), (3, 3), 8)],
+    connections: [connection("office", "hallway")],
+  }
+
+  outline = Outline.rectangle(21, 17).with_entrance(point(10, 0))
+  expect floorplan.grow(wishes, outline, edit rng, Options { max_corridor_length: 0 }).is_complete()
 }
