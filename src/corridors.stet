@@ -29,7 +29,7 @@ internal fn to_new_room(search: Search, host: Int, max_length: Size, edit rng: R
         if floors.is_empty() { continue }
 
         passage = route.passage(routes, last)
-        clear = floors.filter(floor => not passage.corridor.any(at => floor.with_border().has(at)))
+        clear = floors.filter(floor => passage.avoids(floor))
         if search.best_floor(clear, host, edit rng) is some(floor) {
           return Site { floor, passage }
         }

@@ -45,6 +45,16 @@ pub fn Rect.with_border(self) -> Rect {
   Rect { left: @left - 1, top: @top - 1, right: @right + 1, bottom: @bottom + 1 }
 }
 
+// Moves one side outward.
+pub fn Rect.stretched(self, side: Direction, distance: Int) -> Rect {
+  match side {
+    :north => Rect { ..self, top: @top - distance }
+    :east => Rect { ..self, right: @right + distance }
+    :south => Rect { ..self, bottom: @bottom + distance }
+    :west => Rect { ..self, left: @left - distance }
+  }
+}
+
 // Returns the rectangle's own cells along one side.
 pub fn Rect.edge(self, side: Direction) -> List<Point> {
   match side {

@@ -90,12 +90,15 @@ fn Grower.find_site(edit self, kind: Int, edit rng: Rng) -> (Int, Site)? {
     if @needs.met_by(kind, [host]) == 0 { continue }
     site = site_at(search, host, @options, edit rng) else continue
     progress.partners.push_back(host)
-    return (host, site)
+    return (host, search.tidy(site, @kinds[kind]))
   }
 
   while progress.next_host < @plan.rooms.size {
     host = progress.next_host
-    if site_at(search, host, @options, edit rng) is some(site) { return (host, site) }
+    if site_at(search, host, @options, edit rng) is some(site) {
+      return (host, search.tidy(site, @kinds[kind]))
+    }
+
     progress.next_host += 1
   }
 

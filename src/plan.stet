@@ -93,6 +93,11 @@ internal fn Opening.behind(self) -> Point { @at.step(@direction, -1) }
 
 internal fn Opening.ahead(self) -> Point { @at.step(@direction) }
 
+// Says whether the corridor stays clear of a floor and its walls.
+internal fn Passage.avoids(self, floor: Rect) -> Bool {
+  not @corridor.any(at => floor.with_border().has(at))
+}
+
 // Says whether the passage goes from one floor to the other, a cell at a time.
 fn Passage.leads(self, from: Rect, to: Rect) -> Bool {
   if not (from.has(@first.behind()) and to.has(@last.ahead())) { return false }

@@ -12,6 +12,9 @@ import ./wishes { RoomKind, Span }
 // a room's square corner to meet a slanted or curved edge.
 const longest_free_approach = 2
 
+// How far a wall may move to meet another.
+const longest_stretch = 3
+
 // A floor's size, whichever way it's turned.
 internal data Footprint { width: Int, length: Int }
 
@@ -103,6 +106,28 @@ internal fn Search.best_floor(self, floors: [Rect], host: Int?, edit rng: Rng) -
   rng.shuffle(edit ranked)
   ranked.sort_by(((needs_met, score, _)) => (needs_met, score))
   ranked.last_where(((_, _, floor)) => @plan.has_space_for(floor))?.2
+}
+
+// Moves a site's walls outward where that closes a gap or lines them up with others, as far as the
+// kind's sizes allow. A hub is left alone, since its score would rise with any growth.
+internal fn Search.tidy(self, take site: Site, sizes: RoomKind) -> Site {
+  if @needs.is_hub(@kind) { return site }
+
+  var floor = site.floor
+  for side in Direction.all {
+    choices = List
+      .filled_by(longest_stretch + 1, distance => floor.stretched(side, distance))
+      .filter(
+        choice => sizes.allows(choice)
+          and @plan.has_space_for(choice)
+          and site.passage.avoids(choice)
+      )
+
+    floor = choices.max_by(choice => scoring.score(@plan, @needs, @kind, choice))
+      else panic("the floor itself is a choice")
+  }
+
+  Site { ..site, floor }
 }
 
 // Returns the rooms that a floor could share a door with.

@@ -1,5 +1,7 @@
 // The wish list that a plan is grown from.
 
+import ./geometry { Rect }
+
 // A number of cells from min to max, including both.
 pub data Span { min: Int, max: Int }
 
@@ -42,6 +44,12 @@ WishError is Shown {
 pub fn Span.new(min: Int, max: Int) -> Span { Span { min, max } }
 
 pub fn Span.has(self, cells: Int) -> Bool { @min <= cells <= @max }
+
+// Says whether a floor has a size that this kind allows, turned either way.
+pub fn RoomKind.allows(self, floor: Rect) -> Bool {
+  (across, down) = (floor.width(), floor.height())
+  (@width.has(across) and @length.has(down)) or (@width.has(down) and @length.has(across))
+}
 
 // Fails if the list makes no sense. One that merely asks for too much is fine.
 pub fn Wishes.check(self) fails WishError {

@@ -75,3 +75,11 @@ test "a room that didn't fit at first is placed once the plan reaches a wider pa
     floorplan.grow(Wishes { kinds }, outline, edit rng, Options { max_corridor_length: 0 }).plan
   expect plan.rooms.map(room => room.kind) == ["hall", "way", "den"]
 }
+
+test "a room stretches to line up with its neighbor and the outline" {
+  var rng = random.new(each(0..20))
+  kinds = [kind("hall", (5, 5), (5, 5)), kind("den", (2, 5), (2, 5))]
+  outline = Outline.rectangle(13, 7).with_entrance(point(0, 1))
+  plan = floorplan.grow(Wishes { kinds }, outline, edit rng).plan
+  expect plan.rooms[1].floor == Rect { left: 7, top: 1, right: 12, bottom: 6 }
+}
