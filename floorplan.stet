@@ -3,10 +3,10 @@
 pub module
 
 import random { Rng }
+import ./src/attempts
 import ./src/drawing
 import ./src/geometry
 import ./src/grid
-import ./src/growth
 import ./src/outcome
 import ./src/outline
 import ./src/plan
@@ -25,6 +25,7 @@ pub type Span = wishes.Span
 pub type Connection = wishes.Connection
 pub type Options = wishes.Options
 pub type Percent = wishes.Percent
+pub type Attempts = wishes.Attempts
 pub type WishError = wishes.WishError
 
 pub type Outcome = outcome.Outcome
@@ -43,7 +44,7 @@ pub fn grow(
   edit rng: Rng,
   options: Options = Options {},
 ) -> Outcome fails WishError {
-  growth.grow(wish_list, within, edit rng, options)
+  attempts.best(wish_list, within, edit rng, options)
 }
 
 // Draws a plan as text, with a line for each row. '#' is a wall, '+' a door, ':' a corridor, 'E'

@@ -3,7 +3,6 @@
 import random { Rng }
 import ./corridors
 import ./needs { Needs }
-import ./outcome { Outcome }
 import ./outline { Outline }
 import ./plan { Passage, Plan, Room }
 import ./sites { Entry, Search, Site }
@@ -31,8 +30,14 @@ type Progress {
   next_host: Size = 0,
 }
 
-pub fn grow(wishes: Wishes, outline: Outline, edit rng: Rng, options: Options) -> Outcome {
-  wishes.check()
+// Grows one plan. The wishes have been checked, and the entries are the outline's.
+internal fn grow(
+  wishes: Wishes,
+  outline: Outline,
+  entries: [Entry],
+  options: Options,
+  edit rng: Rng,
+) -> Plan {
   var grower = Grower {
     kinds: wishes.kinds,
     options,
@@ -41,11 +46,9 @@ pub fn grow(wishes: Wishes, outline: Outline, edit rng: Rng, options: Options) -
     progress: List.filled(wishes.kinds.size, Progress {}),
   }
 
-  if grower.begin(sites.entries_of(outline), edit rng) is some(first) {
-    grower.spread(first, edit rng)
-  }
+  if grower.begin(entries, edit rng) is some(first) { grower.spread(first, edit rng) }
 
-  Outcome.of(grower.plan, wishes)
+  grower.plan
 }
 
 // Builds a room of the first kind that fits at an entrance, and returns that kind.

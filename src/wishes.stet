@@ -16,6 +16,7 @@ pub data Connection { from: Text, to: Text }
 pub data Wishes { kinds: List<RoomKind>, connections: List<Connection> = [] }
 
 pub type Percent = Int where 0 <= it <= 100
+pub type Attempts = Int where it >= 1
 
 // How a plan is grown.
 pub data Options {
@@ -25,6 +26,9 @@ pub data Options {
   // How often a corridor is tried before a shared door. With 0, there's only a corridor where no
   // shared door will do, as in a house. A dungeon wants more.
   corridor_percent: Percent = 0,
+
+  // How many plans may be grown in search of one that meets every wish.
+  attempts: Attempts = 20,
 }
 
 // Each case holds the name of the kind.

@@ -63,5 +63,6 @@ test "a hallway runs into the building, so that offices fit on both sides" {
   }
 
   outline = Outline.rectangle(21, 17).with_entrance(point(10, 0))
-  expect floorplan.grow(wishes, outline, edit rng, Options { max_corridor_length: 0 }).is_complete()
+  expect floorplan.grow(wishes, outline, edit rng, Options { max_corridor_length: 0, attempts: 1 })
+    .is_complete()
 }

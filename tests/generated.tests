@@ -40,7 +40,12 @@ fn expect_rules_for(seed: Int) {
   var rng = random.new(seed)
   wishes = random_wishes(edit rng)
   outline = random_outline(edit rng)
-  options = Options { max_corridor_length: rng.below(16), corridor_percent: 50 * rng.below(3) }
+  options = Options {
+    max_corridor_length: rng.below(16),
+    corridor_percent: 50 * rng.below(3),
+    attempts: rng.between(1, 4),
+  }
+
   outcome = floorplan.grow(wishes, outline, edit rng, options)
   expect_rules(outcome, wishes, outline)
   expect outcome.plan.links.all(link => link.corridor.size <= options.max_corridor_length)

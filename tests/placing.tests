@@ -71,8 +71,11 @@ test "a room that didn't fit at first is placed once the plan reaches a wider pa
     """)
 
   kinds = [kind("hall", (1, 1), (3, 3)), kind("den", (3, 3), (3, 3)), kind("way", (1, 1), (3, 3))]
-  plan =
-    floorplan.grow(Wishes { kinds }, outline, edit rng, Options { max_corridor_length: 0 }).plan
+  plan = floorplan.grow(Wishes { kinds }, outline, edit rng, Options {
+    max_corridor_length: 0,
+    attempts: 1,
+  }).plan
+
   expect plan.rooms.map(room => room.kind) == ["hall", "way", "den"]
 }
 

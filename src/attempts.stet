@@ -1,0 +1,52 @@
+// A plan never takes a room back, so an early one can block a later one. This grows several plans,
+// and keeps the best.
+
+import random { Rng }
+import ./growth
+import ./outcome { Outcome }
+import ./outline { Outline }
+import ./sites
+import ./wishes { Options, RoomKind, Span, Wishes }
+
+pub fn best(wishes: Wishes, outline: Outline, edit rng: Rng, options: Options) -> Outcome {
+  wishes.check()
+  entries = sites.entries_of(outline)
+  var outcome = Outcome.of(growth.grow(wishes, outline, entries, options, edit rng), wishes)
+  for attempt in 1..options.attempts {
+    if outcome.is_complete() { break }
+
+    // While rooms are being left out, the sizes fall toward their least over the second half.
+    remaining = options.attempts - 1 - attempt
+    half = options.attempts / 2
+    is_tight = remaining < half and not outcome.left_out.is_empty()
+    asked = if is_tight { shrunk(wishes, remaining, half) } else { wishes }
+
+    next = Outcome.of(growth.grow(asked, outline, entries, options, edit rng), wishes)
+    if shortfall(next, wishes) < shortfall(outcome, wishes) { outcome = next }
+  }
+
+  outcome
+}
+
+// Less is better. A room of an earlier kind outweighs any number of later ones, so that a lounge is
+// never given up for two cupboards, and rooms outweigh connections.
+fn shortfall(outcome: Outcome, wishes: Wishes) -> (List<Int>, Int) {
+  (wishes.kinds.map(kind => outcome.left_out.get(kind.name) else 0), outcome.missed.size)
+}
+
+// Keeps just the lowest part of each range of sizes.
+fn shrunk(wishes: Wishes, part: Int, whole: Int) -> Wishes {
+  kinds = wishes.kinds.map(kind => RoomKind {
+    ..kind,
+    width: lowest_part(kind.width, part, whole),
+    length: lowest_part(kind.length, part, whole),
+  })
+
+  Wishes { ..wishes, kinds }
+}
+
+fn lowest_part(span: Span, part: Int, whole: Int) -> Span {
+  require 0 <= part < whole
+
+  Span(span.min, span.min + Int(i128(span.max - span.min) * part / whole))
+}
