@@ -25,7 +25,7 @@ internal fn to_new_room(search: Search, host: Int, max_length: Size, edit rng: R
   for footprint in search.footprints {
     for route in ends {
       for last in route.ways_on() {
-        floors = sites.floors_beyond(plan, last, footprint)
+        floors = search.floors_beyond(last, footprint)
         if floors.is_empty() { continue }
 
         passage = route.passage(routes, last)

@@ -5,21 +5,25 @@ import ./corridors
 import ./needs { Needs }
 import ./outline { Outline }
 import ./plan { Passage, Plan, Room }
-import ./sites { Entry, Search, Site }
+import ./sites { Entry, Footprint, Search, Site }
 import ./wishes { Options, RoomKind, Wishes }
 
 // A plan that's being grown. A kind is an index in the wishes, and a host is the room that a new
 // one is attached to.
 type Grower {
   kinds: [RoomKind],
+  outline: read Outline,
   options: Options,
   plan: Plan,
   needs: Needs,
   progress: List<Progress>,
+
+  // For each host, the sizes that didn't fit there. Free ground only ever shrinks, so they never
+  // will.
+  too_large: List<List<Footprint>> = [],
 }
 
-// How far one kind has got. Free ground only ever shrinks, so a host that had no space for this
-// kind never will, and isn't tried again.
+// How far one kind has got. A host that had no space for it is passed over for good.
 type Progress {
   placed: Int = 0,
 
@@ -40,6 +44,7 @@ internal fn grow(
 ) -> Plan {
   var grower = Grower {
     kinds: wishes.kinds,
+    outline,
     options,
     plan: Plan.new(outline),
     needs: Needs.new(wishes),
@@ -56,7 +61,7 @@ fn Grower.begin(edit self, entries: [Entry], edit rng: Rng) -> Int? {
   for kind in 0..@kinds.size {
     if @is_done(kind) { continue }
     footprints = sites.draw_footprints(@kinds[kind], @plan, edit rng)
-    search = Search { plan: @plan, needs: @needs, kind, footprints }
+    search = Search { outline: @outline, plan: @plan, needs: @needs, kind, footprints }
     (floor, entry) = search.at_entrance(entries, edit rng) else continue
     @plan.begin(Room { kind: @kinds[kind].name, floor }, entry.opening, entry.approach)
     @record_room(0, kind)
@@ -87,35 +92,44 @@ fn Grower.is_done(self, kind: Int) -> Bool { @progress[kind].placed == @kinds[ki
 // Returns a host and a site for one more room, or none if there's no space for it.
 fn Grower.find_site(edit self, kind: Int, edit rng: Rng) -> (Int, Site)? {
   footprints = sites.draw_footprints(@kinds[kind], @plan, edit rng)
-  search = Search { plan: @plan, needs: @needs, kind, footprints }
-  edit progress = @progress[kind]
-  while progress.partners.pop_front() is some(host) {
+  while @progress[kind].partners.pop_front() is some(host) {
     if @needs.met_by(kind, [host]) == 0 { continue }
-    site = site_at(search, host, @options, edit rng) else continue
-    progress.partners.push_back(host)
-    return (host, search.tidy(site, @kinds[kind]))
+    site = @site_at(host, kind, footprints, edit rng) else continue
+    @progress[kind].partners.push_back(host)
+    return (host, site)
   }
 
-  while progress.next_host < @plan.rooms.size {
-    host = progress.next_host
-    if site_at(search, host, @options, edit rng) is some(site) {
-      return (host, search.tidy(site, @kinds[kind]))
-    }
-
-    progress.next_host += 1
+  while @progress[kind].next_host < @plan.rooms.size {
+    host = @progress[kind].next_host
+    if @site_at(host, kind, footprints, edit rng) is some(site) { return (host, site) }
+    @progress[kind].next_host += 1
   }
 
   none
 }
 
 // Tries both a shared door and a corridor, in an order that the options decide.
-fn site_at(search: Search, host: Int, options: Options, edit rng: Rng) -> Site? {
-  longest = options.max_corridor_length
-  if rng.below(100) < options.corridor_percent {
+fn Grower.site_at(
+  edit self,
+  host: Int,
+  kind: Int,
+  footprints: [Footprint],
+  edit rng: Rng,
+) -> Site? {
+  least = try footprints.last()
+  if @too_large[host].any(footprint => footprint.fits_in(least)) { return none }
+
+  search = Search { outline: @outline, plan: @plan, needs: @needs, kind, footprints }
+  longest = @options.max_corridor_length
+  found = if rng.below(100) < @options.corridor_percent {
     corridors.to_new_room(search, host, longest, edit rng) else search.beside(host, edit rng)
   } else {
     search.beside(host, edit rng) else corridors.to_new_room(search, host, longest, edit rng)
   }
+
+  if found is some(site) { return search.tidy(site, @kinds[kind]) }
+  @too_large[host].push(least)
+  none
 }
 
 // Builds a room, and then makes the required connections that it allows, by doors where it can.
@@ -138,6 +152,7 @@ fn Grower.build(edit self, kind: Int, host: Int, site: Site, edit rng: Rng) {
 
 fn Grower.record_room(edit self, room: Int, kind: Int) {
   @needs.add_room(kind)
+  @too_large.push([])
   @progress[kind].placed += 1
   for partner in @needs.partners_of(kind) { @progress[partner].partners.push_back(room) }
 }

@@ -7,6 +7,9 @@ pub type Outline {
   pub readonly height: Size,
   rows: List<List<Bool>>,
 
+  // A summed-area table: totals[y][x] counts the inside cells that are above y and left of x.
+  totals: List<List<Int>>,
+
   // Where people cross the outline. If it's none, each plan picks its own place.
   pub readonly entrance: Point? = none,
 }
@@ -33,7 +36,16 @@ pub fn Outline.rectangle(width: Size, height: Size) -> Outline {
 // Makes an outline of any shape, by asking about each cell of a grid.
 pub fn Outline.of(width: Size, height: Size, is_inside: fn(Point) -> Bool) -> Outline {
   rows = List.filled_by(height, y => List.filled_by(width, x => is_inside(Point { x, y })))
-  Outline { width, height, rows }
+  var totals = List.filled(height + 1, List.filled(width + 1, 0))
+  for y, row in rows {
+    var in_row = 0
+    for x, is_in in row {
+      if is_in { in_row += 1 }
+      totals[y + 1][x + 1] = totals[y][x + 1] + in_row
+    }
+  }
+
+  Outline { width, height, rows, totals }
 }
 
 // Reads a drawing with a line for each row. '#' is inside, '.' or a space is outside, and one 'E'
@@ -65,6 +77,15 @@ pub fn Outline.with_entrance(self, at: Point) -> Outline fails OutlineError {
 
 pub fn Outline.has(self, at: Point) -> Bool {
   @rows.get(at.y) is some(row) and row.get(at.x) is some(true)
+}
+
+// Says whether a whole area is inside. It takes the same time however large the area is.
+internal fn Outline.covers(self, area: Rect) -> Bool {
+  Rect { left, top, right, bottom } = area
+  if left < 0 or top < 0 or right > @width or bottom > @height { return false }
+
+  inside = @totals[bottom][right] - @totals[bottom][left] - @totals[top][right] + @totals[top][left]
+  inside == area.width() * area.height()
 }
 
 // Returns the ways in. Unless the entrance is fixed, that's all of the edge that faces the open

@@ -30,3 +30,15 @@ test "an empty outline has no way in" {
   expect Outline.parse("").gates().is_empty()
   expect Outline.rectangle(each(0, 5), 0).gates().is_empty()
 }
+
+test "an area is covered if each of its cells is inside" {
+  outline = Outline.parse("###.\n#.##\n####")
+  (left, top) = (each(-1..5), each(-1..4))
+  for width in 1..5 {
+    for height in 1..4 {
+      area = Rect { left, top, right: left + width, bottom: top + height }
+      rows = List.filled_by(height, i => Rect { ..area, top: top + i }.edge(:north))
+      expect outline.covers(area) == rows.all(row => row.all(at => outline.has(at)))
+    }
+  }
+}

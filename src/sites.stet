@@ -20,12 +20,28 @@ internal data Footprint { width: Int, length: Int }
 
 // A search for one room's site. It settles for a later footprint only if an earlier one doesn't
 // fit.
-internal data Search { plan: read Plan, needs: read Needs, kind: Int, footprints: [Footprint] }
+internal data Search {
+  outline: read Outline,
+  plan: read Plan,
+  needs: read Needs,
+  kind: Int,
+  footprints: [Footprint],
+}
 
 internal data Site { floor: Rect, passage: Passage }
 
 // A place for the entrance, and how many cells lie between it and the outside.
 internal data Entry { opening: Opening, approach: Size }
+
+// Says whether this floor would fit wherever the other does.
+internal fn Footprint.fits_in(self, other: Footprint) -> Bool {
+  (@width <= other.width and @length <= other.length)
+    or (@length <= other.width and @width <= other.length)
+}
+
+fn Footprint.turns(self) -> List<(Int, Int)> {
+  if @width == @length { [(@width, @length)] } else { [(@width, @length), (@length, @width)] }
+}
 
 // Draws a size at random, and returns it followed by ever smaller ones to fall back on, down to the
 // kind's least.
@@ -71,7 +87,7 @@ internal fn Search.at_entrance(self, entries: [Entry], edit rng: Rng) -> (Rect, 
   for equally_near in shuffled.chunks_by(entry => entry.approach) {
     for footprint in @footprints {
       for entry in equally_near {
-        floors = floors_beyond(@plan, entry.opening, footprint)
+        floors = @floors_beyond(entry.opening, footprint)
         if @best_floor(floors, none, edit rng) is some(floor) { return (floor, entry) }
       }
     }
@@ -85,7 +101,10 @@ internal fn Search.beside(self, host: Int, edit rng: Rng) -> Site? {
   from = @plan.rooms[host].floor
   sides = Direction.all.filter(side => not exits(@plan, from, side).is_empty())
   for footprint in @footprints {
-    var floors = sides.flat_map(side => floors_facing(@plan, from, side, footprint))
+    var floors = sides.flat_map(side => {
+      footprint.turns().flat_map(((across, depth)) => @floors_facing(from, side, across, depth))
+    })
+
     floors.retain(floor => not doors_between(@plan, from, floor).is_empty())
     floor = @best_floor(floors, host, edit rng) else continue
     return Site { floor, passage: shared_door(@plan, from, floor, edit rng) }
@@ -168,21 +187,26 @@ fn doors_between(plan: Plan, from: Rect, to: Rect) -> List<Opening> {
 }
 
 // Returns the floors that an opening could lead onto, leaving out some that plainly don't fit.
-internal fn floors_beyond(plan: Plan, opening: Opening, footprint: Footprint) -> List<Rect> {
-  floors_facing(plan, Rect.of_cell(opening.behind()), opening.direction, footprint)
+internal fn Search.floors_beyond(self, opening: Opening, footprint: Footprint) -> List<Rect> {
+  var floors = List<Rect>()
+  for (across, depth) in footprint.turns() {
+    if @plan.cell(opening.at.step(opening.direction, depth)) is not :unused { continue }
+    floors.append(@floors_facing(Rect.of_cell(opening.behind()), opening.direction, across, depth))
+  }
+
+  floors
 }
 
-fn floors_facing(plan: Plan, from: Rect, side: Direction, footprint: Footprint) -> List<Rect> {
-  Footprint { width, length } = footprint
-  var floors = from.across_wall(side, width, length)
-  if width != length { floors.append(from.across_wall(side, length, width)) }
-  floors.retain(floor => has_free_corners(plan, floor))
+fn Search.floors_facing(self, from: Rect, side: Direction, across: Int, depth: Int) -> List<Rect> {
+  (width, height) = if side is :north | :south { (across, depth) } else { (depth, across) }
+  var floors = from.across_wall(side, width, height)
+  floors.retain(floor => @may_fit(floor))
   floors
 }
 
 // A quick test that rules out most floors that don't fit, however large they are.
-fn has_free_corners(plan: Plan, floor: Rect) -> Bool {
-  [floor.left, floor.right - 1].all(x => {
-    [floor.top, floor.bottom - 1].all(y => plan.has_space_for(Rect.of_cell(Point { x, y })))
+fn Search.may_fit(self, floor: Rect) -> Bool {
+  @outline.covers(floor.with_border()) and [floor.left, floor.right - 1].all(x => {
+    [floor.top, floor.bottom - 1].all(y => @plan.cell(Point { x, y }) is :unused)
   })
 }
