@@ -97,7 +97,7 @@ fn routes_from(plan: Plan, floor: Rect, max_length: Size, edit rng: Rng) -> List
 // Straight on comes first, which keeps corridors from zigzagging.
 fn Route.ways_on(self) -> List<Opening> {
   right = @heading.clockwise()
-  left = right.clockwise().clockwise()
+  left = right.opposite()
   [@heading, right, left].map(direction => Opening { at: @end.step(direction), direction })
 }
 

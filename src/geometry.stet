@@ -21,6 +21,22 @@ pub fn Point.is_next_to(self, other: Point) -> Bool {
   (@x - other.x).abs() + (@y - other.y).abs() == 1
 }
 
+// The same as is_next_to, for claims, which work out coordinates exactly.
+pub spec fn Point.adjoins(self, other: Point) -> Bool {
+  (@x == other.x and (@y == other.y + 1 or @y == other.y - 1))
+    or (@y == other.y and (@x == other.x + 1 or @x == other.x - 1))
+}
+
+// Says whether the other two points are one step away, on opposite sides.
+pub spec fn Point.is_between(self, a: Point, b: Point) -> Bool {
+  @adjoins(a) and a.x + b.x == 2 * @x and a.y + b.y == 2 * @y
+}
+
+// Diagonal neighbors count, and so does the point itself.
+pub spec fn Point.touches(self, other: Point) -> Bool {
+  -1 <= @x - other.x <= 1 and -1 <= @y - other.y <= 1
+}
+
 pub fn Direction.clockwise(self) -> Direction {
   match self {
     :north => :east
@@ -29,6 +45,8 @@ pub fn Direction.clockwise(self) -> Direction {
     :west => :north
   }
 }
+
+pub fn Direction.opposite(self) -> Direction { @clockwise().clockwise() }
 
 pub fn Rect.of_cell(at: Point) -> Rect {
   Rect { left: at.x, top: at.y, right: at.x + 1, bottom: at.y + 1 }
@@ -39,6 +57,17 @@ pub fn Rect.width(self) -> Int { @right - @left }
 pub fn Rect.height(self) -> Int { @bottom - @top }
 
 pub fn Rect.has(self, at: Point) -> Bool { @left <= at.x < @right and @top <= at.y < @bottom }
+
+// Says whether a point is in the rectangle or touches it.
+pub spec fn Rect.touches(self, at: Point) -> Bool {
+  @left - 1 <= at.x <= @right and @top - 1 <= at.y <= @bottom
+}
+
+// Says whether a point is one step from a cell of the rectangle, and not a diagonal step.
+pub spec fn Rect.borders(self, at: Point) -> Bool {
+  (@left <= at.x < @right and @top < @bottom and (at.y == @top - 1 or at.y == @bottom))
+    or (@top <= at.y < @bottom and @left < @right and (at.x == @left - 1 or at.x == @right))
+}
 
 // Adds one cell on every side, which takes a room's floor to the outside of its walls.
 pub fn Rect.with_border(self) -> Rect {

@@ -20,9 +20,16 @@ pub fn Cell.is_walkable(self) -> Bool {
   }
 }
 
+// Says whether this is open floor, in a room or in a corridor.
+pub fn Cell.is_floor(self) -> Bool { self is :floor(_) | :corridor(_) }
+
 internal type Grid { rows: List<List<Cell>> }
 
 internal fn Grid.new(outline: Outline) -> Grid {
+  claim every at: Point {
+    result.cell(at) == if outline.has(at) { Cell.unused } else { Cell.outside }
+  }
+
   rows = List.filled_by(outline.height, y => {
     List.filled_by(outline.width, x => {
       if outline.has(Point { x, y }) { Cell.unused } else { Cell.outside }
@@ -38,8 +45,18 @@ internal fn Grid.cell(self, at: Point) -> Cell {
 
 // Says whether a floor could go here: it's all unused, and a wall stands or can stand all round it.
 internal fn Grid.has_space_for(self, floor: Rect) -> Bool {
+  claim if result { @is_free(floor) }
+
   for y in floor.top - 1..floor.bottom + 1 {
+    invariant every at: Point {
+      if at.y < y { @suits(floor, at) }
+    }
+
     for x in floor.left - 1..floor.right + 1 {
+      invariant every at: Point {
+        if at.y == y and at.x < x { @suits(floor, at) }
+      }
+
       at = Point { x, y }
       cell = @cell(at)
       if not (cell is :unused or (cell is :wall and not floor.has(at))) { return false }
@@ -49,17 +66,52 @@ internal fn Grid.has_space_for(self, floor: Rect) -> Bool {
   true
 }
 
+internal spec fn Grid.is_free(self, floor: Rect) -> Bool {
+  every at: Point { @suits(floor, at) }
+}
+
+spec fn Grid.suits(self, floor: Rect, at: Point) -> Bool {
+  if floor.has(at) {
+    @cell(at) is :unused
+  } else {
+    not floor.touches(at) or @cell(at) is :unused | :wall
+  }
+}
+
 // Labels the unused cells of an area, and leaves the others as they are.
 internal fn Grid.fill(edit self, area: Rect, label: Cell) {
+  claim every at: Point {
+    @cell(at) == filled((old self).cell(at), area.has(at), label)
+  }
+
   for y in area.top..area.bottom {
+    invariant every at: Point {
+      @cell(at) == filled((old self).cell(at), area.has(at) and at.y < y, label)
+    }
+
     for x in area.left..area.right {
+      invariant every at: Point {
+        @cell(at) == filled(
+          (old self).cell(at),
+          area.has(at) and (at.y < y or (at.y == y and at.x < x)),
+          label,
+        )
+      }
+
       if @cell(Point { x, y }) is :unused { @rows[y][x] = label }
     }
   }
 }
 
-internal fn Grid.open_wall(edit self, at: Point, label: Cell) {
-  require @cell(at) is :wall
+spec fn filled(before: Cell, is_in_area: Bool, label: Cell) -> Cell {
+  if is_in_area and before is :unused { label } else { before }
+}
 
-  @rows[at.y][at.x] = label
+internal fn Grid.open_wall(edit self, gap: Point, label: Cell) {
+  require @cell(gap) is :wall
+  claim every at: Point {
+    @cell(at) == if at == gap { label } else { (old self).cell(at) }
+  }
+
+  @rows[gap.y][gap.x] = label
 }

@@ -63,6 +63,8 @@ fn Grower.begin(edit self, entries: [Entry], edit rng: Rng) -> Int? {
     footprints = sites.draw_footprints(@kinds[kind], @plan, edit rng)
     search = Search { outline: @outline, plan: @plan, needs: @needs, kind, footprints }
     (floor, entry) = search.at_entrance(entries, edit rng) else continue
+
+    // allow(slow-guard): the check is linear in the size of the room.
     @plan.begin(Room { kind: @kinds[kind].name, floor }, entry.opening, entry.approach)
     @record_room(0, kind)
     return kind
@@ -135,6 +137,8 @@ fn Grower.site_at(
 // Builds a room, and then makes the required connections that it allows, by doors where it can.
 fn Grower.build(edit self, kind: Int, host: Int, site: Site, edit rng: Rng) {
   room = @plan.rooms.size
+
+  // allow(slow-guard): the check is linear in the size of the room.
   @plan.add_room(Room { kind: @kinds[kind].name, floor: site.floor }, host, site.passage)
   @record_room(room, kind)
   @needs.add_link(host, room)

@@ -13,6 +13,7 @@ pub type Outline {
   // Where people cross the outline. If it's none, each plan picks its own place.
   pub readonly entrance: Point? = none,
 }
+  claim @rows.size == @height and every row in @rows { row.size == @width }
 
 pub type OutlineError = unknown_mark(Point) | second_entrance(Point) | entrance_not_on_edge(Point)
 

@@ -1,4 +1,8 @@
 // A floor plan, and the few steps that build one. The searches in other modules only propose steps.
+// Each step checks what it's given, and it's proved that a step which passes keeps the plan's
+// claims.
+
+part building, plan_rules
 
 import ./geometry { Direction, Point, Rect }
 import ./grid { Cell, Grid }
@@ -7,14 +11,14 @@ import ./outline { Outline }
 // The walls are in the cells around the floor, and neighboring rooms share them.
 pub data Room { kind: Text, floor: Rect }
 
-// Someone who steps through this door, facing its direction, goes from its link's first room toward
-// the second.
-pub data Door { at: Point, direction: Direction, link: Int }
+// A door and the floor on each side of it. Someone who walks along its link, from the first room to
+// the second, comes from behind and goes on ahead.
+pub data Door { at: Point, behind: Point, ahead: Point, link: Int }
 
-// An edge of the room graph, between two indexes in the plan's rooms. It's either one shared door
-// and no corridor, or a corridor with a door at each end. The corridor's cells are in walking
-// order.
-pub data Link { from: Int, to: Int, corridor: List<Point> }
+// An edge of the room graph, between two indexes in the plan's rooms. It's a corridor, whose cells
+// are in walking order, with an index in the plan's doors for each end. If the rooms share a door,
+// the corridor is empty and both ends are that door.
+pub data Link { from: Int, to: Int, first_door: Int, last_door: Int, corridor: List<Point> }
 
 pub type Plan {
   pub readonly width: Size,
@@ -28,6 +32,18 @@ pub type Plan {
   pub readonly links: List<Link> = [],
   pub readonly doors: List<Door> = [],
 }
+  claim rooms_match(@grid, @rooms) and doors_match(@grid, @doors) and corridors_match(@grid, @links)
+  claim is_walled(@grid)
+
+  // Each link can be walked from end to end.
+  claim every link in @links { is_walkway(link, @rooms, @doors) }
+
+  // Each room is linked to an earlier one, and the first has the entrance.
+  claim every room in 1..@rooms.size {
+    any link in @links { link.to == room and link.from < room }
+  }
+  claim (@entrance is none) == @rooms.is_empty()
+  claim if @entrance is some(at) { @grid.cell(at) is :entrance and @rooms[0].floor.borders(at) }
 
 // A way from one room to another: a shared door, or a corridor and the doors at its ends.
 internal data Passage { first: Opening, corridor: List<Point>, last: Opening }
@@ -53,36 +69,35 @@ internal fn Plan.allows_door(self, opening: Opening) -> Bool {
 // Builds the first room. The approach is how many cells lie between the entrance and the outside.
 internal fn Plan.begin(edit self, take room: Room, entrance: Opening, approach: Size) {
   require @rooms.is_empty() and @has_space_for(room.floor)
-  require room.floor.has(entrance.at.step(entrance.direction))
+  require room.floor.has(entrance.ahead())
 
   build_room(edit @grid, room.floor, 0)
   @rooms.push(room)
   @grid.open_wall(entrance.at, :entrance)
   @entrance = entrance.at
-  for distance in 1..approach + 1 {
-    @grid.fill(Rect.of_cell(entrance.at.step(entrance.direction, -distance)), :approach)
-  }
+
+  outward = entrance.direction.opposite()
+  @grid.fill(Rect.of_cell(entrance.at).stretched(outward, approach), :approach)
 }
 
 // Builds a room at the far end of a passage from one that's already there.
 internal fn Plan.add_room(edit self, take room: Room, from: Int, passage: Passage) {
   require 0 <= from < @rooms.size and @has_space_for(room.floor)
-  require passage.leads(@rooms[from].floor, room.floor)
 
   to = @rooms.size
   build_room(edit @grid, room.floor, to)
   @rooms.push(room)
-  build_passage(edit @grid, edit @doors, passage, @links.size)
-  @links.push(Link { from, to, corridor: passage.corridor })
+
+  // allow(slow-guard): the check is linear in the length of the corridor.
+  build_link(edit @grid, edit @doors, edit @links, @rooms, from, to, passage)
 }
 
 // Builds a passage between two rooms that are already there.
 internal fn Plan.connect(edit self, from: Int, to: Int, passage: Passage) {
   require 0 <= from < @rooms.size and 0 <= to < @rooms.size and from != to
-  require passage.leads(@rooms[from].floor, @rooms[to].floor)
 
-  build_passage(edit @grid, edit @doors, passage, @links.size)
-  @links.push(Link { from, to, corridor: passage.corridor })
+  // allow(slow-guard): the check is linear in the length of the corridor.
+  build_link(edit @grid, edit @doors, edit @links, @rooms, from, to, passage)
 }
 
 internal fn Passage.shared_door(door: Opening) -> Passage {
@@ -92,6 +107,12 @@ internal fn Passage.shared_door(door: Opening) -> Passage {
 internal fn Opening.behind(self) -> Point { @at.step(@direction, -1) }
 
 internal fn Opening.ahead(self) -> Point { @at.step(@direction) }
+
+fn Opening.door(self, link: Int) -> Door {
+  claim result.at.is_between(result.behind, result.ahead)
+
+  Door { at: @at, behind: @behind(), ahead: @ahead(), link }
+}
 
 // Says whether the corridor stays clear of a floor and its walls.
 internal fn Passage.avoids(self, floor: Rect) -> Bool {
@@ -106,24 +127,4 @@ fn Passage.leads(self, from: Rect, to: Rect) -> Bool {
   @corridor[0] == @first.ahead()
     and @corridor[@corridor.size - 1] == @last.behind()
     and every i in 1..@corridor.size { @corridor[i - 1].is_next_to(@corridor[i]) }
-}
-
-fn build_room(edit grid: Grid, floor: Rect, room: Int) {
-  grid.fill(floor, :floor(room))
-  grid.fill(floor.with_border(), :wall)
-}
-
-fn build_passage(edit grid: Grid, edit doors: List<Door>, passage: Passage, link: Int) {
-  require passage.corridor.all(at => grid.has_space_for(Rect.of_cell(at)))
-
-  for at in passage.corridor { grid.fill(Rect.of_cell(at), :corridor(link)) }
-  for at in passage.corridor { grid.fill(Rect.of_cell(at).with_border(), :wall) }
-
-  build_door(edit grid, edit doors, passage.first, link)
-  if not passage.corridor.is_empty() { build_door(edit grid, edit doors, passage.last, link) }
-}
-
-fn build_door(edit grid: Grid, edit doors: List<Door>, opening: Opening, link: Int) {
-  grid.open_wall(opening.at, :door(doors.size))
-  doors.push(Door { at: opening.at, direction: opening.direction, link })
 }

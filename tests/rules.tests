@@ -75,9 +75,12 @@ fn expect_doors_on_floor(plan: Plan) {
   expect every_cell(plan).count(at => plan.cell(at) is :door(_)) == plan.doors.size
   for index, door in plan.doors {
     expect plan.cell(door.at) == :door(index)
+    direction =
+      Direction.all.first_where(way => door.at.step(way) == door.ahead) else panic("no side")
+    expect door.behind == door.at.step(direction, -1)
     for offset in [-1, 1] {
-      expect is_floor(plan.cell(door.at.step(door.direction, offset)))
-      expect plan.cell(door.at.step(door.direction.clockwise(), offset)) == :wall
+      expect is_floor(plan.cell(door.at.step(direction, offset)))
+      expect plan.cell(door.at.step(direction.clockwise(), offset)) == :wall
     }
   }
 }
@@ -96,8 +99,9 @@ fn expect_graph_matches_cells(plan: Plan) {
     doors = plan.doors.filter(door => door.link == index)
     expect doors.size == if link.corridor.is_empty() { 1 } else { 2 }
     (first, last) = (doors[0], doors[doors.size - 1])
-    expect plan.cell(first.at.step(first.direction, -1)) == :floor(link.from)
-    expect plan.cell(last.at.step(last.direction)) == :floor(link.to)
+    expect (plan.doors[link.first_door], plan.doors[link.last_door]) == (first, last)
+    expect plan.cell(first.behind) == :floor(link.from)
+    expect plan.cell(last.ahead) == :floor(link.to)
 
     var before = first.at
     for at in link.corridor {
@@ -106,7 +110,7 @@ fn expect_graph_matches_cells(plan: Plan) {
       before = at
     }
 
-    expect link.corridor.is_empty() or before.step(last.direction) == last.at
+    expect link.corridor.is_empty() or (link.corridor[0], before) == (first.ahead, last.behind)
   }
 }
 

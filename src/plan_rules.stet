@@ -1,0 +1,77 @@
+// The terms in which a plan's claims are stated.
+
+part of plan
+
+// A cell is labeled with a room just if it's on that room's floor.
+spec fn rooms_match(grid: Grid, rooms: [Room]) -> Bool {
+  (every at: Point {
+    if grid.cell(at) is :floor(i) { 0 <= i < rooms.size and rooms[i].floor.has(at) }
+  })
+    and every i, room in rooms {
+      every at: Point {
+        if room.floor.has(at) { grid.cell(at) == :floor(i) }
+      }
+    }
+}
+
+// The cells that are labeled as doors are just those in the list, and each has floor on both sides.
+spec fn doors_match(grid: Grid, doors: [Door]) -> Bool {
+  (every at: Point {
+    if grid.cell(at) is :door(i) { 0 <= i < doors.size and doors[i].at == at }
+  })
+    and every i, door in doors {
+      grid.cell(door.at) == :door(i) and stands_on_floor(door, grid)
+    }
+}
+
+spec fn stands_on_floor(door: Door, grid: Grid) -> Bool {
+  door.at.is_between(door.behind, door.ahead)
+    and grid.cell(door.behind).is_floor()
+    and grid.cell(door.ahead).is_floor()
+}
+
+// A cell is labeled with a corridor just if it's on that corridor's route.
+spec fn corridors_match(grid: Grid, links: [Link]) -> Bool {
+  (every at: Point {
+    if grid.cell(at) is :corridor(i) { 0 <= i < links.size and links[i].corridor.has(at) }
+  })
+    and every i, link in links {
+      every at in link.corridor { grid.cell(at) == :corridor(i) }
+    }
+}
+
+// Each room and each corridor is closed in by walls and doors, even at its corners.
+spec fn is_walled(grid: Grid) -> Bool {
+  every at: Point {
+    every near: Point {
+      if grid.cell(at).is_floor() and at.touches(near) {
+        grid.cell(near) == grid.cell(at) or grid.cell(near) is :wall | :door(_) | :entrance
+      }
+    }
+  }
+}
+
+spec fn is_walkway(link: Link, rooms: [Room], doors: [Door]) -> Bool {
+  if not (0 <= link.from < rooms.size and 0 <= link.to < rooms.size) { return false }
+  if not (0 <= link.first_door < doors.size and 0 <= link.last_door < doors.size) { return false }
+
+  (first, last) = (doors[link.first_door], doors[link.last_door])
+  corridor = link.corridor
+  rooms[link.from].floor.borders(first.at)
+    and rooms[link.to].floor.borders(last.at)
+    and if corridor.is_empty() {
+      link.first_door == link.last_door
+    } else {
+      first.at.adjoins(corridor[0])
+        and corridor[corridor.size - 1].adjoins(last.at)
+        and every i in 1..corridor.size { corridor[i - 1].adjoins(corridor[i]) }
+    }
+}
+
+// No walkable cell has changed, and the outside is where it was.
+spec fn keeps(before: Grid, after: Grid) -> Bool {
+  every at: Point {
+    (if before.cell(at).is_walkable() { after.cell(at) == before.cell(at) })
+      and (before.cell(at) is :outside) == (after.cell(at) is :outside)
+  }
+}
