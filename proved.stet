@@ -1,0 +1,122 @@
+// What's true of every plan, in the terms that a user of the package has.
+
+import ./src/geometry { Point, Rect }
+import ./src/plan { Link, Plan }
+
+pub proof fn rooms_never_overlap(plan: Plan, at: Point) {
+  claim every i, a in plan.rooms {
+    every j, b in plan.rooms {
+      if a.floor.has(at) and b.floor.has(at) { i == j }
+    }
+  }
+}
+
+pub proof fn a_door_has_floor_on_both_sides(plan: Plan, at: Point) {
+  claim if plan.cell(at) is :door(index) { plan.doors[index].at == at }
+  claim every door in plan.doors {
+    door.at.is_between(door.behind, door.ahead)
+      and plan.cell(door.behind) is :floor(_) | :corridor(_)
+      and plan.cell(door.ahead) is :floor(_) | :corridor(_)
+  }
+}
+
+// It stays out of the walls too, even those of the two rooms that it joins.
+pub proof fn a_corridor_never_cuts_through_a_room(plan: Plan, on_floor: Point) {
+  claim every room in plan.rooms {
+    every link in plan.links {
+      every at in link.corridor { not (room.floor.has(on_floor) and on_floor.touches(at)) }
+    }
+  }
+}
+
+// However you explore from the entrance, if you go on until there's no walkable cell next to one
+// that you've seen, you've seen all of every room.
+pub proof fn every_room_can_be_reached(plan: Plan, seen: Set<Point>) {
+  require is_explored(plan, seen)
+  claim every room in plan.rooms { has_all(seen, room.floor) }
+
+  prove every index in 0..plan.rooms.size { has_all(seen, plan.rooms[index].floor) } by {
+    room_is_reached(plan, seen, index)
+  }
+}
+
+spec fn is_explored(plan: Plan, seen: Set<Point>) -> Bool {
+  (if plan.entrance is some(at) { seen.has(at) }) and every from: Point {
+    every to: Point {
+      if seen.has(from) and from.adjoins(to) and plan.cell(to).is_walkable() { seen.has(to) }
+    }
+  }
+}
+
+spec fn has_all(seen: Set<Point>, floor: Rect) -> Bool {
+  every at: Point {
+    if floor.has(at) { seen.has(at) }
+  }
+}
+
+// By induction, since each room is linked to an earlier one.
+proof fn room_is_reached(plan: Plan, seen: Set<Point>, room: Int) {
+  require is_explored(plan, seen), 0 <= room < plan.rooms.size
+  claim has_all(seen, plan.rooms[room].floor)
+  decreases room
+
+  if room == 0 {
+    if plan.entrance is some(at) { room_is_entered(plan, seen, 0, at) }
+  } else if plan.links.find_where(link => link.to == room and link.from < room) is some(index) {
+    link = plan.links[index]
+    room_is_reached(plan, seen, link.from)
+    link_is_walked(plan, seen, index)
+    room_is_entered(plan, seen, room, plan.doors[link.last_door].at)
+  }
+}
+
+proof fn link_is_walked(plan: Plan, seen: Set<Point>, index: Int) {
+  require is_explored(plan, seen), 0 <= index < plan.links.size
+  require has_all(seen, plan.rooms[plan.links[index].from].floor)
+  claim seen.has(plan.doors[plan.links[index].last_door].at)
+
+  link = plan.links[index]
+  door = plan.doors[link.first_door].at
+  prove seen.has(nearest(plan.rooms[link.from].floor, door))
+  prove seen.has(door)
+  prove every step in 0..link.corridor.size { seen.has(link.corridor[step]) }
+}
+
+proof fn room_is_entered(plan: Plan, seen: Set<Point>, room: Int, door: Point) {
+  require is_explored(plan, seen), 0 <= room < plan.rooms.size
+  require seen.has(door), plan.rooms[room].floor.borders(door)
+  claim has_all(seen, plan.rooms[room].floor)
+
+  floor = plan.rooms[room].floor
+  prove every at: Point {
+    if floor.has(at) { seen.has(at) }
+  } by {
+    floor_is_crossed(plan, seen, room, nearest(floor, door), at)
+  }
+}
+
+// By induction on the distance, a step at a time.
+proof fn floor_is_crossed(plan: Plan, seen: Set<Point>, room: Int, from: Point, to: Point) {
+  require is_explored(plan, seen), 0 <= room < plan.rooms.size
+  require plan.rooms[room].floor.has(from), plan.rooms[room].floor.has(to), seen.has(from)
+  claim seen.has(to)
+  decreases (from.x - to.x).abs() + (from.y - to.y).abs()
+
+  if from.x != to.x {
+    floor_is_crossed(plan, seen, room, Point { ..from, x: toward(from.x, to.x) }, to)
+  } else if from.y != to.y {
+    floor_is_crossed(plan, seen, room, Point { ..from, y: toward(from.y, to.y) }, to)
+  }
+}
+
+spec fn toward(from: Int, to: Int) -> Int {
+  if from < to { from + 1 } else { from - 1 }
+}
+
+// The floor's cell that's nearest to a point.
+spec fn nearest(floor: Rect, at: Point) -> Point {
+  Point {
+    x: max(floor.left, min(at.x, floor.right - 1)),
+    y: max(floor.top, min(at.y, floor.bottom - 1)),
+  }
+}
