@@ -9,10 +9,16 @@ import ./sites
 import ./wishes { Options, RoomKind, Span, Wishes }
 
 pub fn best(wishes: Wishes, outline: Outline, edit rng: Rng, options: Options) -> Outcome {
+  claim if succeeds {
+    result.accounts_for_rooms(wishes) and result.accounts_for_connections(wishes)
+  }
+
   wishes.check()
   entries = sites.entries_of(outline)
   var outcome = Outcome.of(growth.grow(wishes, outline, entries, options, edit rng), wishes)
   for attempt in 1..options.attempts {
+    invariant outcome.accounts_for_rooms(wishes) and outcome.accounts_for_connections(wishes)
+
     if outcome.is_complete() { break }
 
     // While rooms are being left out, the sizes fall toward their least over the second half.

@@ -1,8 +1,8 @@
 // Compares a finished plan with the wishes. It goes by the plan alone, and not by what the search
 // believed that it had done.
 
-import ./plan { Plan }
-import ./wishes { Wishes }
+import ./plan { Link, Plan, Room }
+import ./wishes { Connection, RoomKind, Wishes }
 
 pub data Outcome {
   plan: Plan,
@@ -20,16 +20,69 @@ pub data Missed { room: Int, to: Text }
 // Says whether every wish was met.
 pub fn Outcome.is_complete(self) -> Bool { @left_out.is_empty() and @missed.is_empty() }
 
+// Each room is either placed or counted as left out.
+pub spec fn Outcome.accounts_for_rooms(self, wishes: Wishes) -> Bool {
+  every kind in wishes.kinds { (@left_out.get(kind.name) else 0) == unplaced(@plan, kind) }
+}
+
+// A placed room's connection is listed as missed just if no link makes it.
+pub spec fn Outcome.accounts_for_connections(self, wishes: Wishes) -> Bool {
+  every wish: Missed {
+    @missed.has(wish)
+      == (is_wished(wish, @plan.rooms, wishes.connections)
+        and not is_made(wish, @plan, @plan.links))
+  }
+}
+
+spec fn unplaced(plan: Plan, kind: RoomKind) -> Int {
+  max(kind.count - plan.rooms.count(room => room.kind == kind.name), 0)
+}
+
+spec fn is_wished(wish: Missed, rooms: [Room], connections: [Connection]) -> Bool {
+  0 <= wish.room < rooms.size and any connection in connections {
+    connection.from == rooms[wish.room].kind and connection.to == wish.to
+  }
+}
+
+spec fn is_made(wish: Missed, plan: Plan, links: [Link]) -> Bool {
+  any link in links {
+    (link.from == wish.room and is_of_kind(plan, link.to, wish.to))
+      or (link.to == wish.room and is_of_kind(plan, link.from, wish.to))
+  }
+}
+
+spec fn is_of_kind(plan: Plan, room: Int, kind: Str) -> Bool {
+  0 <= room < plan.rooms.size and plan.rooms[room].kind == kind
+}
+
 internal fn Outcome.of(take plan: Plan, wishes: Wishes) -> Outcome {
+  proved require wishes.has_unique_names()
+  claim result.accounts_for_rooms(wishes) and result.accounts_for_connections(wishes)
+  claim identical(result.plan, old plan)
+
   left_out = rooms_left_out(plan, wishes)
   missed = missed_connections(plan, wishes)
   Outcome { plan, left_out, missed }
 }
 
 fn rooms_left_out(plan: Plan, wishes: Wishes) -> Map<Text, Int> {
+  proved require wishes.has_unique_names()
+  claim every kind in wishes.kinds { (result.get(kind.name) else 0) == unplaced(plan, kind) }
+
   var placed = Map<Text, Int>(), left_out = Map<Text, Int>()
-  for room in plan.rooms { placed.increment(room.kind) }
-  for kind in wishes.kinds {
+  for index, room in plan.rooms {
+    invariant every name: Text {
+      (placed.get(name) else 0) == plan.rooms[..index].count(done => done.kind == name)
+    }
+
+    placed.increment(room.kind)
+  }
+
+  for index, kind in wishes.kinds {
+    invariant every i, other in wishes.kinds {
+      (left_out.get(other.name) else 0) == if i < index { unplaced(plan, other) } else { 0 }
+    }
+
     shortfall = kind.count - (placed.get(kind.name) else 0)
     if shortfall > 0 { left_out[kind.name] = shortfall }
   }
@@ -38,17 +91,45 @@ fn rooms_left_out(plan: Plan, wishes: Wishes) -> Map<Text, Int> {
 }
 
 fn missed_connections(plan: Plan, wishes: Wishes) -> List<Missed> {
-  var unmet = Set<Missed>()
-  for index, room in plan.rooms {
-    for connection in wishes.connections {
-      if connection.from == room.kind { unmet.add(Missed { room: index, to: connection.to }) }
-    }
+  claim every wish: Missed {
+    result.has(wish)
+      == (is_wished(wish, plan.rooms, wishes.connections) and not is_made(wish, plan, plan.links))
   }
 
-  for link in plan.links {
+  var unmet = wished_connections(plan.rooms, wishes.connections)
+  for index, link in plan.links {
+    invariant every wish: Missed {
+      unmet.has(wish)
+        == (is_wished(wish, plan.rooms, wishes.connections)
+          and not is_made(wish, plan, plan.links[..index]))
+    }
+
     _ = unmet.swap_remove(Missed { room: link.from, to: plan.rooms[link.to].kind })
     _ = unmet.swap_remove(Missed { room: link.to, to: plan.rooms[link.from].kind })
   }
 
   unmet.keys().sorted_by(missed => missed.room)
+}
+
+fn wished_connections(rooms: [Room], connections: [Connection]) -> Set<Missed> {
+  claim every wish: Missed { result.has(wish) == is_wished(wish, rooms, connections) }
+
+  var wished = Set<Missed>()
+  for index, room in rooms {
+    invariant every wish: Missed {
+      wished.has(wish) == (wish.room < index and is_wished(wish, rooms, connections))
+    }
+
+    for done, connection in connections {
+      invariant every wish: Missed {
+        wished.has(wish)
+          == ((wish.room < index and is_wished(wish, rooms, connections))
+            or (wish.room == index and is_wished(wish, rooms, connections[..done])))
+      }
+
+      if connection.from == room.kind { wished.add(Missed { room: index, to: connection.to }) }
+    }
+  }
+
+  wished
 }

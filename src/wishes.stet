@@ -57,8 +57,14 @@ pub fn RoomKind.allows(self, floor: Rect) -> Bool {
 
 // Fails if the list makes no sense. One that merely asks for too much is fine.
 pub fn Wishes.check(self) fails WishError {
+  claim if succeeds { @has_unique_names() }
+
   var names = Set<Text>()
-  for kind in @kinds {
+  for index, kind in @kinds {
+    invariant every i in 0..index {
+      names.has(@kinds[i].name) and every j in 0..i { @kinds[i].name != @kinds[j].name }
+    }
+
     if names.has(kind.name) { fail :duplicate_kind(kind.name) }
     if not (is_size(kind.width) and is_size(kind.length)) { fail :bad_size(kind.name) }
     if kind.count < 0 { fail :bad_count(kind.name) }
@@ -68,6 +74,12 @@ pub fn Wishes.check(self) fails WishError {
   for connection in @connections {
     if not names.has(connection.from) { fail :unknown_kind(connection.from) }
     if not names.has(connection.to) { fail :unknown_kind(connection.to) }
+  }
+}
+
+pub spec fn Wishes.has_unique_names(self) -> Bool {
+  every i in 0..@kinds.size {
+    every j in 0..i { @kinds[i].name != @kinds[j].name }
   }
 }
 
