@@ -44,6 +44,7 @@ pub fn grow(
   edit rng: Rng,
   options: Options = Options {},
 ) -> Outcome fails WishError {
+  claim if succeeds { result.plan.keeps_to(within) }
   claim if succeeds {
     result.accounts_for_rooms(wish_list) and result.accounts_for_connections(wish_list)
   }

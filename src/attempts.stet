@@ -9,6 +9,7 @@ import ./sites
 import ./wishes { Options, RoomKind, Span, Wishes }
 
 pub fn best(wishes: Wishes, outline: Outline, edit rng: Rng, options: Options) -> Outcome {
+  claim if succeeds { result.plan.keeps_to(outline) }
   claim if succeeds {
     result.accounts_for_rooms(wishes) and result.accounts_for_connections(wishes)
   }
@@ -17,6 +18,7 @@ pub fn best(wishes: Wishes, outline: Outline, edit rng: Rng, options: Options) -
   entries = sites.entries_of(outline)
   var outcome = Outcome.of(growth.grow(wishes, outline, entries, options, edit rng), wishes)
   for attempt in 1..options.attempts {
+    invariant outcome.plan.keeps_to(outline)
     invariant outcome.accounts_for_rooms(wishes) and outcome.accounts_for_connections(wishes)
 
     if outcome.is_complete() { break }

@@ -22,6 +22,7 @@ type Grower {
   // will.
   too_large: List<List<Footprint>> = [],
 }
+  claim @plan.keeps_to(@outline)
 
 // How far one kind has got. A host that had no space for it is passed over for good.
 type Progress {
@@ -42,6 +43,8 @@ internal fn grow(
   options: Options,
   edit rng: Rng,
 ) -> Plan {
+  claim result.keeps_to(outline)
+
   var grower = Grower {
     kinds: wishes.kinds,
     outline,

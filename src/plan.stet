@@ -54,7 +54,14 @@ internal data Opening { at: Point, direction: Direction }
 // Any point beyond the grid is outside.
 pub fn Plan.cell(self, at: Point) -> Cell { @grid.cell(at) }
 
+// Nothing is built beyond the outline, and no cell within it is labeled as outside.
+pub spec fn Plan.keeps_to(self, outline: Outline) -> Bool {
+  every at: Point { (@cell(at) is :outside) == not outline.has(at) }
+}
+
 internal fn Plan.new(outline: Outline) -> Plan {
+  claim result.keeps_to(outline)
+
   Plan { width: outline.width, height: outline.height, grid: Grid.new(outline) }
 }
 
@@ -70,6 +77,7 @@ internal fn Plan.allows_door(self, opening: Opening) -> Bool {
 internal fn Plan.begin(edit self, take room: Room, entrance: Opening, approach: Size) {
   require @rooms.is_empty() and @has_space_for(room.floor)
   require room.floor.has(entrance.ahead())
+  claim keeps(old @grid, @grid)
 
   build_room(edit @grid, room.floor, 0)
   @rooms.push(room)
@@ -83,6 +91,7 @@ internal fn Plan.begin(edit self, take room: Room, entrance: Opening, approach: 
 // Builds a room at the far end of a passage from one that's already there.
 internal fn Plan.add_room(edit self, take room: Room, from: Int, passage: Passage) {
   require 0 <= from < @rooms.size and @has_space_for(room.floor)
+  claim keeps(old @grid, @grid)
 
   to = @rooms.size
   build_room(edit @grid, room.floor, to)
@@ -95,6 +104,7 @@ internal fn Plan.add_room(edit self, take room: Room, from: Int, passage: Passag
 // Builds a passage between two rooms that are already there.
 internal fn Plan.connect(edit self, from: Int, to: Int, passage: Passage) {
   require 0 <= from < @rooms.size and 0 <= to < @rooms.size and from != to
+  claim keeps(old @grid, @grid)
 
   // allow(slow-guard): the check is linear in the length of the corridor.
   build_link(edit @grid, edit @doors, edit @links, @rooms, from, to, passage)
