@@ -17,7 +17,7 @@ pub fn Point.step(self, direction: Direction, distance: Int = 1) -> Point {
 }
 
 // Diagonal neighbors don't count.
-pub fn Point.is_next_to(self, other: Point) -> Bool {
+internal fn Point.is_next_to(self, other: Point) -> Bool {
   (@x - other.x).abs() + (@y - other.y).abs() == 1
 }
 
@@ -75,7 +75,7 @@ pub fn Rect.with_border(self) -> Rect {
 }
 
 // Moves one side outward.
-pub fn Rect.stretched(self, side: Direction, distance: Int) -> Rect {
+internal fn Rect.stretched(self, side: Direction, distance: Int) -> Rect {
   match side {
     :north => Rect { ..self, top: @top - distance }
     :east => Rect { ..self, right: @right + distance }
@@ -85,7 +85,7 @@ pub fn Rect.stretched(self, side: Direction, distance: Int) -> Rect {
 }
 
 // Returns the rectangle's own cells along one side.
-pub fn Rect.edge(self, side: Direction) -> List<Point> {
+internal fn Rect.edge(self, side: Direction) -> List<Point> {
   match side {
     :north => List.filled_by(@width(), i => Point { x: @left + i, y: @top })
     :east => List.filled_by(@height(), i => Point { x: @right - 1, y: @top + i })
@@ -95,7 +95,7 @@ pub fn Rect.edge(self, side: Direction) -> List<Point> {
 }
 
 // Returns the side that the other rectangle's near edge is one wall away from, if there is one.
-pub fn Rect.side_facing(self, other: Rect) -> Direction? {
+internal fn Rect.side_facing(self, other: Rect) -> Direction? {
   if other.bottom + 1 == @top { return :north }
   if other.left - 1 == @right { return :east }
   if other.top - 1 == @bottom { return :south }
@@ -104,7 +104,7 @@ pub fn Rect.side_facing(self, other: Rect) -> Direction? {
 }
 
 // Returns every rectangle of this size that faces the given side across a wall one cell thick.
-pub fn Rect.across_wall(self, side: Direction, width: Int, height: Int) -> List<Rect> {
+internal fn Rect.across_wall(self, side: Direction, width: Int, height: Int) -> List<Rect> {
   (left, top) = match side {
     :north => (@left - width + 1, @top - 1 - height)
     :east => (@right + 1, @top - height + 1)

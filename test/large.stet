@@ -1,0 +1,31 @@
+// Grows plans on a grid of a million cells, where work that's quadratic in the rooms would show.
+
+import floorplan { Connection, Options, Outline, RoomKind, Span, Wishes }
+import random
+
+fn kind(name: Str, count: Int) -> RoomKind {
+  RoomKind { name, width: Span(3, 6), length: Span(4, 9), count }
+}
+
+fn expect_rooms(title: Str, wishes: Wishes, corridor_percent: floorplan.Percent, at_least: Int) {
+  var rng = random.new(1)
+  started = Clock.monotonic()
+  options = Options { corridor_percent, attempts: 1 }
+  outcome = floorplan.grow(wishes, Outline.rectangle(1000, 1000), edit rng, options)
+  placed = outcome.plan.rooms.size
+  Console.print("{title}: {placed} rooms in {Clock.monotonic() - started}")
+
+  if placed < at_least { panic("too few rooms were placed") }
+  if placed + outcome.left_out.values().sum() != wishes.kinds.sum(asked => asked.count) {
+    panic("the rooms placed and left out don't add up")
+  }
+}
+
+fn main() {
+  expect_rooms("full of rooms", Wishes { kinds: [kind("room", 1_000_000)] }, 0, 18_000)
+  expect_rooms("full of corridors", Wishes { kinds: [kind("room", 1_000_000)] }, 100, 14_000)
+
+  kinds = List.filled_by(3000, index => kind("{index}", 1))
+  connections = List.filled_by(2999, index => Connection { from: "{index + 1}", to: "{index}" })
+  expect_rooms("a chain of kinds", Wishes { kinds, connections }, 0, 3000)
+}
