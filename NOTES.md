@@ -13,3 +13,16 @@
 5. Every room that I asked for is either placed or listed as left out, and every connection of a placed room is either made or listed as missed.
 6. Nothing is built outside my outline, and every room has a size that I allowed.
 7. The same wishes and the same random numbers give the same plan.
+
+## Other rules that a user would notice
+- Walls are one cell thick, and neighbors share them. Doors and corridors are one cell wide.
+- A corridor joins exactly two rooms, and never branches. For a hallway that many rooms open onto, ask for a long, thin kind of room.
+- Two rooms have at most one link, and a plan only has a loop where a required connection makes one.
+- A room is never its own neighbor, so a connection from a kind to itself needs a second room. A connection that's listed twice counts once.
+- The connections of a room that was left out aren't listed as missed.
+- A room with no required connection, or whose partners have no space beside them, is attached to the earliest room that has space, whatever its kind.
+- A kind waits for one that it shares a connection with, so it may be placed after a kind that's later in the list.
+- If the first kind doesn't fit at the entrance, the entrance leads into the next kind that does.
+- If the first room can't touch the outline's edge at the entrance, it's set back behind a straight approach, where nothing is built. Unless the entrance is fixed, that's at most two cells long.
+- An entrance that isn't fixed never opens onto a closed courtyard. If the outline is in several pieces, only the one with the entrance is built on.
+- Of several attempts, the best is the one that leaves out the fewest rooms of the first kind, then of the second and so on, and then misses the fewest connections.

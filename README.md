@@ -1,2 +1,88 @@
 # floorplan
-Grows grid floor plans from a wish list of rooms and connections.
+Grows grid floor plans for games, robot navigation tests and evacuation demos. You list kinds of rooms with their sizes, the connections that you require and an outline, and supply random numbers. The plan grows outward from its entrance, one room at a time, by shared doors or short corridors. You get back labeled cells, doors and the room graph, with any wishes that didn't fit.
+
+Add it to your program with `stet add PATH/TO/THIS/FOLDER you/floorplan`, and then:
+
+```stet
+import random
+import you/floorplan { Connection, Outline, RoomKind, Span, Wishes }
+
+fn main() {
+  wishes = Wishes {
+    kinds: [
+      RoomKind { name: "hall", width: Span(2, 3), length: Span(6, 9) },
+      RoomKind { name: "lounge", width: Span(4, 6), length: Span(6, 8) },
+      RoomKind { name: "bed", width: Span(3, 4), length: Span(4, 6), count: 3 },
+    ],
+    connections: [Connection { from: "lounge", to: "hall" }, Connection { from: "bed", to: "hall" }],
+  }
+
+  var rng = random.new(7)
+  outcome = floorplan.grow(wishes, Outline.rectangle(24, 12), edit rng)
+  Console.print(floorplan.draw(outcome.plan))
+  for kind, count in outcome.left_out { Console.print("No space for {count} of kind {kind}") }
+  for missed in outcome.missed { Console.print("Room {missed.room} has no link to a {missed.to}") }
+}
+```
+```text
+##################......
+#    #    #      #......
+#    #    #      #......
+#bed #bed #      #......
+#    #    #lounge#......
+#    #    #      #......
+#    #    #      #######
+###+###+###      #     #
+..#       +      # bed #
+..# hall  ########     #
+..#       +::::::+     #
+..#E####################
+```
+`#` is a wall, `+` a door, `:` a corridor, `E` the entrance, `=` its approach and `.` unused ground. Call `grow` again with the same generator for another plan. demo/main.stet draws a house, an office and a dungeon: build it with `stet build demo/main.stet -o tmp/demo`, and run `tmp/demo 7`, with any seed.
+
+## What you give it
+- **Kinds.** A `Span` includes both its ends. Sizes are of the floor, without its walls, and a room may be turned either way. The entrance leads into the first kind, and earlier kinds get their space first.
+- **Connections.** `Connection { from: "bed", to: "hall" }` asks that each bed has its own door or corridor to some hall.
+- **An outline,** which holds the walls too. Make it with `Outline.rectangle(width, height)`, `Outline.of(width, height, at => …)` or `Outline.parse(drawing)`, where `#` is inside, and `.` or a space is outside. To fix where people come in, put an `E` on the drawing's edge, or call `.with_entrance(point)`.
+- **Options,** as a last argument if you want them:
+
+| Field of `Options` | Default | What it sets |
+|-|-|-|
+| `max_corridor_length` | 12 | The most cells in a corridor. With 0, rooms only share doors. |
+| `corridor_percent` | 0 | How often a corridor is tried before a shared door. With 0, there's only a corridor where no shared door will do. |
+| `attempts` | 20 | How many plans may be grown in search of one that meets every wish. If rooms are left out, the later attempts use smaller sizes, so to fill an outline with rooms of all sizes, use 1. |
+
+`grow` fails with a `WishError` only if the list makes no sense, as when a connection names an unknown kind. Asking for too much is fine.
+
+## What you get back
+| In the `Outcome` | What it holds |
+|-|-|
+| `plan.cell(point)` | `:floor(room)`, `:corridor(link)`, `:door(door)`, `:wall`, `:entrance`, `:approach`, `:unused` or `:outside`. The numbers are indexes in the lists below. `is_walkable()` gives an occupancy grid of `plan.width` by `plan.height`. |
+| `plan.rooms` | Each room's `kind` and `floor`, a `Rect` that doesn't include its `right` and `bottom`. |
+| `plan.links` | The edges of the room graph: `from`, `to`, `first_door`, `last_door` and the cells of the `corridor`, which is empty for a shared door. |
+| `plan.doors` | Where each door is `at`, the cells `behind` and `ahead` of it, and its `link`. |
+| `plan.entrance` | The gap in the wall of room 0, or none if no room was placed. |
+| `left_out` | How many rooms of each kind didn't fit. |
+| `missed` | The required connections that placed rooms lack. |
+| `is_complete()` | Whether those two are both empty. |
+
+The search is greedy, so a wish that's left out may still have been possible. More attempts help.
+
+A house takes about 0.3 ms, and one attempt fills a grid of 1,000 by 1,000 with 19,000 rooms in about 0.3 s. Rooms that are hundreds of cells across take up to about 0.3 s each. A list that can't be met uses every attempt.
+
+## What's proved, and what's tested
+These are proved of every plan that `grow` returns (see proved.stet, and the claims on `Plan` and `grow`):
+- Rooms never overlap, and the cells agree with the lists of rooms, doors and corridors.
+- Every cell of every room can be reached from the entrance, without diagonal steps.
+- A door has open floor on two opposite sides.
+- A corridor never cuts through a room or its walls. Each room and corridor is closed in by walls, doors and the entrance.
+- Nothing is built outside the outline.
+- `left_out` has, for each kind, exactly how many fewer rooms were placed than requested. `missed` has exactly the connections of placed rooms that no link makes.
+
+The search itself isn't proved. Each room and passage that it proposes is checked on every call before it's built, and the proofs start from those checks. So a bug in the search would be a panic, and not a plan that breaks these rules.
+
+These are only tested, mostly on plans grown from random wishes and outlines:
+- The search doesn't panic, and meets every wish of an everyday house or office. It leaves out no room, and misses no connection, that one more shared door would allow.
+- Rooms and corridors keep to their sizes, and no kind gets more rooms than were requested.
+- The entrance leads outside, and a door has a wall on each hand.
+- Outlines are read correctly, plans are drawn correctly, and the same random numbers give the same plan.
