@@ -66,6 +66,8 @@ proof fn room_is_reached(plan: Plan, seen: Set<Point>, room: Int) {
     link = plan.links[index]
     room_is_reached(plan, seen, link.from)
     link_is_walked(plan, seen, index)
+
+    // The prover can find this last step, but it completes the argument for a reader.
     room_is_entered(plan, seen, room, plan.doors[link.last_door].at)
   }
 }
@@ -78,7 +80,6 @@ proof fn link_is_walked(plan: Plan, seen: Set<Point>, index: Int) {
   link = plan.links[index]
   door = plan.doors[link.first_door].at
   prove seen.has(nearest(plan.rooms[link.from].floor, door))
-  prove seen.has(door)
   prove every step in 0..link.corridor.size { seen.has(link.corridor[step]) }
 }
 

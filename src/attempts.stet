@@ -18,9 +18,6 @@ pub fn best(wishes: Wishes, outline: Outline, edit rng: Rng, options: Options) -
   entries = sites.entries_of(outline)
   var outcome = Outcome.of(growth.grow(wishes, outline, entries, options, edit rng), wishes)
   for attempt in 1..options.attempts {
-    invariant outcome.plan.keeps_to(outline)
-    invariant outcome.accounts_for_rooms(wishes) and outcome.accounts_for_connections(wishes)
-
     if outcome.is_complete() { break }
 
     // While rooms are being left out, the sizes fall toward their least over the second half.

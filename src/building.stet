@@ -54,9 +54,7 @@ fn build_corridor(edit grid: Grid, corridor: [Point], link: Int) {
     grid.cell(at) == with_corridor(old grid, corridor, corridor, link, at)
   }
 
-  for index, cell in corridor {
-    invariant every done in corridor[..index] { is_free_for_corridor(grid, done) }
-
+  for cell in corridor {
     if not grid.has_space_for(Rect.of_cell(cell)) { panic("a corridor is routed over free ground") }
   }
 

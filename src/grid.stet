@@ -85,10 +85,6 @@ internal fn Grid.fill(edit self, area: Rect, label: Cell) {
   }
 
   for y in area.top..area.bottom {
-    invariant every at: Point {
-      @cell(at) == filled((old self).cell(at), area.has(at) and at.y < y, label)
-    }
-
     for x in area.left..area.right {
       invariant every at: Point {
         @cell(at) == filled(

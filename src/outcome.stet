@@ -116,10 +116,6 @@ fn wished_connections(rooms: [Room], connections: [Connection]) -> Set<Missed> {
 
   var wished = Set<Missed>()
   for index, room in rooms {
-    invariant every wish: Missed {
-      wished.has(wish) == (wish.room < index and is_wished(wish, rooms, connections))
-    }
-
     for done, connection in connections {
       invariant every wish: Missed {
         wished.has(wish)

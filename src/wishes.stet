@@ -60,11 +60,7 @@ pub fn Wishes.check(self) fails WishError {
   claim if succeeds { @has_unique_names() }
 
   var names = Set<Text>()
-  for index, kind in @kinds {
-    invariant every i in 0..index {
-      names.has(@kinds[i].name) and every j in 0..i { @kinds[i].name != @kinds[j].name }
-    }
-
+  for kind in @kinds {
     if names.has(kind.name) { fail :duplicate_kind(kind.name) }
     if not (is_size(kind.width) and is_size(kind.length)) { fail :bad_size(kind.name) }
     if kind.count < 0 { fail :bad_count(kind.name) }
