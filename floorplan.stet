@@ -43,7 +43,8 @@ pub fn grow(
   within: Outline,
   edit rng: Rng,
   options: Options = Options {},
-) -> Outcome fails WishError {
+) -> Outcome fails WishError uses nothing {
+  claim succeeds == wish_list.makes_sense()
   claim if succeeds { result.plan.keeps_to(within) }
   claim if succeeds {
     result.accounts_for_rooms(wish_list) and result.accounts_for_connections(wish_list)

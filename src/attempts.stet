@@ -9,6 +9,7 @@ import ./sites
 import ./wishes { Options, RoomKind, Span, Wishes }
 
 pub fn best(wishes: Wishes, outline: Outline, edit rng: Rng, options: Options) -> Outcome {
+  claim succeeds == wishes.makes_sense()
   claim if succeeds { result.plan.keeps_to(outline) }
   claim if succeeds {
     result.accounts_for_rooms(wishes) and result.accounts_for_connections(wishes)

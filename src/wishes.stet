@@ -57,10 +57,14 @@ pub fn RoomKind.allows(self, floor: Rect) -> Bool {
 
 // Fails if the list makes no sense. One that merely asks for too much is fine.
 pub fn Wishes.check(self) fails WishError {
-  claim if succeeds { @has_unique_names() }
+  claim succeeds == @makes_sense()
 
   var names = Set<Text>()
-  for kind in @kinds {
+  for index, kind in @kinds {
+    invariant every name: Text {
+      names.has(name) == any i in 0..index { @kinds[i].name == name }
+    }
+
     if names.has(kind.name) { fail :duplicate_kind(kind.name) }
     if not (is_size(kind.width) and is_size(kind.length)) { fail :bad_size(kind.name) }
     if kind.count < 0 { fail :bad_count(kind.name) }
@@ -71,6 +75,21 @@ pub fn Wishes.check(self) fails WishError {
     if not names.has(connection.from) { fail :unknown_kind(connection.from) }
     if not names.has(connection.to) { fail :unknown_kind(connection.to) }
   }
+}
+
+// Each name stands for one kind, and each size and count is possible.
+pub spec fn Wishes.makes_sense(self) -> Bool {
+  @has_unique_names()
+    and (every kind in @kinds { kind.makes_sense() })
+    and every connection in @connections { @lists(connection.from) and @lists(connection.to) }
+}
+
+pub spec fn RoomKind.makes_sense(self) -> Bool {
+  1 <= @width.min <= @width.max and 1 <= @length.min <= @length.max and @count >= 0
+}
+
+pub spec fn Wishes.lists(self, name: Str) -> Bool {
+  any kind in @kinds { kind.name == name }
 }
 
 pub spec fn Wishes.has_unique_names(self) -> Bool {

@@ -21,3 +21,11 @@ test "sizes and counts have to be possible" {
   expect Wishes { kinds: [RoomKind { ..hall(), length: span }] }.check() fails :bad_size("hall")
   expect Wishes { kinds: [RoomKind { ..hall(), count: -1 }] }.check() fails :bad_count("hall")
 }
+
+test "a refusal says which kind is at fault, and how" {
+  expect "{WishError.duplicate_kind("den")}" == "there are two kinds of room named 'den'"
+  expect "{WishError.unknown_kind("den")}" == "a connection names 'den', which isn't a kind of room"
+  expect "{WishError.bad_count("den")}" == "the count of 'den' is negative"
+  expect "{WishError.bad_size("den")}"
+    == "the sizes of 'den' need a min of at least 1, and a max that's no less"
+}
