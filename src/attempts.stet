@@ -42,6 +42,10 @@ fn shortfall(outcome: Outcome, wishes: Wishes) -> (List<Int>, Int) {
 
 // Keeps just the lowest part of each range of sizes.
 fn shrunk(wishes: Wishes, part: Int, whole: Int) -> Wishes {
+  proved require wishes.makes_sense()
+  claim result.makes_sense() and result.kinds.size == wishes.kinds.size
+  claim every i, kind in wishes.kinds { is_narrowed(kind, result.kinds[i]) }
+
   kinds = wishes.kinds.map(kind => RoomKind {
     ..kind,
     width: lowest_part(kind.width, part, whole),
@@ -49,6 +53,14 @@ fn shrunk(wishes: Wishes, part: Int, whole: Int) -> Wishes {
   })
 
   Wishes { ..wishes, kinds }
+}
+
+// Only the greatest sizes have changed, and they're no greater.
+spec fn is_narrowed(before: RoomKind, after: RoomKind) -> Bool {
+  after.name == before.name
+    and after.count == before.count
+    and before.width.min == after.width.min <= after.width.max <= before.width.max
+    and before.length.min == after.length.min <= after.length.max <= before.length.max
 }
 
 fn lowest_part(span: Span, part: Int, whole: Int) -> Span {

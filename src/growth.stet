@@ -6,12 +6,12 @@ import ./needs { Needs }
 import ./outline { Outline }
 import ./plan { Passage, Plan, Room }
 import ./sites { Entry, Footprint, Search, Site }
-import ./wishes { Options, RoomKind, Wishes }
+import ./wishes { Options, Wishes }
 
 // A plan that's being grown. A kind is an index in the wishes, and a host is the room that a new
 // one is attached to.
 type Grower {
-  kinds: [RoomKind],
+  wishes: read Wishes,
   outline: read Outline,
   options: Options,
   plan: Plan,
@@ -22,7 +22,10 @@ type Grower {
   // will.
   too_large: List<List<Footprint>> = [],
 }
-  claim @plan.keeps_to(@outline)
+  claim @wishes.makes_sense()
+  claim @plan.keeps_to(@outline) and @plan.has_only_rooms_of(@wishes)
+  claim @progress.size == @wishes.kinds.size
+    and every i, kind in @wishes.kinds { @progress[i].placed == @plan.count_of(kind.name) }
 
 // How far one kind has got. A host that had no space for it is passed over for good.
 type Progress {
@@ -43,10 +46,11 @@ internal fn grow(
   options: Options,
   edit rng: Rng,
 ) -> Plan {
-  claim result.keeps_to(outline)
+  proved require wishes.makes_sense()
+  claim result.keeps_to(outline) and result.has_only_rooms_of(wishes)
 
   var grower = Grower {
-    kinds: wishes.kinds,
+    wishes,
     outline,
     options,
     plan: Plan.new(outline),
@@ -61,14 +65,15 @@ internal fn grow(
 
 // Builds a room of the first kind that fits at an entrance, and returns that kind.
 fn Grower.begin(edit self, entries: [Entry], edit rng: Rng) -> Int? {
-  for kind in 0..@kinds.size {
+  for kind in 0..@wishes.kinds.size {
     if @is_done(kind) { continue }
-    footprints = sites.draw_footprints(@kinds[kind], @plan, edit rng)
+    footprints = sites.draw_footprints(@wishes.kinds[kind], @plan, edit rng)
     search = Search { outline: @outline, plan: @plan, needs: @needs, kind, footprints }
     (floor, entry) = search.at_entrance(entries, edit rng) else continue
 
     // allow(slow-guard): the check is linear in the size of the room.
-    @plan.begin(Room { kind: @kinds[kind].name, floor }, entry.opening, entry.approach)
+    @plan.begin(Room { kind: @wishes.kinds[kind].name, floor }, entry.opening, entry.approach)
+    @progress[kind].placed += 1
     @record_room(0, kind)
     return kind
   }
@@ -92,11 +97,11 @@ fn Grower.spread(edit self, first: Int, edit rng: Rng) {
   }
 }
 
-fn Grower.is_done(self, kind: Int) -> Bool { @progress[kind].placed == @kinds[kind].count }
+fn Grower.is_done(self, kind: Int) -> Bool { @progress[kind].placed == @wishes.kinds[kind].count }
 
 // Returns a host and a site for one more room, or none if there's no space for it.
 fn Grower.find_site(edit self, kind: Int, edit rng: Rng) -> (Int, Site)? {
-  footprints = sites.draw_footprints(@kinds[kind], @plan, edit rng)
+  footprints = sites.draw_footprints(@wishes.kinds[kind], @plan, edit rng)
   while @progress[kind].partners.pop_front() is some(host) {
     if @needs.met_by(kind, [host]) == 0 { continue }
     site = @site_at(host, kind, footprints, edit rng) else continue
@@ -132,17 +137,20 @@ fn Grower.site_at(
     search.beside(host, edit rng) else corridors.to_new_room(search, host, longest, edit rng)
   }
 
-  if found is some(site) { return search.tidy(site, @kinds[kind]) }
+  if found is some(site) { return search.tidy(site, @wishes.kinds[kind]) }
   @too_large[host].push(least)
   none
 }
 
 // Builds a room, and then makes the required connections that it allows, by doors where it can.
 fn Grower.build(edit self, kind: Int, host: Int, site: Site, edit rng: Rng) {
+  proved require not @is_done(kind)
+
   room = @plan.rooms.size
 
   // allow(slow-guard): the check is linear in the size of the room.
-  @plan.add_room(Room { kind: @kinds[kind].name, floor: site.floor }, host, site.passage)
+  @plan.add_room(Room { kind: @wishes.kinds[kind].name, floor: site.floor }, host, site.passage)
+  @progress[kind].placed += 1
   @record_room(room, kind)
   @needs.add_link(host, room)
 
@@ -160,7 +168,6 @@ fn Grower.build(edit self, kind: Int, host: Int, site: Site, edit rng: Rng) {
 fn Grower.record_room(edit self, room: Int, kind: Int) {
   @needs.add_room(kind)
   @too_large.push([])
-  @progress[kind].placed += 1
   for partner in @needs.partners_of(kind) { @progress[partner].partners.push_back(room) }
 }
 

@@ -20,9 +20,13 @@ pub data Missed { room: Int, to: Text }
 // Says whether every wish was met.
 pub fn Outcome.is_complete(self) -> Bool { @left_out.is_empty() and @missed.is_empty() }
 
-// Each room is either placed or counted as left out.
+// Each room that was requested is either placed or counted as left out, and no other is.
 pub spec fn Outcome.accounts_for_rooms(self, wishes: Wishes) -> Bool {
-  every kind in wishes.kinds { (@left_out.get(kind.name) else 0) == unplaced(@plan, kind) }
+  (every kind in wishes.kinds {
+    @plan.count_of(kind.name) + (@left_out.get(kind.name) else 0) == kind.count
+  })
+    and (every room in @plan.rooms { wishes.lists(room.kind) })
+    and every name, count in @left_out { wishes.lists(name) and count > 0 }
 }
 
 // A placed room's connection is listed as missed just if no link makes it.
@@ -34,9 +38,7 @@ pub spec fn Outcome.accounts_for_connections(self, wishes: Wishes) -> Bool {
   }
 }
 
-spec fn unplaced(plan: Plan, kind: RoomKind) -> Int {
-  max(kind.count - plan.rooms.count(room => room.kind == kind.name), 0)
-}
+spec fn unplaced(plan: Plan, kind: RoomKind) -> Int { kind.count - plan.count_of(kind.name) }
 
 spec fn is_wished(wish: Missed, rooms: [Room], connections: [Connection]) -> Bool {
   0 <= wish.room < rooms.size and any connection in connections {
@@ -56,7 +58,7 @@ spec fn is_of_kind(plan: Plan, room: Int, kind: Str) -> Bool {
 }
 
 internal fn Outcome.of(take plan: Plan, wishes: Wishes) -> Outcome {
-  proved require wishes.has_unique_names()
+  proved require wishes.has_unique_names() and plan.has_only_rooms_of(wishes)
   claim result.accounts_for_rooms(wishes) and result.accounts_for_connections(wishes)
   claim identical(result.plan, old plan)
 
@@ -66,8 +68,9 @@ internal fn Outcome.of(take plan: Plan, wishes: Wishes) -> Outcome {
 }
 
 fn rooms_left_out(plan: Plan, wishes: Wishes) -> Map<Text, Int> {
-  proved require wishes.has_unique_names()
+  proved require wishes.has_unique_names() and plan.has_only_rooms_of(wishes)
   claim every kind in wishes.kinds { (result.get(kind.name) else 0) == unplaced(plan, kind) }
+  claim every name, count in result { wishes.lists(name) and count > 0 }
 
   var placed = Map<Text, Int>(), left_out = Map<Text, Int>()
   for index, room in plan.rooms {

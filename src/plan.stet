@@ -7,6 +7,7 @@ part building, plan_rules
 import ./geometry { Direction, Point, Rect }
 import ./grid { Cell, Grid }
 import ./outline { Outline }
+import ./wishes { Wishes }
 
 // The walls are in the cells around the floor, and neighboring rooms share them.
 pub data Room { kind: Text, floor: Rect }
@@ -59,8 +60,16 @@ pub spec fn Plan.keeps_to(self, outline: Outline) -> Bool {
   every at: Point { (@cell(at) is :outside) == not outline.has(at) }
 }
 
+// Each room is of a listed kind, and no kind has more rooms than were requested.
+pub spec fn Plan.has_only_rooms_of(self, wishes: Wishes) -> Bool {
+  (every room in @rooms { wishes.lists(room.kind) })
+    and every kind in wishes.kinds { @count_of(kind.name) <= kind.count }
+}
+
+pub spec fn Plan.count_of(self, kind: Str) -> Int { @rooms.count(room => room.kind == kind) }
+
 internal fn Plan.new(outline: Outline) -> Plan {
-  claim result.keeps_to(outline)
+  claim result.keeps_to(outline) and result.rooms.is_empty()
 
   Plan { width: outline.width, height: outline.height, grid: Grid.new(outline) }
 }
@@ -78,6 +87,7 @@ internal fn Plan.begin(edit self, take room: Room, entrance: Opening, approach: 
   require @rooms.is_empty() and @has_space_for(room.floor)
   require room.floor.has(entrance.ahead())
   claim keeps(old @grid, @grid)
+  claim @rooms == [old room]
 
   build_room(edit @grid, room.floor, 0)
   @rooms.push(room)
@@ -92,6 +102,7 @@ internal fn Plan.begin(edit self, take room: Room, entrance: Opening, approach: 
 internal fn Plan.add_room(edit self, take room: Room, from: Int, passage: Passage) {
   require 0 <= from < @rooms.size and @has_space_for(room.floor)
   claim keeps(old @grid, @grid)
+  claim @rooms == old @rooms + [old room]
 
   to = @rooms.size
   build_room(edit @grid, room.floor, to)
