@@ -45,7 +45,14 @@ pub fn grow(
   options: Options = Options {},
 ) -> Outcome fails WishError uses nothing {
   claim succeeds == wish_list.makes_sense()
-  claim if succeeds { result.plan.keeps_to(within) }
+  claim if succeeds {
+    result.plan.keeps_to(within) and result.plan.has_only_rooms_of(wish_list)
+  }
+
+  claim if succeeds {
+    result.plan.has_no_corridor_over(options.max_corridor_length)
+  }
+
   claim if succeeds {
     result.accounts_for_rooms(wish_list) and result.accounts_for_connections(wish_list)
   }

@@ -10,7 +10,14 @@ import ./wishes { Options, RoomKind, Span, Wishes }
 
 pub fn best(wishes: Wishes, outline: Outline, edit rng: Rng, options: Options) -> Outcome {
   claim succeeds == wishes.makes_sense()
-  claim if succeeds { result.plan.keeps_to(outline) }
+  claim if succeeds {
+    result.plan.keeps_to(outline) and result.plan.has_only_rooms_of(wishes)
+  }
+
+  claim if succeeds {
+    result.plan.has_no_corridor_over(options.max_corridor_length)
+  }
+
   claim if succeeds {
     result.accounts_for_rooms(wishes) and result.accounts_for_connections(wishes)
   }

@@ -31,10 +31,8 @@ fn build_link(
   // It adds one link, and leaves what was there alone.
   claim keeps(old grid, grid)
   claim doors.size >= old doors.size and doors[..old doors.size] == old doors
-  claim links.size == old links.size + 1 and links[..old links.size] == old links
-  claim links[old links.size].from == from
-    and links[old links.size].to == to
-    and is_walkway(links[old links.size], rooms, doors)
+  claim adds_link(old links, links, from, to, passage)
+  claim is_walkway(links[old links.size], rooms, doors)
 
   link = links.size
   (first, last) = (passage.first.door(link), passage.last.door(link))

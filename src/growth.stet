@@ -2,11 +2,12 @@
 
 import random { Rng }
 import ./corridors
+import ./geometry { Rect }
 import ./needs { Needs }
 import ./outline { Outline }
 import ./plan { Passage, Plan, Room }
 import ./sites { Entry, Footprint, Search, Site }
-import ./wishes { Options, Wishes }
+import ./wishes { Options, RoomKind, Wishes }
 
 // A plan that's being grown. A kind is an index in the wishes, and a host is the room that a new
 // one is attached to.
@@ -24,6 +25,7 @@ type Grower {
 }
   claim @wishes.makes_sense()
   claim @plan.keeps_to(@outline) and @plan.has_only_rooms_of(@wishes)
+  claim @plan.has_no_corridor_over(@options.max_corridor_length)
   claim @progress.size == @wishes.kinds.size
     and every i, kind in @wishes.kinds { @progress[i].placed == @plan.count_of(kind.name) }
 
@@ -48,6 +50,7 @@ internal fn grow(
 ) -> Plan {
   proved require wishes.makes_sense()
   claim result.keeps_to(outline) and result.has_only_rooms_of(wishes)
+  claim result.has_no_corridor_over(options.max_corridor_length)
 
   var grower = Grower {
     wishes,
@@ -72,7 +75,7 @@ fn Grower.begin(edit self, entries: [Entry], edit rng: Rng) -> Int? {
     (floor, entry) = search.at_entrance(entries, edit rng) else continue
 
     // allow(slow-guard): the check is linear in the size of the room.
-    @plan.begin(Room { kind: @wishes.kinds[kind].name, floor }, entry.opening, entry.approach)
+    @plan.begin(room_of(@wishes.kinds[kind], floor), entry.opening, entry.approach)
     @progress[kind].placed += 1
     @record_room(0, kind)
     return kind
@@ -144,12 +147,13 @@ fn Grower.site_at(
 
 // Builds a room, and then makes the required connections that it allows, by doors where it can.
 fn Grower.build(edit self, kind: Int, host: Int, site: Site, edit rng: Rng) {
+  require site.passage.corridor.size <= @options.max_corridor_length
   proved require not @is_done(kind)
 
   room = @plan.rooms.size
 
   // allow(slow-guard): the check is linear in the size of the room.
-  @plan.add_room(Room { kind: @wishes.kinds[kind].name, floor: site.floor }, host, site.passage)
+  @plan.add_room(room_of(@wishes.kinds[kind], site.floor), host, site.passage)
   @progress[kind].placed += 1
   @record_room(room, kind)
   @needs.add_link(host, room)
@@ -172,6 +176,15 @@ fn Grower.record_room(edit self, room: Int, kind: Int) {
 }
 
 fn Grower.connect(edit self, from: Int, to: Int, passage: Passage) {
+  require passage.corridor.size <= @options.max_corridor_length
+
   @plan.connect(from, to, passage)
   @needs.add_link(from, to)
+}
+
+// The search only proposes a floor, so its size is checked here.
+fn room_of(kind: RoomKind, floor: Rect) -> Room {
+  require kind.allows(floor)
+
+  Room { kind: kind.name, floor }
 }

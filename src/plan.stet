@@ -60,16 +60,22 @@ pub spec fn Plan.keeps_to(self, outline: Outline) -> Bool {
   every at: Point { (@cell(at) is :outside) == not outline.has(at) }
 }
 
-// Each room is of a listed kind, and no kind has more rooms than were requested.
+// Each room is of a listed kind and has a size that it allows, and no kind has more rooms than were
+// requested.
 pub spec fn Plan.has_only_rooms_of(self, wishes: Wishes) -> Bool {
-  (every room in @rooms { wishes.lists(room.kind) })
-    and every kind in wishes.kinds { @count_of(kind.name) <= kind.count }
+  (every room in @rooms {
+    any kind in wishes.kinds { kind.name == room.kind and kind.has_size_of(room.floor) }
+  }) and every kind in wishes.kinds { @count_of(kind.name) <= kind.count }
 }
 
 pub spec fn Plan.count_of(self, kind: Str) -> Int { @rooms.count(room => room.kind == kind) }
 
+pub spec fn Plan.has_no_corridor_over(self, length: Int) -> Bool {
+  every link in @links { link.corridor.size <= length }
+}
+
 internal fn Plan.new(outline: Outline) -> Plan {
-  claim result.keeps_to(outline) and result.rooms.is_empty()
+  claim result.keeps_to(outline) and result.rooms.is_empty() and result.links.is_empty()
 
   Plan { width: outline.width, height: outline.height, grid: Grid.new(outline) }
 }
@@ -103,6 +109,7 @@ internal fn Plan.add_room(edit self, take room: Room, from: Int, passage: Passag
   require 0 <= from < @rooms.size and @has_space_for(room.floor)
   claim keeps(old @grid, @grid)
   claim @rooms == old @rooms + [old room]
+  claim adds_link(old @links, @links, from, old @rooms.size, passage)
 
   to = @rooms.size
   build_room(edit @grid, room.floor, to)
@@ -116,6 +123,7 @@ internal fn Plan.add_room(edit self, take room: Room, from: Int, passage: Passag
 internal fn Plan.connect(edit self, from: Int, to: Int, passage: Passage) {
   require 0 <= from < @rooms.size and 0 <= to < @rooms.size and from != to
   claim keeps(old @grid, @grid)
+  claim adds_link(old @links, @links, from, to, passage)
 
   // allow(slow-guard): the check is linear in the length of the corridor.
   build_link(edit @grid, edit @doors, edit @links, @rooms, from, to, passage)

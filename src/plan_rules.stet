@@ -75,3 +75,11 @@ spec fn keeps(before: Grid, after: Grid) -> Bool {
       and (before.cell(at) is :outside) == (after.cell(at) is :outside)
   }
 }
+
+spec fn adds_link(before: [Link], after: [Link], from: Int, to: Int, passage: Passage) -> Bool {
+  after.size == before.size + 1
+    and after[..before.size] == before
+    and after[before.size].from == from
+    and after[before.size].to == to
+    and after[before.size].corridor == passage.corridor
+}

@@ -51,8 +51,17 @@ pub fn Span.has(self, cells: Int) -> Bool { @min <= cells <= @max }
 
 // Says whether a floor has a size that this kind allows, turned either way.
 pub fn RoomKind.allows(self, floor: Rect) -> Bool {
+  claim result == @has_size_of(floor)
+
   (across, down) = (floor.width(), floor.height())
   (@width.has(across) and @length.has(down)) or (@width.has(down) and @length.has(across))
+}
+
+// The same as allows, for claims. It's written out again so that a slip in one can't change both.
+pub spec fn RoomKind.has_size_of(self, floor: Rect) -> Bool {
+  (across, down) = (floor.right - floor.left, floor.bottom - floor.top)
+  (@width.min <= across <= @width.max and @length.min <= down <= @length.max)
+    or (@width.min <= down <= @width.max and @length.min <= across <= @length.max)
 }
 
 // Fails if the list makes no sense. One that merely asks for too much is fine.
