@@ -20,6 +20,39 @@ pub proof fn a_door_has_floor_on_both_sides(plan: Plan, at: Point) {
   }
 }
 
+// Whoever steps off a room's floor is at the entrance, or in a door of one of that room's links.
+pub proof fn a_room_is_only_left_by_its_links(plan: Plan, room: Int, from: Point, to: Point) {
+  require plan.cell(from) == :floor(room), from.adjoins(to), plan.cell(to).is_walkable()
+  claim plan.cell(to) == :floor(room) or plan.cell(to) is :entrance or any i, link in plan.links {
+    is_on_link(plan, i, to) and (link.from == room or link.to == room)
+  }
+}
+
+// Whoever steps off a link's doors and corridor is in one of its two rooms. So there's no way
+// between rooms that the room graph doesn't show.
+pub proof fn a_link_only_leads_to_its_rooms(plan: Plan, index: Int, from: Point, to: Point) {
+  require is_on_link(plan, index, from), from.adjoins(to), plan.cell(to).is_walkable()
+  claim is_on_link(plan, index, to)
+    or plan.cell(to) is :entrance
+    or plan.cell(to) == :floor(plan.links[index].from)
+    or plan.cell(to) == :floor(plan.links[index].to)
+}
+
+spec fn is_on_link(plan: Plan, link: Int, at: Point) -> Bool {
+  plan.cell(at) == :corridor(link)
+    or (plan.cell(at) is :door(door) and plan.doors[door].link == link)
+}
+
+pub proof fn a_door_names_the_link_that_it_ends(plan: Plan) {
+  claim every i, door in plan.doors {
+    plan.links[door.link].first_door == i or plan.links[door.link].last_door == i
+  }
+
+  claim every i, link in plan.links {
+    plan.doors[link.first_door].link == i and plan.doors[link.last_door].link == i
+  }
+}
+
 // It stays out of the walls too, even those of the two rooms that it joins.
 pub proof fn a_corridor_never_cuts_through_a_room(plan: Plan, on_floor: Point) {
   claim every room in plan.rooms {

@@ -19,6 +19,7 @@ fn build_link(
 ) {
   require 0 <= from < rooms.size and 0 <= to < rooms.size
   require passage.leads(rooms[from].floor, rooms[to].floor)
+  proved require from != to and doors_serve_links(doors, links)
   proved require rooms_match(grid, rooms)
     and doors_match(grid, doors)
     and corridors_match(grid, links)
@@ -32,7 +33,7 @@ fn build_link(
   claim keeps(old grid, grid)
   claim doors.size >= old doors.size and doors[..old doors.size] == old doors
   claim adds_link(old links, links, from, to, passage)
-  claim is_walkway(links[old links.size], rooms, doors)
+  claim is_walkway(links[old links.size], rooms, doors) and doors_serve_links(doors, links)
 
   link = links.size
   (first, last) = (passage.first.door(link), passage.last.door(link))
@@ -87,9 +88,20 @@ spec fn with_corridor(grid: Grid, floored: [Point], walled: [Point], link: Int, 
 }
 
 fn build_door(edit grid: Grid, edit doors: List<Door>, door: Door) {
+  require has_wall_on_each_hand(door, grid)
   proved require doors_match(grid, doors) and is_walled(grid) and stands_on_floor(door, grid)
   claim doors_match(grid, doors) and is_walled(grid)
+  claim doors == old doors + [door]
 
+  prove stands_in_wall(door, grid)
   grid.open_wall(door.at, :door(doors.size))
   doors.push(door)
+}
+
+// Without those walls, people could step sideways from one link's door into another's.
+fn has_wall_on_each_hand(door: Door, grid: Grid) -> Bool {
+  Point { x, y } = door.at
+  (dx, dy) = if door.behind.x == x { (1, 0) } else { (0, 1) }
+  grid.cell(Point { x: x - dx, y: y - dy }) is :wall
+    and grid.cell(Point { x: x + dx, y: y + dy }) is :wall
 }

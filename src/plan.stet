@@ -36,8 +36,9 @@ pub type Plan {
   claim rooms_match(@grid, @rooms) and doors_match(@grid, @doors) and corridors_match(@grid, @links)
   claim is_walled(@grid)
 
-  // Each link can be walked from end to end.
+  // Each link joins two rooms and can be walked from end to end, and there are no other doors.
   claim every link in @links { is_walkway(link, @rooms, @doors) }
+  claim doors_serve_links(@doors, @links)
 
   // Each room is linked to an earlier one, and the first has the entrance.
   claim every room in 1..@rooms.size {

@@ -64,3 +64,12 @@ test "a passage with a gap, or that ends elsewhere, leads nowhere" {
   _ = broken.corridor.remove(each(0..4))
   expect not broken.leads(hall, kitchen)
 }
+
+test "a door can't stand next to another" {
+  plan = hall_and_den()
+  expect has_wall_on_each_hand(opening(4, 3, each(Direction.south, :north)).door(1), plan.grid)
+
+  beside_door = opening(6, each(1, 3), each(Direction.east, :west))
+  expect not has_wall_on_each_hand(beside_door.door(1), plan.grid)
+  expect not plan.allows_door(beside_door)
+}

@@ -14,14 +14,23 @@ spec fn rooms_match(grid: Grid, rooms: [Room]) -> Bool {
     }
 }
 
-// The cells that are labeled as doors are just those in the list, and each has floor on both sides.
+// The cells that are labeled as doors are just those in the list. Each has floor on both sides, and
+// a wall on each hand.
 spec fn doors_match(grid: Grid, doors: [Door]) -> Bool {
   (every at: Point {
     if grid.cell(at) is :door(i) { 0 <= i < doors.size and doors[i].at == at }
   })
     and every i, door in doors {
-      grid.cell(door.at) == :door(i) and stands_on_floor(door, grid)
+      grid.cell(door.at) == :door(i) and stands_on_floor(door, grid) and stands_in_wall(door, grid)
     }
+}
+
+spec fn stands_in_wall(door: Door, grid: Grid) -> Bool {
+  every near: Point {
+    if door.at.adjoins(near) {
+      near == door.behind or near == door.ahead or grid.cell(near) is :wall
+    }
+  }
 }
 
 spec fn stands_on_floor(door: Door, grid: Grid) -> Bool {
@@ -51,19 +60,34 @@ spec fn is_walled(grid: Grid) -> Bool {
   }
 }
 
+// A door names a link just if it's at one of that link's ends.
+spec fn doors_serve_links(doors: [Door], links: [Link]) -> Bool {
+  (every i, door in doors {
+    0 <= door.link < links.size
+      and (links[door.link].first_door == i or links[door.link].last_door == i)
+  })
+    and every i, link in links {
+      0 <= link.first_door < doors.size
+        and 0 <= link.last_door < doors.size
+        and doors[link.first_door].link == i
+        and doors[link.last_door].link == i
+    }
+}
+
 spec fn is_walkway(link: Link, rooms: [Room], doors: [Door]) -> Bool {
   if not (0 <= link.from < rooms.size and 0 <= link.to < rooms.size) { return false }
   if not (0 <= link.first_door < doors.size and 0 <= link.last_door < doors.size) { return false }
 
   (first, last) = (doors[link.first_door], doors[link.last_door])
   corridor = link.corridor
-  rooms[link.from].floor.borders(first.at)
-    and rooms[link.to].floor.borders(last.at)
+  link.from != link.to
+    and rooms[link.from].floor.has(first.behind)
+    and rooms[link.to].floor.has(last.ahead)
     and if corridor.is_empty() {
       link.first_door == link.last_door
     } else {
-      first.at.adjoins(corridor[0])
-        and corridor[corridor.size - 1].adjoins(last.at)
+      corridor[0] == first.ahead
+        and corridor[corridor.size - 1] == last.behind
         and every i in 1..corridor.size { corridor[i - 1].adjoins(corridor[i]) }
     }
 }
