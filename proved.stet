@@ -1,6 +1,6 @@
 // What's true of every plan, in the terms that a user of the package has.
 
-import ./src/geometry { Point, Rect }
+import ./src/geometry { Direction, Point, Rect }
 import ./src/plan { Link, Plan }
 
 pub proof fn rooms_never_overlap(plan: Plan, at: Point) {
@@ -20,12 +20,15 @@ pub proof fn a_door_has_floor_on_both_sides(plan: Plan, at: Point) {
   }
 }
 
-// Whoever steps off a room's floor is at the entrance, or in a door of one of that room's links.
+// Whoever steps off a room's floor is in a door of one of that room's links, unless they're leaving
+// the first room by the entrance.
 pub proof fn a_room_is_only_left_by_its_links(plan: Plan, room: Int, from: Point, to: Point) {
   require plan.cell(from) == :floor(room), from.adjoins(to), plan.cell(to).is_walkable()
-  claim plan.cell(to) == :floor(room) or plan.cell(to) is :entrance or any i, link in plan.links {
-    is_on_link(plan, i, to) and (link.from == room or link.to == room)
-  }
+  claim plan.cell(to) == :floor(room)
+    or (room == 0 and plan.entrance == to)
+    or any i, link in plan.links {
+      is_on_link(plan, i, to) and (link.from == room or link.to == room)
+    }
 }
 
 // Whoever steps off a link's doors and corridor is in one of its two rooms. So there's no way
@@ -33,7 +36,6 @@ pub proof fn a_room_is_only_left_by_its_links(plan: Plan, room: Int, from: Point
 pub proof fn a_link_only_leads_to_its_rooms(plan: Plan, index: Int, from: Point, to: Point) {
   require is_on_link(plan, index, from), from.adjoins(to), plan.cell(to).is_walkable()
   claim is_on_link(plan, index, to)
-    or plan.cell(to) is :entrance
     or plan.cell(to) == :floor(plan.links[index].from)
     or plan.cell(to) == :floor(plan.links[index].to)
 }
@@ -60,6 +62,14 @@ pub proof fn a_corridor_never_cuts_through_a_room(plan: Plan, on_floor: Point) {
       every at in link.corridor { not (room.floor.has(on_floor) and on_floor.touches(at)) }
     }
   }
+}
+
+pub proof fn the_entrance_leads_outside(plan: Plan) {
+  claim plan.rooms.is_empty() or any start: Point {
+    any inward: Direction { plan.is_entered_from(start, inward) }
+  }
+
+  plan.entry_is_walked()
 }
 
 // However you explore from the entrance, if you go on until there's no walkable cell next to one

@@ -2,10 +2,10 @@
 // and keeps the best.
 
 import random { Rng }
+import ./entrances
 import ./growth
 import ./outcome { Outcome }
 import ./outline { Outline }
-import ./sites
 import ./wishes { Options, RoomKind, Span, Wishes }
 
 pub fn best(wishes: Wishes, outline: Outline, edit rng: Rng, options: Options) -> Outcome {
@@ -23,7 +23,7 @@ pub fn best(wishes: Wishes, outline: Outline, edit rng: Rng, options: Options) -
   }
 
   wishes.check()
-  entries = sites.entries_of(outline)
+  entries = entrances.entries_of(outline)
   var outcome = Outcome.of(growth.grow(wishes, outline, entries, options, edit rng), wishes)
   for attempt in 1..options.attempts {
     if outcome.is_complete() { break }

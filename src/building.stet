@@ -30,7 +30,7 @@ fn build_link(
     and is_walled(grid)
 
   // It adds one link, and leaves what was there alone.
-  claim keeps(old grid, grid)
+  claim keeps(old grid, grid) and keeps_way_in(old grid, grid)
   claim doors.size >= old doors.size and doors[..old doors.size] == old doors
   claim adds_link(old links, links, from, to, passage)
   claim is_walkway(links[old links.size], rooms, doors) and doors_serve_links(doors, links)
@@ -48,6 +48,7 @@ fn build_link(
 }
 
 fn build_corridor(edit grid: Grid, corridor: [Point], link: Int) {
+  claim keeps_way_in(old grid, grid)
   claim every cell in corridor { is_free_for_corridor(old grid, cell) }
   claim every at: Point {
     grid.cell(at) == with_corridor(old grid, corridor, corridor, link, at)
@@ -91,7 +92,7 @@ fn build_door(edit grid: Grid, edit doors: List<Door>, door: Door) {
   require has_wall_on_each_hand(door, grid)
   proved require doors_match(grid, doors) and is_walled(grid) and stands_on_floor(door, grid)
   claim doors_match(grid, doors) and is_walled(grid)
-  claim doors == old doors + [door]
+  claim doors == old doors + [door] and keeps_way_in(old grid, grid)
 
   prove stands_in_wall(door, grid)
   grid.open_wall(door.at, :door(doors.size))

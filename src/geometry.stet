@@ -37,6 +37,17 @@ pub spec fn Point.touches(self, other: Point) -> Bool {
   -1 <= @x - other.x <= 1 and -1 <= @y - other.y <= 1
 }
 
+// How many steps in this direction lead to the other point. It's negative if that's the opposite
+// way, and none if it's off to one side.
+pub spec fn Point.steps_to(self, other: Point, direction: Direction) -> Int? {
+  match direction {
+    :north => if @x == other.x { @y - other.y } else { none }
+    :east => if @y == other.y { other.x - @x } else { none }
+    :south => if @x == other.x { other.y - @y } else { none }
+    :west => if @y == other.y { @x - other.x } else { none }
+  }
+}
+
 pub fn Direction.clockwise(self) -> Direction {
   match self {
     :north => :east

@@ -5,8 +5,8 @@ import ./corridors
 import ./geometry { Rect }
 import ./needs { Needs }
 import ./outline { Outline }
-import ./plan { Passage, Plan, Room }
-import ./sites { Entry, Footprint, Search, Site }
+import ./plan { Entry, Passage, Plan, Room }
+import ./sites { Footprint, Search, Site }
 import ./wishes { Options, RoomKind, Wishes }
 
 // A plan that's being grown. A kind is an index in the wishes, and a host is the room that a new
@@ -48,7 +48,7 @@ internal fn grow(
   options: Options,
   edit rng: Rng,
 ) -> Plan {
-  proved require wishes.makes_sense()
+  proved require wishes.makes_sense() and every entry in entries { entry.leads_out_of(outline) }
   claim result.keeps_to(outline) and result.has_only_rooms_of(wishes)
   claim result.has_no_corridor_over(options.max_corridor_length)
 
@@ -68,6 +68,8 @@ internal fn grow(
 
 // Builds a room of the first kind that fits at an entrance, and returns that kind.
 fn Grower.begin(edit self, entries: [Entry], edit rng: Rng) -> Int? {
+  proved require every entry in entries { entry.leads_out_of(@outline) }
+
   for kind in 0..@wishes.kinds.size {
     if @is_done(kind) { continue }
     footprints = sites.draw_footprints(@wishes.kinds[kind], @plan, edit rng)
@@ -75,7 +77,7 @@ fn Grower.begin(edit self, entries: [Entry], edit rng: Rng) -> Int? {
     (floor, entry) = search.at_entrance(entries, edit rng) else continue
 
     // allow(slow-guard): the check is linear in the size of the room.
-    @plan.begin(room_of(@wishes.kinds[kind], floor), entry.opening, entry.approach)
+    @plan.begin(room_of(@wishes.kinds[kind], floor), entry)
     @progress[kind].placed += 1
     @record_room(0, kind)
     return kind

@@ -14,6 +14,9 @@ pub type Outline {
   pub readonly entrance: Point? = none,
 }
   claim @rows.size == @height and every row in @rows { row.size == @width }
+  claim if @entrance is some(at) {
+    0 <= at.y < @height and 0 <= at.x < @width and @rows[at.y][at.x]
+  }
 
 pub type OutlineError = unknown_mark(Point) | second_entrance(Point) | entrance_not_on_edge(Point)
 
@@ -92,6 +95,8 @@ internal fn Outline.covers(self, area: Rect) -> Bool {
 // Returns the ways in. Unless the entrance is fixed, that's all of the edge that faces the open
 // air, since an entrance from a closed courtyard would be no way out of the building.
 internal fn Outline.gates(self) -> List<Gate> {
+  claim every gate in result { @is_on_edge(gate) }
+
   if @entrance is some(at) { return @gates_at(at) }
 
   // This floods the outside, starting from a margin around the grid.
@@ -101,7 +106,13 @@ internal fn Outline.gates(self) -> List<Gate> {
   var pending: List<Point> = [corner], gates = List<Gate>()
   is_seen[0][0] = true
   while pending.pop() is some(outside) {
+    invariant every at in pending { not @has(at) }
+    invariant every gate in gates { @is_on_edge(gate) }
+
     for inward in Direction.all {
+      invariant every at in pending { not @has(at) }
+      invariant every gate in gates { @is_on_edge(gate) }
+
       at = outside.step(inward)
       if @has(at) {
         gates.push(Gate { at, inward })
@@ -113,6 +124,10 @@ internal fn Outline.gates(self) -> List<Gate> {
   }
 
   gates
+}
+
+spec fn Outline.is_on_edge(self, gate: Gate) -> Bool {
+  @has(gate.at) and not @has(gate.at.step(gate.inward, -1))
 }
 
 fn Outline.gates_at(self, at: Point) -> List<Gate> {

@@ -29,6 +29,9 @@ pub type Plan {
   // It leads into the first room, and is none only if there are no rooms.
   pub readonly entrance: Point? = none,
 
+  // The way in to the entrance, which only claims need.
+  internal readonly entry: ProofOnly<Entry?> = proof_only(none),
+
   pub readonly rooms: List<Room> = [],
   pub readonly links: List<Link> = [],
   pub readonly doors: List<Door> = [],
@@ -47,11 +50,20 @@ pub type Plan {
   claim (@entrance is none) == @rooms.is_empty()
   claim if @entrance is some(at) { @grid.cell(at) is :entrance and @rooms[0].floor.borders(at) }
 
+  // The entrance leads from the outside to the first room. Until there is one, nothing is built.
+  claim match @entry {
+    some(entry) => @entrance == entry.opening.at and is_only_way_in(entry, @grid)
+    none => @entrance is none and is_bare(@grid)
+  }
+
 // A way from one room to another: a shared door, or a corridor and the doors at its ends.
 internal data Passage { first: Opening, corridor: List<Point>, last: Opening }
 
 // A place for a door, and the way through it.
 internal data Opening { at: Point, direction: Direction }
+
+// A place for the entrance, and how many cells lie between it and the outside.
+internal data Entry { opening: Opening, approach: Size }
 
 // Any point beyond the grid is outside.
 pub fn Plan.cell(self, at: Point) -> Cell { @grid.cell(at) }
@@ -75,6 +87,20 @@ pub spec fn Plan.has_no_corridor_over(self, length: Int) -> Bool {
   every link in @links { link.corridor.size <= length }
 }
 
+// Someone who starts outside and walks straight in crosses any approach, and then the entrance, and
+// is in the first room.
+pub spec fn Plan.is_entered_from(self, start: Point, inward: Direction) -> Bool {
+  gap = @entrance else return false
+  distance = start.steps_to(gap, inward) else return false
+  distance >= 1 and @cell(start) is :outside and every at: Point {
+    if start.steps_to(at, inward) is some(steps) {
+      (if 0 < steps < distance { @cell(at) is :approach })
+        and (if steps == distance { @cell(at) is :entrance })
+        and (if steps == distance + 1 { @cell(at) == :floor(0) })
+    }
+  }
+}
+
 internal fn Plan.new(outline: Outline) -> Plan {
   claim result.keeps_to(outline) and result.rooms.is_empty() and result.links.is_empty()
 
@@ -89,20 +115,27 @@ internal fn Plan.allows_door(self, opening: Opening) -> Bool {
   [-1, 0, 1].all(offset => @cell(opening.at.step(across, offset)) is :wall)
 }
 
-// Builds the first room. The approach is how many cells lie between the entrance and the outside.
-internal fn Plan.begin(edit self, take room: Room, entrance: Opening, approach: Size) {
+// Builds the first room, with the entrance and its approach.
+internal fn Plan.begin(edit self, take room: Room, entry: Entry) {
   require @rooms.is_empty() and @has_space_for(room.floor)
-  require room.floor.has(entrance.ahead())
+  require room.floor.has(entry.opening.ahead())
+  proved require every at: Point {
+    (if entry.crosses(at) { @cell(at) is not :outside })
+      and if entry.starts_from(at) { @cell(at) is :outside }
+  }
+
   claim keeps(old @grid, @grid)
   claim @rooms == [old room]
 
+  entrance = entry.opening
   build_room(edit @grid, room.floor, 0)
   @rooms.push(room)
   @grid.open_wall(entrance.at, :entrance)
   @entrance = entrance.at
+  @entry = proof_only(entry)
 
   outward = entrance.direction.opposite()
-  @grid.fill(Rect.of_cell(entrance.at).stretched(outward, approach), :approach)
+  @grid.fill(Rect.of_cell(entrance.at).stretched(outward, entry.approach), :approach)
 }
 
 // Builds a room at the far end of a passage from one that's already there.
@@ -132,6 +165,26 @@ internal fn Plan.connect(edit self, from: Int, to: Int, passage: Passage) {
 
 internal fn Passage.shared_door(door: Opening) -> Passage {
   Passage { first: door, corridor: [], last: door }
+}
+
+// The entrance and its approach are within the outline, and the approach starts at its edge.
+internal spec fn Entry.leads_out_of(self, outline: Outline) -> Bool {
+  every at: Point {
+    (if @crosses(at) { outline.has(at) }) and if @starts_from(at) { not outline.has(at) }
+  }
+}
+
+// Says whether a point is the entrance or on its approach.
+internal spec fn Entry.crosses(self, at: Point) -> Bool {
+  @steps_from(at) is some(steps) and 0 <= steps <= @approach
+}
+
+// Says whether this is where someone stands just before they come in.
+internal spec fn Entry.starts_from(self, at: Point) -> Bool { @steps_from(at) == @approach + 1 }
+
+// How many steps inward lead from a point to the entrance, if it's in line with it.
+internal spec fn Entry.steps_from(self, at: Point) -> Int? {
+  at.steps_to(@opening.at, @opening.direction)
 }
 
 internal fn Opening.behind(self) -> Point { @at.step(@direction, -1) }

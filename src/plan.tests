@@ -12,7 +12,7 @@ fn points(pairs: [(Int, Int)]) -> List<Point> { pairs.map(((x, y)) => Point { x,
 
 fn hall_and_den() -> Plan {
   var plan = Plan.new(Outline.rectangle(14, 8))
-  plan.begin(room("hall", 2, 1, 4, 2), opening(1, 1, :east), 1)
+  plan.begin(room("hall", 2, 1, 4, 2), Entry { opening: opening(1, 1, :east), approach: 1 })
   plan.add_room(room("den", 7, 1, 5, 2), 0, Passage.shared_door(opening(6, 2, :east)))
   plan
 }

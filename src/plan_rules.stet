@@ -92,6 +92,29 @@ spec fn is_walkway(link: Link, rooms: [Room], doors: [Door]) -> Bool {
     }
 }
 
+// The entry runs straight from the outside to the first room, through a gap that has a wall on each
+// hand. No other cell is labeled as an entrance or an approach.
+spec fn is_only_way_in(entry: Entry, grid: Grid) -> Bool {
+  gap = entry.opening.at
+  grid.cell(gap) is :entrance and every at: Point {
+    (grid.cell(at) is :entrance) == (at == gap)
+      and (grid.cell(at) is :approach) == (entry.crosses(at) and at != gap)
+      and (if entry.starts_from(at) { grid.cell(at) is :outside })
+      and (if entry.steps_from(at) == -1 { grid.cell(at) == :floor(0) })
+      and (if gap.adjoins(at) and entry.steps_from(at) is none { grid.cell(at) is :wall })
+  }
+}
+
+spec fn is_bare(grid: Grid) -> Bool {
+  every at: Point { grid.cell(at) is :unused | :outside }
+}
+
+spec fn keeps_way_in(before: Grid, after: Grid) -> Bool {
+  every entry: Entry {
+    if is_only_way_in(entry, before) { is_only_way_in(entry, after) }
+  }
+}
+
 // No walkable cell has changed, and the outside is where it was.
 spec fn keeps(before: Grid, after: Grid) -> Bool {
   every at: Point {
@@ -106,4 +129,17 @@ spec fn adds_link(before: [Link], after: [Link], from: Int, to: Int, passage: Pa
     and after[before.size].from == from
     and after[before.size].to == to
     and after[before.size].corridor == passage.corridor
+}
+
+pub proof fn Plan.entry_is_walked(self) {
+  claim if @entry is some(entry) {
+    any start: Point {
+      entry.starts_from(start) and @is_entered_from(start, entry.opening.direction)
+    }
+  }
+
+  if @entry is some(entry) {
+    start = entry.opening.at.step(entry.opening.direction, -1 - entry.approach)
+    prove entry.starts_from(start) and @is_entered_from(start, entry.opening.direction)
+  }
 }

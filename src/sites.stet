@@ -4,13 +4,9 @@ import random { Rng }
 import ./geometry { Direction, Point, Rect }
 import ./needs { Needs }
 import ./outline { Outline }
-import ./plan { Opening, Passage, Plan }
+import ./plan { Entry, Opening, Passage, Plan }
 import ./scoring
 import ./wishes { RoomKind, Span }
-
-// How far in from the edge an entrance may be, if the user didn't fix it. Two cells are enough for
-// a room's square corner to meet a slanted or curved edge.
-const longest_free_approach = 2
 
 // How far a wall may move to meet another.
 const longest_stretch = 3
@@ -29,9 +25,6 @@ internal data Search {
 }
 
 internal data Site { floor: Rect, passage: Passage }
-
-// A place for the entrance, and how many cells lie between it and the outside.
-internal data Entry { opening: Opening, approach: Size }
 
 // Says whether this floor would fit wherever the other does.
 internal fn Footprint.fits_in(self, other: Footprint) -> Bool {
@@ -63,24 +56,10 @@ internal fn draw_footprints(kind: RoomKind, plan: Plan, edit rng: Rng) -> List<F
 
 fn halfway_to_min(span: Span, cells: Int) -> Int { span.min + (cells - span.min) / 2 }
 
-// Returns every place for the entrance.
-internal fn entries_of(outline: Outline) -> List<Entry> {
-  var entries = List<Entry>()
-  for gate in outline.gates() {
-    var approach: Size = 0
-    while outline.has(gate.at.step(gate.inward, approach))
-        and (outline.entrance is not none or approach <= longest_free_approach) {
-      opening = Opening { at: gate.at.step(gate.inward, approach), direction: gate.inward }
-      entries.push(Entry { opening, approach })
-      approach += 1
-    }
-  }
-
-  entries
-}
-
 // Finds a floor for the first room, with its entrance as near to the edge as it can be.
 internal fn Search.at_entrance(self, entries: [Entry], edit rng: Rng) -> (Rect, Entry)? {
+  claim if result is some((_, entry)) { entries.has(entry) }
+
   var shuffled = copy entries
   rng.shuffle(edit shuffled)
   shuffled.sort_by_int(entry => entry.approach)
