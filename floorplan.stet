@@ -49,6 +49,7 @@ pub fn grow(
     result.plan.keeps_to(within) and result.plan.has_only_rooms_of(wish_list)
   }
 
+  claim if succeeds { result.plan.is_entered_as_allowed(within) }
   claim if succeeds {
     result.plan.has_no_corridor_over(options.max_corridor_length)
   }

@@ -14,6 +14,7 @@ pub fn best(wishes: Wishes, outline: Outline, edit rng: Rng, options: Options) -
     result.plan.keeps_to(outline) and result.plan.has_only_rooms_of(wishes)
   }
 
+  claim if succeeds { result.plan.is_entered_as_allowed(outline) }
   claim if succeeds {
     result.plan.has_no_corridor_over(options.max_corridor_length)
   }

@@ -10,7 +10,7 @@ const longest_free_approach = 2
 
 // Returns every place for the entrance.
 internal fn entries_of(outline: Outline) -> List<Entry> {
-  claim every entry in result { entry.leads_out_of(outline) }
+  claim every entry in result { entry.suits(outline) }
 
   var entries = List<Entry>()
   for gate in outline.gates() {

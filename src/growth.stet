@@ -25,6 +25,7 @@ type Grower {
 }
   claim @wishes.makes_sense()
   claim @plan.keeps_to(@outline) and @plan.has_only_rooms_of(@wishes)
+  claim if @plan.entry is some(entry) { entry.suits(@outline) }
   claim @plan.has_no_corridor_over(@options.max_corridor_length)
   claim @progress.size == @wishes.kinds.size
     and every i, kind in @wishes.kinds { @progress[i].placed == @plan.count_of(kind.name) }
@@ -48,8 +49,9 @@ internal fn grow(
   options: Options,
   edit rng: Rng,
 ) -> Plan {
-  proved require wishes.makes_sense() and every entry in entries { entry.leads_out_of(outline) }
+  proved require wishes.makes_sense() and every entry in entries { entry.suits(outline) }
   claim result.keeps_to(outline) and result.has_only_rooms_of(wishes)
+  claim result.is_entered_as_allowed(outline)
   claim result.has_no_corridor_over(options.max_corridor_length)
 
   var grower = Grower {
@@ -63,12 +65,13 @@ internal fn grow(
 
   if grower.begin(entries, edit rng) is some(first) { grower.spread(first, edit rng) }
 
+  proof grower.plan.entry_is_allowed(outline)
   grower.plan
 }
 
 // Builds a room of the first kind that fits at an entrance, and returns that kind.
 fn Grower.begin(edit self, entries: [Entry], edit rng: Rng) -> Int? {
-  proved require every entry in entries { entry.leads_out_of(@outline) }
+  proved require every entry in entries { entry.suits(@outline) }
 
   for kind in 0..@wishes.kinds.size {
     if @is_done(kind) { continue }

@@ -1,5 +1,7 @@
 // The shape that a plan has to stay within, walls and all, and where people may come into it.
 
+part gates
+
 import ./geometry { Direction, Point, Rect }
 
 pub type Outline {
@@ -29,9 +31,6 @@ OutlineError is Shown {
     }
   }
 }
-
-// A cell on the outline's edge, and the way that someone faces as they come in there.
-internal data Gate { at: Point, inward: Direction }
 
 pub fn Outline.rectangle(width: Size, height: Size) -> Outline {
   Outline.of(width, height, _ => true)
@@ -90,46 +89,4 @@ internal fn Outline.covers(self, area: Rect) -> Bool {
 
   inside = @totals[bottom][right] - @totals[bottom][left] - @totals[top][right] + @totals[top][left]
   inside == area.width() * area.height()
-}
-
-// Returns the ways in. Unless the entrance is fixed, that's all of the edge that faces the open
-// air, since an entrance from a closed courtyard would be no way out of the building.
-internal fn Outline.gates(self) -> List<Gate> {
-  claim every gate in result { @is_on_edge(gate) }
-
-  if @entrance is some(at) { return @gates_at(at) }
-
-  // This floods the outside, starting from a margin around the grid.
-  bounds = Rect { left: 0, top: 0, right: @width, bottom: @height }.with_border()
-  corner = Point { x: -1, y: -1 }
-  var is_seen = List.filled(@height + 2, List.filled(@width + 2, false))
-  var pending: List<Point> = [corner], gates = List<Gate>()
-  is_seen[0][0] = true
-  while pending.pop() is some(outside) {
-    invariant every at in pending { not @has(at) }
-    invariant every gate in gates { @is_on_edge(gate) }
-
-    for inward in Direction.all {
-      invariant every at in pending { not @has(at) }
-      invariant every gate in gates { @is_on_edge(gate) }
-
-      at = outside.step(inward)
-      if @has(at) {
-        gates.push(Gate { at, inward })
-      } else if bounds.has(at) and not is_seen[at.y + 1][at.x + 1] {
-        is_seen[at.y + 1][at.x + 1] = true
-        pending.push(at)
-      }
-    }
-  }
-
-  gates
-}
-
-spec fn Outline.is_on_edge(self, gate: Gate) -> Bool {
-  @has(gate.at) and not @has(gate.at.step(gate.inward, -1))
-}
-
-fn Outline.gates_at(self, at: Point) -> List<Gate> {
-  Direction.all.filter(inward => not @has(at.step(inward, -1))).map(inward => Gate { at, inward })
 }

@@ -101,6 +101,20 @@ pub spec fn Plan.is_entered_from(self, start: Point, inward: Direction) -> Bool 
   }
 }
 
+// A fixed entrance is where people step inside the outline. Any other is reached from the open air,
+// over at most two cells of approach.
+pub spec fn Plan.is_entered_as_allowed(self, outline: Outline) -> Bool {
+  gap = @entrance else return true
+  any start: Point {
+    any inward: Direction {
+      @is_entered_from(start, inward) and match outline.entrance {
+        some(fixed) => start.steps_to(fixed, inward) == 1
+        none => outline.is_open_air(start) and start.steps_to(gap, inward) is some(1..=3)
+      }
+    }
+  }
+}
+
 internal fn Plan.new(outline: Outline) -> Plan {
   claim result.keeps_to(outline) and result.rooms.is_empty() and result.links.is_empty()
 
@@ -125,7 +139,7 @@ internal fn Plan.begin(edit self, take room: Room, entry: Entry) {
   }
 
   claim keeps(old @grid, @grid)
-  claim @rooms == [old room]
+  claim @rooms == [old room] and @entry == entry
 
   entrance = entry.opening
   build_room(edit @grid, room.floor, 0)
@@ -167,10 +181,13 @@ internal fn Passage.shared_door(door: Opening) -> Passage {
   Passage { first: door, corridor: [], last: door }
 }
 
-// The entrance and its approach are within the outline, and the approach starts at its edge.
-internal spec fn Entry.leads_out_of(self, outline: Outline) -> Bool {
-  every at: Point {
-    (if @crosses(at) { outline.has(at) }) and if @starts_from(at) { not outline.has(at) }
+// The entrance and its approach are within the outline, and begin where it lets people in. Unless
+// that place was fixed, the approach is at most two cells long.
+internal spec fn Entry.suits(self, outline: Outline) -> Bool {
+  (outline.entrance is not none or @approach <= 2) and every at: Point {
+    (if @crosses(at) { outline.has(at) })
+      and (if @starts_from(at) { not outline.has(at) })
+      and if @steps_from(at) == @approach { outline.opens_at(at, @opening.direction) }
   }
 }
 

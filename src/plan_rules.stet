@@ -143,3 +143,16 @@ pub proof fn Plan.entry_is_walked(self) {
     prove entry.starts_from(start) and @is_entered_from(start, entry.opening.direction)
   }
 }
+
+internal proof fn Plan.entry_is_allowed(self, outline: Outline) {
+  require if @entry is some(entry) { entry.suits(outline) }
+  claim @is_entered_as_allowed(outline)
+
+  if @entry is some(entry) {
+    inward = entry.opening.direction
+    start = entry.opening.at.step(inward, -1 - entry.approach)
+    gate = entry.opening.at.step(inward, -entry.approach)
+    prove outline.opens_at(gate, inward) and gate.step(inward, -1) == start
+    prove @is_entered_from(start, inward)
+  }
+}

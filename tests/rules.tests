@@ -8,6 +8,7 @@ pub fn expect_rules(outcome: Outcome, wishes: Wishes, outline: Outline) {
   expect_outline_kept(plan, outline)
   expect_rooms_apart(plan)
   expect_all_reachable(plan)
+  expect_entrance_allowed(plan, outline)
   expect_doors_on_floor(plan)
   expect_graph_matches_cells(plan)
   expect_walls_closed(plan)
@@ -50,11 +51,7 @@ fn expect_rooms_apart(plan: Plan) {
 fn expect_all_reachable(plan: Plan) {
   expect (plan.entrance is none) == plan.rooms.is_empty()
   var reached = Set<Point>(), pending = List<Point>()
-  if plan.entrance is some(at) {
-    expect plan.cell(at) == :entrance
-    expect Direction.all.any(inward => leads_outside(plan, at, inward))
-    pending.push(at)
-  }
+  if plan.entrance is some(at) { pending.push(at) }
 
   while pending.pop() is some(at) {
     if reached.has(at) or not plan.cell(at).is_walkable() { continue }
@@ -65,10 +62,37 @@ fn expect_all_reachable(plan: Plan) {
   for at in every_cell(plan) { expect plan.cell(at).is_walkable() == reached.has(at) }
 }
 
-fn leads_outside(plan: Plan, entrance: Point, inward: Direction) -> Bool {
-  var at = entrance.step(inward, -1)
-  while plan.cell(at) is :approach { at = at.step(inward, -1) }
-  plan.cell(at) is :outside and plan.cell(entrance.step(inward)) == :floor(0)
+// Walks out from the entrance, to see where that leaves the outline.
+fn expect_entrance_allowed(plan: Plan, outline: Outline) {
+  entrance = plan.entrance else return
+  expect every_cell(plan).filter(at => plan.cell(at) is :entrance) == [entrance]
+  inward = Direction.all.first_where(way => plan.cell(entrance.step(way)) == :floor(0))
+    else panic("the entrance doesn't lead into the first room")
+
+  var approach = 0
+  while plan.cell(entrance.step(inward, -1 - approach)) is :approach { approach += 1 }
+  start = entrance.step(inward, -1 - approach)
+  expect plan.cell(start) == :outside
+  expect every_cell(plan).count(at => plan.cell(at) is :approach) == approach
+
+  if outline.entrance is some(fixed) {
+    expect start.step(inward) == fixed
+  } else {
+    expect approach <= 2 and open_air_of(outline).has(start)
+  }
+}
+
+// Returns the cells around the grid, and those that they lead to without entering the outline.
+fn open_air_of(outline: Outline) -> Set<Point> {
+  grid = Rect { left: 0, top: 0, right: outline.width, bottom: outline.height }
+  var open_air = Set<Point>(), pending = cells_of(grid.with_border()).filter(at => not grid.has(at))
+  while pending.pop() is some(at) {
+    if open_air.has(at) or outline.has(at) or not grid.with_border().has(at) { continue }
+    open_air.add(at)
+    for direction in Direction.all { pending.push(at.step(direction)) }
+  }
+
+  open_air
 }
 
 fn expect_doors_on_floor(plan: Plan) {

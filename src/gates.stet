@@ -1,0 +1,101 @@
+// Finds the places where people may cross an outline's edge.
+
+part of outline
+
+// A cell on the outline's edge, and the way that someone faces as they come in there.
+internal data Gate { at: Point, inward: Direction }
+
+// Says whether people may come in by stepping from outside onto this cell.
+pub spec fn Outline.opens_at(self, at: Point, inward: Direction) -> Bool {
+  @has(at) and any outside: Point {
+    outside.steps_to(at, inward) == 1 and match @entrance {
+      some(fixed) => at == fixed and not @has(outside)
+      none => @is_open_air(outside)
+    }
+  }
+}
+
+// Says whether someone here could walk off the grid without ever stepping inside the outline.
+pub spec fn Outline.is_open_air(self, at: Point) -> Bool {
+  not @has(at) and any steps: Steps { steps.count >= 0 and @is_escaped_from(at, steps) }
+}
+
+spec data Steps { count: Int }
+
+spec fn Outline.is_escaped_from(self, at: Point, steps: Steps) -> Bool {
+  decreases steps.count
+
+  if @has(at) { return false }
+  if not (0 <= at.x < @width and 0 <= at.y < @height) { return true }
+  steps.count > 0 and any next: Point {
+    at.adjoins(next) and @is_escaped_from(next, Steps { count: steps.count - 1 })
+  }
+}
+
+// Returns the ways in. Unless the entrance is fixed, that's all of the edge that faces the open
+// air, since an entrance from a closed courtyard would be no way out of the building.
+internal fn Outline.gates(self) -> List<Gate> {
+  claim every gate in result { @opens_at(gate.at, gate.inward) }
+
+  if @entrance is some(at) { @gates_at(at) } else { @gates_from_open_air() }
+}
+
+fn Outline.gates_at(self, at: Point) -> List<Gate> {
+  Direction.all.filter(inward => not @has(at.step(inward, -1))).map(inward => Gate { at, inward })
+}
+
+// Floods the outside, starting from a margin around the grid.
+fn Outline.gates_from_open_air(self) -> List<Gate> {
+  claim every gate in result { @faces_open_air(gate) }
+
+  bounds = Rect { left: 0, top: 0, right: @width, bottom: @height }.with_border()
+  corner = Point { x: -1, y: -1 }
+  var is_seen = List.filled(@height + 2, List.filled(@width + 2, false))
+  var pending: List<Point> = [corner], gates = List<Gate>()
+  is_seen[0][0] = true
+  proof @margin_is_open_air(corner)
+  while pending.pop() is some(outside) {
+    invariant every at in pending { @is_open_air(at) }
+    invariant every gate in gates { @faces_open_air(gate) }
+
+    for inward in Direction.all {
+      invariant every at in pending { @is_open_air(at) }
+      invariant every gate in gates { @faces_open_air(gate) }
+
+      at = outside.step(inward)
+      if @has(at) {
+        gates.push(Gate { at, inward })
+      } else if bounds.has(at) and not is_seen[at.y + 1][at.x + 1] {
+        proof @open_air_spreads(outside, at)
+        is_seen[at.y + 1][at.x + 1] = true
+        pending.push(at)
+      }
+    }
+  }
+
+  gates
+}
+
+spec fn Outline.faces_open_air(self, gate: Gate) -> Bool {
+  @has(gate.at) and any outside: Point {
+    outside.steps_to(gate.at, gate.inward) == 1 and @is_open_air(outside)
+  }
+}
+
+proof fn Outline.margin_is_open_air(self, at: Point) {
+  require not (0 <= at.x < @width and 0 <= at.y < @height)
+  claim @is_open_air(at)
+
+  prove @is_escaped_from(at, Steps { count: 0 })
+}
+
+proof fn Outline.open_air_spreads(self, from: Point, to: Point) {
+  require @is_open_air(from), to.adjoins(from), not @has(to)
+  claim @is_open_air(to)
+
+  prove every steps: Steps {
+    if steps.count >= 0 and @is_escaped_from(from, steps) { @is_open_air(to) }
+  } by {
+    prove @is_escaped_from(to, Steps { count: steps.count + 1 })
+  }
+}
