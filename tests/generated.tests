@@ -61,6 +61,32 @@ test "the rules hold for the first few hundred seeds" {
   for seed in 0..400 { expect_rules_for(seed) }
 }
 
+// On a small, ragged outline, the first room often has one place or none, and courtyards are
+// common.
+test "the rules hold where there's hardly space for a first room" {
+  set_time_limit(120s)
+  var empty_plans = 0
+  for seed in 0..600 {
+    var rng = random.new(seed)
+    wishes = random_wishes(edit rng)
+    (width, height) = (rng.between(3, 11), rng.between(3, 11))
+    holes = List.filled_by(rng.below(12), _ => point(rng.below(width), rng.below(height)))
+    free = Outline.of(width, height, at => not holes.has(at))
+    outline = free.with_entrance(
+      point(rng.below(width), rng.below(height))
+    ) catch :entrance_not_on_edge(_) {
+      free
+    }
+
+    outcome = floorplan.grow(wishes, outline, edit rng, Options { attempts: rng.between(1, 4) })
+    expect_rules(outcome, wishes, outline)
+    if outcome.plan.rooms.is_empty() { empty_plans += 1 }
+  }
+
+  // Both sides of the rule were tried.
+  expect 100 < empty_plans < 500
+}
+
 test "the same random numbers give the same plan, and later ones give others" {
   wishes = Wishes { kinds: [kind("den", (2, 5), (3, 6), 8)] }
   outline = Outline.rectangle(30, 20)

@@ -9,6 +9,7 @@ pub fn expect_rules(outcome: Outcome, wishes: Wishes, outline: Outline) {
   expect_rooms_apart(plan)
   expect_all_reachable(plan)
   expect_entrance_allowed(plan, outline)
+  expect_first_room_placed(plan, wishes, outline)
   expect_doors_on_floor(plan)
   expect_graph_matches_cells(plan)
   expect_walls_closed(plan)
@@ -80,6 +81,52 @@ fn expect_entrance_allowed(plan: Plan, outline: Outline) {
   } else {
     expect approach <= 2 and open_air_of(outline).has(start)
   }
+}
+
+// The first room is of the first kind that fits at an entrance, and is set back no further than it
+// has to be. So a plan is only empty if no kind fits.
+fn expect_first_room_placed(plan: Plan, wishes: Wishes, outline: Outline) {
+  for kind in wishes.kinds.filter(wanted => wanted.count > 0) {
+    shortest = approaches_that_fit(kind, outline).min() else continue
+    expect plan.rooms.first()?.kind == kind.name
+    expect every_cell(plan).count(at => plan.cell(at) is :approach) == shortest
+    return
+  }
+
+  expect plan.rooms.is_empty()
+}
+
+// Tries the kind's least size everywhere, with an entrance in each cell of its walls, and returns
+// the length of each approach that's allowed.
+fn approaches_that_fit(kind: RoomKind, outline: Outline) -> List<Int> {
+  open_air = open_air_of(outline)
+  var approaches = List<Int>()
+  for at in cells_of(Rect { left: 0, top: 0, right: outline.width, bottom: outline.height }) {
+    for floor in least_floors_at(kind, at) {
+      if not cells_of(floor.with_border()).all(cell => outline.has(cell)) { continue }
+      for inward in Direction.all {
+        for inside in cells_of(floor).filter(cell => not floor.has(cell.step(inward, -1))) {
+          var approach = 0
+          while outline.has(inside.step(inward, -2 - approach)) { approach += 1 }
+          start = inside.step(inward, -2 - approach)
+          is_allowed = match outline.entrance {
+            some(fixed) => start.step(inward) == fixed
+            none => approach <= 2 and open_air.has(start)
+          }
+
+          if is_allowed { approaches.push(approach) }
+        }
+      }
+    }
+  }
+
+  approaches
+}
+
+fn least_floors_at(kind: RoomKind, at: Point) -> List<Rect> {
+  [(kind.width.min, kind.length.min), (kind.length.min, kind.width.min)].map(((width, height)) => {
+    Rect { left: at.x, top: at.y, right: at.x + width, bottom: at.y + height }
+  })
 }
 
 // Returns the cells around the grid, and those that they lead to without entering the outline.
@@ -186,9 +233,8 @@ fn expect_connections_accounted_for(outcome: Outcome, wishes: Wishes) {
 
 // Tries the kind's least size everywhere. Wherever it fits, no door could lead to it from a room.
 fn expect_no_space_for(plan: Plan, kind: RoomKind) {
-  for (width, height) in [(kind.width.min, kind.length.min), (kind.length.min, kind.width.min)] {
-    for at in every_cell(plan).filter(at => plan.cell(at) is :unused) {
-      floor = Rect { left: at.x, top: at.y, right: at.x + width, bottom: at.y + height }
+  for at in every_cell(plan).filter(at => plan.cell(at) is :unused) {
+    for floor in least_floors_at(kind, at) {
       fits = cells_of(floor).all(cell => plan.cell(cell) is :unused)
         and cells_of(floor.with_border()).all(cell => plan.cell(cell) is :unused | :wall)
 
