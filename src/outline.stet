@@ -16,6 +16,10 @@ pub type Outline {
   pub readonly entrance: Point? = none,
 }
   claim @rows.size == @height and every row in @rows { row.size == @width }
+  claim @totals.size == @height + 1 and every row in @totals { row.size == @width + 1 }
+  claim every y in 0..@height {
+    every x in 0..@width { total_of(@totals, x, y, x + 1, y + 1) == Int(@rows[y][x]) }
+  }
   claim if @entrance is some(at) {
     0 <= at.y < @height and 0 <= at.x < @width and @rows[at.y][at.x]
   }
@@ -33,16 +37,36 @@ OutlineError is Shown {
 }
 
 pub fn Outline.rectangle(width: Size, height: Size) -> Outline {
+  claim result.entrance is none
+  claim every at: Point { result.has(at) == (0 <= at.x < width and 0 <= at.y < height) }
+
   Outline.of(width, height, _ => true)
 }
 
 // Makes an outline of any shape, by asking about each cell of a grid.
 pub fn Outline.of(width: Size, height: Size, is_inside: fn(Point) -> Bool) -> Outline {
+  claim result.width == width and result.height == height and result.entrance is none
+
   rows = List.filled_by(height, y => List.filled_by(width, x => is_inside(Point { x, y })))
   var totals = List.filled(height + 1, List.filled(width + 1, 0))
   for y, row in rows {
+    invariant totals.size == height + 1 and every sums in totals { sums.size == width + 1 }
+    invariant every j in 0..=height { totals[j][0] == 0 }
+    invariant every j in 0..y {
+      every i in 0..width { total_of(totals, i, j, i + 1, j + 1) == Int(rows[j][i]) }
+    }
+
     var in_row = 0
     for x, is_in in row {
+      invariant totals.size == height + 1 and every sums in totals { sums.size == width + 1 }
+      invariant every j in 0..=height { totals[j][0] == 0 }
+      invariant every j in 0..y {
+        every i in 0..width { total_of(totals, i, j, i + 1, j + 1) == Int(rows[j][i]) }
+      }
+
+      invariant every i in 0..x { total_of(totals, i, y, i + 1, y + 1) == Int(row[i]) }
+      invariant in_row == totals[y + 1][x] - totals[y][x]
+
       if is_in { in_row += 1 }
       totals[y + 1][x + 1] = totals[y][x + 1] + in_row
     }
@@ -74,6 +98,11 @@ pub fn Outline.parse(drawing: Str) -> Outline fails OutlineError {
 
 // Fixes the entrance at a cell that's inside the outline, and next to one that isn't.
 pub fn Outline.with_entrance(self, at: Point) -> Outline fails OutlineError {
+  claim succeeds == (@has(at) and any outside: Point { at.adjoins(outside) and not @has(outside) })
+  claim if succeeds {
+    result.entrance == at and every cell: Point { result.has(cell) == @has(cell) }
+  }
+
   if not @has(at) or @gates_at(at).is_empty() { fail :entrance_not_on_edge(at) }
   Outline { ..self, entrance: at }
 }
@@ -84,9 +113,52 @@ pub fn Outline.has(self, at: Point) -> Bool {
 
 // Says whether a whole area is inside. It takes the same time however large the area is.
 internal fn Outline.covers(self, area: Rect) -> Bool {
+  claim if @has_all_of(area) { result }
+
   Rect { left, top, right, bottom } = area
+  prove if @has_all_of(area) {
+    0 <= left
+      and 0 <= top
+      and right <= @width
+      and bottom <= @height
+      and total_of(@totals, left, top, right, bottom) == (right - left) * (bottom - top)
+  } by {
+    @area_is_counted(area)
+  }
+
   if left < 0 or top < 0 or right > @width or bottom > @height { return false }
 
   inside = @totals[bottom][right] - @totals[bottom][left] - @totals[top][right] + @totals[top][left]
   inside == area.width() * area.height()
+}
+
+// Says whether an area has cells, and they're all inside.
+pub spec fn Outline.has_all_of(self, area: Rect) -> Bool {
+  area.left < area.right and area.top < area.bottom and every at: Point {
+    if area.has(at) { @has(at) }
+  }
+}
+
+spec fn total_of(totals: [List<Int>], left: Int, top: Int, right: Int, bottom: Int) -> Int {
+  totals[bottom][right] - totals[bottom][left] - totals[top][right] + totals[top][left]
+}
+
+// By induction on the rows, and then on the cells of a row.
+proof fn Outline.area_is_counted(self, area: Rect) {
+  require @has_all_of(area)
+  claim 0 <= area.left and 0 <= area.top and area.right <= @width and area.bottom <= @height
+  claim total_of(@totals, area.left, area.top, area.right, area.bottom)
+    == (area.right - area.left) * (area.bottom - area.top)
+  decreases (area.bottom - area.top) + (area.right - area.left)
+
+  prove @has(Point { x: area.left, y: area.top })
+  prove @has(Point { x: area.right - 1, y: area.bottom - 1 })
+
+  if area.bottom - area.top > 1 {
+    @area_is_counted(Rect { ..area, bottom: area.top + 1 })
+    @area_is_counted(Rect { ..area, top: area.top + 1 })
+  } else if area.right - area.left > 1 {
+    @area_is_counted(Rect { ..area, right: area.left + 1 })
+    @area_is_counted(Rect { ..area, left: area.left + 1 })
+  }
 }
