@@ -1,7 +1,7 @@
 // Where a plan's entrance may be.
 
 import ./geometry { Point }
-import ./outline { Outline }
+import ./outline { Gate, Outline }
 import ./plan { Entry, Opening }
 
 // How far in from the edge an entrance may be, if the user didn't fix it. Two cells are enough for
@@ -11,23 +11,65 @@ const longest_free_approach = 2
 // Returns every place for the entrance.
 internal fn entries_of(outline: Outline) -> List<Entry> {
   claim every entry in result { entry.suits(outline) }
+  claim every entry: Entry {
+    if entry.suits(outline) { result.has(entry) }
+  }
 
+  gates = outline.gates()
   var entries = List<Entry>()
-  for gate in outline.gates() {
-    var approach: Size = 0
-    while outline.has(gate.at.step(gate.inward, approach))
-        and (outline.entrance is not none or approach <= longest_free_approach) {
-      invariant every at: Point {
-        if gate.at.steps_to(at, gate.inward) is some(steps) and 0 <= steps < approach {
-          outline.has(at)
-        }
-      }
+  for index, gate in gates {
+    invariant every earlier in gates[..index] { has_all_behind(entries, earlier, outline) }
 
-      opening = Opening { at: gate.at.step(gate.inward, approach), direction: gate.inward }
-      entries.push(Entry { opening, approach })
-      approach += 1
-    }
+    entries.append(entries_behind(gate, outline))
+  }
+
+  prove every entry: Entry {
+    if entry.suits(outline) { entries.has(entry) }
+  } by {
+    inward = entry.opening.direction
+    prove entry.crosses(entry.opening.at)
+    gate = Gate { at: entry.opening.at.step(inward, -entry.approach), inward }
+    prove begins_at(entry, gate) and gates.has(gate)
   }
 
   entries
+}
+
+// Returns the places that lie straight in from one gate.
+fn entries_behind(gate: Gate, outline: Outline) -> List<Entry> {
+  proved require outline.opens_at(gate.at, gate.inward)
+  claim every entry in result { entry.suits(outline) }
+  claim has_all_behind(result, gate, outline)
+
+  var entries = List<Entry>(), approach: Size = 0
+  while outline.has(gate.at.step(gate.inward, approach))
+      and (outline.entrance is not none or approach <= longest_free_approach) {
+    invariant every entry in entries { entry.suits(outline) }
+    invariant every entry: Entry {
+      if begins_at(entry, gate) and entry.approach < approach { entries.has(entry) }
+    }
+
+    invariant every at: Point {
+      if gate.at.steps_to(at, gate.inward) is some(steps) and 0 <= steps < approach {
+        outline.has(at)
+      }
+    }
+
+    opening = Opening { at: gate.at.step(gate.inward, approach), direction: gate.inward }
+    prove Entry { opening, approach }.suits(outline) by { cases gate.inward }
+    entries.push(Entry { opening, approach })
+    approach += 1
+  }
+
+  entries
+}
+
+spec fn has_all_behind(entries: [Entry], gate: Gate, outline: Outline) -> Bool {
+  every entry: Entry {
+    if begins_at(entry, gate) and entry.suits(outline) { entries.has(entry) }
+  }
+}
+
+spec fn begins_at(entry: Entry, gate: Gate) -> Bool {
+  entry.opening.direction == gate.inward and entry.steps_from(gate.at) == entry.approach
 }

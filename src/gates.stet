@@ -35,7 +35,7 @@ spec fn Outline.is_escaped_from(self, at: Point, steps: Steps) -> Bool {
 // Returns the ways in. Unless the entrance is fixed, that's all of the edge that faces the open
 // air, since an entrance from a closed courtyard would be no way out of the building.
 internal fn Outline.gates(self) -> List<Gate> {
-  claim every gate in result { @opens_at(gate.at, gate.inward) }
+  claim every gate: Gate { result.has(gate) == @opens_at(gate.at, gate.inward) }
 
   if @entrance is some(at) { @gates_at(at) } else { @gates_from_open_air() }
 }
@@ -47,6 +47,9 @@ fn Outline.gates_at(self, at: Point) -> List<Gate> {
 // Floods the outside, starting from a margin around the grid.
 fn Outline.gates_from_open_air(self) -> List<Gate> {
   claim every gate in result { @faces_open_air(gate) }
+  claim every gate: Gate {
+    if @faces_open_air(gate) { result.has(gate) }
+  }
 
   bounds = Rect { left: 0, top: 0, right: @width, bottom: @height }.with_border()
   corner = Point { x: -1, y: -1 }
@@ -55,10 +58,30 @@ fn Outline.gates_from_open_air(self) -> List<Gate> {
   is_seen[0][0] = true
   proof @margin_is_open_air(corner)
   while pending.pop() is some(outside) {
+    invariant is_seen.size == @height + 2 and every row in is_seen { row.size == @width + 2 }
+    invariant is_marked(is_seen, corner)
+    invariant every at: Point {
+      every way: Direction {
+        if is_marked(is_seen, at) and not pending.has(at) { @is_tried(is_seen, gates, at, way) }
+      }
+    }
+
     invariant every at in pending { @is_open_air(at) }
     invariant every gate in gates { @faces_open_air(gate) }
 
-    for inward in Direction.all {
+    for index, inward in Direction.all {
+      invariant is_seen.size == @height + 2 and every row in is_seen { row.size == @width + 2 }
+      invariant is_marked(is_seen, corner)
+      invariant every at: Point {
+        every way: Direction {
+          if is_marked(is_seen, at)
+              and not pending.has(at)
+              and (at != outside or Int(way) < index) {
+            @is_tried(is_seen, gates, at, way)
+          }
+        }
+      }
+
       invariant every at in pending { @is_open_air(at) }
       invariant every gate in gates { @faces_open_air(gate) }
 
@@ -73,29 +96,6 @@ fn Outline.gates_from_open_air(self) -> List<Gate> {
     }
   }
 
+  proof @flood_finds_every_gate(is_seen, gates)
   gates
-}
-
-spec fn Outline.faces_open_air(self, gate: Gate) -> Bool {
-  @has(gate.at) and any outside: Point {
-    outside.steps_to(gate.at, gate.inward) == 1 and @is_open_air(outside)
-  }
-}
-
-proof fn Outline.margin_is_open_air(self, at: Point) {
-  require not (0 <= at.x < @width and 0 <= at.y < @height)
-  claim @is_open_air(at)
-
-  prove @is_escaped_from(at, Steps { count: 0 })
-}
-
-proof fn Outline.open_air_spreads(self, from: Point, to: Point) {
-  require @is_open_air(from), to.adjoins(from), not @has(to)
-  claim @is_open_air(to)
-
-  prove every steps: Steps {
-    if steps.count >= 0 and @is_escaped_from(from, steps) { @is_open_air(to) }
-  } by {
-    prove @is_escaped_from(to, Steps { count: steps.count + 1 })
-  }
 }

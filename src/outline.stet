@@ -1,6 +1,6 @@
 // The shape that a plan has to stay within, walls and all, and where people may come into it.
 
-part gates
+part flood_proof, gates
 
 import ./geometry { Direction, Point, Rect }
 
