@@ -116,6 +116,10 @@ internal fn Rect.side_facing(self, other: Rect) -> Direction? {
 
 // Returns every rectangle of this size that faces the given side across a wall one cell thick.
 internal fn Rect.across_wall(self, side: Direction, width: Int, height: Int) -> List<Rect> {
+  claim every rect: Rect {
+    if rect.has_size(width, height) and @faces(rect, side) { result.has(rect) }
+  }
+
   (left, top) = match side {
     :north => (@left - width + 1, @top - 1 - height)
     :east => (@right + 1, @top - height + 1)
@@ -123,10 +127,34 @@ internal fn Rect.across_wall(self, side: Direction, width: Int, height: Int) -> 
     :west => (@left - 1 - width, @top - height + 1)
   }
 
-  if side is :north | :south {
+  rects = if side is :north | :south {
     List.filled_by(@width() + width - 1, i => sized(left + i, top, width, height))
   } else {
     List.filled_by(@height() + height - 1, i => sized(left, top + i, width, height))
+  }
+
+  prove every rect: Rect {
+    if rect.has_size(width, height) and @faces(rect, side) {
+      rects[(rect.left - left) + (rect.top - top)] == rect
+    }
+  }
+
+  rects
+}
+
+internal spec fn Rect.has_size(self, width: Int, height: Int) -> Bool {
+  @right - @left == width and @bottom - @top == height
+}
+
+// Says whether the other rectangle is just across the wall on this side, where a door could be.
+internal spec fn Rect.faces(self, other: Rect, side: Direction) -> Bool {
+  shares_columns = other.left < @right and @left < other.right
+  shares_rows = other.top < @bottom and @top < other.bottom
+  match side {
+    :north => shares_columns and other.bottom + 1 == @top
+    :east => shares_rows and other.left - 1 == @right
+    :south => shares_columns and other.top - 1 == @bottom
+    :west => shares_rows and other.right + 1 == @left
   }
 }
 

@@ -45,7 +45,7 @@ internal fn Grid.cell(self, at: Point) -> Cell {
 
 // Says whether a floor could go here: it's all unused, and a wall stands or can stand all round it.
 internal fn Grid.has_space_for(self, floor: Rect) -> Bool {
-  claim if result { @is_free(floor) }
+  claim result == @is_free(floor)
 
   for y in floor.top - 1..floor.bottom + 1 {
     invariant every at: Point {

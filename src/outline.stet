@@ -132,6 +132,13 @@ internal fn Outline.covers(self, area: Rect) -> Bool {
   inside == area.width() * area.height()
 }
 
+// Says whether a floor has cells, and they and its walls are all inside.
+pub spec fn Outline.holds_room(self, floor: Rect) -> Bool {
+  floor.left < floor.right and floor.top < floor.bottom and every at: Point {
+    if floor.touches(at) { @has(at) }
+  }
+}
+
 // Says whether an area has cells, and they're all inside.
 pub spec fn Outline.has_all_of(self, area: Rect) -> Bool {
   area.left < area.right and area.top < area.bottom and every at: Point {

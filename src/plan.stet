@@ -70,7 +70,9 @@ pub fn Plan.cell(self, at: Point) -> Cell { @grid.cell(at) }
 
 // Nothing is built beyond the outline, and no cell within it is labeled as outside.
 pub spec fn Plan.keeps_to(self, outline: Outline) -> Bool {
-  every at: Point { (@cell(at) is :outside) == not outline.has(at) }
+  @width == outline.width
+    and @height == outline.height
+    and every at: Point { (@cell(at) is :outside) == not outline.has(at) }
 }
 
 // Each room is of a listed kind and has a size that it allows, and no kind has more rooms than were
@@ -121,7 +123,16 @@ internal fn Plan.new(outline: Outline) -> Plan {
   Plan { width: outline.width, height: outline.height, grid: Grid.new(outline) }
 }
 
-internal fn Plan.has_space_for(self, floor: Rect) -> Bool { @grid.has_space_for(floor) }
+internal fn Plan.has_space_for(self, floor: Rect) -> Bool {
+  claim result == @is_free(floor)
+
+  @grid.has_space_for(floor)
+}
+
+internal spec fn Plan.is_free(self, floor: Rect) -> Bool {
+  opaque
+  @grid.is_free(floor)
+}
 
 // A door needs a wall to stand in, with more wall on each hand.
 internal fn Plan.allows_door(self, opening: Opening) -> Bool {
@@ -207,6 +218,12 @@ internal spec fn Entry.steps_from(self, at: Point) -> Int? {
 internal fn Opening.behind(self) -> Point { @at.step(@direction, -1) }
 
 internal fn Opening.ahead(self) -> Point { @at.step(@direction) }
+
+// Says whether this is in one of the floor's walls, and faces inward.
+internal spec fn Opening.leads_onto(self, floor: Rect) -> Bool {
+  not floor.has(@at)
+    and any ahead: Point { @at.steps_to(ahead, @direction) == 1 and floor.has(ahead) }
+}
 
 fn Opening.door(self, link: Int) -> Door {
   claim result.at.is_between(result.behind, result.ahead)

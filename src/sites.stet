@@ -32,6 +32,10 @@ internal fn Footprint.fits_in(self, other: Footprint) -> Bool {
     or (@length <= other.width and @width <= other.length)
 }
 
+internal spec fn Footprint.is_size_of(self, floor: Rect) -> Bool {
+  floor.has_size(@width, @length) or floor.has_size(@length, @width)
+}
+
 fn Footprint.turns(self) -> List<(Int, Int)> {
   if @width == @length { [(@width, @length)] } else { [(@width, @length), (@length, @width)] }
 }
@@ -39,6 +43,9 @@ fn Footprint.turns(self) -> List<(Int, Int)> {
 // Draws a size at random, and returns it followed by ever smaller ones to fall back on, down to the
 // kind's least.
 internal fn draw_footprints(kind: RoomKind, plan: Plan, edit rng: Rng) -> List<Footprint> {
+  claim max(kind.width.min, kind.length.min) > max(plan.width, plan.height)
+    or result.has(Footprint { width: kind.width.min, length: kind.length.min })
+
   longest = max(plan.width, plan.height)
   if kind.width.min > longest or kind.length.min > longest { return [] }
 
@@ -59,20 +66,61 @@ fn halfway_to_min(span: Span, cells: Int) -> Int { span.min + (cells - span.min)
 // Finds a floor for the first room, with its entrance as near to the edge as it can be.
 internal fn Search.at_entrance(self, entries: [Entry], edit rng: Rng) -> (Rect, Entry)? {
   claim if result is some((_, entry)) { entries.has(entry) }
+  claim if result is none { @are_blocked(entries, @footprints) }
 
   var shuffled = copy entries
   rng.shuffle(edit shuffled)
   shuffled.sort_by_int(entry => entry.approach)
-  for equally_near in shuffled.chunks_by(entry => entry.approach) {
-    for footprint in @footprints {
-      for entry in equally_near {
-        floors = @floors_beyond(entry.opening, footprint)
-        if @best_floor(floors, none, edit rng) is some(floor) { return (floor, entry) }
-      }
+  groups = shuffled.chunks_by(entry => entry.approach)
+  prove every entry in entries { shuffled.has(entry) }
+  prove every entry in shuffled {
+    any group in groups { group.has(entry) }
+  }
+
+  for index, equally_near in groups {
+    invariant every group in groups[..index] { @are_blocked(group, @footprints) }
+
+    if @at_any_of(equally_near, edit rng) is some(found) { return found }
+  }
+
+  none
+}
+
+fn Search.at_any_of(self, entries: [Entry], edit rng: Rng) -> (Rect, Entry)? {
+  claim if result is some((_, entry)) { entries.has(entry) }
+  claim if result is none { @are_blocked(entries, @footprints) }
+
+  for tried, footprint in @footprints {
+    invariant @are_blocked(entries, @footprints[..tried])
+
+    for index, entry in entries {
+      invariant every earlier in entries[..index] { @is_blocked(earlier.opening, footprint) }
+
+      floors = @floors_beyond(entry.opening, footprint)
+      if @best_floor(floors, none, edit rng) is some(floor) { return (floor, entry) }
+      prove @is_blocked(entry.opening, footprint)
     }
   }
 
   none
+}
+
+internal spec fn Search.are_blocked(self, entries: [Entry], footprints: [Footprint]) -> Bool {
+  every entry in entries {
+    every footprint in footprints { @is_blocked(entry.opening, footprint) }
+  }
+}
+
+// No floor of this size fits beyond the opening.
+internal spec fn Search.is_blocked(self, opening: Opening, footprint: Footprint) -> Bool {
+  opaque
+  every floor: Rect {
+    not (footprint.is_size_of(floor) and opening.leads_onto(floor) and @fits(floor))
+  }
+}
+
+internal spec fn Search.fits(self, floor: Rect) -> Bool {
+  @outline.holds_room(floor) and @plan.is_free(floor)
 }
 
 // Finds a floor that can share a door with the host.
@@ -95,14 +143,20 @@ internal fn Search.beside(self, host: Int, edit rng: Rng) -> Site? {
 // Of the floors that fit, returns the one that meets the most needs, and then has the best score.
 // Ties are settled at random.
 internal fn Search.best_floor(self, floors: [Rect], host: Int?, edit rng: Rng) -> Rect? {
+  claim (result is none) == every floor in floors { not @plan.is_free(floor) }
+
   var ranked = floors.map(floor => {
     var linked = neighbors(@plan, floor)
     if host is some(room) { _ = linked.push_unique(room) }
     (@needs.met_by(@kind, linked), scoring.score(@plan, @needs, @kind, floor), floor)
   })
 
+  prove ranked.size == floors.size and every i, floor in floors { ranked[i].2 == floor }
+  spec unsorted = ranked
   rng.shuffle(edit ranked)
   ranked.sort_by(((needs_met, score, _)) => (needs_met, score))
+  prove every item in unsorted { ranked.has(item) }
+  prove every item in ranked { unsorted.has(item) }
   ranked.last_where(((_, _, floor)) => @plan.has_space_for(floor))?.2
 }
 
@@ -167,6 +221,12 @@ fn doors_between(plan: Plan, from: Rect, to: Rect) -> List<Opening> {
 
 // Returns the floors that an opening could lead onto, leaving out some that plainly don't fit.
 internal fn Search.floors_beyond(self, opening: Opening, footprint: Footprint) -> List<Rect> {
+  claim every floor: Rect {
+    if footprint.is_size_of(floor) and opening.leads_onto(floor) and @fits(floor) {
+      result.has(floor)
+    }
+  }
+
   var floors = List<Rect>()
   for (across, depth) in footprint.turns() {
     if @plan.cell(opening.at.step(opening.direction, depth)) is not :unused { continue }
@@ -177,6 +237,18 @@ internal fn Search.floors_beyond(self, opening: Opening, footprint: Footprint) -
 }
 
 fn Search.floors_facing(self, from: Rect, side: Direction, across: Int, depth: Int) -> List<Rect> {
+  claim every floor: Rect {
+    if (if side is :north | :south {
+      floor.has_size(across, depth)
+    } else {
+      floor.has_size(depth, across)
+    })
+        and from.faces(floor, side)
+        and @fits(floor) {
+      result.has(floor)
+    }
+  }
+
   (width, height) = if side is :north | :south { (across, depth) } else { (depth, across) }
   var floors = from.across_wall(side, width, height)
   floors.retain(floor => @may_fit(floor))
@@ -185,6 +257,8 @@ fn Search.floors_facing(self, from: Rect, side: Direction, across: Int, depth: I
 
 // A quick test that rules out most floors that don't fit, however large they are.
 fn Search.may_fit(self, floor: Rect) -> Bool {
+  claim if @fits(floor) { result }
+
   @outline.covers(floor.with_border()) and [floor.left, floor.right - 1].all(x => {
     [floor.top, floor.bottom - 1].all(y => @plan.cell(Point { x, y }) is :unused)
   })
