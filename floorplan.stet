@@ -5,6 +5,7 @@ pub module
 import random { Rng }
 import ./src/attempts
 import ./src/drawing
+import ./src/entrances
 import ./src/geometry
 import ./src/grid
 import ./src/outcome
@@ -46,12 +47,11 @@ pub fn grow(
 ) -> Outcome fails WishError uses nothing {
   claim succeeds == wish_list.makes_sense()
   claim if succeeds {
-    result.plan.keeps_to(within) and result.plan.has_only_rooms_of(wish_list)
-  }
-
-  claim if succeeds { result.plan.is_entered_as_allowed(within) }
-  claim if succeeds {
-    result.plan.has_no_corridor_over(options.max_corridor_length)
+    result.plan.keeps_to(within)
+      and result.plan.has_only_rooms_of(wish_list)
+      and result.plan.has_no_corridor_over(options.max_corridor_length)
+      and result.plan.is_entered_as_allowed(within)
+      and entrances.begins_with_first_fit(result.plan, wish_list, within)
   }
 
   claim if succeeds {

@@ -11,12 +11,11 @@ import ./wishes { Options, RoomKind, Span, Wishes }
 pub fn best(wishes: Wishes, outline: Outline, edit rng: Rng, options: Options) -> Outcome {
   claim succeeds == wishes.makes_sense()
   claim if succeeds {
-    result.plan.keeps_to(outline) and result.plan.has_only_rooms_of(wishes)
-  }
-
-  claim if succeeds { result.plan.is_entered_as_allowed(outline) }
-  claim if succeeds {
-    result.plan.has_no_corridor_over(options.max_corridor_length)
+    result.plan.keeps_to(outline)
+      and result.plan.has_only_rooms_of(wishes)
+      and result.plan.has_no_corridor_over(options.max_corridor_length)
+      and result.plan.is_entered_as_allowed(outline)
+      and entrances.begins_with_first_fit(result.plan, wishes, outline)
   }
 
   claim if succeeds {

@@ -1,19 +1,44 @@
 // Where a plan's entrance may be.
 
-import ./geometry { Point }
+import ./geometry { Point, Rect }
 import ./outline { Gate, Outline }
-import ./plan { Entry, Opening }
+import ./plan { Entry, Opening, Plan }
+import ./wishes { Wishes }
 
 // How far in from the edge an entrance may be, if the user didn't fix it. Two cells are enough for
 // a room's square corner to meet a slanted or curved edge.
 const longest_free_approach = 2
 
+// If a requested room fits at an entrance, the plan isn't empty, and begins with that kind or an
+// earlier one.
+pub spec fn begins_with_first_fit(plan: Plan, wishes: Wishes, outline: Outline) -> Bool {
+  every i, kind in wishes.kinds {
+    if kind.count > 0 and fits_at_entrance(kind.width.min, kind.length.min, outline) {
+      not plan.rooms.is_empty() and any j in 0..=i { plan.rooms[0].kind == wishes.kinds[j].name }
+    }
+  }
+}
+
+// Says whether the outline holds a room of this size, turned either way, with a place for the
+// entrance in its wall.
+internal spec fn fits_at_entrance(width: Int, length: Int, outline: Outline) -> Bool {
+  opaque
+  any floor: Rect {
+    (floor.has_size(width, length) or floor.has_size(length, width))
+      and outline.holds_room(floor)
+      and any entry: Entry { entry.suits(outline) and entry.opening.leads_onto(floor) }
+  }
+}
+
+internal spec fn are_all_entries(entries: [Entry], outline: Outline) -> Bool {
+  (every entry in entries { entry.suits(outline) }) and every entry: Entry {
+    if entry.suits(outline) { entries.has(entry) }
+  }
+}
+
 // Returns every place for the entrance.
 internal fn entries_of(outline: Outline) -> List<Entry> {
-  claim every entry in result { entry.suits(outline) }
-  claim every entry: Entry {
-    if entry.suits(outline) { result.has(entry) }
-  }
+  claim are_all_entries(result, outline)
 
   gates = outline.gates()
   var entries = List<Entry>()

@@ -2,7 +2,8 @@
 
 import random { Rng }
 import ./corridors
-import ./geometry { Rect }
+import ./entrances { are_all_entries, begins_with_first_fit, fits_at_entrance }
+import ./geometry { Point, Rect }
 import ./needs { Needs }
 import ./outline { Outline }
 import ./plan { Entry, Passage, Plan, Room }
@@ -49,9 +50,9 @@ internal fn grow(
   options: Options,
   edit rng: Rng,
 ) -> Plan {
-  proved require wishes.makes_sense() and every entry in entries { entry.suits(outline) }
+  proved require wishes.makes_sense() and are_all_entries(entries, outline)
   claim result.keeps_to(outline) and result.has_only_rooms_of(wishes)
-  claim result.is_entered_as_allowed(outline)
+  claim result.is_entered_as_allowed(outline) and begins_with_first_fit(result, wishes, outline)
   claim result.has_no_corridor_over(options.max_corridor_length)
 
   var grower = Grower {
@@ -71,13 +72,27 @@ internal fn grow(
 
 // Builds a room of the first kind that fits at an entrance, and returns that kind.
 fn Grower.begin(edit self, entries: [Entry], edit rng: Rng) -> Int? {
-  proved require every entry in entries { entry.suits(@outline) }
+  proved require are_all_entries(entries, @outline) and @plan.rooms.is_empty()
+  claim begins_with_first_fit(@plan, @wishes, @outline)
+    and (result is none) == @plan.rooms.is_empty()
 
   for kind in 0..@wishes.kinds.size {
+    invariant every earlier in @wishes.kinds[..kind] {
+      earlier.count == 0 or not fits_at_entrance(earlier.width.min, earlier.length.min, @outline)
+    }
+
     if @is_done(kind) { continue }
     footprints = sites.draw_footprints(@wishes.kinds[kind], @plan, edit rng)
     search = Search { outline: @outline, plan: @plan, needs: @needs, kind, footprints }
-    (floor, entry) = search.at_entrance(entries, edit rng) else continue
+    (floor, entry) = search.at_entrance(entries, edit rng) else {
+      proof nothing_fits(
+        search,
+        entries,
+        @wishes.kinds[kind].width.min,
+        @wishes.kinds[kind].length.min,
+      )
+      continue
+    }
 
     // allow(slow-guard): the check is linear in the size of the room.
     @plan.begin(room_of(@wishes.kinds[kind], floor), entry)
@@ -89,9 +104,34 @@ fn Grower.begin(edit self, entries: [Entry], edit rng: Rng) -> Int? {
   none
 }
 
+// On bare ground, only the outline can block a room.
+proof fn nothing_fits(search: Search, entries: [Entry], width: Int, length: Int) {
+  require search.plan.keeps_to(search.outline), search.plan.rooms.is_empty()
+  require are_all_entries(entries, search.outline), search.are_blocked(entries, search.footprints)
+  require search.footprints.has(Footprint { width, length })
+    or max(width, length) > max(search.plan.width, search.plan.height)
+  claim not fits_at_entrance(width, length, search.outline)
+
+  prove every floor: Rect {
+    if search.outline.holds_room(floor) {
+      search.fits(floor)
+        and 0 <= floor.left
+        and floor.right <= search.plan.width
+        and 0 <= floor.top
+        and floor.bottom <= search.plan.height
+    }
+  } by {
+    prove search.outline.has(Point { x: floor.left, y: floor.top })
+    prove search.outline.has(Point { x: floor.right - 1, y: floor.bottom - 1 })
+    prove search.plan.is_free(floor)
+  }
+}
+
 // A kind that ran out of space may find more beside the rooms that came after it, so this goes
 // round until nothing more fits.
 fn Grower.spread(edit self, first: Int, edit rng: Rng) {
+  claim (old @plan.rooms).is_prefix_of(@plan.rooms)
+
   order = @needs.placing_order(first)
   loop {
     before = @plan.rooms.size
