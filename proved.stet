@@ -1,7 +1,9 @@
 // What's true of every plan, in the terms that a user of the package has.
 
 import ./src/geometry { Direction, Point, Rect }
+import ./src/outcome { Missed, Outcome }
 import ./src/plan { Link, Plan }
+import ./src/wishes { Wishes }
 
 pub proof fn rooms_never_overlap(plan: Plan, at: Point) {
   claim every i, a in plan.rooms {
@@ -61,6 +63,37 @@ pub proof fn a_corridor_never_cuts_through_a_room(plan: Plan, on_floor: Point) {
     every link in plan.links {
       every at in link.corridor { not (room.floor.has(on_floor) and on_floor.touches(at)) }
     }
+  }
+}
+
+pub proof fn complete_means_every_wish_is_met(outcome: Outcome, wishes: Wishes) {
+  require outcome.accounts_for_rooms(wishes), outcome.accounts_for_connections(wishes)
+  claim outcome.is_complete() == wishes_are_met(outcome.plan, wishes)
+
+  if outcome.missed.first() is some(missed) { prove outcome.missed.has(missed) }
+  if outcome.left_out.keys().first() is some(name) { prove wishes.lists(name) }
+  prove every index, room in outcome.plan.rooms {
+    every connection in wishes.connections {
+      connection.from != room.kind
+        or outcome.missed.has(Missed { room: index, to: connection.to })
+          != is_linked(outcome.plan, index, connection.to)
+    }
+  }
+}
+
+spec fn wishes_are_met(plan: Plan, wishes: Wishes) -> Bool {
+  (every kind in wishes.kinds { plan.count_of(kind.name) == kind.count })
+    and every index, room in plan.rooms {
+      every connection in wishes.connections {
+        if connection.from == room.kind { is_linked(plan, index, connection.to) }
+      }
+    }
+}
+
+spec fn is_linked(plan: Plan, room: Int, kind: Str) -> Bool {
+  any link in plan.links {
+    (link.from == room and plan.rooms[link.to].kind == kind)
+      or (link.to == room and plan.rooms[link.from].kind == kind)
   }
 }
 

@@ -42,3 +42,26 @@ test "an area is covered if each of its cells is inside" {
     }
   }
 }
+
+test "an outline has just the cells that it was given, and a drawing of it reads back" (
+  rows: [[Bool; 4]; 3],
+) {
+  made = Outline.of(4, 3, at => rows[at.y][at.x])
+  drawing =
+    rows.map(row => row.map(is_inside => if is_inside { "#" } else { "." }).join("")).join("\n")
+  parsed = Outline.parse(drawing)
+  for y in -1..=3 {
+    for x in -1..=4 {
+      is_inside = 0 <= y < 3 and 0 <= x < 4 and rows[y][x]
+      expect made.has(Point { x, y }) == is_inside and parsed.has(Point { x, y }) == is_inside
+    }
+  }
+}
+
+test "a refusal says where the fault is" {
+  at = Point { x: 1, y: 2 }
+  expect "{OutlineError.unknown_mark(at)}" == "the mark at (1, 2) isn't '#', 'E', '.' or a space"
+  expect "{OutlineError.second_entrance(at)}" == "there's a second entrance at (1, 2)"
+  expect "{OutlineError.entrance_not_on_edge(at)}"
+    == "the entrance at (1, 2) isn't on the outline's edge"
+}

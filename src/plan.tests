@@ -73,3 +73,9 @@ test "a door can't stand next to another" {
   expect not has_wall_on_each_hand(beside_door.door(1), plan.grid)
   expect not plan.allows_door(beside_door)
 }
+
+test "a name can't break a drawing's rows" {
+  var plan = Plan.new(Outline.rectangle(7, 3))
+  plan.begin(room("é\n\tb", 1, 1, 5, 1), Entry { opening: opening(0, 1, :east), approach: 0 })
+  expect draw(plan) == "#######\nEé  b #\n#######\n"
+}

@@ -1,4 +1,4 @@
-import floorplan { Options, Outline, Wishes }
+import floorplan { Options, Outcome, Outline, Wishes }
 import random
 import ./rules { expect_rules }
 import ./samples { connection, kind, point }
@@ -70,4 +70,32 @@ test "more attempts never give up an earlier kind for later ones" {
   first = floorplan.grow(Wishes { kinds }, outline, edit rng, Options { attempts: 1 })
   best = floorplan.grow(Wishes { kinds }, outline, edit twin)
   expect first.left_out.has("lounge") or not best.left_out.has("lounge")
+}
+
+// The sizes are fixed, so nothing shrinks, and each attempt is the same as a call with just one.
+test "the best attempt is kept, and none is made after one that's complete" {
+  var rng = random.new(each(0..20))
+  var twin = copy rng
+  outline = Outline.rectangle(each(12, 14, 17), 12)
+  wishes = Wishes {
+    kinds: [
+      kind("hall", (2, 2), (5, 5)),
+      kind("den", (4, 4), (5, 5), 2),
+      kind("wc", (2, 2), (3, 3), 3),
+    ],
+    connections: [connection("den", "hall"), connection("wc", "hall")],
+  }
+
+  var singles = List<Outcome>()
+  while singles.size < 6 and not singles.any(single => single.is_complete()) {
+    singles.push(floorplan.grow(wishes, outline, edit twin, Options { attempts: 1 }))
+  }
+
+  expected = try singles.min_by(single => {
+    (["hall", "den", "wc"].map(name => single.left_out.get(name) else 0), single.missed.size)
+  })
+
+  best = floorplan.grow(wishes, outline, edit rng, Options { attempts: 6 })
+  expect floorplan.draw(best.plan) == floorplan.draw(expected.plan)
+  expect rng.next() == twin.next()
 }

@@ -1,7 +1,7 @@
 // Checks the rules in NOTES.md on a finished plan, as a user would see it.
 
 import floorplan { Cell, Direction, Missed, Outcome, Outline, Plan, Point, Rect, RoomKind, Wishes }
-import ./samples { linked_kinds, point }
+import ./samples { connection, linked_kinds, point }
 
 pub fn expect_rules(outcome: Outcome, wishes: Wishes, outline: Outline) {
   plan = outcome.plan
@@ -13,6 +13,7 @@ pub fn expect_rules(outcome: Outcome, wishes: Wishes, outline: Outline) {
   expect_doors_on_floor(plan)
   expect_graph_matches_cells(plan)
   expect_walls_closed(plan)
+  expect_loops_required(plan, wishes)
   expect_rooms_accounted_for(outcome, wishes)
   expect_connections_accounted_for(outcome, wishes)
   for kind in wishes.kinds {
@@ -185,6 +186,20 @@ fn expect_graph_matches_cells(plan: Plan) {
   }
 }
 
+// A link either reaches a new room, or makes a required connection that no earlier link made.
+fn expect_loops_required(plan: Plan, wishes: Wishes) {
+  var reached = Set.of([0]), made = Set<(Int, Text)>()
+  for link in plan.links {
+    ends = [(link.from, plan.rooms[link.to].kind), (link.to, plan.rooms[link.from].kind)]
+    expect not reached.has(link.to) or ends.any(((room, to)) => {
+      wishes.connections.has(connection(plan.rooms[room].kind, to)) and not made.has((room, to))
+    })
+
+    reached.add(link.to)
+    for (room, to) in ends { made.add((room, to)) }
+  }
+}
+
 // Nobody can leave a room or a corridor but by a door, even with a diagonal step.
 fn expect_walls_closed(plan: Plan) {
   for at in every_cell(plan).filter(at => is_floor(plan.cell(at))) {
@@ -218,13 +233,12 @@ fn expect_connections_accounted_for(outcome: Outcome, wishes: Wishes) {
   var missed = Set<Missed>()
   for index, room in plan.rooms {
     linked = linked_kinds(plan, index)
-    for connection in wishes.connections {
-      if connection.from != room.kind or linked.has(connection.to) { continue }
-      missed.add(Missed { room: index, to: connection.to })
+    for wish in wishes.connections {
+      if wish.from != room.kind or linked.has(wish.to) { continue }
+      missed.add(Missed { room: index, to: wish.to })
 
       // It wasn't given up while one more door would have made it.
-      expect rooms_a_door_away(plan, room.floor)
-        .all(other => plan.rooms[other].kind != connection.to)
+      expect rooms_a_door_away(plan, room.floor).all(other => plan.rooms[other].kind != wish.to)
     }
   }
 
