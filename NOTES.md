@@ -7,12 +7,13 @@
 
 ## What must always hold
 1. Rooms never overlap.
-2. I can walk from the entrance to every placed room.
+2. I can walk in from outside by the entrance, and from there to every placed room.
 3. A door always has open floor on both sides.
-4. A corridor never cuts through a room, and there's no way from one room to another but through doors.
-5. Every room that I asked for is either placed or listed as left out, and every connection of a placed room is either made or listed as missed.
-6. Nothing is built outside my outline, and every room has a size that I allowed.
+4. A corridor never cuts through a room, and there's no way from one room to another but through the doors of a link in the room graph.
+5. Every room that I asked for is either placed or listed as left out, and every connection of a placed room is either made or listed as missed. I get no room that I didn't ask for.
+6. Nothing is built outside my outline, and every room and corridor has a size that I allowed.
 7. The same wishes and the same random numbers give the same plan.
+8. A wish list that makes sense is never refused, and its plan is only empty if no room fits at an entrance.
 
 ## Other rules that a user would notice
 - Walls are one cell thick, and neighbors share them. Doors and corridors are one cell wide.

@@ -71,18 +71,31 @@ The search is greedy, so a wish that's left out may still have been possible. Mo
 A house takes about 0.3 ms, and one attempt fills a grid of 1,000 by 1,000 with 19,000 rooms in about 0.3 s. Rooms that are hundreds of cells across take up to about 0.3 s each. A list that can't be met uses every attempt.
 
 ## What's proved, and what's tested
-These are proved of every plan that `grow` returns (see proved.stet, and the claims on `Plan` and `grow`):
+The claims are on `grow` and `Plan`, and in proved.stet. They cover each call that returns or fails, and don't say that it can't panic or run forever.
+
+**Proved, with no check at run time:**
+- `grow` refuses a wish list just if it makes no sense: a name is repeated or unknown, or a size or a count is impossible.
+- The first room is placed whenever a requested kind fits at an entrance at its least size, and it's of that kind or an earlier one. So a plan is only empty if none fits.
+- For each kind, the rooms placed and left out add up to exactly those requested. No room is of an unlisted kind, and `left_out` has no other names and no zeros.
+- `missed` has exactly the connections of placed rooms that no link makes, and `is_complete()` is true just if every wish was met.
+- There's one entrance, and a straight walk leads from outside the outline, over any approach and through it, into the first room.
+- If you fixed the entrance, that walk crosses the outline's edge at your cell. Otherwise it starts in the open air, never in a closed courtyard, and the approach is at most two cells long.
+- `Outline.rectangle` holds just its own cells. `with_entrance` accepts just the cells on the edge, and leaves the shape alone.
+
+**Checked at run time, and proved from those checks.** The search proposes each room, door and corridor, and that's checked on every call before it's built. So a bug in the search would be a panic, and not a plan that breaks these rules:
 - Rooms never overlap, and the cells agree with the lists of rooms, doors and corridors.
 - Every cell of every room can be reached from the entrance, without diagonal steps.
-- A door has open floor on two opposite sides.
+- A door has open floor on two opposite sides, and a wall on each hand.
 - A corridor never cuts through a room or its walls. Each room and corridor is closed in by walls, doors and the entrance.
+- Every door is at an end of the link that it names, and a link leads only to its own two rooms. So there's no way between rooms within the plan that the room graph doesn't show.
 - Nothing is built outside the outline.
-- `left_out` has, for each kind, exactly how many fewer rooms were placed than requested. `missed` has exactly the connections of placed rooms that no link makes.
+- Every room has a size that its kind allows, and no corridor is longer than `max_corridor_length`.
 
-The search itself isn't proved. Each room and passage that it proposes is checked on every call before it's built, and the proofs start from those checks. So a bug in the search would be a panic, and not a plan that breaks these rules.
-
-These are only tested, mostly on plans grown from random wishes and outlines:
-- The search doesn't panic, and meets every wish of an everyday house or office. It leaves out no room, and misses no connection, that one more shared door would allow.
-- Rooms and corridors keep to their sizes, and no kind gets more rooms than were requested.
-- The entrance leads outside, and a door has a wall on each hand.
-- Outlines are read correctly, plans are drawn correctly, and the same random numbers give the same plan.
+**Only tested,** mostly on plans grown from random wishes and outlines:
+- The search ends, doesn't panic, and meets every wish of an everyday house or office. After the first room, no proof says that it places any more. The tests check that it leaves out no room, and misses no connection, that one more shared door would allow.
+- The first room is set back no further than it has to be, and the best attempt is the one that's kept.
+- Two rooms have at most one link, a loop is only made for a required connection, and `missed` has no repeats.
+- A refusal names the right fault.
+- `Outline.of` and `Outline.parse` give the shape that you described. The proofs start from the outline's `has`.
+- Plans are drawn correctly.
+- The same random numbers give the same plan. The compiler also checks that `grow` uses no clock, file or other port.
