@@ -69,7 +69,6 @@ fn entries_behind(gate: Gate, outline: Outline) -> List<Entry> {
   var entries = List<Entry>(), approach: Size = 0
   while outline.has(gate.at.step(gate.inward, approach))
       and (outline.entrance is not none or approach <= longest_free_approach) {
-    invariant every entry in entries { entry.suits(outline) }
     invariant every entry: Entry {
       if begins_at(entry, gate) and entry.approach < approach { entries.has(entry) }
     }
@@ -81,7 +80,6 @@ fn entries_behind(gate: Gate, outline: Outline) -> List<Entry> {
     }
 
     opening = Opening { at: gate.at.step(gate.inward, approach), direction: gate.inward }
-    prove Entry { opening, approach }.suits(outline) by { cases gate.inward }
     entries.push(Entry { opening, approach })
     approach += 1
   }

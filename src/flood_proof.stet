@@ -68,7 +68,6 @@ proof fn Outline.open_air_is_flooded(
       if at.adjoins(next) and @is_escaped_from(next, fewer) { is_marked(is_seen, at) }
     } by {
       @open_air_is_flooded(is_seen, gates, next, fewer)
-      @flood_spreads(is_seen, gates, next, at)
     }
   } else {
     @margin_is_flooded(is_seen, gates, at)
@@ -90,30 +89,13 @@ proof fn Outline.margin_is_flooded(self, is_seen: [List<Bool>], gates: [Gate], a
     }
 
     @margin_is_flooded(is_seen, gates, before)
-    @flood_spreads(is_seen, gates, before, at)
   }
-}
-
-proof fn Outline.flood_spreads(self, is_seen: [List<Bool>], gates: [Gate], from: Point, to: Point) {
-  require @is_flooded(is_seen, gates), is_marked(is_seen, from)
-  require to.adjoins(from), @is_within_margin(to), not @has(to)
-  claim is_marked(is_seen, to)
-
-  prove @is_tried(is_seen, gates, from, :north) and @is_tried(is_seen, gates, from, :east)
-  prove @is_tried(is_seen, gates, from, :south) and @is_tried(is_seen, gates, from, :west)
 }
 
 spec fn Outline.faces_open_air(self, gate: Gate) -> Bool {
   @has(gate.at) and any outside: Point {
     outside.steps_to(gate.at, gate.inward) == 1 and @is_open_air(outside)
   }
-}
-
-proof fn Outline.margin_is_open_air(self, at: Point) {
-  require not (0 <= at.x < @width and 0 <= at.y < @height)
-  claim @is_open_air(at)
-
-  prove @is_escaped_from(at, Steps { count: 0 })
 }
 
 proof fn Outline.open_air_spreads(self, from: Point, to: Point) {

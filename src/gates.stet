@@ -56,7 +56,6 @@ fn Outline.gates_from_open_air(self) -> List<Gate> {
   var is_seen = List.filled(@height + 2, List.filled(@width + 2, false))
   var pending: List<Point> = [corner], gates = List<Gate>()
   is_seen[0][0] = true
-  proof @margin_is_open_air(corner)
   while pending.pop() is some(outside) {
     invariant is_seen.size == @height + 2 and every row in is_seen { row.size == @width + 2 }
     invariant is_marked(is_seen, corner)

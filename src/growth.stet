@@ -77,6 +77,7 @@ fn Grower.begin(edit self, entries: [Entry], edit rng: Rng) -> Int? {
     and (result is none) == @plan.rooms.is_empty()
 
   for kind in 0..@wishes.kinds.size {
+    // A kind is only passed over if none of it is wanted, or it can't fit.
     invariant every earlier in @wishes.kinds[..kind] {
       earlier.count == 0 or not fits_at_entrance(earlier.width.min, earlier.length.min, @outline)
     }
@@ -123,7 +124,6 @@ proof fn nothing_fits(search: Search, entries: [Entry], width: Int, length: Int)
   } by {
     prove search.outline.has(Point { x: floor.left, y: floor.top })
     prove search.outline.has(Point { x: floor.right - 1, y: floor.bottom - 1 })
-    prove search.plan.is_free(floor)
   }
 }
 

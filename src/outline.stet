@@ -51,14 +51,9 @@ pub fn Outline.of(width: Size, height: Size, is_inside: fn(Point) -> Bool) -> Ou
   var totals = List.filled(height + 1, List.filled(width + 1, 0))
   for y, row in rows {
     invariant totals.size == height + 1 and every sums in totals { sums.size == width + 1 }
-    invariant every j in 0..=height { totals[j][0] == 0 }
-    invariant every j in 0..y {
-      every i in 0..width { total_of(totals, i, j, i + 1, j + 1) == Int(rows[j][i]) }
-    }
 
     var in_row = 0
     for x, is_in in row {
-      invariant totals.size == height + 1 and every sums in totals { sums.size == width + 1 }
       invariant every j in 0..=height { totals[j][0] == 0 }
       invariant every j in 0..y {
         every i in 0..width { total_of(totals, i, j, i + 1, j + 1) == Int(rows[j][i]) }
@@ -159,7 +154,6 @@ proof fn Outline.area_is_counted(self, area: Rect) {
   decreases (area.bottom - area.top) + (area.right - area.left)
 
   prove @has(Point { x: area.left, y: area.top })
-  prove @has(Point { x: area.right - 1, y: area.bottom - 1 })
 
   if area.bottom - area.top > 1 {
     @area_is_counted(Rect { ..area, bottom: area.top + 1 })

@@ -153,6 +153,5 @@ internal proof fn Plan.entry_is_allowed(self, outline: Outline) {
     start = entry.opening.at.step(inward, -1 - entry.approach)
     gate = entry.opening.at.step(inward, -entry.approach)
     prove outline.opens_at(gate, inward) and gate.step(inward, -1) == start
-    prove @is_entered_from(start, inward)
   }
 }

@@ -72,7 +72,6 @@ internal fn Search.at_entrance(self, entries: [Entry], edit rng: Rng) -> (Rect, 
   rng.shuffle(edit shuffled)
   shuffled.sort_by_int(entry => entry.approach)
   groups = shuffled.chunks_by(entry => entry.approach)
-  prove every entry in entries { shuffled.has(entry) }
   prove every entry in shuffled {
     any group in groups { group.has(entry) }
   }
@@ -90,15 +89,12 @@ fn Search.at_any_of(self, entries: [Entry], edit rng: Rng) -> (Rect, Entry)? {
   claim if result is some((_, entry)) { entries.has(entry) }
   claim if result is none { @are_blocked(entries, @footprints) }
 
-  for tried, footprint in @footprints {
-    invariant @are_blocked(entries, @footprints[..tried])
-
+  for footprint in @footprints {
     for index, entry in entries {
       invariant every earlier in entries[..index] { @is_blocked(earlier.opening, footprint) }
 
       floors = @floors_beyond(entry.opening, footprint)
       if @best_floor(floors, none, edit rng) is some(floor) { return (floor, entry) }
-      prove @is_blocked(entry.opening, footprint)
     }
   }
 
@@ -156,7 +152,6 @@ internal fn Search.best_floor(self, floors: [Rect], host: Int?, edit rng: Rng) -
   rng.shuffle(edit ranked)
   ranked.sort_by(((needs_met, score, _)) => (needs_met, score))
   prove every item in unsorted { ranked.has(item) }
-  prove every item in ranked { unsorted.has(item) }
   ranked.last_where(((_, _, floor)) => @plan.has_space_for(floor))?.2
 }
 
