@@ -73,12 +73,12 @@ A house takes about 0.3 ms, and one attempt fills a grid of 1,000 by 1,000 with 
 ## What's proved, and what's tested
 The claims are on `grow` and `Plan`, and in proved.stet. They cover each call that returns or fails, and don't say that it can't panic or run forever.
 
-**Proved, with no check at run time:**
+**Proved:**
 - `grow` refuses a wish list just if it makes no sense: a name is repeated or unknown, or a size or a count is impossible.
 - The first room is placed whenever a requested kind fits at an entrance at its least size, and it's of that kind or an earlier one. So a plan is only empty if none fits.
 - For each kind, the rooms placed and left out add up to exactly those requested. No room is of an unlisted kind, and `left_out` has no other names and no zeros.
 - `missed` has exactly the connections of placed rooms that no link makes, and `is_complete()` is true just if every wish was met.
-- There's one entrance, and a straight walk leads from outside the outline, over any approach and through it, into the first room.
+- There's one entrance, and a straight walk leads from outside the outline, over any approach and through it, into the first room. That the room lies just behind it is checked at run time.
 - If you fixed the entrance, that walk crosses the outline's edge at your cell. Otherwise it starts in the open air, never in a closed courtyard, and the approach is at most two cells long.
 - `Outline.rectangle` holds just its own cells. `with_entrance` accepts just the cells on the edge, and leaves the shape alone.
 
