@@ -66,3 +66,10 @@ test "the options say whether a corridor or a shared door is tried first" {
   expect plan.links.count(link => not link.corridor.is_empty())
     == if corridor_percent == 0 { 0 } else { 2 }
 }
+
+test "rooms on open ground all share doors, unless corridors are asked for" {
+  var rng = random.new(each(0..20))
+  wishes = Wishes { kinds: [kind("den", (3, 5), (4, 6), 12)] }
+  plan = floorplan.grow(wishes, Outline.rectangle(80, 80), edit rng).plan
+  expect plan.rooms.size == 12 and plan.links.all(link => link.corridor.is_empty())
+}
