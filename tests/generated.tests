@@ -2,6 +2,7 @@
 
 import floorplan { Options, Outline, Rect, RoomKind, Wishes }
 import random { Rng }
+import ./choices { expect_corridors_needed }
 import ./rules { expect_rules }
 import ./samples { connection, diamond, kind, point }
 
@@ -49,6 +50,7 @@ fn expect_rules_for(seed: Int) {
   outcome = floorplan.grow(wishes, outline, edit rng, options)
   expect_rules(outcome, wishes, outline)
   expect outcome.plan.links.all(link => link.corridor.size <= options.max_corridor_length)
+  if options.corridor_percent == 0 { expect_corridors_needed(outcome.plan, wishes) }
 }
 
 test "the rules hold for any seed" (seed: Int) {

@@ -21,7 +21,7 @@ pub fn expect_rules(outcome: Outcome, wishes: Wishes, outline: Outline) {
   }
 }
 
-fn cells_of(area: Rect) -> List<Point> {
+pub fn cells_of(area: Rect) -> List<Point> {
   var cells = List<Point>()
   for y in area.top..area.bottom {
     for x in area.left..area.right { cells.push(point(x, y)) }
@@ -124,7 +124,7 @@ fn approaches_that_fit(kind: RoomKind, outline: Outline) -> List<Int> {
   approaches
 }
 
-fn least_floors_at(kind: RoomKind, at: Point) -> List<Rect> {
+pub fn least_floors_at(kind: RoomKind, at: Point) -> List<Rect> {
   [(kind.width.min, kind.length.min), (kind.length.min, kind.width.min)].map(((width, height)) => {
     Rect { left: at.x, top: at.y, right: at.x + width, bottom: at.y + height }
   })

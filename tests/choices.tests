@@ -1,0 +1,98 @@
+// Replays a finished plan a room at a time, and checks each choice against what else was possible
+// then. It relies on the rooms and the links being listed in the order that they were built.
+
+import floorplan { Cell, Direction, Link, Plan, Point, Rect, RoomKind, Wishes }
+import ./rules { cells_of, least_floors_at }
+import ./samples { connection }
+
+// The plan as it stood at some point.
+type Stage { plan: read Plan, built: Map<Point, Cell> = Map(), rooms: Size = 0, links: Size = 0 }
+
+// Visits each room after the first, with the link that reached it and the stage just before.
+fn replay(plan: Plan, visit: fn(Stage, Link)) {
+  if plan.rooms.is_empty() { return }
+
+  var stage = Stage { plan }
+  stage.add_next_room()
+  for link in plan.links {
+    if link.to == stage.rooms {
+      visit(stage, link)
+      stage.add_next_room()
+    }
+
+    for at in link.corridor { stage.add_floor(Rect.of_cell(at)) }
+    for door in [link.first_door, link.last_door] { stage.built[plan.doors[door].at] = :door(door) }
+    stage.links += 1
+  }
+}
+
+fn Stage.add_next_room(edit self) {
+  @add_floor(@plan.rooms[@rooms].floor)
+  @rooms += 1
+}
+
+fn Stage.add_floor(edit self, floor: Rect) {
+  for at in cells_of(floor.with_border()) {
+    if floor.has(at) {
+      @built[at] = @plan.cell(at)
+    } else if @cell(at) is :unused {
+      @built[at] = :wall
+    }
+  }
+}
+
+fn Stage.cell(self, at: Point) -> Cell {
+  last = @plan.cell(at)
+  if last is :outside | :entrance | :approach { last } else { @built.get(at) else Cell.unused }
+}
+
+// Says whether a room of this kind, at its least size, could share a door with the host.
+fn Stage.has_space_beside(self, host: Int, kind: RoomKind) -> Bool {
+  floor = @plan.rooms[host].floor
+  cells_of(floor).any(inside => Direction.all.any(way => {
+    door = inside.step(way)
+    [-1, 0, 1].all(offset => @cell(door.step(way.clockwise(), offset)) is :wall)
+      and @has_space_over(door.step(way), kind)
+  }))
+}
+
+fn Stage.has_space_over(self, at: Point, kind: RoomKind) -> Bool {
+  if @cell(at) is not :unused { return false }
+
+  reach = max(kind.width.min, kind.length.min) - 1
+  corners = Rect { ..Rect.of_cell(at), left: at.x - reach, top: at.y - reach }
+  cells_of(corners).flat_map(corner => least_floors_at(kind, corner)).any(floor => {
+    floor.has(at) and cells_of(floor.with_border()).all(cell => {
+      @cell(cell) is :unused or (@cell(cell) is :wall and not floor.has(cell))
+    })
+  })
+}
+
+fn Stage.lacks_link(self, room: Int, kind: Str) -> Bool {
+  not @plan.links[..@links].any(link => {
+    (link.from == room or link.to == room) and @plan.rooms[link.from + link.to - room].kind == kind
+  })
+}
+
+// This is for a corridor_percent of 0. A room is only reached by a corridor if it couldn't have
+// shared a door with that host, or with another that would have done as well.
+pub fn expect_corridors_needed(plan: Plan, wishes: Wishes) {
+  replay(plan, (stage, link) => {
+    if link.corridor.is_empty() { return }
+
+    (host, name) = (plan.rooms[link.from].kind, plan.rooms[link.to].kind)
+    kind = wishes.kinds.first_where(listed => listed.name == name) else panic("an unlisted kind")
+    is_for_host = wishes.connections.has(connection(host, name))
+      and stage.lacks_link(link.from, name)
+    is_for_room = wishes.connections.has(connection(name, host))
+    for other, room in plan.rooms[..stage.rooms] {
+      would_do = if is_for_host {
+        other == link.from
+      } else {
+        not is_for_room or wishes.connections.has(connection(name, room.kind))
+      }
+
+      expect not (would_do and stage.has_space_beside(other, kind))
+    }
+  })
+}
