@@ -20,9 +20,9 @@ type Grower {
   needs: Needs,
   progress: List<Progress>,
 
-  // For each host, the sizes that didn't fit there. Free ground only ever shrinks, so they never
-  // will.
-  too_large: List<List<Footprint>> = [],
+  // For each host, the sizes that didn't fit there, and by which way. Free ground only ever
+  // shrinks, so they never will.
+  too_large: List<List<(Way, Footprint)>> = [],
 }
   claim @wishes.makes_sense()
   claim @plan.keeps_to(@outline) and @plan.has_only_rooms_of(@wishes)
@@ -31,15 +31,21 @@ type Grower {
   claim @progress.size == @wishes.kinds.size
     and every i, kind in @wishes.kinds { @progress[i].placed == @plan.count_of(kind.name) }
 
-// How far one kind has got. A host that had no space for it is passed over for good.
+// How a new room is joined to its host.
+type Way = door | corridor
+
+// How far one kind has got. A host that had no space for it is crowded, which leaves only a
+// corridor to try. If that fails too, the host is passed over for good.
 type Progress {
   placed: Int = 0,
 
   // The hosts that could meet a need. They take turns, so that bathrooms spread over the bedrooms.
   partners: Deque<Int> = Deque(),
+  crowded_partners: Deque<Int> = Deque(),
 
   // If none of those will do, any room may be the host, starting from the entrance.
   next_host: Size = 0,
+  next_crowded_host: Size = 0,
 }
 
 // Grows one plan. The wishes have been checked, and the entries are the outline's.
@@ -147,46 +153,111 @@ fn Grower.spread(edit self, first: Int, edit rng: Rng) {
 
 fn Grower.is_done(self, kind: Int) -> Bool { @progress[kind].placed == @wishes.kinds[kind].count }
 
-// Returns a host and a site for one more room, or none if there's no space for it.
+// Returns a host and a site for one more room, or none if there's no space for it. Unless the
+// options call for a corridor, there's only one if no host that's as good has space for a door.
 fn Grower.find_site(edit self, kind: Int, edit rng: Rng) -> (Int, Site)? {
   footprints = sites.draw_footprints(@wishes.kinds[kind], @plan, edit rng)
+  is_corridor_first = rng.below(100) < @options.corridor_percent
+  ways: List<Way> = if is_corridor_first { [:corridor, :door] } else { [:door] }
+  @at_partner(kind, footprints, ways, edit rng)
+    else @at_crowded_partner(kind, footprints, edit rng)
+    else @at_any_host(kind, footprints, ways, edit rng)
+    else @at_crowded_host(kind, footprints, edit rng)
+}
+
+fn Grower.at_partner(
+  edit self,
+  kind: Int,
+  footprints: [Footprint],
+  ways: [Way],
+  edit rng: Rng,
+) -> (Int, Site)? {
   while @progress[kind].partners.pop_front() is some(host) {
     if @needs.met_by(kind, [host]) == 0 { continue }
-    site = @site_at(host, kind, footprints, edit rng) else continue
-    @progress[kind].partners.push_back(host)
+
+    // If the need is the host's own, a door to another host wouldn't meet it.
+    tried = if @needs.lacks(host, kind) { ways + [Way.corridor] } else { copy ways }
+    if @site_at(host, kind, footprints, tried, edit rng) is some(site) {
+      @progress[kind].partners.push_back(host)
+      return (host, site)
+    }
+
+    @progress[kind].crowded_partners.push_back(host)
+  }
+
+  none
+}
+
+fn Grower.at_crowded_partner(
+  edit self,
+  kind: Int,
+  footprints: [Footprint],
+  edit rng: Rng,
+) -> (Int, Site)? {
+  while @progress[kind].crowded_partners.pop_front() is some(host) {
+    if @needs.met_by(kind, [host]) == 0 { continue }
+    site = @site_at(host, kind, footprints, [:corridor], edit rng) else continue
+    @progress[kind].crowded_partners.push_back(host)
     return (host, site)
   }
 
+  none
+}
+
+fn Grower.at_any_host(
+  edit self,
+  kind: Int,
+  footprints: [Footprint],
+  ways: [Way],
+  edit rng: Rng,
+) -> (Int, Site)? {
   while @progress[kind].next_host < @plan.rooms.size {
     host = @progress[kind].next_host
-    if @site_at(host, kind, footprints, edit rng) is some(site) { return (host, site) }
+    if @site_at(host, kind, footprints, ways, edit rng) is some(site) { return (host, site) }
     @progress[kind].next_host += 1
   }
 
   none
 }
 
-// Tries both a shared door and a corridor, in an order that the options decide.
+fn Grower.at_crowded_host(
+  edit self,
+  kind: Int,
+  footprints: [Footprint],
+  edit rng: Rng,
+) -> (Int, Site)? {
+  while @progress[kind].next_crowded_host < @progress[kind].next_host {
+    host = @progress[kind].next_crowded_host
+    if @site_at(host, kind, footprints, [:corridor], edit rng) is some(site) { return (host, site) }
+    @progress[kind].next_crowded_host += 1
+  }
+
+  none
+}
+
+// Tries each of the ways in turn.
 fn Grower.site_at(
   edit self,
   host: Int,
   kind: Int,
   footprints: [Footprint],
+  ways: [Way],
   edit rng: Rng,
 ) -> Site? {
   least = try footprints.last()
-  if @too_large[host].any(footprint => footprint.fits_in(least)) { return none }
+  for way in ways {
+    if @too_large[host].any(((tried, size)) => tried == way and size.fits_in(least)) { continue }
 
-  search = Search { outline: @outline, plan: @plan, needs: @needs, kind, footprints }
-  longest = @options.max_corridor_length
-  found = if rng.below(100) < @options.corridor_percent {
-    corridors.to_new_room(search, host, longest, edit rng) else search.beside(host, edit rng)
-  } else {
-    search.beside(host, edit rng) else corridors.to_new_room(search, host, longest, edit rng)
+    search = Search { outline: @outline, plan: @plan, needs: @needs, kind, footprints }
+    found = match way {
+      :door => search.beside(host, edit rng)
+      :corridor => corridors.to_new_room(search, host, @options.max_corridor_length, edit rng)
+    }
+
+    if found is some(site) { return search.tidy(site, @wishes.kinds[kind]) }
+    @too_large[host].push((way, least))
   }
 
-  if found is some(site) { return search.tidy(site, @wishes.kinds[kind]) }
-  @too_large[host].push(least)
   none
 }
 

@@ -70,15 +70,18 @@ internal fn Needs.may_want_link(self, room: Int) -> Bool {
   not @unmet[room].is_empty() or @demand[@kinds[room]] > 0
 }
 
+// Says whether a room still needs a link to one of this kind.
+internal fn Needs.lacks(self, room: Int, kind: Int) -> Bool { @unmet[room].has(kind) }
+
 // Says whether a link between two rooms would meet a need of either.
 internal fn Needs.wants_link(self, a: Int, b: Int) -> Bool {
-  a != b and (@unmet[a].has(@kinds[b]) or @unmet[b].has(@kinds[a]))
+  a != b and (@lacks(a, @kinds[b]) or @lacks(b, @kinds[a]))
 }
 
 // Counts the needs that a new room would meet if it were linked to all of these rooms.
 internal fn Needs.met_by(self, kind: Int, neighbors: [Int]) -> Int {
   own = @targets[kind].count(target => neighbors.any(room => @kinds[room] == target))
-  own + neighbors.count(room => @unmet[room].has(kind))
+  own + neighbors.count(room => @lacks(room, kind))
 }
 
 // Returns the order to place the kinds in. It's the order of the list, except that a kind waits for

@@ -82,8 +82,8 @@ pub fn expect_corridors_needed(plan: Plan, wishes: Wishes) {
 
     (host, name) = (plan.rooms[link.from].kind, plan.rooms[link.to].kind)
     kind = wishes.kinds.first_where(listed => listed.name == name) else panic("an unlisted kind")
-    is_for_host = wishes.connections.has(connection(host, name))
-      and stage.lacks_link(link.from, name)
+    is_for_host =
+      wishes.connections.has(connection(host, name)) and stage.lacks_link(link.from, name)
     is_for_room = wishes.connections.has(connection(name, host))
     for other, room in plan.rooms[..stage.rooms] {
       would_do = if is_for_host {
