@@ -1,6 +1,6 @@
-import floorplan { Options, Outline, Rect, Wishes }
+import floorplan { Connection, Options, Outline, Rect, Wishes }
 import random
-import ./samples { diamond, kind, point }
+import ./samples { connection, diamond, kind, point }
 
 test "rooms fill a strip exactly, and the rest are left out" {
   var rng = random.new(each(0..10))
@@ -85,4 +85,35 @@ test "a room stretches to line up with its neighbor and the outline" {
   outline = Outline.rectangle(13, 7).with_entrance(point(0, 1))
   plan = floorplan.grow(Wishes { kinds }, outline, edit rng).plan
   expect plan.rooms[1].floor == Rect { left: 7, top: 1, right: 12, bottom: 6 }
+}
+
+test "a lounge gets its space before later cupboards, whatever it's connected to" {
+  var rng = random.new(each(0..5))
+  kinds = [
+    kind("hall", (2, 3), (6, 9)),
+    kind("lounge", (6, 6), (6, 6)),
+    kind("cupboard", (2, 2), (2, 2), 30),
+    kind("lobby", (2, 2), (2, 2)),
+  ]
+
+  connections = [connection("cupboard", "hall")] + each(
+    List<Connection>(),
+    [connection("lounge", "lobby"), connection("lobby", "hall")],
+    [connection("lounge", "cupboard")],
+  )
+
+  outcome = floorplan.grow(Wishes { kinds, connections }, Outline.rectangle(20, 14), edit rng)
+  expect not outcome.left_out.has("lounge")
+}
+
+test "a lounge gets a wider part before the later cupboards that lead there" {
+  var rng = random.new(each(0..5))
+  outline = Outline.of(32, 8, at => at.y < 3 or at.x >= 20).with_entrance(point(0, 1))
+  kinds = [
+    kind("hall", (1, 1), (1, 1)),
+    kind("lounge", (6, 6), (6, 6)),
+    kind("cupboard", (1, 1), (1, 1), 99),
+  ]
+
+  expect not floorplan.grow(Wishes { kinds }, outline, edit rng).left_out.has("lounge")
 }
