@@ -96,3 +96,33 @@ pub fn expect_corridors_needed(plan: Plan, wishes: Wishes) {
     }
   })
 }
+
+// A room is never placed while one of an earlier kind could have been, unless the earlier kind or
+// one before it may be waiting for this room. A kind waits for no more rooms than it has itself.
+pub fn expect_earlier_kinds_first(plan: Plan, wishes: Wishes) {
+  replay(plan, (stage, link) => {
+    name = plan.rooms[link.to].kind
+    joined = kinds_joined_to(name, wishes)
+    for kind in wishes.kinds {
+      may_be_waiting = joined.has(kind.name) and kind.count > stage.count_of(name)
+      if kind.name == name or may_be_waiting { return }
+      if stage.count_of(kind.name) == kind.count { continue }
+      for host in 0..stage.rooms { expect not stage.has_space_beside(host, kind) }
+    }
+  })
+}
+
+fn Stage.count_of(self, kind: Str) -> Int { @plan.rooms[..@rooms].count(room => room.kind == kind) }
+
+// Returns the kinds that a chain of connections leads to, in either direction.
+fn kinds_joined_to(name: Str, wishes: Wishes) -> Set<Text> {
+  var joined = Set<Text>()
+  joined.add(name)
+  for _ in wishes.kinds {
+    for wish in wishes.connections {
+      if joined.has(wish.from) or joined.has(wish.to) { joined.extend([wish.from, wish.to]) }
+    }
+  }
+
+  joined
+}

@@ -2,7 +2,7 @@
 
 import floorplan { Options, Outline, Rect, RoomKind, Wishes }
 import random { Rng }
-import ./choices { expect_corridors_needed }
+import ./choices { expect_corridors_needed, expect_earlier_kinds_first }
 import ./rules { expect_rules }
 import ./samples { connection, diamond, kind, point }
 
@@ -50,6 +50,7 @@ fn expect_rules_for(seed: Int) {
   outcome = floorplan.grow(wishes, outline, edit rng, options)
   expect_rules(outcome, wishes, outline)
   expect outcome.plan.links.all(link => link.corridor.size <= options.max_corridor_length)
+  expect_earlier_kinds_first(outcome.plan, wishes)
   if options.corridor_percent == 0 { expect_corridors_needed(outcome.plan, wishes) }
 }
 
