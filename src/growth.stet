@@ -4,7 +4,7 @@ import random { Rng }
 import ./corridors
 import ./entrances { are_all_entries, begins_with_first_fit, fits_at_entrance }
 import ./geometry { Point, Rect }
-import ./needs { Needs }
+import ./needs { Needs, Turn }
 import ./outline { Outline }
 import ./plan { Entry, Passage, Plan, Room }
 import ./sites { Footprint, Search, Site }
@@ -133,22 +133,55 @@ proof fn nothing_fits(search: Search, entries: [Entry], width: Int, length: Int)
   }
 }
 
-// A kind that ran out of space may find more beside the rooms that came after it, so this goes
-// round until nothing more fits.
+// A kind that ran out of space may find more beside the rooms that come after it. It's offered each
+// of those at once, before a later kind can take the space. Looking for a corridor costs more, so
+// that waits for the next round, and the rounds go on until nothing more fits.
 fn Grower.spread(edit self, first: Int, edit rng: Rng) {
   claim (old @plan.rooms).is_prefix_of(@plan.rooms)
 
-  order = @needs.placing_order(first)
+  turns = @needs.turns(@wishes.kinds, first)
   loop {
     before = @plan.rooms.size
-    for kind in order {
-      while not @is_done(kind) and @find_site(kind, edit rng) is some((host, site)) {
-        @build(kind, host, site, edit rng)
+    var unfinished = List<Turn>()
+    for turn in turns {
+      while @add_room(turn, edit rng) {
+        while @earliest_with_space(unfinished, edit rng) is some(earlier) {
+          if not @add_room(earlier, edit rng) { panic("there's space for a shared door") }
+        }
       }
+
+      if not @is_over(turn) { unfinished.push(turn) }
     }
 
     if @plan.rooms.size == before { return }
   }
+}
+
+// Returns false if the turn is over, or there's no space.
+fn Grower.add_room(edit self, turn: Turn, edit rng: Rng) -> Bool {
+  claim (old @plan.rooms).is_prefix_of(@plan.rooms)
+
+  if @is_over(turn) { return false }
+  (host, site) = @find_site(turn.kind, edit rng) else return false
+  @build(turn.kind, host, site, edit rng)
+  true
+}
+
+// Returns the first turn that isn't over, and whose next room could share a door with some host.
+fn Grower.earliest_with_space(edit self, turns: [Turn], edit rng: Rng) -> Turn? {
+  for turn in turns {
+    if @is_over(turn) { continue }
+    footprints = sites.draw_footprints(@wishes.kinds[turn.kind], @plan, edit rng)
+    if @at_any_host(turn.kind, footprints.last_items(1), [:door], edit rng) is not none {
+      return turn
+    }
+  }
+
+  none
+}
+
+fn Grower.is_over(self, turn: Turn) -> Bool {
+  @is_done(turn.kind) or @progress[turn.kind].placed >= turn.up_to
 }
 
 fn Grower.is_done(self, kind: Int) -> Bool { @progress[kind].placed == @wishes.kinds[kind].count }

@@ -1,7 +1,10 @@
 // Tracks which required connections are still to be made while a plan grows. Kinds and rooms are
 // known here by their indexes in the wishes and in the plan.
 
-import ./wishes { Wishes }
+import ./wishes { RoomKind, Wishes }
+
+// A kind's turn to be placed, which lasts until it has this many rooms.
+internal data Turn { kind: Int, up_to: Int }
 
 internal type Needs {
   // For each kind, the kinds that its rooms have to connect to.
@@ -84,26 +87,52 @@ internal fn Needs.met_by(self, kind: Int, neighbors: [Int]) -> Int {
   own + neighbors.count(room => @lacks(room, kind))
 }
 
-// Returns the order to place the kinds in. It's the order of the list, except that a kind waits for
-// one that it shares a connection with. If all that are left are waiting, one that needs no other
-// goes next, so that a bathroom hangs off its bedroom and not the bedroom off the bathroom.
-internal fn Needs.placing_order(self, first: Int) -> List<Int> {
+// Returns the turns that the kinds take. They're in the order of the list, except that a kind that
+// another waits for has an early turn too, for no more rooms than the other has.
+internal fn Needs.turns(self, kinds: [RoomKind], first: Int) -> List<Turn> {
+  awaited = @awaited_kinds(first)
+  var turns = List<Turn>(), granted = List.filled(kinds.size, 0)
+  for index, listed in kinds {
+    var chain = List<Turn>(), next: Int? = index, up_to = listed.count
+    while next is some(kind) {
+      up_to = min(up_to, kinds[kind].count)
+      if up_to <= granted[kind] { break }
+      granted[kind] = up_to
+      chain.push(Turn { kind, up_to })
+      next = awaited[kind]
+    }
+
+    turns.append(chain.reversed())
+  }
+
+  turns
+}
+
+// For each kind, returns the partner that it waits for, if any. Those lead back to the first kind,
+// or else to one that needs no other, so that a bathroom hangs off its bedroom and not the bedroom
+// off the bathroom.
+fn Needs.awaited_kinds(self, first: Int) -> List<Int?> {
   roots = List
     .filled_by(@targets.size, kind => kind)
     .sorted_by(kind => (kind != first, @targets[kind].any(target => target != kind)))
 
-  var order = List<Int>(), is_ordered = List.filled(@targets.size, false), ready = Heap<Int>()
+  var awaited = List<Int?>.filled(@targets.size, none), is_seen = List.filled(@targets.size, false)
+  var ready = Heap<Int>()
   for root in roots {
+    if is_seen[root] { continue }
+    is_seen[root] = true
     ready.push(root, is_earlier)
     while ready.pop(is_earlier) is some(kind) {
-      if is_ordered[kind] { continue }
-      is_ordered[kind] = true
-      order.push(kind)
-      for partner in @partners[kind] { ready.push(partner, is_earlier) }
+      for partner in @partners[kind] {
+        if is_seen[partner] { continue }
+        is_seen[partner] = true
+        awaited[partner] = kind
+        ready.push(partner, is_earlier)
+      }
     }
   }
 
-  order
+  awaited
 }
 
 fn is_earlier(a: Int, b: Int) -> Bool { a < b }

@@ -1,23 +1,46 @@
 import ./wishes { Connection, RoomKind, Span }
 
 // The kinds are named by their indexes.
-fn needs_of(kind_count: Size, connections: [(Int, Int)]) -> Needs {
-  Needs.new(Wishes {
-    kinds: List.filled_by(kind_count, i => RoomKind {
+fn wishes_of(counts: [Int], connections: [(Int, Int)]) -> Wishes {
+  Wishes {
+    kinds: List.filled_by(counts.size, i => RoomKind {
       name: "{i}",
       width: Span(1, 1),
       length: Span(1, 1),
+      count: counts[i],
     }),
     connections: connections.map(((from, to)) => Connection { from: "{from}", to: "{to}" }),
-  })
+  }
+}
+
+fn needs_of(kind_count: Size, connections: [(Int, Int)]) -> Needs {
+  Needs.new(wishes_of(List.filled(kind_count, 1), connections))
+}
+
+fn turns_of(counts: [Int], connections: [(Int, Int)], first: Int = 0) -> List<(Int, Int)> {
+  wishes = wishes_of(counts, connections)
+  Needs.new(wishes).turns(wishes.kinds, first).map(turn => (turn.kind, turn.up_to))
+}
+
+fn order_of(kind_count: Size, connections: [(Int, Int)], first: Int = 0) -> List<Int> {
+  turns_of(List.filled(kind_count, 1), connections, first).map(turn => turn.0)
 }
 
 test "a kind is placed after one that it can attach to" {
-  expect needs_of(3, []).placing_order(0) == [0, 1, 2]
-  expect needs_of(3, []).placing_order(1) == [1, 0, 2]
-  expect needs_of(4, [(1, 3), (3, 0)]).placing_order(0) == [0, 3, 1, 2]
-  expect needs_of(3, [(1, 2)]).placing_order(0) == [0, 2, 1]
-  expect needs_of(3, [(1, 2), (2, 1)]).placing_order(0) == [0, 1, 2]
+  expect order_of(3, []) == [0, 1, 2]
+  expect order_of(3, [], first: 1) == [0, 1, 2]
+  expect order_of(3, [(0, 2), (2, 1)], first: 1) == [1, 2, 0]
+  expect order_of(4, [(1, 3), (3, 0)]) == [0, 3, 1, 2]
+  expect order_of(3, [(1, 2)]) == [0, 2, 1]
+  expect order_of(3, [(1, 2), (2, 1)]) == [0, 1, 2]
+}
+
+test "a kind only waits for what it needs" {
+  expect order_of(3, [(2, 0)]) == [0, 1, 2]
+  expect order_of(4, [(1, 3), (3, 0), (2, 0)]) == [0, 3, 1, 2]
+  expect turns_of([1, 2, 9], [(1, 2), (2, 0)]) == [(0, 1), (2, 2), (1, 2), (2, 9)]
+  expect turns_of([1, 9, 2], [(1, 2), (2, 0)]) == [(0, 1), (2, 2), (1, 9)]
+  expect turns_of([1, 0, 1, 1], [(1, 3), (3, 0)]) == [(0, 1), (2, 1), (3, 1)]
 }
 
 test "a link meets the needs of both its rooms, once" {
