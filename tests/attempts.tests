@@ -99,3 +99,20 @@ test "the best attempt is kept, and none is made after one that's complete" {
   expect floorplan.draw(best.plan) == floorplan.draw(expected.plan)
   expect rng.next() == twin.next()
 }
+
+test "rooms go on shrinking until their connections are made too" {
+  var rng = random.new(each(0..10))
+  wishes = Wishes {
+    ..house(),
+    kinds: [
+      kind("hall", (2, 3), (8, 12)),
+      kind("lounge", (5, 9), (6, 12)),
+      kind("kitchen", (4, 8), (5, 9)),
+      kind("bedroom", (3, 7), (4, 9), 3),
+      kind("bath", (2, 4), (3, 5), 2),
+    ],
+  }
+
+  outcome = floorplan.grow(wishes, Outline.rectangle(20, 16), edit rng, Options { attempts: 200 })
+  expect outcome.is_complete()
+}
