@@ -1,6 +1,6 @@
 // Grows plans from random wishes within random outlines, and checks every rule on each.
 
-import floorplan { Options, Outline, Rect, RoomKind, Wishes }
+import floorplan { Options, Outline, Rect, RoomKind, Span, Wishes }
 import random { Rng }
 import ./choices { expect_corridors_needed, expect_earlier_kinds_first }
 import ./rules { expect_rules }
@@ -88,6 +88,53 @@ test "the rules hold where there's hardly space for a first room" {
 
   // Both sides of the rule were tried.
   expect 100 < empty_plans < 500
+}
+
+// Each kind has a wide range of sizes, and needs one or two of those before it.
+fn random_house(edit rng: Rng) -> Wishes {
+  kinds = List.filled_by(rng.between(3, 6), index => {
+    (width, length) = (rng.between(2, 4), rng.between(3, 7))
+    count = if index < 2 { 1 } else { rng.between(1, 3) }
+    kind("kind {index}", (width, 2 * width), (length, 2 * length), count)
+  })
+
+  connections = List.filled_by(2 * kinds.size - 2, index => {
+    from = 1 + index / 2
+    connection(kinds[from].name, kinds[rng.below(from)].name)
+  })
+
+  Wishes { kinds, connections }
+}
+
+fn at_least_sizes(wishes: Wishes) -> Wishes {
+  kinds = wishes.kinds.map(listed => RoomKind {
+    ..listed,
+    width: Span(listed.width.min, listed.width.min),
+    length: Span(listed.length.min, listed.length.min),
+  })
+
+  Wishes { ..wishes, kinds }
+}
+
+test "in a tight outline, allowing larger rooms never costs a wish that's easy with small ones" {
+  set_time_limit(120s)
+  var tight_cases = 0
+  for seed in 0..300 {
+    var rng = random.new(seed)
+    wishes = random_house(edit rng)
+    outline = Outline.rectangle(rng.between(14, 22), rng.between(14, 22))
+    once = Options { attempts: 1 }
+    small = List.filled_by(10, _ => floorplan.grow(at_least_sizes(wishes), outline, edit rng, once))
+    if small.count(outcome => outcome.is_complete()) < 6 { continue }
+
+    mixed = List.filled_by(10, _ => floorplan.grow(wishes, outline, edit rng, once))
+    if mixed.count(outcome => outcome.left_out.is_empty()) > 5 { continue }
+
+    tight_cases += 1
+    expect floorplan.grow(wishes, outline, edit rng, Options { attempts: 100 }).is_complete()
+  }
+
+  expect tight_cases > 20
 }
 
 test "the same random numbers give the same plan, and later ones give others" {
