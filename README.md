@@ -50,7 +50,7 @@ fn main() {
 |-|-|-|
 | `max_corridor_length` | 12 | The most cells in a corridor. With 0, rooms only share doors. |
 | `corridor_percent` | 0 | How often a corridor is tried before a shared door. With 0, there's only a corridor where no shared door will do. |
-| `attempts` | 20 | How many plans may be grown in search of one that meets every wish. If rooms are left out, the later attempts use smaller sizes, so to fill an outline with rooms of all sizes, use 1. |
+| `attempts` | 20 | How many plans may be grown in search of one that meets every wish. If any of them leaves a room out, the later attempts use smaller sizes, so to fill an outline with rooms of all sizes, use 1. |
 
 `grow` fails with a `WishError` only if the list makes no sense, as when a connection names an unknown kind. Asking for too much is fine.
 

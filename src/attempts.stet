@@ -25,16 +25,18 @@ pub fn best(wishes: Wishes, outline: Outline, edit rng: Rng, options: Options) -
   wishes.check()
   entries = entrances.entries_of(outline)
   var outcome = Outcome.of(growth.grow(wishes, outline, entries, options, edit rng), wishes)
+  var is_tight = not outcome.left_out.is_empty()
   for attempt in 1..options.attempts {
     if outcome.is_complete() { break }
 
-    // While rooms are being left out, the sizes fall toward their least over the second half.
+    // Once any attempt has left a room out, the sizes fall toward their least over the second half.
+    // They go on falling after the rooms all fit, since connections need space too.
     remaining = options.attempts - 1 - attempt
     half = options.attempts / 2
-    is_tight = remaining < half and not outcome.left_out.is_empty()
-    asked = if is_tight { shrunk(wishes, remaining, half) } else { wishes }
+    asked = if is_tight and remaining < half { shrunk(wishes, remaining, half) } else { wishes }
 
     next = Outcome.of(growth.grow(asked, outline, entries, options, edit rng), wishes)
+    if not next.left_out.is_empty() { is_tight = true }
     if shortfall(next, wishes) < shortfall(outcome, wishes) { outcome = next }
   }
 
