@@ -1,0 +1,63 @@
+// Checks that a plan of a few rooms is quick, whatever its options. Each is timed against filling a
+// grid of a million cells, so that the limit suits any machine.
+
+import floorplan { Connection, Options, Outline, RoomKind, Span, Wishes }
+import random
+
+fn kind(name: Str, width: Span, length: Span, count: Int) -> RoomKind {
+  RoomKind { name, width, length, count }
+}
+
+fn dens(count: Int) -> RoomKind { kind("den", Span(3, 6), Span(4, 9), count) }
+
+fn time_of(wishes: Wishes, outline: Outline, options: Options) -> Duration {
+  var rng = random.new(1)
+  started = Clock.monotonic()
+  outcome = floorplan.grow(wishes, outline, edit rng, Options { ..options, attempts: 1 })
+  if outcome.plan.rooms.is_empty() { panic("no room was placed") }
+  Clock.monotonic() - started
+}
+
+fn expect_quick(title: Str, limit: Duration, wishes: Wishes, outline: Outline, options: Options) {
+  time = time_of(wishes, outline, options)
+  Console.print("{title}: {time}, of at most {limit}")
+  if time > limit { panic("a plan took too long") }
+}
+
+fn main() {
+  ground = Outline.rectangle(1000, 1000)
+  limit = time_of(Wishes { kinds: [dens(1_000_000)] }, ground, Options {}) * 10
+
+  endless = Options { max_corridor_length: 1_000_000 }
+  dungeon = Wishes { kinds: [dens(100)] }
+  expect_quick("endless corridors", limit, dungeon, ground, Options {
+    ..endless,
+    corridor_percent: 80,
+  })
+
+  hotel = Wishes {
+    kinds: [kind("hall", Span(3, 3), Span(30, 30), 1), dens(100)],
+    connections: [Connection { from: "den", to: "hall" }],
+  }
+
+  expect_quick("a hall that gets walled in", limit, hotel, ground, endless)
+
+  giant = Wishes { kinds: [dens(300), kind("giant", Span(990, 990), Span(990, 990), 1)] }
+  expect_quick("a room that fits nowhere", limit, giant, ground, endless)
+
+  warehouse = Wishes {
+    kinds: [
+      kind("aisle", Span(2, 2), Span(100, 100), 6),
+      kind("bay", Span(33, 50), Span(33, 50), 30),
+    ],
+    connections: [Connection { from: "bay", to: "aisle" }],
+  }
+
+  expect_quick(
+    "large rooms by thin ones",
+    limit,
+    warehouse,
+    Outline.rectangle(200, 200),
+    Options {},
+  )
+}
