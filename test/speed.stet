@@ -2,7 +2,7 @@
 // grid of a million cells, so that the limit suits any machine.
 
 import floorplan { Connection, Options, Outline, RoomKind, Span, Wishes }
-import random
+import random { Rng }
 
 fn kind(name: Str, width: Span, length: Span, count: Int) -> RoomKind {
   RoomKind { name, width, length, count }
@@ -24,9 +24,44 @@ fn expect_quick(title: Str, limit: Duration, wishes: Wishes, outline: Outline, o
   if time > limit { panic("a plan took too long") }
 }
 
+// A kind may be small, large, or long and thin.
+fn random_kind(name: Str, edit rng: Rng) -> RoomKind {
+  sides = List.filled_by(2, _ => {
+    least = rng.between(1, 4) * [1, 5, 20][rng.below(3)]
+    Span(least, least + rng.below(least))
+  })
+
+  kind(name, sides[0], sides[1], rng.between(1, 20))
+}
+
+fn expect_quick_for(seed: Int, limit: Duration) {
+  var rng = random.new(seed)
+  kinds = List.filled_by(rng.between(1, 4), index => random_kind("{index}", edit rng))
+  connections = List.filled_by(rng.below(4), _ => Connection {
+    from: kinds[rng.below(kinds.size)].name,
+    to: kinds[rng.below(kinds.size)].name,
+  })
+
+  side = [200, 400, 1000][rng.below(3)]
+  options = Options {
+    max_corridor_length: [12, 100, 1_000_000][rng.below(3)],
+    corridor_percent: 50 * rng.below(3),
+  }
+
+  expect_quick(
+    "seed {seed}",
+    limit,
+    Wishes { kinds, connections },
+    Outline.rectangle(side, side),
+    options,
+  )
+}
+
 fn main() {
   ground = Outline.rectangle(1000, 1000)
   limit = time_of(Wishes { kinds: [dens(1_000_000)] }, ground, Options {}) * 10
+
+  for seed in 0..60 { expect_quick_for(seed, limit) }
 
   endless = Options { max_corridor_length: 1_000_000 }
   dungeon = Wishes { kinds: [dens(100)] }
