@@ -36,7 +36,7 @@ internal spec fn Footprint.is_size_of(self, floor: Rect) -> Bool {
   floor.has_size(@width, @length) or floor.has_size(@length, @width)
 }
 
-fn Footprint.turns(self) -> List<(Int, Int)> {
+internal fn Footprint.turns(self) -> List<(Int, Int)> {
   if @width == @length { [(@width, @length)] } else { [(@width, @length), (@length, @width)] }
 }
 

@@ -3,6 +3,7 @@
 import floorplan { Options, Outline, Rect, RoomKind, Span, Wishes }
 import random { Rng }
 import ./choices { expect_corridors_needed, expect_earlier_kinds_first }
+import ./reach { expect_no_corridor_overlooked }
 import ./rules { expect_rules }
 import ./samples { connection, diamond, kind, point }
 
@@ -62,6 +63,17 @@ test "the rules hold for any seed" (seed: Int) {
 test "the rules hold for the first few hundred seeds" {
   set_time_limit(120s)
   for seed in 0..400 { expect_rules_for(seed) }
+}
+
+test "no wish is given up that one more corridor would meet" {
+  set_time_limit(120s)
+  for seed in 0..1000 {
+    var rng = random.new(seed)
+    wishes = random_wishes(edit rng)
+    options = Options { max_corridor_length: rng.below(40), attempts: 1 }
+    outcome = floorplan.grow(wishes, random_outline(edit rng), edit rng, options)
+    expect_no_corridor_overlooked(outcome, wishes, options.max_corridor_length)
+  }
 }
 
 // On a small, ragged outline, the first room often has one place or none, and courtyards are

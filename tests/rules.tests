@@ -249,12 +249,14 @@ fn expect_connections_accounted_for(outcome: Outcome, wishes: Wishes) {
 fn expect_no_space_for(plan: Plan, kind: RoomKind) {
   for at in every_cell(plan).filter(at => plan.cell(at) is :unused) {
     for floor in least_floors_at(kind, at) {
-      fits = cells_of(floor).all(cell => plan.cell(cell) is :unused)
-        and cells_of(floor.with_border()).all(cell => plan.cell(cell) is :unused | :wall)
-
-      if fits { expect rooms_a_door_away(plan, floor).is_empty() }
+      if is_free(plan, floor) { expect rooms_a_door_away(plan, floor).is_empty() }
     }
   }
+}
+
+pub fn is_free(plan: Plan, floor: Rect) -> Bool {
+  cells_of(floor).all(cell => plan.cell(cell) is :unused)
+    and cells_of(floor.with_border()).all(cell => plan.cell(cell) is :unused | :wall)
 }
 
 // Returns the rooms that a new door in this floor's walls could lead to.
