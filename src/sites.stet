@@ -224,11 +224,34 @@ internal fn Search.floors_beyond(self, opening: Opening, footprint: Footprint) -
 
   var floors = List<Rect>()
   for (across, depth) in footprint.turns() {
-    if @plan.cell(opening.at.step(opening.direction, depth)) is not :unused { continue }
+    if not @has_clearance(opening, across, depth) { continue }
     floors.append(@floors_facing(Rect.of_cell(opening.behind()), opening.direction, across, depth))
   }
 
   floors
+}
+
+// Says whether the ground is unused straight ahead of an opening, and widely enough at each end of
+// that line. It rules out most openings without a look at each of their floors.
+fn Search.has_clearance(self, opening: Opening, across: Int, depth: Int) -> Bool {
+  (near, far) = (opening.ahead(), opening.at.step(opening.direction, depth))
+  sideways = opening.direction.clockwise()
+  @is_in_run(far, sideways, across)
+    and @is_in_run(near, sideways, across)
+    and @unused_run(near, opening.direction, depth) == depth
+}
+
+// Says whether a cell is one of this many unused ones in a line.
+fn Search.is_in_run(self, at: Point, direction: Direction, length: Int) -> Bool {
+  ahead = @unused_run(at, direction, length)
+  ahead > 0 and ahead - 1 + @unused_run(at, direction.opposite(), length - ahead + 1) == length
+}
+
+// Counts the unused cells in a line, up to a limit.
+fn Search.unused_run(self, from: Point, direction: Direction, limit: Int) -> Int {
+  var run = 0
+  while run < limit and @plan.cell(from.step(direction, run)) is :unused { run += 1 }
+  run
 }
 
 fn Search.floors_facing(self, from: Rect, side: Direction, across: Int, depth: Int) -> List<Rect> {
@@ -250,11 +273,18 @@ fn Search.floors_facing(self, from: Rect, side: Direction, across: Int, depth: I
   floors
 }
 
-// A quick test that rules out most floors that don't fit, however large they are.
+// A quick test that rules out nearly all floors that don't fit. What's built is all of a piece, so
+// it can't be inside a floor without crossing its edge.
 fn Search.may_fit(self, floor: Rect) -> Bool {
   claim if @fits(floor) { result }
 
-  @outline.covers(floor.with_border()) and [floor.left, floor.right - 1].all(x => {
-    [floor.top, floor.bottom - 1].all(y => @plan.cell(Point { x, y }) is :unused)
-  })
+  (columns, rows) = ([floor.left, floor.right - 1], [floor.top, floor.bottom - 1])
+  @outline.covers(floor.with_border())
+    and columns.all(x => rows.all(y => @plan.cell(Point { x, y }) is :unused))
+    and columns.all(
+      x => @unused_run(Point { x, y: floor.top }, :south, floor.height()) == floor.height()
+    )
+    and rows.all(
+      y => @unused_run(Point { x: floor.left, y }, :east, floor.width()) == floor.width()
+    )
 }

@@ -131,7 +131,7 @@ fn at_least_sizes(wishes: Wishes) -> Wishes {
 test "in a tight outline, allowing larger rooms never costs a wish that's easy with small ones" {
   set_time_limit(120s)
   var tight_cases = 0
-  for seed in 0..300 {
+  for seed in 0..600 {
     var rng = random.new(seed)
     wishes = random_house(edit rng)
     outline = Outline.rectangle(rng.between(14, 22), rng.between(14, 22))
