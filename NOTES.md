@@ -24,6 +24,7 @@
 - A room with no required connection, or whose partners have no space beside them, is attached to the earliest room that has space, whatever its kind. With a `corridor_percent` of 0, that's space for a shared door, if any room has it.
 - A kind waits for one that it shares a connection with, even if that's later in the list, but for no more of its rooms than it has itself.
 - A kind that has run out of space gets the first chance to share a door with each new room.
+- If every room fits, they may be placed in an order that follows the connections, and not the list.
 - If the first kind doesn't fit at the entrance, the entrance leads into the next kind that does.
 - If the first room can't touch the outline's edge at the entrance, it's set back behind a straight approach, where nothing is built. Unless the entrance is fixed, that's at most two cells long.
 - An entrance that isn't fixed never opens onto a closed courtyard. If the outline is in several pieces, only the one with the entrance is built on.

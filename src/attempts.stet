@@ -4,6 +4,7 @@
 import random { Rng }
 import ./entrances
 import ./growth
+import ./needs { Order }
 import ./outcome { Outcome }
 import ./outline { Outline }
 import ./wishes { Options, RoomKind, Span, Wishes }
@@ -24,7 +25,8 @@ pub fn best(wishes: Wishes, outline: Outline, edit rng: Rng, options: Options) -
 
   wishes.check()
   entries = entrances.entries_of(outline)
-  var outcome = Outcome.of(growth.grow(wishes, outline, entries, options, edit rng), wishes)
+  var outcome =
+    Outcome.of(growth.grow(wishes, outline, entries, options, :as_listed, edit rng), wishes)
   var is_tight = not outcome.left_out.is_empty()
   for attempt in 1..options.attempts {
     if outcome.is_complete() { break }
@@ -35,7 +37,11 @@ pub fn best(wishes: Wishes, outline: Outline, edit rng: Rng, options: Options) -
     half = options.attempts / 2
     asked = if is_tight and remaining < half { shrunk(wishes, remaining, half) } else { wishes }
 
-    next = Outcome.of(growth.grow(asked, outline, entries, options, edit rng), wishes)
+    // Once every room has fitted, no plan that leaves one out will be kept, so any order is fair.
+    is_any_order_fair = outcome.left_out.is_empty()
+    order: Order = if is_any_order_fair and attempt % 2 == 1 { :by_connection } else { :as_listed }
+
+    next = Outcome.of(growth.grow(asked, outline, entries, options, order, edit rng), wishes)
     if not next.left_out.is_empty() { is_tight = true }
     if shortfall(next, wishes) < shortfall(outcome, wishes) { outcome = next }
   }

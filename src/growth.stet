@@ -4,7 +4,7 @@ import random { Rng }
 import ./corridors
 import ./entrances { are_all_entries, begins_with_first_fit, fits_at_entrance }
 import ./geometry { Point, Rect }
-import ./needs { Needs, Turn }
+import ./needs { Needs, Order, Turn }
 import ./outline { Outline }
 import ./plan { Entry, Passage, Plan, Room }
 import ./sites { Footprint, Search, Site }
@@ -54,6 +54,7 @@ internal fn grow(
   outline: Outline,
   entries: [Entry],
   options: Options,
+  order: Order,
   edit rng: Rng,
 ) -> Plan {
   proved require wishes.makes_sense() and are_all_entries(entries, outline)
@@ -70,7 +71,7 @@ internal fn grow(
     progress: List.filled(wishes.kinds.size, Progress {}),
   }
 
-  if grower.begin(entries, edit rng) is some(first) { grower.spread(first, edit rng) }
+  if grower.begin(entries, edit rng) is some(first) { grower.spread(first, order, edit rng) }
 
   proof grower.plan.entry_is_allowed(outline)
   grower.plan
@@ -136,10 +137,10 @@ proof fn nothing_fits(search: Search, entries: [Entry], width: Int, length: Int)
 // A kind that ran out of space may find more beside the rooms that come after it. It's offered each
 // of those at once, before a later kind can take the space. Looking for a corridor costs more, so
 // that waits for the next round, and the rounds go on until nothing more fits.
-fn Grower.spread(edit self, first: Int, edit rng: Rng) {
+fn Grower.spread(edit self, first: Int, order: Order, edit rng: Rng) {
   claim (old @plan.rooms).is_prefix_of(@plan.rooms)
 
-  turns = @needs.turns(@wishes.kinds, first)
+  turns = @needs.turns(@wishes.kinds, first, order)
   loop {
     before = @plan.rooms.size
     var unfinished = List<Turn>()

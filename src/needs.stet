@@ -3,6 +3,10 @@
 
 import ./wishes { RoomKind, Wishes }
 
+// The order of the list gives earlier kinds their space first. Following the connections makes more
+// of them, since a room that needs no host can't take the walls of one that others need.
+internal type Order = as_listed | by_connection
+
 // A kind's turn to be placed, which lasts until it has this many rooms.
 internal data Turn { kind: Int, up_to: Int }
 
@@ -87,13 +91,14 @@ internal fn Needs.met_by(self, kind: Int, neighbors: [Int]) -> Int {
   own + neighbors.count(room => @lacks(room, kind))
 }
 
-// Returns the turns that the kinds take. They're in the order of the list, except that a kind that
-// another waits for has an early turn too, for no more rooms than the other has.
-internal fn Needs.turns(self, kinds: [RoomKind], first: Int) -> List<Turn> {
-  awaited = @awaited_kinds(first)
+// Returns the turns that the kinds take. A kind that another waits for has an early turn too, for
+// no more rooms than the other has.
+internal fn Needs.turns(self, kinds: [RoomKind], first: Int, order: Order) -> List<Turn> {
+  (reached, awaited) = @follow_connections(first)
+  sequence = if order is :as_listed { List.filled_by(kinds.size, kind => kind) } else { reached }
   var turns = List<Turn>(), granted = List.filled(kinds.size, 0)
-  for index, listed in kinds {
-    var chain = List<Turn>(), next: Int? = index, up_to = listed.count
+  for index in sequence {
+    var chain = List<Turn>(), next: Int? = index, up_to = kinds[index].count
     while next is some(kind) {
       up_to = min(up_to, kinds[kind].count)
       if up_to <= granted[kind] { break }
@@ -108,21 +113,22 @@ internal fn Needs.turns(self, kinds: [RoomKind], first: Int) -> List<Turn> {
   turns
 }
 
-// For each kind, returns the partner that it waits for, if any. Those lead back to the first kind,
-// or else to one that needs no other, so that a bathroom hangs off its bedroom and not the bedroom
-// off the bathroom.
-fn Needs.awaited_kinds(self, first: Int) -> List<Int?> {
+// Returns the kinds in the order that they're reached, and for each kind, the partner that it was
+// reached from and so waits for. This starts from the first kind, and then from one that needs no
+// other, so that a bathroom hangs off its bedroom and not the bedroom off the bathroom.
+fn Needs.follow_connections(self, first: Int) -> (List<Int>, List<Int?>) {
   roots = List
     .filled_by(@targets.size, kind => kind)
     .sorted_by(kind => (kind != first, @targets[kind].any(target => target != kind)))
 
   var awaited = List<Int?>.filled(@targets.size, none), is_seen = List.filled(@targets.size, false)
-  var ready = Heap<Int>()
+  var reached = List<Int>(), ready = Heap<Int>()
   for root in roots {
     if is_seen[root] { continue }
     is_seen[root] = true
     ready.push(root, is_earlier)
     while ready.pop(is_earlier) is some(kind) {
+      reached.push(kind)
       for partner in @partners[kind] {
         if is_seen[partner] { continue }
         is_seen[partner] = true
@@ -132,7 +138,7 @@ fn Needs.awaited_kinds(self, first: Int) -> List<Int?> {
     }
   }
 
-  awaited
+  (reached, awaited)
 }
 
 fn is_earlier(a: Int, b: Int) -> Bool { a < b }

@@ -19,7 +19,7 @@ fn needs_of(kind_count: Size, connections: [(Int, Int)]) -> Needs {
 
 fn turns_of(counts: [Int], connections: [(Int, Int)], first: Int = 0) -> List<(Int, Int)> {
   wishes = wishes_of(counts, connections)
-  Needs.new(wishes).turns(wishes.kinds, first).map(turn => (turn.kind, turn.up_to))
+  Needs.new(wishes).turns(wishes.kinds, first, :as_listed).map(turn => (turn.kind, turn.up_to))
 }
 
 fn order_of(kind_count: Size, connections: [(Int, Int)], first: Int = 0) -> List<Int> {
@@ -41,6 +41,12 @@ test "a kind only waits for what it needs" {
   expect turns_of([1, 2, 9], [(1, 2), (2, 0)]) == [(0, 1), (2, 2), (1, 2), (2, 9)]
   expect turns_of([1, 9, 2], [(1, 2), (2, 0)]) == [(0, 1), (2, 2), (1, 9)]
   expect turns_of([1, 0, 1, 1], [(1, 3), (3, 0)]) == [(0, 1), (2, 1), (3, 1)]
+}
+
+test "in the order by connection, whole kinds follow the connections from the first" {
+  wishes = wishes_of([1, 5, 2, 9], [(2, 3), (3, 0)])
+  turns = Needs.new(wishes).turns(wishes.kinds, 0, :by_connection)
+  expect turns.map(turn => (turn.kind, turn.up_to)) == [(0, 1), (3, 9), (2, 2), (1, 5)]
 }
 
 test "a link meets the needs of both its rooms, once" {

@@ -72,7 +72,8 @@ test "more attempts never give up an earlier kind for later ones" {
   expect first.left_out.has("lounge") or not best.left_out.has("lounge")
 }
 
-// The sizes are fixed, so nothing shrinks, and each attempt is the same as a call with just one.
+// The sizes are fixed, so nothing shrinks, and the list already follows the connections. So each
+// attempt is the same as a call with just one.
 test "the best attempt is kept, and none is made after one that's complete" {
   var rng = random.new(each(0..20))
   var twin = copy rng
@@ -115,4 +116,18 @@ test "rooms go on shrinking until their connections are made too" {
 
   outcome = floorplan.grow(wishes, Outline.rectangle(20, 16), edit rng, Options { attempts: 200 })
   expect outcome.is_complete()
+}
+
+test "where there's space for all, rooms that need no hall leave its walls to those that do" {
+  var rng = random.new(each(0..10))
+  wishes = Wishes {
+    kinds: [
+      kind("hall", (2, 2), (6, 6)),
+      kind("store", (4, 4), (4, 4), 12),
+      kind("bedroom", (4, 4), (4, 4), 3),
+    ],
+    connections: [connection("bedroom", "hall")],
+  }
+
+  expect floorplan.grow(wishes, Outline.rectangle(60, 60), edit rng).is_complete()
 }

@@ -51,7 +51,10 @@ fn expect_rules_for(seed: Int) {
   outcome = floorplan.grow(wishes, outline, edit rng, options)
   expect_rules(outcome, wishes, outline)
   expect outcome.plan.links.all(link => link.corridor.size <= options.max_corridor_length)
-  expect_earlier_kinds_first(outcome.plan, wishes)
+  if options.attempts == 1 or not outcome.left_out.is_empty() {
+    expect_earlier_kinds_first(outcome.plan, wishes)
+  }
+
   if options.corridor_percent == 0 { expect_corridors_needed(outcome.plan, wishes) }
 }
 
