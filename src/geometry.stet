@@ -146,6 +146,11 @@ internal spec fn Rect.has_size(self, width: Int, height: Int) -> Bool {
   @right - @left == width and @bottom - @top == height
 }
 
+// The same, as someone who faces this way would measure it.
+internal spec fn Rect.has_size_facing(self, way: Direction, across: Int, depth: Int) -> Bool {
+  if way is :north | :south { @has_size(across, depth) } else { @has_size(depth, across) }
+}
+
 // Says whether the other rectangle is just across the wall on this side, where a door could be.
 internal spec fn Rect.faces(self, other: Rect, side: Direction) -> Bool {
   shares_columns = other.left < @right and @left < other.right

@@ -1,6 +1,7 @@
 // Searches for places where a room could go. Nothing here changes the plan.
 
 import random { Rng }
+import ./clearance
 import ./geometry { Direction, Point, Rect }
 import ./needs { Needs }
 import ./outline { Outline }
@@ -224,52 +225,31 @@ internal fn Search.floors_beyond(self, opening: Opening, footprint: Footprint) -
 
   var floors = List<Rect>()
   for (across, depth) in footprint.turns() {
-    if not @has_clearance(opening, across, depth) { continue }
+    if not clearance.is_clear_beyond(@plan, opening, across, depth) { continue }
     floors.append(@floors_facing(Rect.of_cell(opening.behind()), opening.direction, across, depth))
   }
 
   floors
 }
 
-// Says whether the ground is unused straight ahead of an opening, and widely enough at each end of
-// that line. It rules out most openings without a look at each of their floors.
-fn Search.has_clearance(self, opening: Opening, across: Int, depth: Int) -> Bool {
-  (near, far) = (opening.ahead(), opening.at.step(opening.direction, depth))
-  sideways = opening.direction.clockwise()
-  @is_in_run(far, sideways, across)
-    and @is_in_run(near, sideways, across)
-    and @unused_run(near, opening.direction, depth) == depth
-}
-
-// Says whether a cell is one of this many unused ones in a line.
-fn Search.is_in_run(self, at: Point, direction: Direction, length: Int) -> Bool {
-  ahead = @unused_run(at, direction, length)
-  ahead > 0 and ahead - 1 + @unused_run(at, direction.opposite(), length - ahead + 1) == length
-}
-
-// Counts the unused cells in a line, up to a limit.
-fn Search.unused_run(self, from: Point, direction: Direction, limit: Int) -> Int {
-  var run = 0
-  while run < limit and @plan.cell(from.step(direction, run)) is :unused { run += 1 }
-  run
-}
-
 fn Search.floors_facing(self, from: Rect, side: Direction, across: Int, depth: Int) -> List<Rect> {
   claim every floor: Rect {
-    if (if side is :north | :south {
-      floor.has_size(across, depth)
-    } else {
-      floor.has_size(depth, across)
-    })
-        and from.faces(floor, side)
-        and @fits(floor) {
+    if floor.has_size_facing(side, across, depth) and from.faces(floor, side) and @fits(floor) {
       result.has(floor)
     }
   }
 
   (width, height) = if side is :north | :south { (across, depth) } else { (depth, across) }
-  var floors = from.across_wall(side, width, height)
-  floors.retain(floor => @may_fit(floor))
+  facing = from.across_wall(side, width, height)
+  var floors = List<Rect>()
+  for index, floor in facing {
+    invariant every earlier in facing[..index] {
+      if @fits(earlier) { floors.has(earlier) }
+    }
+
+    if @may_fit(floor) { floors.push(floor) }
+  }
+
   floors
 }
 
@@ -278,13 +258,5 @@ fn Search.floors_facing(self, from: Rect, side: Direction, across: Int, depth: I
 fn Search.may_fit(self, floor: Rect) -> Bool {
   claim if @fits(floor) { result }
 
-  (columns, rows) = ([floor.left, floor.right - 1], [floor.top, floor.bottom - 1])
-  @outline.covers(floor.with_border())
-    and columns.all(x => rows.all(y => @plan.cell(Point { x, y }) is :unused))
-    and columns.all(
-      x => @unused_run(Point { x, y: floor.top }, :south, floor.height()) == floor.height()
-    )
-    and rows.all(
-      y => @unused_run(Point { x: floor.left, y }, :east, floor.width()) == floor.width()
-    )
+  @outline.covers(floor.with_border()) and clearance.has_unused_edge(@plan, floor)
 }
