@@ -179,6 +179,9 @@ fn expect_graph_matches_cells(plan: Plan) {
     for at in link.corridor {
       expect plan.cell(at) == :corridor(index)
       expect Direction.all.any(direction => before.step(direction) == at)
+
+      // It's one cell wide and has no branches, which the claims alone would allow.
+      expect Direction.all.count(direction => plan.cell(at.step(direction)).is_walkable()) == 2
       before = at
     }
 
