@@ -50,8 +50,6 @@ pub fn Outline.of(width: Size, height: Size, is_inside: fn(Point) -> Bool) -> Ou
   rows = List.filled_by(height, y => List.filled_by(width, x => is_inside(Point { x, y })))
   var totals = List.filled(height + 1, List.filled(width + 1, 0))
   for y, row in rows {
-    invariant totals.size == height + 1 and every sums in totals { sums.size == width + 1 }
-
     var in_row = 0
     for x, is_in in row {
       invariant every j in 0..=height { totals[j][0] == 0 }

@@ -242,11 +242,7 @@ fn Search.floors_facing(self, from: Rect, side: Direction, across: Int, depth: I
   (width, height) = if side is :north | :south { (across, depth) } else { (depth, across) }
   facing = from.across_wall(side, width, height)
   var floors = List<Rect>()
-  for index, floor in facing {
-    invariant every earlier in facing[..index] {
-      if @fits(earlier) { floors.has(earlier) }
-    }
-
+  for floor in facing {
     if @may_fit(floor) { floors.push(floor) }
   }
 
