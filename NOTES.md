@@ -4,6 +4,9 @@
 - **What does a connection between two kinds ask for, when a kind has several rooms?** Here, "bedroom to hall" asks that *each* bedroom has a door or a corridor of its own to *some* hall. It asks nothing of a second hall.
 - **Is a room left out if its required connection can't be made?** Here it isn't. It's attached to another room, and the connection is listed as missed.
 - **Is the entrance a door?** A door has floor on both sides, so here the entrance is a cell of its own kind, with floor on one side and open air on the other. It isn't in the list of doors.
+- **Should rooms be placed in pairs, when each needs one of a later kind?** Here a kind is placed whole before the next. So if eight beds each need a bath, and nothing else spreads them out, the inner ones miss theirs even on open ground. Placing a bath with each bed would mend that, but a bath could then take a bed's space.
+- **Should a free entrance prefer the outline's largest piece?** Here it takes the shortest approach. So a small square shed always wins over a large diamond beside it, and most rooms are left out. Fixing the entrance avoids that.
+- **May a fixed entrance open onto a closed courtyard?** Here it may, even one that's a single cell, so the plan may have no way out to the open air. The alternative is to refuse it.
 
 ## What must always hold
 1. Rooms never overlap.
@@ -28,4 +31,5 @@
 - If the first kind doesn't fit at the entrance, the entrance leads into the next kind that does.
 - If the first room can't touch the outline's edge at the entrance, it's set back behind a straight approach, where nothing is built. Unless the entrance is fixed, that's at most two cells long.
 - An entrance that isn't fixed never opens onto a closed courtyard. If the outline is in several pieces, only the one with the entrance is built on.
+- A drawing shows a room's name as it's spelled, even if it has an `E`, `#`, `+` or `:`. A program should read `plan.cell`, and not the drawing.
 - Of several attempts, the best is the one that leaves out the fewest rooms of the first kind, then of the second and so on, and then misses the fewest connections.

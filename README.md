@@ -66,9 +66,9 @@ fn main() {
 | `missed` | The required connections that placed rooms lack. |
 | `is_complete()` | Whether those two are both empty. |
 
-The search is greedy, so a wish that's left out may still have been possible. More attempts help.
+The search is greedy, so a wish that's left out may still have been possible. More attempts usually help. But a kind's rooms are packed together before the next kind is placed, so if many rooms each need a small one of their own, connect them to a hall too.
 
-A house takes about 0.3 ms, and one attempt fills a grid of 1,000 by 1,000 with 19,000 rooms in about 0.3 s. Rooms that are hundreds of cells across take up to about 0.3 s each. A list that can't be met uses every attempt.
+A house takes about 0.3 ms, and one attempt fills a grid of 1,000 by 1,000 with 18,000 rooms in about 0.4 s. Rooms that are hundreds of cells across take up to about 0.05 s each. With a very large `max_corridor_length`, each connection that's missed on such a grid costs about 3 ms. A list that can't be met uses every attempt.
 
 ## What's proved, and what's tested
 The claims are on `grow` and `Plan`, and in proved.stet. They cover each call that returns or fails, and don't say that it can't panic or run forever.
@@ -92,8 +92,11 @@ The claims are on `grow` and `Plan`, and in proved.stet. They cover each call th
 - Every room has a size that its kind allows, and no corridor is longer than `max_corridor_length`.
 
 **Only tested,** mostly on plans grown from random wishes and outlines:
-- The search ends, doesn't panic, and meets every wish of an everyday house or office. After the first room, no proof says that it places any more. The tests check that it leaves out no room, and misses no connection, that one more shared door would allow.
+- The search ends, doesn't panic, and meets every wish of an everyday house or office. After the first room, no proof says that it places any more. The tests check that it leaves out no room, and misses no connection, that one more shared door or corridor would allow.
+- Earlier kinds get their space first, and with a `corridor_percent` of 0, there's only a corridor where no shared door would have done.
+- Smaller sizes are tried in a tight outline, and a plan of a few rooms is quick whatever its options.
 - The first room is set back no further than it has to be, and the best attempt is the one that's kept.
+- A corridor is one cell wide and never branches.
 - Two rooms have at most one link, a loop is only made for a required connection, and `missed` has no repeats.
 - A refusal names the right fault.
 - `Outline.of` and `Outline.parse` give the shape that you described. The proofs start from the outline's `has`.
