@@ -131,3 +131,29 @@ test "where there's space for all, rooms that need no hall leave its walls to th
 
   expect floorplan.grow(wishes, Outline.rectangle(60, 60), edit rng).is_complete()
 }
+
+fn complete_plans(wishes: Wishes, outline: Outline) -> Int {
+  var complete = 0
+  for seed in 0..100 {
+    var rng = random.new(seed)
+    if floorplan.grow(wishes, outline, edit rng).is_complete() { complete += 1 }
+  }
+
+  complete
+}
+
+// The same house, but each bedroom needs a bath, and there are enough.
+fn en_suite_house() -> Wishes {
+  Wishes {
+    kinds: house().kinds[..4] + [kind("bath", (2, 2), (2, 3), 3)],
+    connections: house().connections[..4] + [connection("bedroom", "bath")],
+  }
+}
+
+// A new way of placing rooms takes attempts from the others, and mustn't bring these rates down.
+test "in a close outline, an everyday house or office is usually complete" {
+  set_time_limit(120s)
+  expect complete_plans(house(), Outline.rectangle(20, 16)) >= 78
+  expect complete_plans(en_suite_house(), Outline.rectangle(24, 18)) >= 91
+  expect complete_plans(office(), Outline.rectangle(44, 28)) >= 95
+}
