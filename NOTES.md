@@ -4,7 +4,6 @@
 - **What does a connection between two kinds ask for, when a kind has several rooms?** Here, "bedroom to hall" asks that *each* bedroom has a door or a corridor of its own to *some* hall. It asks nothing of a second hall.
 - **Is a room left out if its required connection can't be made?** Here it isn't. It's attached to another room, and the connection is listed as missed.
 - **Is the entrance a door?** A door has floor on both sides, so here the entrance is a cell of its own kind, with floor on one side and open air on the other. It isn't in the list of doors.
-- **Should rooms be placed in pairs, when each needs one of a later kind?** Here a kind is placed whole before the next. So if eight beds each need a bath, and nothing else spreads them out, the inner ones miss theirs even on open ground. Placing a bath with each bed would mend that, but a bath could then take a bed's space.
 - **Should a free entrance prefer the outline's largest piece?** Here it takes the shortest approach. So a small square shed always wins over a large diamond beside it, and most rooms are left out. Fixing the entrance avoids that.
 - **May a fixed entrance open onto a closed courtyard?** Here it may, even one that's a single cell, so the plan may have no way out to the open air. The alternative is to refuse it.
 
@@ -17,6 +16,7 @@
 6. Nothing is built outside my outline, and every room and corridor has a size that I allowed.
 7. The same wishes and the same random numbers give the same plan.
 8. A wish list that makes sense is never refused, and its plan is only empty if no room fits at an entrance.
+9. No room is left out so that a room of a later kind can have its space, unless it's one that an earlier kind waits for.
 
 ## Other rules that a user would notice
 - Walls are one cell thick, and neighbors share them. Doors and corridors are one cell wide.
@@ -26,8 +26,9 @@
 - The connections of a room that was left out aren't listed as missed.
 - A room with no required connection, or whose partners have no space beside them, is attached to the earliest room that has space, whatever its kind. With a `corridor_percent` of 0, that's space for a shared door, if any room has it.
 - A kind waits for one that it shares a connection with, even if that's later in the list, but for no more of its rooms than it has itself.
-- A kind that has run out of space gets the first chance to share a door with each new room.
+- A kind that has run out of space gets the first chance to share a door with each new room, or pair of rooms.
 - If every room fits, they may be placed in an order that follows the connections, and not the list.
+- Kinds that come before any that's left out may be placed in pairs, as a bed and then its bath, in place of waiting for each other. The first attempt never does that.
 - If the first kind doesn't fit at the entrance, the entrance leads into the next kind that does.
 - If the first room can't touch the outline's edge at the entrance, it's set back behind a straight approach, where nothing is built. Unless the entrance is fixed, that's at most two cells long.
 - An entrance that isn't fixed never opens onto a closed courtyard. If the outline is in several pieces, only the one with the entrance is built on.

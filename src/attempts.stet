@@ -26,7 +26,7 @@ pub fn best(wishes: Wishes, outline: Outline, edit rng: Rng, options: Options) -
   wishes.check()
   entries = entrances.entries_of(outline)
   var outcome =
-    Outcome.of(growth.grow(wishes, outline, entries, options, :as_listed, edit rng), wishes)
+    Outcome.of(growth.grow(wishes, outline, entries, options, :as_listed, 0, edit rng), wishes)
   var is_tight = not outcome.left_out.is_empty()
   for attempt in 1..options.attempts {
     if outcome.is_complete() { break }
@@ -41,12 +41,22 @@ pub fn best(wishes: Wishes, outline: Outline, edit rng: Rng, options: Options) -
     is_any_order_fair = outcome.left_out.is_empty()
     order: Order = if is_any_order_fair and attempt % 2 == 1 { :by_connection } else { :as_listed }
 
-    next = Outcome.of(growth.grow(asked, outline, entries, options, order, edit rng), wishes)
+    // Half of the attempts in each order place rooms in pairs.
+    paired = if attempt % 4 is 1 | 2 { settled_kinds(outcome, wishes) } else { 0 }
+
+    next =
+      Outcome.of(growth.grow(asked, outline, entries, options, order, paired, edit rng), wishes)
     if not next.left_out.is_empty() { is_tight = true }
     if shortfall(next, wishes) < shortfall(outcome, wishes) { outcome = next }
   }
 
   outcome
+}
+
+// Counts the kinds before the first that has a room left out. A better plan has all of their rooms
+// too, so whichever of them goes first, it costs no room of an earlier kind.
+fn settled_kinds(outcome: Outcome, wishes: Wishes) -> Int {
+  wishes.kinds.find_where(kind => outcome.left_out.has(kind.name)) else wishes.kinds.size
 }
 
 // Less is better. A room of an earlier kind outweighs any number of later ones, so that a lounge is

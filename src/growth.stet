@@ -4,7 +4,7 @@ import random { Rng }
 import ./corridors
 import ./entrances { are_all_entries, begins_with_first_fit, fits_at_entrance }
 import ./geometry { Point, Rect }
-import ./needs { Needs, Order, Turn }
+import ./needs { Follower, Needs, Order, Turn }
 import ./outline { Outline }
 import ./plan { Entry, Passage, Plan, Room }
 import ./sites { Footprint, Search, Site }
@@ -48,13 +48,15 @@ type Progress {
   next_crowded_host: Size = 0,
 }
 
-// Grows one plan. The wishes have been checked, and the entries are the outline's.
+// Grows one plan. The wishes have been checked, and the entries are the outline's. The kinds whose
+// index is below `paired` may be placed in pairs.
 internal fn grow(
   wishes: Wishes,
   outline: Outline,
   entries: [Entry],
   options: Options,
   order: Order,
+  paired: Int,
   edit rng: Rng,
 ) -> Plan {
   proved require wishes.makes_sense() and are_all_entries(entries, outline)
@@ -67,7 +69,7 @@ internal fn grow(
     outline,
     options,
     plan: Plan.new(outline),
-    needs: Needs.new(wishes),
+    needs: Needs.new(wishes, paired),
     progress: List.filled(wishes.kinds.size, Progress {}),
   }
 
@@ -140,6 +142,7 @@ proof fn nothing_fits(search: Search, entries: [Entry], width: Int, length: Int)
 fn Grower.spread(edit self, first: Int, order: Order, edit rng: Rng) {
   claim (old @plan.rooms).is_prefix_of(@plan.rooms)
 
+  @finish(0, edit rng)
   turns = @needs.turns(@wishes.kinds, first, order)
   loop {
     before = @plan.rooms.size
@@ -164,8 +167,45 @@ fn Grower.add_room(edit self, turn: Turn, edit rng: Rng) -> Bool {
 
   if @is_over(turn) { return false }
   (host, site) = @find_site(turn.kind, edit rng) else return false
-  @build(turn.kind, host, site, edit rng)
+  @build(turn.kind, host, site)
+  @finish(@plan.rooms.size - 1, edit rng)
   true
+}
+
+// Gives the newest room its followers, and them theirs. Each room's other connections come after
+// that, so that a bedroom doesn't take a corridor to the next one's bathroom.
+fn Grower.finish(edit self, newest: Int, edit rng: Rng) {
+  claim (old @plan.rooms).is_prefix_of(@plan.rooms)
+
+  var room = newest
+  while room < @plan.rooms.size {
+    for follower in copy @needs.followers_of(@needs.kind_of(room)) {
+      @add_follower(room, follower, edit rng)
+    }
+
+    // The first room has no earlier one to connect to.
+    if room > 0 { @make_connections(room, edit rng) }
+    room += 1
+  }
+}
+
+// If there's no space for it at this host, it's left for its kind's own turn.
+fn Grower.add_follower(edit self, host: Int, follower: Follower, edit rng: Rng) {
+  claim (old @plan.rooms).is_prefix_of(@plan.rooms)
+
+  kind = follower.kind
+  is_due = follower.is_own or @is_behind(kind, @needs.kind_of(host))
+  if @is_done(kind) or not is_due { return }
+
+  footprints = sites.draw_footprints(@wishes.kinds[kind], @plan, edit rng)
+  site = @site_at_partner(host, kind, footprints, @draw_ways(edit rng), edit rng) else return
+  @build(kind, host, site)
+}
+
+// Says whether a kind has placed a smaller share of its rooms than another has.
+fn Grower.is_behind(self, kind: Int, other: Int) -> Bool {
+  i128(@progress[kind].placed) * @wishes.kinds[other].count
+    < i128(@progress[other].placed) * @wishes.kinds[kind].count
 }
 
 // Returns the first turn that isn't over, and whose next room could share a door with some host.
@@ -191,12 +231,15 @@ fn Grower.is_done(self, kind: Int) -> Bool { @progress[kind].placed == @wishes.k
 // options call for a corridor, there's only one if no host that's as good has space for a door.
 fn Grower.find_site(edit self, kind: Int, edit rng: Rng) -> (Int, Site)? {
   footprints = sites.draw_footprints(@wishes.kinds[kind], @plan, edit rng)
-  is_corridor_first = rng.below(100) < @options.corridor_percent
-  ways: List<Way> = if is_corridor_first { [:corridor, :door] } else { [:door] }
+  ways = @draw_ways(edit rng)
   @at_partner(kind, footprints, ways, edit rng)
     else @at_crowded_partner(kind, footprints, edit rng)
     else @at_any_host(kind, footprints, ways, edit rng)
     else @at_crowded_host(kind, footprints, edit rng)
+}
+
+fn Grower.draw_ways(self, edit rng: Rng) -> List<Way> {
+  if rng.below(100) < @options.corridor_percent { [:corridor, :door] } else { [:door] }
 }
 
 fn Grower.at_partner(
@@ -209,9 +252,10 @@ fn Grower.at_partner(
   while @progress[kind].partners.pop_front() is some(host) {
     if @needs.met_by(kind, [host]) == 0 { continue }
 
-    // If the need is the host's own, a door to another host wouldn't meet it.
-    tried = if @needs.lacks(host, kind) { ways + [Way.corridor] } else { copy ways }
-    if @site_at(host, kind, footprints, tried, edit rng) is some(site) {
+    // A bedroom that will get its own bathroom has no use for another's.
+    if @needs.brings_own(kind, host) and not @is_done(@needs.kind_of(host)) { continue }
+
+    if @site_at_partner(host, kind, footprints, ways, edit rng) is some(site) {
       @progress[kind].partners.push_back(host)
       return (host, site)
     }
@@ -230,6 +274,10 @@ fn Grower.at_crowded_partner(
 ) -> (Int, Site)? {
   while @progress[kind].crowded_partners.pop_front() is some(host) {
     if @needs.met_by(kind, [host]) == 0 { continue }
+
+    // One of the hosts that at_partner passed over might have had space for a door.
+    if @needs.brings_own(kind, host) { continue }
+
     site = @site_at(host, kind, footprints, [:corridor], edit rng) else continue
     @progress[kind].crowded_partners.push_back(host)
     return (host, site)
@@ -269,6 +317,19 @@ fn Grower.at_crowded_host(
   none
 }
 
+fn Grower.site_at_partner(
+  edit self,
+  host: Int,
+  kind: Int,
+  footprints: [Footprint],
+  ways: [Way],
+  edit rng: Rng,
+) -> Site? {
+  // If the need is the host's own, a door to another host wouldn't meet it.
+  tried = if @needs.lacks(host, kind) { ways + [Way.corridor] } else { copy ways }
+  @site_at(host, kind, footprints, tried, edit rng)
+}
+
 // Tries each of the ways in turn.
 fn Grower.site_at(
   edit self,
@@ -295,8 +356,7 @@ fn Grower.site_at(
   none
 }
 
-// Builds a room, and then makes the required connections that it allows, by doors where it can.
-fn Grower.build(edit self, kind: Int, host: Int, site: Site, edit rng: Rng) {
+fn Grower.build(edit self, kind: Int, host: Int, site: Site) {
   require site.passage.corridor.size <= @options.max_corridor_length
   proved require not @is_done(kind)
 
@@ -307,10 +367,14 @@ fn Grower.build(edit self, kind: Int, host: Int, site: Site, edit rng: Rng) {
   @progress[kind].placed += 1
   @record_room(room, kind)
   @needs.add_link(host, room)
+}
 
-  for to in sites.neighbors(@plan, site.floor) {
+// Makes the required connections that a room allows, by doors where it can.
+fn Grower.make_connections(edit self, room: Int, edit rng: Rng) {
+  floor = @plan.rooms[room].floor
+  for to in sites.neighbors(@plan, floor) {
     if not @needs.wants_link(room, to) { continue }
-    @connect(room, to, sites.shared_door(@plan, site.floor, @plan.rooms[to].floor, edit rng))
+    @connect(room, to, sites.shared_door(@plan, floor, @plan.rooms[to].floor, edit rng))
   }
 
   longest = @options.max_corridor_length

@@ -10,12 +10,19 @@ internal type Order = as_listed | by_connection
 // A kind's turn to be placed, which lasts until it has this many rooms.
 internal data Turn { kind: Int, up_to: Int }
 
+// A later kind whose rooms are placed along with those of an earlier one, its leader. If there are
+// enough, each of the leader's rooms gets its own. Otherwise they're spread evenly among them.
+internal data Follower { kind: Int, is_own: Bool }
+
 internal type Needs {
   // For each kind, the kinds that its rooms have to connect to.
   targets: List<List<Int>>,
 
   // For each kind, the kinds that it shares a connection with, in either direction.
   partners: List<List<Int>>,
+
+  // For each kind, the kinds that it leads.
+  followers: List<List<Follower>>,
 
   // For each kind, how many placed rooms still need a link to it.
   demand: List<Int>,
@@ -28,7 +35,8 @@ internal type Needs {
   unmet: List<List<Int>> = [],
 }
 
-internal fn Needs.new(wishes: Wishes) -> Needs {
+// Only kinds whose index is below `paired` lead or follow.
+internal fn Needs.new(wishes: Wishes, paired: Int = 0) -> Needs {
   var indexes = Map<Text, Int>()
   for index, kind in wishes.kinds { indexes[kind.name] = index }
 
@@ -45,10 +53,57 @@ internal fn Needs.new(wishes: Wishes) -> Needs {
     _ = partners[to].push_unique(from)
   }
 
-  Needs { targets, partners, demand: List.filled(wishes.kinds.size, 0), crowding }
+  var needs = Needs {
+    targets,
+    partners,
+    followers: List.filled(wishes.kinds.size, List<Follower>()),
+    demand: List.filled(wishes.kinds.size, 0),
+    crowding,
+  }
+
+  for kind in 0..paired {
+    needs.followers[kind] = needs.choose_followers(wishes.kinds, kind, paired)
+  }
+
+  needs
+}
+
+// Rooms that are placed one after another wall each other in, so the inner ones can't be linked to
+// a later kind. A kind leads those that it needs one each of. If it has no hall to line up along,
+// and isn't a hall itself, it leads its other partners too. Pairing a house's or an office's rooms
+// any further than that costs more connections than it makes.
+fn Needs.choose_followers(self, kinds: [RoomKind], leader: Int, paired: Int) -> List<Follower> {
+  count = kinds[leader].count
+  halls = @targets[leader].filter(target => @is_hall_for(kinds, target, leader))
+  is_hall = @is_hall(kinds, leader)
+  var followers = List<Follower>()
+  for kind in @partners[leader] {
+    if not (leader < kind < paired) or max(count, kinds[kind].count) < 2 { continue }
+
+    // A kind that needs some other earlier one has to be free to go beside that.
+    if @targets[kind].any(target => target < kind and target != leader) { continue }
+
+    is_own = kinds[kind].count >= count and not @is_hall(kinds, kind)
+    needs_one_each = is_own and @targets[leader].has(kind)
+    is_packed = not is_hall and halls.all(hall => hall == kind)
+    if needs_one_each or is_packed { followers.push(Follower { kind, is_own }) }
+  }
+
+  followers
+}
+
+// A hall is needed by at least twice as many rooms of one kind as it has itself.
+fn Needs.is_hall_for(self, kinds: [RoomKind], hall: Int, other: Int) -> Bool {
+  @targets[other].has(hall) and kinds[hall].count <= kinds[other].count / 2
+}
+
+fn Needs.is_hall(self, kinds: [RoomKind], kind: Int) -> Bool {
+  @partners[kind].any(other => @is_hall_for(kinds, kind, other))
 }
 
 internal fn Needs.partners_of(self, kind: Int) -> [Int] { @partners[kind] }
+
+internal fn Needs.followers_of(self, kind: Int) -> [Follower] { @followers[kind] }
 
 internal fn Needs.kind_of(self, room: Int) -> Int { @kinds[room] }
 
@@ -85,6 +140,15 @@ internal fn Needs.wants_link(self, a: Int, b: Int) -> Bool {
   a != b and (@lacks(a, @kinds[b]) or @lacks(b, @kinds[a]))
 }
 
+// Says whether a new room has its own follower of the host's kind, and the host doesn't need it.
+internal fn Needs.brings_own(self, kind: Int, host: Int) -> Bool {
+  @has_own(kind, @kinds[host]) and not @lacks(host, kind)
+}
+
+fn Needs.has_own(self, leader: Int, kind: Int) -> Bool {
+  @followers[leader].has(Follower { kind, is_own: true })
+}
+
 // Counts the needs that a new room would meet if it were linked to all of these rooms.
 internal fn Needs.met_by(self, kind: Int, neighbors: [Int]) -> Int {
   own = @targets[kind].count(target => neighbors.any(room => @kinds[room] == target))
@@ -115,11 +179,11 @@ internal fn Needs.turns(self, kinds: [RoomKind], first: Int, order: Order) -> Li
 
 // Returns the kinds in the order that they're reached, and for each kind, the partner that it was
 // reached from and so waits for. This starts from the first kind, and then from one that needs no
-// other, so that a bathroom hangs off its bedroom and not the bedroom off the bathroom.
+// other but its followers, so that a bathroom hangs off its bedroom and not the other way round.
 fn Needs.follow_connections(self, first: Int) -> (List<Int>, List<Int?>) {
   roots = List
     .filled_by(@targets.size, kind => kind)
-    .sorted_by(kind => (kind != first, @targets[kind].any(target => target != kind)))
+    .sorted_by(kind => (kind != first, @needs_a_host(kind)))
 
   var awaited = List<Int?>.filled(@targets.size, none), is_seen = List.filled(@targets.size, false)
   var reached = List<Int>(), ready = Heap<Int>()
@@ -130,7 +194,8 @@ fn Needs.follow_connections(self, first: Int) -> (List<Int>, List<Int?>) {
     while ready.pop(is_earlier) is some(kind) {
       reached.push(kind)
       for partner in @partners[kind] {
-        if is_seen[partner] { continue }
+        // A kind doesn't wait for rooms that it brings with it.
+        if is_seen[partner] or @has_own(partner, kind) { continue }
         is_seen[partner] = true
         awaited[partner] = kind
         ready.push(partner, is_earlier)
@@ -139,6 +204,12 @@ fn Needs.follow_connections(self, first: Int) -> (List<Int>, List<Int?>) {
   }
 
   (reached, awaited)
+}
+
+fn Needs.needs_a_host(self, kind: Int) -> Bool {
+  @targets[kind].any(target => {
+    target != kind and not @followers[kind].any(follower => follower.kind == target)
+  })
 }
 
 fn is_earlier(a: Int, b: Int) -> Bool { a < b }

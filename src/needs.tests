@@ -67,3 +67,34 @@ test "a kind is a hub while more rooms are waiting for it than it has" {
   needs.add_room(1)
   expect not needs.is_hub(0)
 }
+
+// Returns each leader and follower, and whether the leader's rooms each get their own.
+fn pairs_of(counts: [Int], connections: [(Int, Int)], paired: Int) -> List<(Int, Int, Bool)> {
+  needs = Needs.new(wishes_of(counts, connections), paired)
+  var pairs = List<(Int, Int, Bool)>()
+  for leader in 0..counts.size {
+    for follower in needs.followers_of(leader) {
+      pairs.push((leader, follower.kind, follower.is_own))
+    }
+  }
+
+  pairs
+}
+
+test "the earlier of two connected kinds leads the later, if both may be paired" {
+  wish = each((0, 1), (1, 0))
+  expect pairs_of([8, 8], [wish], 2) == [(0, 1, true)]
+  expect pairs_of([8, 3], [wish], 2) == [(0, 1, false)]
+  expect pairs_of([8, 8], [wish], 1).is_empty() and pairs_of([1, 1], [wish], 2).is_empty()
+}
+
+test "a hall, and the rooms along it, only lead those that they need one each of" {
+  expect pairs_of([1, 3, 3], [(1, 0), (1, 2)], 3) == [(1, 2, true)]
+  expect pairs_of([1, 3, 2], [(1, 0), (1, 2)], 3).is_empty()
+  expect pairs_of([1, 3, 3], [(1, 0), (2, 1)], 3).is_empty()
+  expect pairs_of([3, 18, 3], [(1, 0), (2, 0)], 3).is_empty()
+}
+
+test "a kind that needs another earlier one follows neither" {
+  expect pairs_of([8, 8, 8], [(2, 0), (2, 1)], 3).is_empty()
+}

@@ -1,7 +1,7 @@
 // Replays a finished plan a room at a time, and checks each choice against what else was possible
 // then. It relies on the rooms and the links being listed in the order that they were built.
 
-import floorplan { Cell, Direction, Link, Plan, Point, Rect, RoomKind, Wishes }
+import floorplan { Cell, Direction, Link, Outcome, Plan, Point, Rect, RoomKind, Wishes }
 import ./rules { cells_of, least_floors_at }
 import ./samples { connection }
 
@@ -75,8 +75,9 @@ fn Stage.lacks_link(self, room: Int, kind: Str) -> Bool {
 }
 
 // This is for a corridor_percent of 0. A room is only reached by a corridor if it couldn't have
-// shared a door with that host, or with another that would have done as well.
-pub fn expect_corridors_needed(plan: Plan, wishes: Wishes) {
+// shared a door with that host, or with another that would have done as well. A bed that's
+// placed with its bath still needs its hall, so a door to another's bath wouldn't have.
+pub fn expect_corridors_needed(plan: Plan, wishes: Wishes, settled: [Text]) {
   replay(plan, (stage, link) => {
     if link.corridor.is_empty() { return }
 
@@ -86,6 +87,9 @@ pub fn expect_corridors_needed(plan: Plan, wishes: Wishes) {
       wishes.connections.has(connection(host, name)) and stage.lacks_link(link.from, name)
     is_for_room = wishes.connections.has(connection(name, host))
     for other, room in plan.rooms[..stage.rooms] {
+      may_be_paired = settled.find(name) is some(at) and settled[at + 1..].has(room.kind)
+      if is_for_room and room.kind != host and may_be_paired { continue }
+
       would_do = if is_for_host {
         other == link.from
       } else {
@@ -99,7 +103,8 @@ pub fn expect_corridors_needed(plan: Plan, wishes: Wishes) {
 
 // A room is never placed while one of an earlier kind could have been, unless the earlier kind or
 // one before it may be waiting for this room. A kind waits for no more rooms than it has itself.
-pub fn expect_earlier_kinds_first(plan: Plan, wishes: Wishes) {
+// The settled kinds may be placed in any order among themselves.
+pub fn expect_earlier_kinds_first(plan: Plan, wishes: Wishes, settled: [Text]) {
   replay(plan, (stage, link) => {
     name = plan.rooms[link.to].kind
     joined = kinds_joined_to(name, wishes)
@@ -107,9 +112,14 @@ pub fn expect_earlier_kinds_first(plan: Plan, wishes: Wishes) {
       may_be_waiting = joined.has(kind.name) and kind.count > stage.count_of(name)
       if kind.name == name or may_be_waiting { return }
       if stage.count_of(kind.name) == kind.count { continue }
+      if settled.has(kind.name) and settled.has(name) { continue }
       for host in 0..stage.rooms { expect not stage.has_space_beside(host, kind) }
     }
   })
+}
+
+pub fn wholly_placed(outcome: Outcome, wishes: Wishes) -> List<Text> {
+  wishes.kinds.map(kind => kind.name).filter(name => not outcome.left_out.has(name))
 }
 
 fn Stage.count_of(self, kind: Str) -> Int { @plan.rooms[..@rooms].count(room => room.kind == kind) }

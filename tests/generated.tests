@@ -2,7 +2,7 @@
 
 import floorplan { Options, Outline, Rect, RoomKind, Span, Wishes }
 import random { Rng }
-import ./choices { expect_corridors_needed, expect_earlier_kinds_first }
+import ./choices { expect_corridors_needed, expect_earlier_kinds_first, wholly_placed }
 import ./reach { expect_no_corridor_overlooked }
 import ./rules { expect_rules }
 import ./samples { connection, diamond, kind, point }
@@ -51,11 +51,9 @@ fn expect_rules_for(seed: Int) {
   outcome = floorplan.grow(wishes, outline, edit rng, options)
   expect_rules(outcome, wishes, outline)
   expect outcome.plan.links.all(link => link.corridor.size <= options.max_corridor_length)
-  if options.attempts == 1 or not outcome.left_out.is_empty() {
-    expect_earlier_kinds_first(outcome.plan, wishes)
-  }
-
-  if options.corridor_percent == 0 { expect_corridors_needed(outcome.plan, wishes) }
+  settled = if options.attempts == 1 { List<Text>() } else { wholly_placed(outcome, wishes) }
+  expect_earlier_kinds_first(outcome.plan, wishes, settled)
+  if options.corridor_percent == 0 { expect_corridors_needed(outcome.plan, wishes, settled) }
 }
 
 test "the rules hold for any seed" (seed: Int) {

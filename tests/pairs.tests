@@ -2,7 +2,10 @@
 
 import floorplan { Connection, Options, Outcome, Outline, RoomKind, Wishes }
 import random { Rng }
-import ./samples { connection, kind }
+import ./choices { expect_corridors_needed, expect_earlier_kinds_first, wholly_placed }
+import ./reach { expect_no_corridor_overlooked }
+import ./rules { expect_rules }
+import ./samples { connection, kind, linked_kinds }
 
 fn beds(count: Int) -> RoomKind { kind("bed", (4, 4), (5, 6), count) }
 
@@ -90,4 +93,54 @@ test "on open ground, any rooms that each want small ones of their own get them"
     options = Options { corridor_percent: 30 * rng.below(2) }
     expect floorplan.grow(wishes, Outline.rectangle(120, 120), edit rng, options).is_complete()
   }
+}
+
+test "when there's a bath for each bed, none is put elsewhere" {
+  var rng = random.new(each(0..20))
+  plan = floorplan.grow(suites(8), Outline.rectangle(100, 100), edit rng).plan
+  for index, room in plan.rooms {
+    if room.kind == "bath" { expect linked_kinds(plan, index).has("bed") }
+  }
+}
+
+test "fewer baths than beds are spread among them" {
+  var rng = random.new(each(0..10))
+  wishes = Wishes { ..suites(20), kinds: [beds(20), baths(10)] }
+  expect floorplan.grow(wishes, Outline.rectangle(100, 100), edit rng).is_complete()
+}
+
+test "beds get their baths even if a later kind is left out" {
+  var rng = random.new(each(0..10))
+  wishes = Wishes { ..suites(8), kinds: [beds(8), baths(8), kind("barn", (98, 98), (98, 98))] }
+  outcome = floorplan.grow(wishes, Outline.rectangle(100, 100), edit rng)
+  expect outcome.left_out.keys() == ["barn"] and outcome.missed.is_empty()
+}
+
+// The outlines hold about as much as is asked for, so any of the kinds may run out of space.
+test "in a tight outline, pairs keep every rule and cost no room of an earlier kind" {
+  set_time_limit(120s)
+  var tight_cases = 0
+  for seed in 0..150 {
+    var rng = random.new(seed)
+    var wishes = random_suites(edit rng)
+    if rng.below(2) == 0 {
+      wishes.kinds.insert(0, kind("hall", (2, 3), (8, 20)))
+      wishes.connections.push(connection("large", "hall"))
+    }
+
+    area =
+      wishes.kinds.sum(listed => listed.count * (listed.width.min + 1) * (listed.length.min + 1))
+    side = (area * rng.between(90, 170) / 100).isqrt() + 1
+    outline = Outline.rectangle(side, side)
+    options = Options { attempts: rng.between(2, 6) }
+    outcome = floorplan.grow(wishes, outline, edit rng, options)
+    expect_rules(outcome, wishes, outline)
+    settled = wholly_placed(outcome, wishes)
+    expect_earlier_kinds_first(outcome.plan, wishes, settled)
+    expect_corridors_needed(outcome.plan, wishes, settled)
+    expect_no_corridor_overlooked(outcome, wishes, options.max_corridor_length)
+    if not outcome.left_out.is_empty() { tight_cases += 1 }
+  }
+
+  expect 30 < tight_cases < 120
 }
