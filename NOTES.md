@@ -28,7 +28,7 @@
 - A kind waits for one that it shares a connection with, even if that's later in the list, but for no more of its rooms than it has itself.
 - A kind that has run out of space gets the first chance to share a door with each new room, or pair of rooms.
 - If every room fits, they may be placed in an order that follows the connections, and not the list.
-- Kinds that come before any that's left out may be placed in pairs, as a bed and then its bath, in place of waiting for each other. The first attempt never does that.
+- Kinds that come before any that's left out may be placed in pairs, as a bed and then its bath, in place of waiting for each other. A kind that's too large for the outline doesn't count as left out here.
 - If the first kind doesn't fit at the entrance, the entrance leads into the next kind that does.
 - If the first room can't touch the outline's edge at the entrance, it's set back behind a straight approach, where nothing is built. Unless the entrance is fixed, that's at most two cells long.
 - An entrance that isn't fixed never opens onto a closed courtyard. If the outline is in several pieces, only the one with the entrance is built on.

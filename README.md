@@ -66,7 +66,7 @@ fn main() {
 | `missed` | The required connections that placed rooms lack. |
 | `is_complete()` | Whether those two are both empty. |
 
-The search is greedy, so a wish that's left out may still have been possible. More attempts usually help. If rooms each need one of a later kind, as beds need baths, some attempts place them in pairs. The first never does, so allow at least 2. Pairs are only tried once both kinds and all those before them have fitted, so where space is short, beds still come before baths.
+The search is greedy, so a wish that's left out may still have been possible. More attempts usually help. If rooms each need one of a later kind, as beds need baths, some attempts place them in pairs. The first never does, so allow at least 2. Pairs are only tried once both kinds and all those before them have fitted, apart from any that are too large for the outline. So where space is short, beds still come before baths.
 
 A house takes about 0.3 ms, and one attempt fills a grid of 1,000 by 1,000 with 18,000 rooms in about 0.4 s. Rooms that are hundreds of cells across take up to about 0.05 s each. With a very large `max_corridor_length`, each connection that's missed on such a grid costs about 3 ms. A list that can't be met uses every attempt.
 

@@ -3,10 +3,12 @@
 
 import random { Rng }
 import ./entrances
+import ./geometry { Rect }
 import ./growth
 import ./needs { Order }
 import ./outcome { Outcome }
 import ./outline { Outline }
+import ./sites { Footprint }
 import ./wishes { Options, RoomKind, Span, Wishes }
 
 pub fn best(wishes: Wishes, outline: Outline, edit rng: Rng, options: Options) -> Outcome {
@@ -42,7 +44,7 @@ pub fn best(wishes: Wishes, outline: Outline, edit rng: Rng, options: Options) -
     order: Order = if is_any_order_fair and attempt % 2 == 1 { :by_connection } else { :as_listed }
 
     // Half of the attempts in each order place rooms in pairs.
-    paired = if attempt % 4 is 1 | 2 { settled_kinds(outcome, wishes) } else { 0 }
+    paired = if attempt % 4 is 1 | 2 { settled_kinds(outcome, wishes, outline) } else { 0 }
 
     next =
       Outcome.of(growth.grow(asked, outline, entries, options, order, paired, edit rng), wishes)
@@ -54,9 +56,25 @@ pub fn best(wishes: Wishes, outline: Outline, edit rng: Rng, options: Options) -
 }
 
 // Counts the kinds before the first that has a room left out. A better plan has all of their rooms
-// too, so whichever of them goes first, it costs no room of an earlier kind.
-fn settled_kinds(outcome: Outcome, wishes: Wishes) -> Int {
-  wishes.kinds.find_where(kind => outcome.left_out.has(kind.name)) else wishes.kinds.size
+// too, so whichever of them goes first, it costs no room of an earlier kind. A kind that's too
+// large for the outline is left out of every plan, and has nothing to lose.
+fn settled_kinds(outcome: Outcome, wishes: Wishes, outline: Outline) -> Int {
+  wishes.kinds.find_where(kind => outcome.left_out.has(kind.name) and fits_anywhere(kind, outline))
+    else wishes.kinds.size
+}
+
+fn fits_anywhere(kind: RoomKind, outline: Outline) -> Bool {
+  least = Footprint { width: kind.width.min, length: kind.length.min }
+  for (width, height) in least.turns() {
+    for top in 1..outline.height - height {
+      for left in 1..outline.width - width {
+        floor = Rect { left, top, right: left + width, bottom: top + height }
+        if outline.covers(floor.with_border()) { return true }
+      }
+    }
+  }
+
+  false
 }
 
 // Less is better. A room of an earlier kind outweighs any number of later ones, so that a lounge is

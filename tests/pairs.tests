@@ -116,6 +116,14 @@ test "beds get their baths even if a later kind is left out" {
   expect outcome.left_out.keys() == ["barn"] and outcome.missed.is_empty()
 }
 
+test "beds get their baths even if an earlier kind is too large for the outline" {
+  var rng = random.new(each(0..10))
+  var wishes = suites(8)
+  wishes.kinds.insert(each(0, 1), kind("barn", (99, 99), (5, 5)))
+  outcome = floorplan.grow(wishes, Outline.rectangle(100, 100), edit rng)
+  expect outcome.left_out.keys() == ["barn"] and outcome.missed.is_empty()
+}
+
 // The outlines hold about as much as is asked for, so any of the kinds may run out of space.
 test "in a tight outline, pairs keep every rule and cost no room of an earlier kind" {
   set_time_limit(120s)
