@@ -1,7 +1,7 @@
 import floorplan { Options, Outcome, Outline, Wishes }
 import random
 import ./rules { expect_rules }
-import ./samples { connection, kind, point }
+import ./samples { connection, for_100_seeds, kind, point }
 
 fn house() -> Wishes {
   Wishes {
@@ -133,13 +133,7 @@ test "where there's space for all, rooms that need no hall leave its walls to th
 }
 
 fn complete_plans(wishes: Wishes, outline: Outline) -> Int {
-  var complete = 0
-  for seed in 0..100 {
-    var rng = random.new(seed)
-    if floorplan.grow(wishes, outline, edit rng).is_complete() { complete += 1 }
-  }
-
-  complete
+  for_100_seeds(wishes, outline).count(outcome => outcome.is_complete())
 }
 
 // The same house, but each bedroom needs a bath, and there are enough.

@@ -1,11 +1,11 @@
 // Rooms that each need a small one of their own.
 
-import floorplan { Connection, Options, Outcome, Outline, RoomKind, Wishes }
+import floorplan { Connection, Options, Outline, RoomKind, Wishes }
 import random { Rng }
 import ./choices { expect_corridors_needed, expect_earlier_kinds_first, wholly_placed }
 import ./reach { expect_no_corridor_overlooked }
 import ./rules { expect_rules }
-import ./samples { connection, kind, linked_kinds }
+import ./samples { connection, for_100_seeds, kind, linked_kinds }
 
 fn beds(count: Int) -> RoomKind { kind("bed", (4, 4), (5, 6), count) }
 
@@ -13,16 +13,6 @@ fn baths(count: Int) -> RoomKind { kind("bath", (2, 2), (2, 3), count) }
 
 fn suites(count: Int) -> Wishes {
   Wishes { kinds: [beds(count), baths(count)], connections: [connection("bed", "bath")] }
-}
-
-fn for_100_seeds(wishes: Wishes, outline: Outline) -> List<Outcome> {
-  var outcomes = List<Outcome>()
-  for seed in 0..100 {
-    var rng = random.new(seed)
-    outcomes.push(floorplan.grow(wishes, outline, edit rng))
-  }
-
-  outcomes
 }
 
 test "on open ground, eight beds each get a bath" {

@@ -1,6 +1,7 @@
 // Wish lists and outlines that several tests use.
 
-import floorplan { Connection, Outline, Plan, Point, RoomKind, Span }
+import floorplan { Connection, Options, Outcome, Outline, Plan, Point, RoomKind, Span, Wishes }
+import random
 
 pub fn kind(name: Str, width: (Int, Int), length: (Int, Int), count: Int = 1) -> RoomKind {
   RoomKind { name, width: Span(width.0, width.1), length: Span(length.0, length.1), count }
@@ -20,4 +21,18 @@ pub fn linked_kinds(plan: Plan, room: Int) -> List<Text> {
   plan.links
     .filter(link => link.from == room or link.to == room)
     .map(link => plan.rooms[link.from + link.to - room].kind)
+}
+
+pub fn for_100_seeds(
+  wishes: Wishes,
+  outline: Outline,
+  options: Options = Options {},
+) -> List<Outcome> {
+  var outcomes = List<Outcome>()
+  for seed in 0..100 {
+    var rng = random.new(seed)
+    outcomes.push(floorplan.grow(wishes, outline, edit rng, options))
+  }
+
+  outcomes
 }
