@@ -103,6 +103,35 @@ test "the rules hold where there's hardly space for a first room" {
   expect 100 < empty_plans < 500
 }
 
+// Each tile of a coarse grid is bare, or holds a square that fills it, a smaller block, a diamond
+// or a ring with an island. So pieces often tie in size, join, or just touch at a corner.
+fn random_pieces(edit rng: Rng) -> Outline {
+  side = rng.between(5, 11)
+  tiles = List.filled_by(6, _ => (rng.below(7), rng.between(2, side - 1), rng.between(2, side - 1)))
+  Outline.of(3 * side, 2 * side, at => {
+    (shape, width, height) = tiles[at.y / side * 3 + at.x / side]
+    (x, y) = (at.x % side, at.y % side)
+    match shape {
+      0 => true
+      1 | 2 => x < width and y < height
+      3 => (x - side / 2).abs() + (y - side / 2).abs() < side / 2
+      4 => min(min(x, y), side - 1 - max(x, y)) != 1
+      else => false
+    }
+  })
+}
+
+test "the rules hold for an outline in several pieces" {
+  set_time_limit(120s)
+  for seed in 0..600 {
+    var rng = random.new(seed)
+    wishes = random_wishes(edit rng)
+    outline = random_pieces(edit rng)
+    outcome = floorplan.grow(wishes, outline, edit rng, Options { attempts: rng.between(1, 6) })
+    expect_rules(outcome, wishes, outline)
+  }
+}
+
 // Each kind has a wide range of sizes, and needs one or two of those before it.
 fn random_house(edit rng: Rng) -> Wishes {
   kinds = List.filled_by(rng.between(3, 6), index => {

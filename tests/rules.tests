@@ -84,12 +84,26 @@ fn expect_entrance_allowed(plan: Plan, outline: Outline) {
   }
 }
 
-// The first room is of the first kind that fits at an entrance, and is set back no further than it
-// has to be. So a plan is only empty if no kind fits.
+// The first room is of the first kind that fits at an entrance, so a plan is only empty if no kind
+// fits. It's in the largest piece where that kind does, and is set back no further than it has to
+// be there.
 fn expect_first_room_placed(plan: Plan, wishes: Wishes, outline: Outline) {
   for kind in wishes.kinds.filter(wanted => wanted.count > 0) {
-    shortest = approaches_that_fit(kind, outline).min() else continue
+    ways_in = ways_in_that_fit(kind, outline)
+    if ways_in.is_empty() { continue }
     expect plan.rooms.first()?.kind == kind.name
+
+    chosen = piece_of(plan.entrance else panic("there's no entrance"), outline)
+    var seen = copy chosen
+    for way_in in ways_in {
+      if seen.has(way_in.entrance) { continue }
+      other = piece_of(way_in.entrance, outline)
+      expect other.size <= chosen.size
+      seen.add_all(other)
+    }
+
+    shortest =
+      ways_in.filter(way_in => chosen.has(way_in.entrance)).map(way_in => way_in.approach).min()
     expect every_cell(plan).count(at => plan.cell(at) is :approach) == shortest
     return
   }
@@ -97,11 +111,25 @@ fn expect_first_room_placed(plan: Plan, wishes: Wishes, outline: Outline) {
   expect plan.rooms.is_empty()
 }
 
+// Returns the outline's cells that are joined to this one, side to side.
+fn piece_of(start: Point, outline: Outline) -> Set<Point> {
+  var piece = Set<Point>(), pending: List<Point> = [start]
+  while pending.pop() is some(at) {
+    if piece.has(at) or not outline.has(at) { continue }
+    piece.add(at)
+    for direction in Direction.all { pending.push(at.step(direction)) }
+  }
+
+  piece
+}
+
+data WayIn { entrance: Point, approach: Int }
+
 // Tries the kind's least size everywhere, with an entrance in each cell of its walls, and returns
-// the length of each approach that's allowed.
-fn approaches_that_fit(kind: RoomKind, outline: Outline) -> List<Int> {
+// those that are allowed.
+fn ways_in_that_fit(kind: RoomKind, outline: Outline) -> List<WayIn> {
   open_air = open_air_of(outline)
-  var approaches = List<Int>()
+  var ways_in = List<WayIn>()
   for at in cells_of(Rect { left: 0, top: 0, right: outline.width, bottom: outline.height }) {
     for floor in least_floors_at(kind, at) {
       if not cells_of(floor.with_border()).all(cell => outline.has(cell)) { continue }
@@ -115,13 +143,15 @@ fn approaches_that_fit(kind: RoomKind, outline: Outline) -> List<Int> {
             none => approach <= 2 and open_air.has(start)
           }
 
-          if is_allowed { approaches.push(approach) }
+          if is_allowed {
+            ways_in.push(WayIn { entrance: inside.step(inward, -1), approach })
+          }
         }
       }
     }
   }
 
-  approaches
+  ways_in
 }
 
 pub fn least_floors_at(kind: RoomKind, at: Point) -> List<Rect> {
