@@ -4,7 +4,6 @@
 - **What does a connection between two kinds ask for, when a kind has several rooms?** Here, "bedroom to hall" asks that *each* bedroom has a door or a corridor of its own to *some* hall. It asks nothing of a second hall.
 - **Is a room left out if its required connection can't be made?** Here it isn't. It's attached to another room, and the connection is listed as missed.
 - **Is the entrance a door?** A door has floor on both sides, so here the entrance is a cell of its own kind, with floor on one side and open air on the other. It isn't in the list of doors.
-- **Should a free entrance prefer the outline's largest piece?** Here it takes the shortest approach. So a small square shed always wins over a large diamond beside it, and most rooms are left out. Fixing the entrance avoids that.
 - **May a fixed entrance open onto a closed courtyard?** Here it may, even one that's a single cell, so the plan may have no way out to the open air. The alternative is to refuse it.
 
 ## What must always hold
@@ -17,6 +16,7 @@
 7. The same wishes and the same random numbers give the same plan.
 8. A wish list that makes sense is never refused, and its plan is only empty if no room fits at an entrance.
 9. No room is left out so that a room of a later kind can have its space, unless it's one that an earlier kind waits for.
+10. An entrance that I didn't fix is never in a smaller piece of the outline when the first room's kind fits at an entrance of a larger one.
 
 ## Other rules that a user would notice
 - Walls are one cell thick, and neighbors share them. Doors and corridors are one cell wide.
@@ -31,6 +31,6 @@
 - Kinds that come before any that's left out may be placed in pairs, as a bed and then its bath, in place of waiting for each other. A kind that's too large for the outline doesn't count as left out here.
 - If the first kind doesn't fit at the entrance, the entrance leads into the next kind that does.
 - If the first room can't touch the outline's edge at the entrance, it's set back behind a straight approach, where nothing is built. Unless the entrance is fixed, that's at most two cells long.
-- An entrance that isn't fixed never opens onto a closed courtyard. If the outline is in several pieces, only the one with the entrance is built on.
+- An entrance that isn't fixed never opens onto a closed courtyard.
 - A drawing shows a room's name as it's spelled, even if it has an `E`, `#`, `+` or `:`. A program should read `plan.cell`, and not the drawing.
 - Of several attempts, the best is the one that leaves out the fewest rooms of the first kind, then of the second and so on, and then misses the fewest connections.

@@ -44,6 +44,8 @@ fn main() {
 - **Kinds.** A `Span` includes both its ends. Sizes are of the floor, without its walls, and a room may be turned either way. The entrance leads into the first kind, and earlier kinds get their space first.
 - **Connections.** `Connection { from: "bed", to: "hall" }` asks that each bed has its own door or corridor to some hall.
 - **An outline,** which holds the walls too. Make it with `Outline.rectangle(width, height)`, `Outline.of(width, height, at => …)` or `Outline.parse(drawing)`, where `#` is inside, and `.` or a space is outside. To fix where people come in, put an `E` on the drawing's edge, or call `.with_entrance(point)`.
+  - Only one piece of an outline is built on. A piece is a set of cells that are joined side to side, and not just at a corner. Unless you fix the entrance, it goes into the piece with the most cells, of those where the first room's kind fits at an entrance.
+  - An entrance may still land in a small part behind a narrow neck, so that rooms are left out. In that case, fix it where you want it.
 - **Options,** as a last argument if you want them:
 
 | Field of `Options` | Default | What it sets |

@@ -1,6 +1,6 @@
 // The shape that a plan has to stay within, walls and all, and where people may come into it.
 
-part flood_proof, gates
+part flood_proof, gates, pieces
 
 import ./geometry { Direction, Point, Rect }
 
@@ -11,6 +11,9 @@ pub type Outline {
 
   // A summed-area table: totals[y][x] counts the inside cells that are above y and left of x.
   totals: List<List<Int>>,
+
+  // For each cell, how many there are in its piece.
+  piece_sizes: List<List<Size>>,
 
   // Where people cross the outline. If it's none, each plan picks its own place.
   pub readonly entrance: Point? = none,
@@ -65,7 +68,7 @@ pub fn Outline.of(width: Size, height: Size, is_inside: fn(Point) -> Bool) -> Ou
     }
   }
 
-  Outline { width, height, rows, totals }
+  Outline { width, height, piece_sizes: measure_pieces(rows), rows, totals }
 }
 
 // Reads a drawing with a line for each row. '#' is inside, '.' or a space is outside, and one 'E'

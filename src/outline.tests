@@ -65,3 +65,10 @@ test "a refusal says where the fault is" {
   expect "{OutlineError.entrance_not_on_edge(at)}"
     == "the entrance at (1, 2) isn't on the outline's edge"
 }
+
+test "a piece is joined side to side, and not at a corner" {
+  outline = Outline.parse("##.#\n.#.#\n#.##\n")
+  sizes = List.filled_by(3, y => List.filled_by(4, x => outline.piece_size(Point { x, y })))
+  expect sizes == [[3, 3, 0, 4], [0, 3, 0, 4], [1, 0, 4, 4]]
+  expect outline.piece_size(Point { x: -1, y: 0 }) == 0
+}

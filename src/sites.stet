@@ -64,8 +64,22 @@ internal fn draw_footprints(kind: RoomKind, plan: Plan, edit rng: Rng) -> List<F
 
 fn halfway_to_min(span: Span, cells: Int) -> Int { span.min + (cells - span.min) / 2 }
 
-// Finds a floor for the first room, with its entrance as near to the edge as it can be.
+// Finds a floor for the first room, in the largest piece of the outline that has one.
 internal fn Search.at_entrance(self, entries: [Entry], edit rng: Rng) -> (Rect, Entry)? {
+  claim if result is some((_, entry)) { entries.has(entry) }
+  claim if result is none { @are_blocked(entries, @footprints) }
+
+  var ranked = copy entries
+  ranked.sort_by_int(entry => -@outline.piece_size(entry.opening.at))
+  for equally_large in ranked.chunks_by(entry => @outline.piece_size(entry.opening.at)) {
+    if @at_nearest_of(equally_large, edit rng) is some(found) { return found }
+  }
+
+  none
+}
+
+// Finds a floor whose entrance is as near to the edge as it can be.
+fn Search.at_nearest_of(self, entries: [Entry], edit rng: Rng) -> (Rect, Entry)? {
   claim if result is some((_, entry)) { entries.has(entry) }
   claim if result is none { @are_blocked(entries, @footprints) }
 
