@@ -78,6 +78,7 @@ The claims are on `grow` and `Plan`, and in proved.stet. They cover each call th
 **Proved:**
 - `grow` refuses a wish list just if it makes no sense: a name is repeated or unknown, or a size or a count is impossible.
 - The first room is placed whenever a requested kind fits at an entrance at its least size, and it's of that kind or an earlier one. So a plan is only empty if none fits.
+- The entrance is never in a piece of the outline with a smaller count of cells than one where the first room's kind fits at an entrance. Finding the pieces and counting their cells is only tested.
 - For each kind, the rooms placed and left out add up to exactly those requested. No room is of an unlisted kind, and `left_out` has no other names and no zeros.
 - `missed` has exactly the connections of placed rooms that no link makes, and `is_complete()` is true just if every wish was met.
 - There's one entrance, and a straight walk leads from outside the outline, over any approach and through it, into the first room. That the room lies just behind it is checked at run time.

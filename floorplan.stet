@@ -52,6 +52,7 @@ pub fn grow(
       and result.plan.has_no_corridor_over(options.max_corridor_length)
       and result.plan.is_entered_as_allowed(within)
       and entrances.begins_with_first_fit(result.plan, wish_list, within)
+      and entrances.begins_in_largest_piece(result.plan, wish_list, within)
   }
 
   claim if succeeds {

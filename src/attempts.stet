@@ -19,6 +19,7 @@ pub fn best(wishes: Wishes, outline: Outline, edit rng: Rng, options: Options) -
       and result.plan.has_no_corridor_over(options.max_corridor_length)
       and result.plan.is_entered_as_allowed(outline)
       and entrances.begins_with_first_fit(result.plan, wishes, outline)
+      and entrances.begins_in_largest_piece(result.plan, wishes, outline)
   }
 
   claim if succeeds {

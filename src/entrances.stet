@@ -13,20 +13,34 @@ const longest_free_approach = 2
 // earlier one.
 pub spec fn begins_with_first_fit(plan: Plan, wishes: Wishes, outline: Outline) -> Bool {
   every i, kind in wishes.kinds {
-    if kind.count > 0 and fits_at_entrance(kind.width.min, kind.length.min, outline) {
+    if kind.count > 0 and fits_at_entrance(kind.width.min, kind.length.min, outline, 0) {
       not plan.rooms.is_empty() and any j in 0..=i { plan.rooms[0].kind == wishes.kinds[j].name }
     }
   }
 }
 
+// The first room's kind fits at no entrance of a larger piece than the one that was built on.
+pub spec fn begins_in_largest_piece(plan: Plan, wishes: Wishes, outline: Outline) -> Bool {
+  gap = plan.entrance else return true
+  every kind in wishes.kinds {
+    if kind.name == plan.rooms[0].kind {
+      not fits_at_entrance(kind.width.min, kind.length.min, outline, outline.piece_size(gap) + 1)
+    }
+  }
+}
+
 // Says whether the outline holds a room of this size, turned either way, with a place for the
-// entrance in its wall.
-internal spec fn fits_at_entrance(width: Int, length: Int, outline: Outline) -> Bool {
+// entrance in its wall, in a piece of at least this many cells.
+internal spec fn fits_at_entrance(width: Int, length: Int, outline: Outline, cells: Int) -> Bool {
   opaque
   any floor: Rect {
     (floor.has_size(width, length) or floor.has_size(length, width))
       and outline.holds_room(floor)
-      and any entry: Entry { entry.suits(outline) and entry.opening.leads_onto(floor) }
+      and any entry: Entry {
+        entry.suits(outline)
+          and entry.opening.leads_onto(floor)
+          and outline.piece_size(entry.opening.at) >= cells
+      }
   }
 }
 

@@ -2,7 +2,9 @@
 
 import random { Rng }
 import ./corridors
-import ./entrances { are_all_entries, begins_with_first_fit, fits_at_entrance }
+import ./entrances {
+  are_all_entries, begins_in_largest_piece, begins_with_first_fit, fits_at_entrance,
+}
 import ./geometry { Point, Rect }
 import ./needs { Follower, Needs, Order, Turn }
 import ./outline { Outline }
@@ -62,6 +64,7 @@ internal fn grow(
   proved require wishes.makes_sense() and are_all_entries(entries, outline)
   claim result.keeps_to(outline) and result.has_only_rooms_of(wishes)
   claim result.is_entered_as_allowed(outline) and begins_with_first_fit(result, wishes, outline)
+  claim begins_in_largest_piece(result, wishes, outline)
   claim result.has_no_corridor_over(options.max_corridor_length)
 
   var grower = Grower {
@@ -84,25 +87,25 @@ fn Grower.begin(edit self, entries: [Entry], edit rng: Rng) -> Int? {
   proved require are_all_entries(entries, @outline) and @plan.rooms.is_empty()
   claim begins_with_first_fit(@plan, @wishes, @outline)
     and (result is none) == @plan.rooms.is_empty()
+  claim begins_in_largest_piece(@plan, @wishes, @outline)
 
   for kind in 0..@wishes.kinds.size {
     // A kind is only passed over if none of it is wanted, or it can't fit.
     invariant every earlier in @wishes.kinds[..kind] {
-      earlier.count == 0 or not fits_at_entrance(earlier.width.min, earlier.length.min, @outline)
+      earlier.count == 0 or not fits_at_entrance(earlier.width.min, earlier.length.min, @outline, 0)
     }
 
     if @is_done(kind) { continue }
     footprints = sites.draw_footprints(@wishes.kinds[kind], @plan, edit rng)
     search = Search { outline: @outline, plan: @plan, needs: @needs, kind, footprints }
+    spec width = @wishes.kinds[kind].width.min
+    spec length = @wishes.kinds[kind].length.min
     (floor, entry) = search.at_entrance(entries, edit rng) else {
-      proof nothing_fits(
-        search,
-        entries,
-        @wishes.kinds[kind].width.min,
-        @wishes.kinds[kind].length.min,
-      )
+      proof nothing_fits(search, entries, width, length, 0)
       continue
     }
+
+    proof nothing_fits(search, entries, width, length, search.piece_size(entry) + 1)
 
     // allow(slow-guard): the check is linear in the size of the room.
     @plan.begin(room_of(@wishes.kinds[kind], floor), entry)
@@ -115,12 +118,12 @@ fn Grower.begin(edit self, entries: [Entry], edit rng: Rng) -> Int? {
 }
 
 // On bare ground, only the outline can block a room.
-proof fn nothing_fits(search: Search, entries: [Entry], width: Int, length: Int) {
+proof fn nothing_fits(search: Search, entries: [Entry], width: Int, length: Int, cells: Int) {
   require search.plan.keeps_to(search.outline), search.plan.rooms.is_empty()
-  require are_all_entries(entries, search.outline), search.are_blocked(entries, search.footprints)
+  require are_all_entries(entries, search.outline), search.are_pieces_blocked(entries, cells)
   require search.footprints.has(Footprint { width, length })
     or max(width, length) > max(search.plan.width, search.plan.height)
-  claim not fits_at_entrance(width, length, search.outline)
+  claim not fits_at_entrance(width, length, search.outline, cells)
 
   prove every floor: Rect {
     if search.outline.holds_room(floor) {
@@ -140,7 +143,7 @@ proof fn nothing_fits(search: Search, entries: [Entry], width: Int, length: Int)
 // of those at once, before a later kind can take the space. Looking for a corridor costs more, so
 // that waits for the next round, and the rounds go on until nothing more fits.
 fn Grower.spread(edit self, first: Int, order: Order, edit rng: Rng) {
-  claim (old @plan.rooms).is_prefix_of(@plan.rooms)
+  claim (old @plan.rooms).is_prefix_of(@plan.rooms) and @plan.entrance == old @plan.entrance
 
   @finish(0, edit rng)
   turns = @needs.turns(@wishes.kinds, first, order)

@@ -67,16 +67,27 @@ fn halfway_to_min(span: Span, cells: Int) -> Int { span.min + (cells - span.min)
 // Finds a floor for the first room, in the largest piece of the outline that has one.
 internal fn Search.at_entrance(self, entries: [Entry], edit rng: Rng) -> (Rect, Entry)? {
   claim if result is some((_, entry)) { entries.has(entry) }
-  claim if result is none { @are_blocked(entries, @footprints) }
+  claim match result {
+    some((_, entry)) => @are_pieces_blocked(entries, @piece_size(entry) + 1)
+    none => @are_pieces_blocked(entries, 0)
+  }
 
-  var ranked = copy entries
-  ranked.sort_by_int(entry => -@outline.piece_size(entry.opening.at))
-  for equally_large in ranked.chunks_by(entry => @outline.piece_size(entry.opening.at)) {
+  var ranked = copy entries, start: Size = 0
+  ranked.sort_by_int(entry => -@piece_size(entry))
+  while start < ranked.size {
+    invariant start <= ranked.size and @are_blocked(ranked[..start], @footprints)
+
+    rest = ranked[start..]
+    equally_large =
+      rest[..rest.find_where(entry => @piece_size(entry) < @piece_size(rest[0])) else rest.size]
     if @at_nearest_of(equally_large, edit rng) is some(found) { return found }
+    start += equally_large.size
   }
 
   none
 }
+
+internal fn Search.piece_size(self, entry: Entry) -> Size { @outline.piece_size(entry.opening.at) }
 
 // Finds a floor whose entrance is as near to the edge as it can be.
 fn Search.at_nearest_of(self, entries: [Entry], edit rng: Rng) -> (Rect, Entry)? {
@@ -119,6 +130,15 @@ fn Search.at_any_of(self, entries: [Entry], edit rng: Rng) -> (Rect, Entry)? {
 internal spec fn Search.are_blocked(self, entries: [Entry], footprints: [Footprint]) -> Bool {
   every entry in entries {
     every footprint in footprints { @is_blocked(entry.opening, footprint) }
+  }
+}
+
+// The same, for just the entries in pieces of at least this many cells.
+internal spec fn Search.are_pieces_blocked(self, entries: [Entry], cells: Int) -> Bool {
+  every entry in entries {
+    if @piece_size(entry) >= cells {
+      every footprint in @footprints { @is_blocked(entry.opening, footprint) }
+    }
   }
 }
 
