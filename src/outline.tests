@@ -72,3 +72,19 @@ test "a piece is joined side to side, and not at a corner" {
   expect sizes == [[3, 3, 0, 4], [0, 3, 0, 4], [1, 0, 4, 4]]
   expect outline.piece_size(Point { x: -1, y: 0 }) == 0
 }
+
+test "a piece's size is the number of cells that can be walked to" (rows: [[Bool; 5]; 5]) {
+  outline = Outline.of(5, 5, at => rows[at.y][at.x])
+  for y in 0..5 {
+    for x in 0..5 {
+      var reached = Set<Point>(), pending: List<Point> = [Point { x, y }]
+      while pending.pop() is some(at) {
+        if reached.has(at) or not outline.has(at) { continue }
+        reached.add(at)
+        for direction in Direction.all { pending.push(at.step(direction)) }
+      }
+
+      expect outline.piece_size(Point { x, y }) == reached.size
+    }
+  }
+}

@@ -14,28 +14,36 @@ fn measure_pieces(rows: [List<Bool>]) -> List<List<Size>> {
   for y, row in rows {
     for x in 0..row.size {
       if not unseen[y][x] { continue }
-      piece = remove_piece(edit unseen, Point { x, y })
-      for at in piece { sizes[at.y][at.x] = piece.size }
+      runs = remove_piece(edit unseen, Point { x, y })
+      cells = runs.sum(run => run.width())
+      for run in runs { sizes[run.top][run.left..run.right].fill(cells) }
     }
   }
 
   sizes
 }
 
-// Clears the cells that are joined to this one, and returns them.
-fn remove_piece(edit rows: List<List<Bool>>, start: Point) -> List<Point> {
-  var piece: List<Point> = [start], followed = 0
-  rows[start.y][start.x] = false
-  while piece.get(followed) is some(from) {
+// Clears the cells that are joined to this one, and returns them as runs along the rows. That's
+// many times faster than a flood of single cells.
+fn remove_piece(edit rows: List<List<Bool>>, start: Point) -> List<Rect> {
+  var runs: List<Rect> = [remove_run(edit rows[start.y], start)], followed = 0
+  while runs.get(followed) is some(run) {
     followed += 1
-    for direction in Direction.all {
-      at = from.step(direction)
-      if rows.get(at.y) is some(row) and row.get(at.x) is some(true) {
-        rows[at.y][at.x] = false
-        piece.push(at)
+    for y in [run.top - 1, run.bottom] {
+      edit row = rows.get(y) else continue
+      for x in run.left..run.right {
+        if row[x] { runs.push(remove_run(edit row, Point { x, y })) }
       }
     }
   }
 
-  piece
+  runs
+}
+
+fn remove_run(edit row: List<Bool>, at: Point) -> Rect {
+  var left = at.x, right = at.x
+  while left > 0 and row[left - 1] { left -= 1 }
+  while right < row.size and row[right] { right += 1 }
+  row[left..right].fill(false)
+  Rect { ..Rect.of_cell(at), left, right }
 }
