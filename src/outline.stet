@@ -56,6 +56,8 @@ pub fn Outline.of(width: Size, height: Size, is_inside: fn(Point) -> Bool) -> Ou
     var in_row = 0
     for x, is_in in row {
       invariant every j in 0..=height { totals[j][0] == 0 }
+
+      // The table is right for the rows above, and for this row so far.
       invariant every j in 0..y {
         every i in 0..width { total_of(totals, i, j, i + 1, j + 1) == Int(rows[j][i]) }
       }
