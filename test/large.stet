@@ -21,6 +21,28 @@ fn expect_rooms(title: Str, wishes: Wishes, corridor_percent: floorplan.Percent,
   }
 }
 
+// The ground is a diamond, with a shed in each corner of the grid.
+fn expect_suites(count: Int) {
+  outline = Outline.of(1000, 1000, at => {
+    (across, down) = ((at.x - 500).abs(), (at.y - 500).abs())
+    across + down < 500 or min(across, down) > 480
+  })
+
+  wishes = Wishes {
+    kinds: [
+      kind("bed", count),
+      RoomKind { name: "bath", width: Span(2, 2), length: Span(2, 3), count },
+    ],
+    connections: [Connection { from: "bed", to: "bath" }],
+  }
+
+  var rng = random.new(1)
+  started = Clock.monotonic()
+  outcome = floorplan.grow(wishes, outline, edit rng)
+  Console.print("beds and baths: {outcome.plan.rooms.size} rooms in {Clock.monotonic() - started}")
+  if not outcome.is_complete() { panic("a wish wasn't met") }
+}
+
 fn main() {
   expect_rooms("full of rooms", Wishes { kinds: [kind("room", 1_000_000)] }, 0, 18_000)
   expect_rooms("full of corridors", Wishes { kinds: [kind("room", 1_000_000)] }, 100, 14_000)
@@ -28,4 +50,6 @@ fn main() {
   kinds = List.filled_by(3000, index => kind("{index}", 1))
   connections = List.filled_by(2999, index => Connection { from: "{index + 1}", to: "{index}" })
   expect_rooms("a chain of kinds", Wishes { kinds, connections }, 0, 3000)
+
+  expect_suites(4000)
 }
