@@ -1,10 +1,7 @@
 # Notes
 
 ## Open questions about the spec
-- **What does a connection between two kinds ask for, when a kind has several rooms?** Here, "bedroom to hall" asks that *each* bedroom has a door or a corridor of its own to *some* hall. It asks nothing of a second hall.
-- **Is a room left out if its required connection can't be made?** Here it isn't. It's attached to another room, and the connection is listed as missed.
-- **Is the entrance a door?** A door has floor on both sides, so here the entrance is a cell of its own kind, with floor on one side and open air on the other. It isn't in the list of doors.
-- **May a fixed entrance open onto a closed courtyard?** Here it may, even one that's a single cell, so the plan may have no way out to the open air. The alternative is to refuse it.
+None.
 
 ## What must always hold
 1. Rooms never overlap.
@@ -19,6 +16,10 @@
 10. An entrance that I didn't fix is never in a smaller piece of the outline when the first room's kind fits at an entrance of a larger one.
 
 ## Other rules that a user would notice
+- A connection from A to B asks that each A has its own door or corridor to some B. It asks nothing of a second B, and several As may be linked to the same one.
+- A room whose connection can't be made is still placed, and the connection is listed as missed.
+- The entrance isn't a door. It's a cell of its own kind, and isn't in the list of doors.
+- A fixed entrance stays where I put it, and may open onto a closed courtyard, even one of a single cell.
 - Walls are one cell thick, and neighbors share them. Doors and corridors are one cell wide.
 - A corridor joins exactly two rooms, and never branches. For a hallway that many rooms open onto, ask for a long, thin kind of room.
 - Two rooms have at most one link, and a plan only has a loop where a required connection makes one.
@@ -28,7 +29,7 @@
 - A kind waits for one that it shares a connection with, even if that's later in the list, but for no more of its rooms than it has itself.
 - A kind that has run out of space gets the first chance to share a door with each new room, or pair of rooms.
 - If every room fits, they may be placed in an order that follows the connections, and not the list.
-- Kinds that come before any that's left out may be placed in pairs, as a bed and then its bath, in place of waiting for each other. A kind that's too large for the outline doesn't count as left out here.
+- Kinds that come before any that's left out may be placed in pairs, as a bed and then its bath, in place of waiting for each other. Such a bed is attached as if it had no need of a bath. A kind that's too large for the outline doesn't count as left out here.
 - If the first kind doesn't fit at the entrance, the entrance leads into the next kind that does.
 - If the first room can't touch the outline's edge at the entrance, it's set back behind a straight approach, where nothing is built. Unless the entrance is fixed, that's at most two cells long.
 - An entrance that isn't fixed never opens onto a closed courtyard.

@@ -46,6 +46,7 @@ fn main() {
 - **An outline,** which holds the walls too. Make it with `Outline.rectangle(width, height)`, `Outline.of(width, height, at => …)` or `Outline.parse(drawing)`, where `#` is inside, and `.` or a space is outside. To fix where people come in, put an `E` on the drawing's edge, or call `.with_entrance(point)`.
   - Only one piece of an outline is built on. A piece is a set of cells that are joined side to side, and not just at a corner. Unless you fix the entrance, it goes into the piece with the most cells, of those where the first room's kind fits at an entrance.
   - An entrance may still land in a small part behind a narrow neck, so that rooms are left out. In that case, fix it where you want it.
+  - A fixed entrance may open onto a closed courtyard, even one of a single cell. That's how to draw the stairwell of an upper floor.
 - **Options,** as a last argument if you want them:
 
 | Field of `Options` | Default | What it sets |
@@ -68,7 +69,7 @@ fn main() {
 | `missed` | The required connections that placed rooms lack. |
 | `is_complete()` | Whether those two are both empty. |
 
-The search is greedy, so a wish that's left out may still have been possible. More attempts usually help. If rooms each need one of a later kind, as beds need baths, some attempts place them in pairs. The first never does, so allow at least 2. Pairs are only tried once both kinds and all those before them have fitted, apart from any that are too large for the outline. So where space is short, beds still come before baths.
+The search is greedy, so a wish that's left out may still have been possible. More attempts usually help. If rooms each need one of a later kind, as beds need baths, some attempts place them in pairs. The first never does, so allow at least 2 `attempts`. Pairs are only tried once both kinds and all those before them have fitted, apart from any that are too large for the outline. So where space is short, beds still come before baths.
 
 A house takes about 0.3 ms, and one attempt fills a grid of 1,000 by 1,000 with 18,000 rooms in about 0.4 s. Rooms that are hundreds of cells across take up to about 0.05 s each. With a very large `max_corridor_length`, each connection that's missed on such a grid costs about 3 ms. A list that can't be met uses every attempt.
 
@@ -96,9 +97,10 @@ The claims are on `grow` and `Plan`, and in proved.stet. They cover each call th
 
 **Only tested,** mostly on plans grown from random wishes and outlines:
 - The search ends, doesn't panic, and meets every wish of an everyday house or office. After the first room, no proof says that it places any more. The tests check that it leaves out no room, and misses no connection, that one more shared door or corridor would allow.
-- Earlier kinds get their space first, and with a `corridor_percent` of 0, there's only a corridor where no shared door would have done.
+- On open ground, rooms that each need a small one of their own get it.
+- No room is left out so that a later kind can have its space, unless an earlier kind waits for that one. With a `corridor_percent` of 0, there's only a corridor where no shared door would have done.
 - Smaller sizes are tried in a tight outline, and a plan of a few rooms is quick whatever its options.
-- The first room is set back no further than it has to be, and the best attempt is the one that's kept.
+- The first room is set back no further than it has to be in its piece, and the best attempt is the one that's kept.
 - A corridor is one cell wide and never branches.
 - Two rooms have at most one link, a loop is only made for a required connection, and `missed` has no repeats.
 - A refusal names the right fault.
