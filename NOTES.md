@@ -7,13 +7,17 @@ None.
 1. Rooms never overlap.
 2. I can walk in from outside by the entrance, and from there to every placed room.
 3. A door always has open floor on both sides.
-4. A corridor never cuts through a room, and there's no way from one room to another but through the doors of a link in the room graph.
+4. A corridor never cuts through a room, and within the outline there's no way from one room to another but through the doors of a link in the room graph. No exit or path opens one.
 5. Every room that I asked for is either placed or listed as left out, and every connection of a placed room is either made or listed as missed. I get no room that I didn't ask for.
 6. Nothing is built outside my outline, and every room and corridor has a size that I allowed.
 7. The same wishes and the same random numbers give the same plan.
 8. A wish list that makes sense is never refused, and its plan is only empty if no room fits at an entrance.
 9. No room is left out so that a room of a later kind can have its space, unless it's one that an earlier kind waits for.
 10. An entrance that I didn't fix is never in a smaller piece of the outline when the first room's kind fits at an entrance of a larger one.
+11. Every exit leads from its room to the open air, and never to a closed courtyard.
+12. The steps given for a cell are the fewest that lead to a way out, which is the entrance or an exit.
+13. Every exit that I asked for is either built or counted as left out, and just the rooms whose walk is over my limit are listed.
+14. With the same random numbers, asking for exits or a longest walk never gives a plan that ranks lower on rooms and connections.
 
 ## Other rules that a user would notice
 - A connection from A to B asks that each A has its own door or corridor to some B. It asks nothing of a second B, and several As may be linked to the same one.
@@ -33,5 +37,11 @@ None.
 - If the first kind doesn't fit at the entrance, the entrance leads into the next kind that does.
 - If the first room can't touch the outline's edge at the entrance, it's set back behind a straight approach, where nothing is built. Unless the entrance is fixed, that's at most two cells long.
 - An entrance that isn't fixed never opens onto a closed courtyard.
-- A drawing shows a room's name as it's spelled, even if it has an `E`, `#`, `+` or `:`. A program should read `plan.cell`, and not the drawing.
-- Of several attempts, the best is the one that leaves out the fewest rooms of the first kind, then of the second and so on, and then misses the fewest connections.
+- A drawing shows a room's name as it's spelled, even if it has an `E`, `X`, `#`, `+` or `:`. A program should read `plan.cell`, and not the drawing.
+- Of several attempts, the best is the one that leaves out the fewest rooms of the first kind, then of the second and so on, then misses the fewest connections, then leaves out the fewest exits, and then has the fewest rooms over the longest walk.
+- An exit is a gap of one cell in a room's wall, with a wall on each hand. It isn't a door, and a corridor never has one.
+- An exit's path runs straight over unused ground, and shares no cell and no side with another path or the entrance's approach. They may touch at a corner.
+- Exits are chosen one by one, after the rooms and links. Each takes the place whose floor cell is the most steps from a way out so far, and then the one with the shortest path. They stop when that cell's steps plus one are less than the spacing.
+- An entrance from a closed courtyard counts as a way out.
+- A negative number of exits, spacing or longest walk is refused, and so is an unknown kind for exits, even if I ask for no exits.
+- The rooms over the longest walk are listed in the order of the plan's rooms. A room that was left out has no walk.
