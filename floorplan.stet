@@ -11,6 +11,7 @@ import ./src/grid
 import ./src/outcome
 import ./src/outline
 import ./src/plan
+import ./src/steps
 import ./src/wishes
 
 pub type Point = geometry.Point
@@ -36,6 +37,7 @@ pub type Cell = grid.Cell
 pub type Room = plan.Room
 pub type Door = plan.Door
 pub type Link = plan.Link
+pub type Steps = steps.Steps
 
 // Grows a plan within the outline, and returns it with the wishes that didn't fit. Call it again
 // with the same generator for another plan.
@@ -61,6 +63,10 @@ pub fn grow(
 
   attempts.best(wish_list, within, edit rng, options)
 }
+
+// Counts the steps from every cell to the nearest way out. That visits the whole plan, so call it
+// once, and ask the result about each cell or room.
+pub fn steps_out(floor_plan: Plan) -> Steps { steps.measure(floor_plan) }
 
 // Draws a plan as text, with a line for each row. '#' is a wall, '+' a door, ':' a corridor, 'E'
 // the entrance, '=' its approach and '.' unused ground. A room's floor is blank, apart from its

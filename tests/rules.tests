@@ -2,6 +2,7 @@
 
 import floorplan { Cell, Direction, Missed, Outcome, Outline, Plan, Point, Rect, RoomKind, Wishes }
 import ./samples { connection, linked_kinds, point }
+import ./ways_out { expect_steps_counted }
 
 pub fn expect_rules(outcome: Outcome, wishes: Wishes, outline: Outline) {
   plan = outcome.plan
@@ -14,6 +15,7 @@ pub fn expect_rules(outcome: Outcome, wishes: Wishes, outline: Outline) {
   expect_graph_matches_cells(plan)
   expect_walls_closed(plan)
   expect_loops_required(plan, wishes)
+  expect_steps_counted(plan)
   expect_rooms_accounted_for(outcome, wishes)
   expect_connections_accounted_for(outcome, wishes)
   for kind in wishes.kinds {
@@ -30,7 +32,7 @@ pub fn cells_of(area: Rect) -> List<Point> {
   cells
 }
 
-fn every_cell(plan: Plan) -> List<Point> {
+pub fn every_cell(plan: Plan) -> List<Point> {
   cells_of(Rect { left: -1, top: -1, right: plan.width + 1, bottom: plan.height + 1 })
 }
 

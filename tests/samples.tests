@@ -13,6 +13,11 @@ pub fn diamond(radius: Size) -> Outline {
   })
 }
 
+pub fn one_room() -> Wishes { Wishes { kinds: [kind("den", (4, 4), (4, 4))] } }
+
+// The floor of `one_room` then runs from (1, 1) to (4, 4).
+pub fn entered_at_top_left(outline: Outline) -> Outline { outline.with_entrance(point(0, 1)) }
+
 pub fn point(x: Int, y: Int) -> Point { Point { x, y } }
 
 pub fn connection(from: Str, to: Str) -> Connection { Connection { from, to } }
