@@ -79,9 +79,11 @@ fn fits_anywhere(kind: RoomKind, outline: Outline) -> Bool {
 }
 
 // Less is better. A room of an earlier kind outweighs any number of later ones, so that a lounge is
-// never given up for two cupboards, and rooms outweigh connections.
-fn shortfall(outcome: Outcome, wishes: Wishes) -> (List<Int>, Int) {
-  (wishes.kinds.map(kind => outcome.left_out.get(kind.name) else 0), outcome.missed.size)
+// never given up for two cupboards, and rooms outweigh connections. Walks only break ties, so a
+// limit on them never costs a room or a connection.
+fn shortfall(outcome: Outcome, wishes: Wishes) -> (List<Int>, Int, Int) {
+  rooms = wishes.kinds.map(kind => outcome.left_out.get(kind.name) else 0)
+  (rooms, outcome.missed.size, outcome.too_far.size)
 }
 
 // Keeps just the lowest part of each range of sizes.

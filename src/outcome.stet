@@ -2,6 +2,7 @@
 // believed that it had done.
 
 import ./plan { Link, Plan, Room }
+import ./steps
 import ./wishes { Connection, RoomKind, Wishes }
 
 pub data Outcome {
@@ -12,13 +13,19 @@ pub data Outcome {
 
   // The required connections that placed rooms lack. A room that was left out has none here.
   missed: List<Missed>,
+
+  // The rooms whose walk is over the longest that was allowed, as rising indexes in the plan's
+  // rooms.
+  too_far: List<Int>,
 }
 
 // The room at this index in the plan's rooms has no link to a room of the kind that's named.
 pub data Missed { room: Int, to: Text }
 
 // Says whether every wish was met.
-pub fn Outcome.is_complete(self) -> Bool { @left_out.is_empty() and @missed.is_empty() }
+pub fn Outcome.is_complete(self) -> Bool {
+  @left_out.is_empty() and @missed.is_empty() and @too_far.is_empty()
+}
 
 // Each room that was requested is either placed or counted as left out, and no other is.
 pub spec fn Outcome.accounts_for_rooms(self, wishes: Wishes) -> Bool {
@@ -64,7 +71,19 @@ internal fn Outcome.of(take plan: Plan, wishes: Wishes) -> Outcome {
 
   left_out = rooms_left_out(plan, wishes)
   missed = missed_connections(plan, wishes)
-  Outcome { plan, left_out, missed }
+  too_far = rooms_too_far(plan, wishes)
+  Outcome { plan, left_out, missed, too_far }
+}
+
+fn rooms_too_far(plan: Plan, wishes: Wishes) -> List<Int> {
+  limit = wishes.longest_walk else return []
+  measured = steps.measure(plan)
+  var too_far = List<Int>()
+  for room in 0..plan.rooms.size {
+    if measured.walk(room) > limit { too_far.push(room) }
+  }
+
+  too_far
 }
 
 fn rooms_left_out(plan: Plan, wishes: Wishes) -> Map<Text, Int> {

@@ -13,7 +13,13 @@ pub data RoomKind { name: Text, width: Span, length: Span, count: Int = 1 }
 pub data Connection { from: Text, to: Text }
 
 // The entrance leads into the first kind. Earlier kinds get their space before later ones.
-pub data Wishes { kinds: List<RoomKind>, connections: List<Connection> = [] }
+pub data Wishes {
+  kinds: List<RoomKind>,
+  connections: List<Connection> = [],
+
+  // The most steps from any cell of a room to the nearest way out, or none for no limit.
+  longest_walk: Int? = none,
+}
 
 pub type Percent = Int where 0 <= it <= 100
 pub type Attempts = Int where it >= 1
@@ -31,8 +37,13 @@ pub data Options {
   attempts: Attempts = 20,
 }
 
-// Each case holds the name of the kind.
-pub type WishError = duplicate_kind(Text) | unknown_kind(Text) | bad_size(Text) | bad_count(Text)
+// A Text is the name of the kind that's at fault.
+pub type WishError =
+  | duplicate_kind(Text)
+  | unknown_kind(Text)
+  | bad_size(Text)
+  | bad_count(Text)
+  | bad_longest_walk
 
 WishError is Shown {
   fn text(self) -> Text {
@@ -41,6 +52,7 @@ WishError is Shown {
       :unknown_kind(name) => "a connection names '{name}', which isn't a kind of room"
       :bad_size(name) => "the sizes of '{name}' need a min of at least 1, and a max that's no less"
       :bad_count(name) => "the count of '{name}' is negative"
+      :bad_longest_walk => "the longest walk is negative"
     }
   }
 }
@@ -84,13 +96,16 @@ pub fn Wishes.check(self) fails WishError {
     if not names.has(connection.from) { fail :unknown_kind(connection.from) }
     if not names.has(connection.to) { fail :unknown_kind(connection.to) }
   }
+
+  if @longest_walk is some(limit) and limit < 0 { fail :bad_longest_walk }
 }
 
-// Each name stands for one kind, and each size and count is possible.
+// Each name stands for one kind, and each number is possible.
 pub spec fn Wishes.makes_sense(self) -> Bool {
   @has_unique_names()
     and (every kind in @kinds { kind.makes_sense() })
-    and every connection in @connections { @lists(connection.from) and @lists(connection.to) }
+    and (every connection in @connections { @lists(connection.from) and @lists(connection.to) })
+    and if @longest_walk is some(limit) { limit >= 0 }
 }
 
 pub spec fn RoomKind.makes_sense(self) -> Bool {

@@ -22,6 +22,12 @@ test "sizes and counts have to be possible" {
   expect Wishes { kinds: [RoomKind { ..hall(), count: -1 }] }.check() fails :bad_count("hall")
 }
 
+test "a longest walk may be 0, but not negative" {
+  Wishes { kinds: [hall()], longest_walk: 0 }.check()
+  expect Wishes { kinds: [hall()], longest_walk: -1 }.check() fails :bad_longest_walk
+  expect "{WishError.bad_longest_walk}" == "the longest walk is negative"
+}
+
 test "a refusal says which kind is at fault, and how" {
   expect "{WishError.duplicate_kind("den")}" == "there are two kinds of room named 'den'"
   expect "{WishError.unknown_kind("den")}" == "a connection names 'den', which isn't a kind of room"

@@ -11,6 +11,25 @@ test "steps are counted from the entrance, and a room's walk is the most of them
   }
 }
 
+test "a room whose walk is over the limit is listed, and stays in the plan" {
+  outline = entered_at_top_left(Outline.rectangle(6, 6))
+  for outcome in for_100_seeds(Wishes { ..one_room(), longest_walk: 7 }, outline) {
+    expect outcome.is_complete() and outcome.too_far.is_empty()
+  }
+
+  for outcome in for_100_seeds(Wishes { ..one_room(), longest_walk: 6 }, outline) {
+    expect not outcome.is_complete() and outcome.too_far == [0] and outcome.plan.rooms.size == 1
+  }
+}
+
+// With the entrance in the middle of a wall, the walk is 7, and anywhere else it's 8 or 9.
+test "the search goes on until the walks are short enough" {
+  wishes = Wishes { kinds: [kind("den", (5, 5), (5, 5))], longest_walk: 7 }
+  outline = Outline.rectangle(7, 7)
+  expect not for_100_seeds(wishes, outline, Options { attempts: 1 }).all(one => one.is_complete())
+  expect for_100_seeds(wishes, outline, Options { attempts: 100 }).all(best => best.is_complete())
+}
+
 test "an approach has no steps, and nor has a point that's far off the grid" {
   var rng = random.new(0)
   outline = Outline.parse("..###\nE####\n..###")
