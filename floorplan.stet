@@ -37,6 +37,7 @@ pub type Cell = grid.Cell
 pub type Room = plan.Room
 pub type Door = plan.Door
 pub type Link = plan.Link
+pub type Exit = plan.Exit
 pub type Steps = steps.Steps
 
 // Grows a plan within the outline, and returns it with the wishes that didn't fit. Call it again
@@ -69,6 +70,6 @@ pub fn grow(
 pub fn steps_out(floor_plan: Plan) -> Steps { steps.measure(floor_plan) }
 
 // Draws a plan as text, with a line for each row. '#' is a wall, '+' a door, ':' a corridor, 'E'
-// the entrance, '=' its approach and '.' unused ground. A room's floor is blank, apart from its
-// name.
+// the entrance, 'X' an exit, '=' an approach or an exit's path, and '.' unused ground. A room's
+// floor is blank, apart from its name.
 pub fn draw(floor_plan: Plan) -> Text { drawing.draw(floor_plan) }

@@ -25,6 +25,7 @@ fn mark_at(plan: Plan, at: Point) -> Char {
     :corridor(_) => ':'
     :door(_) => '+'
     :entrance => 'E'
+    :exit(_) => 'X'
     :approach => '='
   }
 }

@@ -11,11 +11,12 @@ pub type Cell =
   | corridor(Int)  // It holds the corridor's index in the plan's links.
   | door(Int)      // It holds the door's index in the plan's doors.
   | entrance       // The gap in the outer wall.
-  | approach       // Open ground that's kept clear, from the outline's edge to the entrance.
+  | approach       // Open ground that's kept clear, from the outline's edge to a way out.
+  | exit(Int)      // Another gap in an outer wall. It holds the exit's index in the plan's exits.
 
 pub fn Cell.is_walkable(self) -> Bool {
   match self {
-    :floor(_) | :corridor(_) | :door(_) | :entrance | :approach => true
+    :floor(_) | :corridor(_) | :door(_) | :entrance | :exit(_) | :approach => true
     :outside | :unused | :wall => false
   }
 }

@@ -6,7 +6,7 @@ part building, plan_rules
 
 import ./geometry { Direction, Point, Rect }
 import ./grid { Cell, Grid }
-import ./outline { Outline }
+import ./outline { Gate, Outline }
 import ./wishes { Wishes }
 
 // The walls are in the cells around the floor, and neighboring rooms share them.
@@ -20,6 +20,11 @@ pub data Door { at: Point, behind: Point, ahead: Point, link: Int }
 // are in walking order, with an index in the plan's doors for each end. If the rooms share a door,
 // the corridor is empty and both ends are that door.
 pub data Link { from: Int, to: Int, first_door: Int, last_door: Int, corridor: List<Point> }
+
+// A gap in a room's wall, and the way that someone faces as they leave by it. The room is an index
+// in the plan's rooms. The path's cells run from the gap to the outline's edge, and there are none
+// if the gap is on that edge.
+pub data Exit { room: Int, gap: Point, outward: Direction, path: List<Point> }
 
 pub type Plan {
   pub readonly width: Size,
@@ -35,6 +40,9 @@ pub type Plan {
   pub readonly rooms: List<Room> = [],
   pub readonly links: List<Link> = [],
   pub readonly doors: List<Door> = [],
+
+  // These are in the order they were chosen.
+  pub readonly exits: List<Exit> = [],
 }
   claim rooms_match(@grid, @rooms) and doors_match(@grid, @doors) and corridors_match(@grid, @links)
   claim is_walled(@grid)
@@ -186,6 +194,32 @@ internal fn Plan.connect(edit self, from: Int, to: Int, passage: Passage) {
 
   // allow(slow-guard): the check is linear in the length of the corridor.
   build_link(edit @grid, edit @doors, edit @links, @rooms, from, to, passage)
+}
+
+// Walks straight in from a gate, and returns the exit that could be built in the first wall.
+internal fn Plan.exit_through(self, gate: Gate) -> Exit? {
+  across = gate.inward.clockwise()
+  var at = gate.at, length: Size = 0
+  while @cell(at) is :unused {
+    // People could step sideways from one room's path onto another's.
+    if [-1, 1].any(offset => @cell(at.step(across, offset)) is :approach) { return none }
+    at = at.step(gate.inward)
+    length += 1
+  }
+
+  opening = Opening { at, direction: gate.inward }
+  if not @allows_door(opening) { return none }
+  :floor(room) = @cell(opening.ahead()) else return none
+
+  outward = gate.inward.opposite()
+  Exit { room, gap: at, outward, path: List.filled_by(length, i => at.step(outward, i + 1)) }
+}
+
+// Builds an exit that exit_through has just returned.
+internal fn Plan.add_exit(edit self, take exit: Exit) {
+  @grid.open_wall(exit.gap, :exit(@exits.size))
+  @grid.fill(Rect.of_cell(exit.gap).stretched(exit.outward, exit.path.size), :approach)
+  @exits.push(exit)
 }
 
 internal fn Passage.shared_door(door: Opening) -> Passage {

@@ -74,6 +74,70 @@ test "a door can't stand next to another" {
   expect not plan.allows_door(beside_door)
 }
 
+fn gate(x: Int, y: Int, inward: Direction) -> Gate { Gate { at: Point { x, y }, inward } }
+
+test "an exit is built with its path, which is empty on the outline's edge" {
+  var plan = hall_and_den()
+  plan.add_exit(try plan.exit_through(gate(4, 7, :north)))
+  plan.add_exit(try plan.exit_through(gate(8, 0, :south)))
+
+  expect draw(plan) == """
+    .#######X####.
+    =Ehall# den #.
+    .#    +     #.
+    .###X########.
+    ....=.........
+    ....=.........
+    ....=.........
+    ....=.........
+
+    """
+
+  path = points([(4, 4), (4, 5), (4, 6), (4, 7)])
+  expect plan.exits == [
+    Exit { room: 0, gap: Point { x: 4, y: 3 }, outward: :south, path },
+    Exit { room: 1, gap: Point { x: 8, y: 0 }, outward: :north, path: [] },
+  ]
+
+  expect plan.cell(Point { x: 8, y: 0 }) == :exit(1) and plan.doors.size == 1
+}
+
+test "an exit needs a room's floor behind it, and a wall on each hand" {
+  var plan = hall_and_den()
+  plan.add_room(room("kitchen", 7, 4, 5, 3), 0, bent_corridor())
+  plan.add_exit(try plan.exit_through(gate(8, 0, :south)))
+
+  // These lead to a corridor, the end of a wall, the far side and two ways out, or to their hands.
+  expect plan.exit_through(gate(4, 7, :north)) is none
+  expect plan.exit_through(gate(6, 0, :south)) is none
+  expect plan.exit_through(gate(13, 0, :south)) is none
+  expect plan.exit_through(gate(0, each(1, 2), :east)) is none
+  expect plan.exit_through(gate(each(7, 8, 9), 0, :south)) is none
+  expect plan.exit_through(gate(10, 0, :south)) is not none
+}
+
+test "a path can't cross another" {
+  var plan = Plan.new(Outline.rectangle(10, 9))
+  plan.begin(room("hall", 1, 1, 4, 2), Entry { opening: opening(0, 1, :east), approach: 0 })
+  plan.add_room(room("den", 1, 4, 1, 3), 0, Passage.shared_door(opening(1, 3, :south)))
+  expect plan.exit_through(gate(9, 5, :west)) is not none
+
+  plan.add_exit(try plan.exit_through(gate(4, 8, :north)))
+  expect plan.exit_through(gate(9, 5, :west)) is none
+}
+
+// Three rooms stand round a yard. The approach comes north from a hole at (4, 6), and the path goes
+// north beside it, to another hole.
+test "a path may touch the approach at a corner, but not share a side with it" {
+  hole = each(4, 5)
+  holes = points([(4, 6), (5, hole)])
+  var plan = Plan.new(Outline.of(9, 11, at => not holes.has(at)))
+  plan.begin(room("hall", 1, 1, 7, 1), Entry { opening: opening(4, 2, :north), approach: 3 })
+  plan.add_room(room("wing", 1, 3, 1, 5), 0, Passage.shared_door(opening(1, 2, :south)))
+  plan.add_room(room("den", 1, 9, 7, 1), 1, Passage.shared_door(opening(1, 8, :south)))
+  expect (plan.exit_through(gate(5, hole + 1, :south)) is not none) == (hole == 5)
+}
+
 test "a name can't break a drawing's rows" {
   var plan = Plan.new(Outline.rectangle(7, 3))
   plan.begin(room("é\n\tb", 1, 1, 5, 1), Entry { opening: opening(0, 1, :east), approach: 0 })

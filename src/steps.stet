@@ -34,6 +34,7 @@ pub fn measure(plan: Plan) -> Steps {
   }
 
   if plan.entrance is some(gap) { steps.add_way_out(plan, gap) }
+  for exit in plan.exits { steps.add_way_out(plan, exit.gap) }
   steps
 }
 
