@@ -3,11 +3,13 @@
 
 import random { Rng }
 import ./entrances
+import ./exits
 import ./geometry { Rect }
 import ./growth
 import ./needs { Order }
 import ./outcome { Outcome }
-import ./outline { Outline }
+import ./outline { Gate, Outline }
+import ./plan { Plan }
 import ./sites { Footprint }
 import ./wishes { Options, RoomKind, Span, Wishes }
 
@@ -28,8 +30,9 @@ pub fn best(wishes: Wishes, outline: Outline, edit rng: Rng, options: Options) -
 
   wishes.check()
   entries = entrances.entries_of(outline)
-  var outcome =
-    Outcome.of(growth.grow(wishes, outline, entries, options, :as_listed, 0, edit rng), wishes)
+  gates = if wishes.exits > 0 { outline.gates_from_open_air() } else { List<Gate>() }
+  first = growth.grow(wishes, outline, entries, options, :as_listed, 0, edit rng)
+  var outcome = finish(first, wishes, gates)
   var is_tight = not outcome.left_out.is_empty()
   for attempt in 1..options.attempts {
     if outcome.is_complete() { break }
@@ -47,13 +50,18 @@ pub fn best(wishes: Wishes, outline: Outline, edit rng: Rng, options: Options) -
     // Half of the attempts in each order place rooms in pairs.
     paired = if attempt % 4 is 1 | 2 { settled_kinds(outcome, wishes, outline) } else { 0 }
 
-    next =
-      Outcome.of(growth.grow(asked, outline, entries, options, order, paired, edit rng), wishes)
+    grown = growth.grow(asked, outline, entries, options, order, paired, edit rng)
+    next = finish(grown, wishes, gates)
     if not next.left_out.is_empty() { is_tight = true }
     if shortfall(next, wishes) < shortfall(outcome, wishes) { outcome = next }
   }
 
   outcome
+}
+
+fn finish(take plan: Plan, wishes: Wishes, gates: [Gate]) -> Outcome {
+  exits.add(edit plan, wishes, gates)
+  Outcome.of(plan, wishes)
 }
 
 // Counts the kinds before the first that has a room left out. A better plan has all of their rooms
@@ -79,11 +87,11 @@ fn fits_anywhere(kind: RoomKind, outline: Outline) -> Bool {
 }
 
 // Less is better. A room of an earlier kind outweighs any number of later ones, so that a lounge is
-// never given up for two cupboards, and rooms outweigh connections. Walks only break ties, so a
-// limit on them never costs a room or a connection.
-fn shortfall(outcome: Outcome, wishes: Wishes) -> (List<Int>, Int, Int) {
+// never given up for two cupboards, and rooms outweigh connections. Exits and walks only break
+// ties, so they never cost a room or a connection.
+fn shortfall(outcome: Outcome, wishes: Wishes) -> (List<Int>, Int, Int, Int) {
   rooms = wishes.kinds.map(kind => outcome.left_out.get(kind.name) else 0)
-  (rooms, outcome.missed.size, outcome.too_far.size)
+  (rooms, outcome.missed.size, outcome.exits_left_out, outcome.too_far.size)
 }
 
 // Keeps just the lowest part of each range of sizes.

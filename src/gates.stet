@@ -45,7 +45,7 @@ fn Outline.gates_at(self, at: Point) -> List<Gate> {
 }
 
 // Floods the outside, starting from a margin around the grid.
-fn Outline.gates_from_open_air(self) -> List<Gate> {
+internal fn Outline.gates_from_open_air(self) -> List<Gate> {
   claim every gate in result { @faces_open_air(gate) }
   claim every gate: Gate {
     if @faces_open_air(gate) { result.has(gate) }

@@ -14,6 +14,9 @@ pub data Outcome {
   // The required connections that placed rooms lack. A room that was left out has none here.
   missed: List<Missed>,
 
+  // How many of the exits that were requested weren't built.
+  exits_left_out: Int,
+
   // The rooms whose walk is over the longest that was allowed, as rising indexes in the plan's
   // rooms.
   too_far: List<Int>,
@@ -24,7 +27,7 @@ pub data Missed { room: Int, to: Text }
 
 // Says whether every wish was met.
 pub fn Outcome.is_complete(self) -> Bool {
-  @left_out.is_empty() and @missed.is_empty() and @too_far.is_empty()
+  @left_out.is_empty() and @missed.is_empty() and @exits_left_out == 0 and @too_far.is_empty()
 }
 
 // Each room that was requested is either placed or counted as left out, and no other is.
@@ -71,8 +74,9 @@ internal fn Outcome.of(take plan: Plan, wishes: Wishes) -> Outcome {
 
   left_out = rooms_left_out(plan, wishes)
   missed = missed_connections(plan, wishes)
+  exits_left_out = wishes.exits - plan.exits.size
   too_far = rooms_too_far(plan, wishes)
-  Outcome { plan, left_out, missed, too_far }
+  Outcome { plan, left_out, missed, exits_left_out, too_far }
 }
 
 fn rooms_too_far(plan: Plan, wishes: Wishes) -> List<Int> {

@@ -19,12 +19,14 @@ pub fn Steps.walk(self, room: Int) -> Int {
   floor = @floors[room]
   var most = 0
   for y in floor.top..floor.bottom {
-    for x in floor.left..floor.right {
-      most = max(most, @from(Point { x, y }) else panic("every room can be reached"))
-    }
+    for x in floor.left..floor.right { most = max(most, @from_floor(Point { x, y })) }
   }
 
   most
+}
+
+internal fn Steps.from_floor(self, at: Point) -> Int {
+  @from(at) else panic("every room can be reached")
 }
 
 pub fn measure(plan: Plan) -> Steps {

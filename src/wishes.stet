@@ -17,6 +17,15 @@ pub data Wishes {
   kinds: List<RoomKind>,
   connections: List<Connection> = [],
 
+  // How many ways out to build besides the entrance.
+  exits: Int = 0,
+
+  // The kinds of room that may have an exit. If it's empty, any may.
+  exit_kinds: List<Text> = [],
+
+  // The fewest steps from a new exit's gap to the nearest way out that's already there.
+  exit_spacing: Int = 10,
+
   // The most steps from any cell of a room to the nearest way out, or none for no limit.
   longest_walk: Int? = none,
 }
@@ -43,6 +52,9 @@ pub type WishError =
   | unknown_kind(Text)
   | bad_size(Text)
   | bad_count(Text)
+  | bad_exit_count
+  | unknown_exit_kind(Text)
+  | bad_exit_spacing
   | bad_longest_walk
 
 WishError is Shown {
@@ -52,6 +64,9 @@ WishError is Shown {
       :unknown_kind(name) => "a connection names '{name}', which isn't a kind of room"
       :bad_size(name) => "the sizes of '{name}' need a min of at least 1, and a max that's no less"
       :bad_count(name) => "the count of '{name}' is negative"
+      :bad_exit_count => "the number of exits is negative"
+      :unknown_exit_kind(name) => "exits are allowed in '{name}', which isn't a kind of room"
+      :bad_exit_spacing => "the spacing of exits is negative"
       :bad_longest_walk => "the longest walk is negative"
     }
   }
@@ -76,6 +91,10 @@ pub spec fn RoomKind.has_size_of(self, floor: Rect) -> Bool {
     or (@width.min <= down <= @width.max and @length.min <= across <= @length.max)
 }
 
+internal fn Wishes.allows_exit_from(self, kind: Str) -> Bool {
+  @exit_kinds.is_empty() or @exit_kinds.has(kind)
+}
+
 // Fails if the list makes no sense. One that merely asks for too much is fine.
 pub fn Wishes.check(self) fails WishError {
   claim succeeds == @makes_sense()
@@ -97,6 +116,12 @@ pub fn Wishes.check(self) fails WishError {
     if not names.has(connection.to) { fail :unknown_kind(connection.to) }
   }
 
+  for name in @exit_kinds {
+    if not names.has(name) { fail :unknown_exit_kind(name) }
+  }
+
+  if @exits < 0 { fail :bad_exit_count }
+  if @exit_spacing < 0 { fail :bad_exit_spacing }
   if @longest_walk is some(limit) and limit < 0 { fail :bad_longest_walk }
 }
 
@@ -105,6 +130,9 @@ pub spec fn Wishes.makes_sense(self) -> Bool {
   @has_unique_names()
     and (every kind in @kinds { kind.makes_sense() })
     and (every connection in @connections { @lists(connection.from) and @lists(connection.to) })
+    and (every name in @exit_kinds { @lists(name) })
+    and @exits >= 0
+    and @exit_spacing >= 0
     and if @longest_walk is some(limit) { limit >= 0 }
 }
 

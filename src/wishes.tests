@@ -22,6 +22,16 @@ test "sizes and counts have to be possible" {
   expect Wishes { kinds: [RoomKind { ..hall(), count: -1 }] }.check() fails :bad_count("hall")
 }
 
+test "a refusal names the fault in a wish for exits" {
+  expect Wishes { kinds: [hall()], exit_kinds: ["hall", "den"] }.check() fails :unknown_exit_kind(
+    "den"
+  )
+  expect "{WishError.unknown_exit_kind("den")}"
+    == "exits are allowed in 'den', which isn't a kind of room"
+  expect "{WishError.bad_exit_count}" == "the number of exits is negative"
+  expect "{WishError.bad_exit_spacing}" == "the spacing of exits is negative"
+}
+
 test "a longest walk may be 0, but not negative" {
   Wishes { kinds: [hall()], longest_walk: 0 }.check()
   expect Wishes { kinds: [hall()], longest_walk: -1 }.check() fails :bad_longest_walk
