@@ -101,6 +101,37 @@ test "the best attempt is kept, and none is made after one that's complete" {
   expect rng.next() == twin.next()
 }
 
+// As above, each attempt is the same as a call with just one.
+test "ties on rooms go to the fewest exits left out, and then to the fewest rooms too far" {
+  var rng = random.new(each(0..40))
+  var twin = copy rng
+  outline = Outline.rectangle(each(12, 17), 12)
+  wishes = Wishes {
+    kinds: [
+      kind("hall", (2, 2), (5, 5)),
+      kind("den", (4, 4), (5, 5), 2),
+      kind("wc", (2, 2), (3, 3), 3),
+    ],
+    connections: [connection("den", "hall"), connection("wc", "hall")],
+    exits: each(1, 4),
+    longest_walk: 9,
+  }
+
+  var singles = List<Outcome>()
+  while singles.size < 6 and not singles.any(single => single.is_complete()) {
+    singles.push(floorplan.grow(wishes, outline, edit twin, Options { attempts: 1 }))
+  }
+
+  expected = try singles.min_by(single => {
+    rooms = ["hall", "den", "wc"].map(name => single.left_out.get(name) else 0)
+    (rooms, single.missed.size, single.exits_left_out, single.too_far.size)
+  })
+
+  best = floorplan.grow(wishes, outline, edit rng, Options { attempts: 6 })
+  expect floorplan.draw(best.plan) == floorplan.draw(expected.plan)
+  expect rng.next() == twin.next()
+}
+
 test "rooms go on shrinking until their connections are made too" {
   var rng = random.new(each(0..10))
   wishes = Wishes {

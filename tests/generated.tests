@@ -1,6 +1,6 @@
 // Grows plans from random wishes within random outlines, and checks every rule on each.
 
-import floorplan { Options, Outline, Rect, RoomKind, Span, Wishes }
+import floorplan { Options, Outcome, Outline, Rect, RoomKind, Span, Wishes }
 import random { Rng }
 import ./choices { expect_corridors_needed, expect_earlier_kinds_first, wholly_placed }
 import ./reach { expect_no_corridor_overlooked }
@@ -130,6 +130,59 @@ test "the rules hold for an outline in several pieces" {
     outcome = floorplan.grow(wishes, outline, edit rng, Options { attempts: rng.between(1, 6) })
     expect_rules(outcome, wishes, outline)
   }
+}
+
+fn with_random_exits(wishes: Wishes, edit rng: Rng) -> Wishes {
+  Wishes {
+    ..wishes,
+    exits: [0, 1, 2, 3, 6, 1000][rng.below(6)],
+    exit_kinds: List.filled_by(rng.below(3), _ => wishes.kinds[rng.below(wishes.kinds.size)].name),
+    exit_spacing: rng.below(16),
+    longest_walk: if rng.below(3) == 0 { none } else { rng.below(20) },
+  }
+}
+
+fn rank_on_rooms(outcome: Outcome, wishes: Wishes) -> (List<Int>, Int) {
+  (wishes.kinds.map(listed => outcome.left_out.get(listed.name) else 0), outcome.missed.size)
+}
+
+// Grows a plan with exits, and another without them from the same random numbers.
+fn expect_exit_rules_for(seed: Int) -> Outcome {
+  var rng = random.new(seed)
+  plain = random_wishes(edit rng)
+  wishes = with_random_exits(plain, edit rng)
+  outline = if rng.below(4) == 0 { random_pieces(edit rng) } else { random_outline(edit rng) }
+  options = Options { corridor_percent: 50 * rng.below(3), attempts: [1, 2, 5, 12][rng.below(4)] }
+
+  var twin = copy rng
+  without = floorplan.grow(plain, outline, edit twin, options)
+  outcome = floorplan.grow(wishes, outline, edit rng, options)
+  expect_rules(outcome, wishes, outline)
+  expect rank_on_rooms(outcome, wishes) <= rank_on_rooms(without, wishes)
+  if options.attempts == 1 {
+    expect outcome.plan.rooms == without.plan.rooms and outcome.plan.links == without.plan.links
+    expect outcome.plan.doors == without.plan.doors
+      and outcome.plan.entrance == without.plan.entrance
+  }
+
+  outcome
+}
+
+test "the rules hold with exits, for any seed" (seed: Int) {
+  set_time_limit(120s)
+  _ = expect_exit_rules_for(seed)
+}
+
+test "the rules hold with exits, for the first few hundred seeds" {
+  set_time_limit(120s)
+  outcomes = List.filled_by(600, seed => expect_exit_rules_for(seed))
+
+  // Both sides of each rule were tried.
+  exits = outcomes.flat_map(outcome => outcome.plan.exits)
+  expect exits.count(exit => exit.path.is_empty()) > 100
+  expect exits.count(exit => exit.path.size > 2) > 100
+  expect 100 < outcomes.count(outcome => outcome.exits_left_out > 0) < 500
+  expect 100 < outcomes.count(outcome => outcome.too_far.is_empty()) < 500
 }
 
 // Each kind has a wide range of sizes, and needs one or two of those before it.

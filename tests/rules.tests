@@ -2,7 +2,7 @@
 
 import floorplan { Cell, Direction, Missed, Outcome, Outline, Plan, Point, Rect, RoomKind, Wishes }
 import ./samples { connection, linked_kinds, point }
-import ./ways_out { expect_steps_counted }
+import ./ways_out { expect_ways_out }
 
 pub fn expect_rules(outcome: Outcome, wishes: Wishes, outline: Outline) {
   plan = outcome.plan
@@ -15,7 +15,7 @@ pub fn expect_rules(outcome: Outcome, wishes: Wishes, outline: Outline) {
   expect_graph_matches_cells(plan)
   expect_walls_closed(plan)
   expect_loops_required(plan, wishes)
-  expect_steps_counted(plan)
+  expect_ways_out(outcome, wishes, outline)
   expect_rooms_accounted_for(outcome, wishes)
   expect_connections_accounted_for(outcome, wishes)
   for kind in wishes.kinds {
@@ -77,13 +77,18 @@ fn expect_entrance_allowed(plan: Plan, outline: Outline) {
   while plan.cell(entrance.step(inward, -1 - approach)) is :approach { approach += 1 }
   start = entrance.step(inward, -1 - approach)
   expect plan.cell(start) == :outside
-  expect every_cell(plan).count(at => plan.cell(at) is :approach) == approach
+  expect approach_length(plan) == approach
 
   if outline.entrance is some(fixed) {
     expect start.step(inward) == fixed
   } else {
     expect approach <= 2 and open_air_of(outline).has(start)
   }
+}
+
+// Counts the cells that are labeled as an approach, apart from the paths of exits.
+fn approach_length(plan: Plan) -> Int {
+  every_cell(plan).count(at => plan.cell(at) is :approach) - plan.exits.sum(exit => exit.path.size)
 }
 
 // The first room is of the first kind that fits at an entrance, so a plan is only empty if no kind
@@ -106,7 +111,7 @@ fn expect_first_room_placed(plan: Plan, wishes: Wishes, outline: Outline) {
 
     shortest =
       ways_in.filter(way_in => chosen.has(way_in.entrance)).map(way_in => way_in.approach).min()
-    expect every_cell(plan).count(at => plan.cell(at) is :approach) == shortest
+    expect approach_length(plan) == shortest
     return
   }
 
@@ -163,7 +168,7 @@ pub fn least_floors_at(kind: RoomKind, at: Point) -> List<Rect> {
 }
 
 // Returns the cells around the grid, and those that they lead to without entering the outline.
-fn open_air_of(outline: Outline) -> Set<Point> {
+pub fn open_air_of(outline: Outline) -> Set<Point> {
   grid = Rect { left: 0, top: 0, right: outline.width, bottom: outline.height }
   var open_air = Set<Point>(), pending = cells_of(grid.with_border()).filter(at => not grid.has(at))
   while pending.pop() is some(at) {
@@ -235,11 +240,12 @@ fn expect_loops_required(plan: Plan, wishes: Wishes) {
   }
 }
 
-// Nobody can leave a room or a corridor but by a door, even with a diagonal step.
+// Nobody can leave a room or a corridor but by a door or a way out, even with a diagonal step.
 fn expect_walls_closed(plan: Plan) {
   for at in every_cell(plan).filter(at => is_floor(plan.cell(at))) {
     for near in cells_of(Rect.of_cell(at).with_border()) {
-      expect plan.cell(near) == plan.cell(at) or plan.cell(near) is :wall | :door(_) | :entrance
+      expect plan.cell(near) == plan.cell(at)
+        or plan.cell(near) is :wall | :door(_) | :entrance | :exit(_)
     }
   }
 }
