@@ -1,6 +1,6 @@
 // Grows plans on a grid of a million cells, where work that's quadratic in the rooms would show.
 
-import floorplan { Connection, Options, Outline, RoomKind, Span, Wishes }
+import floorplan { Connection, Options, Outline, Point, RoomKind, Span, Wishes }
 import random
 
 fn kind(name: Str, count: Int) -> RoomKind {
@@ -43,6 +43,32 @@ fn expect_suites(count: Int) {
   if not outcome.is_complete() { panic("a wish wasn't met") }
 }
 
+// Fills the outline with rooms, and then asks for the steps of every cell.
+fn expect_exits(title: Str, outline: Outline, exits: Int, exit_spacing: Int, at_least: Int) {
+  rooms = RoomKind { name: "room", width: Span(4, 8), length: Span(4, 8), count: 1_000_000 }
+  var rng = random.new(0), answers = 0
+  started = Clock.monotonic()
+  wishes = Wishes { kinds: [rooms], exits, exit_spacing }
+  plan = floorplan.grow(wishes, outline, edit rng, Options { attempts: 1 }).plan
+  steps = floorplan.steps_out(plan)
+  for y in 0..plan.height {
+    for x in 0..plan.width {
+      if steps.from(Point { x, y }) is not none { answers += 1 }
+    }
+  }
+
+  time = Clock.monotonic() - started
+  Console.print("{title}: {plan.exits.size} exits and the steps of {answers} cells in {time}")
+  if plan.exits.size < at_least { panic("too few exits were built") }
+  if time >= 5s { panic("the exits and steps took too long") }
+
+  floors = plan.rooms.sum(room => room.floor.width() * room.floor.height())
+  corridors = plan.links.sum(link => link.corridor.size)
+  if answers != floors + corridors + plan.doors.size + plan.exits.size + 1 {
+    panic("the wrong cells have steps")
+  }
+}
+
 fn main() {
   expect_rooms("full of rooms", Wishes { kinds: [kind("room", 1_000_000)] }, 0, 18_000)
   expect_rooms("full of corridors", Wishes { kinds: [kind("room", 1_000_000)] }, 100, 14_000)
@@ -52,4 +78,10 @@ fn main() {
   expect_rooms("a chain of kinds", Wishes { kinds, connections }, 0, 3000)
 
   expect_suites(4000)
+
+  expect_exits("a hundred exits", Outline.rectangle(1000, 1000), 100, 10, 100)
+
+  // The long edge has many places for an exit, and each brings only a few cells nearer.
+  comb = Outline.of(1000, 1000, at => at.y < 40 or at.x % 25 != 24)
+  expect_exits("every exit that fits", comb, Int.max_value(), 0, 10_000)
 }
