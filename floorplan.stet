@@ -56,10 +56,14 @@ pub fn grow(
       and result.plan.is_entered_as_allowed(within)
       and entrances.begins_with_first_fit(result.plan, wish_list, within)
       and entrances.begins_in_largest_piece(result.plan, wish_list, within)
+      and result.plan.has_only_exits_of(wish_list)
+      and result.plan.has_exits_to_open_air(within)
   }
 
   claim if succeeds {
-    result.accounts_for_rooms(wish_list) and result.accounts_for_connections(wish_list)
+    result.accounts_for_rooms(wish_list)
+      and result.accounts_for_connections(wish_list)
+      and result.accounts_for_exits(wish_list)
   }
 
   attempts.best(wish_list, within, edit rng, options)

@@ -2,7 +2,7 @@
 
 import ./src/geometry { Direction, Point, Rect }
 import ./src/outcome { Missed, Outcome }
-import ./src/plan { Link, Plan }
+import ./src/plan { Exit, Link, Plan }
 import ./src/wishes { Wishes }
 
 pub proof fn rooms_never_overlap(plan: Plan, at: Point) {
@@ -23,11 +23,12 @@ pub proof fn a_door_has_floor_on_both_sides(plan: Plan, at: Point) {
 }
 
 // Whoever steps off a room's floor is in a door of one of that room's links, unless they're leaving
-// the first room by the entrance.
+// by one of its exits, or leaving the first room by the entrance.
 pub proof fn a_room_is_only_left_by_its_links(plan: Plan, room: Int, from: Point, to: Point) {
   require plan.cell(from) == :floor(room), from.adjoins(to), plan.cell(to).is_walkable()
   claim plan.cell(to) == :floor(room)
     or (room == 0 and plan.entrance == to)
+    or (plan.cell(to) is :exit(i) and plan.exits[i].room == room)
     or any i, link in plan.links {
       is_on_link(plan, i, to) and (link.from == room or link.to == room)
     }
@@ -104,6 +105,30 @@ pub proof fn the_entrance_leads_outside(plan: Plan) {
 
   plan.entry_is_walked()
 }
+
+// Someone who walks straight out of an exit's room goes through its gap, which has a wall on each
+// hand, and over its path, and is then outside.
+pub proof fn an_exit_leads_outside(plan: Plan, at: Point) {
+  claim if plan.cell(at) is :exit(index) { plan.exits[index].gap == at }
+  claim every index, exit in plan.exits {
+    plan.cell(exit.gap) == :exit(index)
+      and exit.lists_its_path()
+      and (if exit.steps_to(at) == -1 { plan.cell(at) == :floor(exit.room) })
+      and (if exit.gap.adjoins(at) and exit.steps_to(at) is none { plan.cell(at) is :wall })
+      and (if exit.crosses(at) { plan.cell(at) is :approach })
+      and (if exit.ends_at(at) { plan.cell(at) is :outside })
+  }
+}
+
+// Whoever steps off an exit's gap and path, and stays within the outline, is in its own room. So it
+// opens no way between rooms.
+pub proof fn an_exit_only_leads_to_its_room(plan: Plan, index: Int, from: Point, to: Point) {
+  require 0 <= index < plan.exits.size, is_on_exit(plan.exits[index], from)
+  require from.adjoins(to), plan.cell(to).is_walkable()
+  claim is_on_exit(plan.exits[index], to) or plan.cell(to) == :floor(plan.exits[index].room)
+}
+
+spec fn is_on_exit(exit: Exit, at: Point) -> Bool { at == exit.gap or exit.crosses(at) }
 
 // However you explore from the entrance, if you go on until there's no walkable cell next to one
 // that you've seen, you've seen all of every room.

@@ -8,7 +8,7 @@ import ./geometry { Rect }
 import ./growth
 import ./needs { Order }
 import ./outcome { Outcome }
-import ./outline { Gate, Outline }
+import ./outline { Outline }
 import ./plan { Plan }
 import ./sites { Footprint }
 import ./wishes { Options, RoomKind, Span, Wishes }
@@ -22,17 +22,20 @@ pub fn best(wishes: Wishes, outline: Outline, edit rng: Rng, options: Options) -
       and result.plan.is_entered_as_allowed(outline)
       and entrances.begins_with_first_fit(result.plan, wishes, outline)
       and entrances.begins_in_largest_piece(result.plan, wishes, outline)
+      and result.plan.has_only_exits_of(wishes)
+      and result.plan.has_exits_to_open_air(outline)
   }
 
   claim if succeeds {
-    result.accounts_for_rooms(wishes) and result.accounts_for_connections(wishes)
+    result.accounts_for_rooms(wishes)
+      and result.accounts_for_connections(wishes)
+      and result.accounts_for_exits(wishes)
   }
 
   wishes.check()
   entries = entrances.entries_of(outline)
-  gates = if wishes.exits > 0 { outline.gates_from_open_air() } else { List<Gate>() }
   first = growth.grow(wishes, outline, entries, options, :as_listed, 0, edit rng)
-  var outcome = finish(first, wishes, gates)
+  var outcome = finish(first, wishes, outline)
   var is_tight = not outcome.left_out.is_empty()
   for attempt in 1..options.attempts {
     if outcome.is_complete() { break }
@@ -51,7 +54,7 @@ pub fn best(wishes: Wishes, outline: Outline, edit rng: Rng, options: Options) -
     paired = if attempt % 4 is 1 | 2 { settled_kinds(outcome, wishes, outline) } else { 0 }
 
     grown = growth.grow(asked, outline, entries, options, order, paired, edit rng)
-    next = finish(grown, wishes, gates)
+    next = finish(grown, wishes, outline)
     if not next.left_out.is_empty() { is_tight = true }
     if shortfall(next, wishes) < shortfall(outcome, wishes) { outcome = next }
   }
@@ -59,8 +62,8 @@ pub fn best(wishes: Wishes, outline: Outline, edit rng: Rng, options: Options) -
   outcome
 }
 
-fn finish(take plan: Plan, wishes: Wishes, gates: [Gate]) -> Outcome {
-  exits.add(edit plan, wishes, gates)
+inline fn finish(take plan: Plan, wishes: Wishes, outline: Outline) -> Outcome {
+  exits.add(edit plan, wishes, outline)
   Outcome.of(plan, wishes)
 }
 

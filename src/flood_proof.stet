@@ -92,7 +92,7 @@ proof fn Outline.margin_is_flooded(self, is_seen: [List<Bool>], gates: [Gate], a
   }
 }
 
-spec fn Outline.faces_open_air(self, gate: Gate) -> Bool {
+internal spec fn Outline.faces_open_air(self, gate: Gate) -> Bool {
   @has(gate.at) and any outside: Point {
     outside.steps_to(gate.at, gate.inward) == 1 and @is_open_air(outside)
   }

@@ -48,6 +48,18 @@ pub spec fn Point.steps_to(self, other: Point, direction: Direction) -> Int? {
   }
 }
 
+// Says whether the other point is just to one side of someone who goes this way, after a number of
+// steps that's at least `from` and less than `to`.
+internal spec fn Point.has_beside(self, other: Point, way: Direction, from: Int, to: Int) -> Bool {
+  (dx, dy) = (other.x - @x, other.y - @y)
+  match way {
+    :north => dx is -1 | 1 and from <= -dy < to
+    :east => dy is -1 | 1 and from <= dx < to
+    :south => dx is -1 | 1 and from <= dy < to
+    :west => dy is -1 | 1 and from <= -dx < to
+  }
+}
+
 pub fn Direction.clockwise(self) -> Direction {
   match self {
     :north => :east

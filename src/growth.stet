@@ -29,7 +29,7 @@ type Grower {
   claim @wishes.makes_sense()
   claim @plan.keeps_to(@outline) and @plan.has_only_rooms_of(@wishes)
   claim if @plan.entry is some(entry) { entry.suits(@outline) }
-  claim @plan.has_no_corridor_over(@options.max_corridor_length)
+  claim @plan.has_no_corridor_over(@options.max_corridor_length) and @plan.exits.is_empty()
   claim @progress.size == @wishes.kinds.size
     and every i, kind in @wishes.kinds { @progress[i].placed == @plan.count_of(kind.name) }
 
@@ -65,7 +65,7 @@ internal fn grow(
   claim result.keeps_to(outline) and result.has_only_rooms_of(wishes)
   claim result.is_entered_as_allowed(outline) and begins_with_first_fit(result, wishes, outline)
   claim begins_in_largest_piece(result, wishes, outline)
-  claim result.has_no_corridor_over(options.max_corridor_length)
+  claim result.has_no_corridor_over(options.max_corridor_length) and result.exits.is_empty()
 
   var grower = Grower {
     wishes,

@@ -48,6 +48,11 @@ pub spec fn Outcome.accounts_for_connections(self, wishes: Wishes) -> Bool {
   }
 }
 
+// Each exit that was requested is either built or counted as left out.
+pub spec fn Outcome.accounts_for_exits(self, wishes: Wishes) -> Bool {
+  @plan.exits.size + @exits_left_out == wishes.exits
+}
+
 spec fn unplaced(plan: Plan, kind: RoomKind) -> Int { kind.count - plan.count_of(kind.name) }
 
 spec fn is_wished(wish: Missed, rooms: [Room], connections: [Connection]) -> Bool {
@@ -70,6 +75,7 @@ spec fn is_of_kind(plan: Plan, room: Int, kind: Str) -> Bool {
 internal fn Outcome.of(take plan: Plan, wishes: Wishes) -> Outcome {
   proved require wishes.has_unique_names() and plan.has_only_rooms_of(wishes)
   claim result.accounts_for_rooms(wishes) and result.accounts_for_connections(wishes)
+  claim result.accounts_for_exits(wishes)
   claim identical(result.plan, old plan)
 
   left_out = rooms_left_out(plan, wishes)

@@ -64,6 +64,9 @@ pub type Plan {
     none => @entrance is none and is_bare(@grid)
   }
 
+  claim exits_match(@grid, @exits)
+  claim if @entry is some(entry) { approaches_match(@grid, entry, @exits) }
+
 // A way from one room to another: a shared door, or a corridor and the doors at its ends.
 internal data Passage { first: Opening, corridor: List<Point>, last: Opening }
 
@@ -125,8 +128,26 @@ pub spec fn Plan.is_entered_as_allowed(self, outline: Outline) -> Bool {
   }
 }
 
+// There are no more exits than were requested, and each is in a kind of room that may have one.
+pub spec fn Plan.has_only_exits_of(self, wishes: Wishes) -> Bool {
+  @exits.size <= wishes.exits and every exit in @exits {
+    0 <= exit.room < @rooms.size
+      and (wishes.exit_kinds.is_empty() or wishes.exit_kinds.has(@rooms[exit.room].kind))
+  }
+}
+
+// No exit leads to a closed courtyard.
+pub spec fn Plan.has_exits_to_open_air(self, outline: Outline) -> Bool {
+  every exit in @exits {
+    every at: Point {
+      if exit.ends_at(at) { outline.is_open_air(at) }
+    }
+  }
+}
+
 internal fn Plan.new(outline: Outline) -> Plan {
   claim result.keeps_to(outline) and result.rooms.is_empty() and result.links.is_empty()
+  claim result.exits.is_empty()
 
   Plan { width: outline.width, height: outline.height, grid: Grid.new(outline) }
 }
@@ -174,6 +195,7 @@ internal fn Plan.begin(edit self, take room: Room, entry: Entry) {
 // Builds a room at the far end of a passage from one that's already there.
 internal fn Plan.add_room(edit self, take room: Room, from: Int, passage: Passage) {
   require 0 <= from < @rooms.size and @has_space_for(room.floor)
+  proved require @exits.is_empty()
   claim keeps(old @grid, @grid)
   claim @rooms == old @rooms + [old room]
   claim adds_link(old @links, @links, from, old @rooms.size, passage)
@@ -189,6 +211,7 @@ internal fn Plan.add_room(edit self, take room: Room, from: Int, passage: Passag
 // Builds a passage between two rooms that are already there.
 internal fn Plan.connect(edit self, from: Int, to: Int, passage: Passage) {
   require 0 <= from < @rooms.size and 0 <= to < @rooms.size and from != to
+  proved require @exits.is_empty()
   claim keeps(old @grid, @grid)
   claim adds_link(old @links, @links, from, to, passage)
 
@@ -198,9 +221,26 @@ internal fn Plan.connect(edit self, from: Int, to: Int, passage: Passage) {
 
 // Walks straight in from a gate, and returns the exit that could be built in the first wall.
 internal fn Plan.exit_through(self, gate: Gate) -> Exit? {
+  proved require every outside: Point {
+    if outside.steps_to(gate.at, gate.inward) == 1 { @cell(outside) is :outside }
+  }
+
+  claim if result is some(exit) {
+    @has_place_for(exit)
+      and every at: Point { exit.ends_at(at) == (at.steps_to(gate.at, gate.inward) == 1) }
+  }
+
   across = gate.inward.clockwise()
   var at = gate.at, length: Size = 0
   while @cell(at) is :unused {
+    invariant gate.at.steps_to(at, gate.inward) == length
+    invariant every passed: Point {
+      (if gate.at.steps_to(passed, gate.inward) is some(steps) and 0 <= steps < length {
+        @cell(passed) is :unused
+      })
+        and if gate.at.has_beside(passed, gate.inward, 0, length) { @cell(passed) is not :approach }
+    }
+
     // People could step sideways from one room's path onto another's.
     if [-1, 1].any(offset => @cell(at.step(across, offset)) is :approach) { return none }
     at = at.step(gate.inward)
@@ -212,11 +252,32 @@ internal fn Plan.exit_through(self, gate: Gate) -> Exit? {
   :floor(room) = @cell(opening.ahead()) else return none
 
   outward = gate.inward.opposite()
-  Exit { room, gap: at, outward, path: List.filled_by(length, i => at.step(outward, i + 1)) }
+  exit = Exit { room, gap: at, outward, path: List.filled_by(length, i => at.step(outward, i + 1)) }
+  prove every side: Point {
+    if exit.passes(side) and @cell(side).is_walkable() { @cell(side) is :approach }
+  } by {
+    @only_approaches_meet_bare_ground(exit, side)
+  }
+
+  exit
 }
 
-// Builds an exit that exit_through has just returned.
+internal spec fn Plan.has_place_for(self, exit: Exit) -> Bool {
+  0 <= exit.room < @rooms.size and @cell(exit.gap) is :wall and runs_outside(exit, @grid, :unused)
+}
+
 internal fn Plan.add_exit(edit self, take exit: Exit) {
+  proved require @has_place_for(exit)
+  claim keeps(old @grid, @grid) and @exits == old @exits + [old exit]
+
+  prove every earlier in @exits {
+    every at: Point {
+      if earlier.passes(at) { at != exit.gap and not exit.crosses(at) }
+    }
+  } by {
+    @new_exit_is_apart(exit, earlier, at)
+  }
+
   @grid.open_wall(exit.gap, :exit(@exits.size))
   @grid.fill(Rect.of_cell(exit.gap).stretched(exit.outward, exit.path.size), :approach)
   @exits.push(exit)
@@ -247,6 +308,24 @@ internal spec fn Entry.starts_from(self, at: Point) -> Bool { @steps_from(at) ==
 // How many steps inward lead from a point to the entrance, if it's in line with it.
 internal spec fn Entry.steps_from(self, at: Point) -> Int? {
   at.steps_to(@opening.at, @opening.direction)
+}
+
+// How many steps outward lead from the gap to a point, if it's in line with it.
+pub spec fn Exit.steps_to(self, at: Point) -> Int? { @gap.steps_to(at, @outward) }
+
+// Says whether a point is on the path.
+pub spec fn Exit.crosses(self, at: Point) -> Bool {
+  @steps_to(at) is some(steps) and 1 <= steps <= @path.size
+}
+
+// Says whether a point is just to one side of the path.
+spec fn Exit.passes(self, at: Point) -> Bool { @gap.has_beside(at, @outward, 1, @path.size + 1) }
+
+// Says whether this is where someone stands just after they've left.
+pub spec fn Exit.ends_at(self, at: Point) -> Bool { @steps_to(at) == @path.size + 1 }
+
+pub spec fn Exit.lists_its_path(self) -> Bool {
+  every i, at in @path { @steps_to(at) == i + 1 }
 }
 
 internal fn Opening.behind(self) -> Point { @at.step(@direction, -1) }

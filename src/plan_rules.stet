@@ -49,12 +49,13 @@ spec fn corridors_match(grid: Grid, links: [Link]) -> Bool {
     }
 }
 
-// Each room and each corridor is closed in by walls and doors, even at its corners.
+// Each room and each corridor is closed in by walls, doors and ways out, even at its corners.
 spec fn is_walled(grid: Grid) -> Bool {
   every at: Point {
     every near: Point {
       if grid.cell(at).is_floor() and at.touches(near) {
-        grid.cell(near) == grid.cell(at) or grid.cell(near) is :wall | :door(_) | :entrance
+        grid.cell(near) == grid.cell(at)
+          or grid.cell(near) is :wall | :door(_) | :entrance | :exit(_)
       }
     }
   }
@@ -93,15 +94,46 @@ spec fn is_walkway(link: Link, rooms: [Room], doors: [Door]) -> Bool {
 }
 
 // The entry runs straight from the outside to the first room, through a gap that has a wall on each
-// hand. No other cell is labeled as an entrance or an approach.
+// hand. No other cell is labeled as an entrance.
 spec fn is_only_way_in(entry: Entry, grid: Grid) -> Bool {
   gap = entry.opening.at
   grid.cell(gap) is :entrance and every at: Point {
     (grid.cell(at) is :entrance) == (at == gap)
-      and (grid.cell(at) is :approach) == (entry.crosses(at) and at != gap)
+      and (if entry.crosses(at) and at != gap { grid.cell(at) is :approach })
       and (if entry.starts_from(at) { grid.cell(at) is :outside })
       and (if entry.steps_from(at) == -1 { grid.cell(at) == :floor(0) })
       and (if gap.adjoins(at) and entry.steps_from(at) is none { grid.cell(at) is :wall })
+  }
+}
+
+// A cell is only labeled as an approach if it's on the way to the entrance, or on an exit's path.
+spec fn approaches_match(grid: Grid, entry: Entry, exits: [Exit]) -> Bool {
+  every at: Point {
+    if grid.cell(at) is :approach {
+      entry.crosses(at) or any exit in exits { exit.crosses(at) }
+    }
+  }
+}
+
+// The cells that are labeled as exits are just those in the list, and each leads outside.
+spec fn exits_match(grid: Grid, exits: [Exit]) -> Bool {
+  (every at: Point {
+    if grid.cell(at) is :exit(i) { 0 <= i < exits.size and exits[i].gap == at }
+  })
+    and every i, exit in exits {
+      grid.cell(exit.gap) == :exit(i) and runs_outside(exit, grid, :approach)
+    }
+}
+
+// The exit has its room behind it and a wall on each hand. Its path has this label and runs
+// straight to the outside, and there's nowhere to step off it on the way.
+spec fn runs_outside(exit: Exit, grid: Grid, ground: Cell) -> Bool {
+  exit.lists_its_path() and every at: Point {
+    (if exit.steps_to(at) == -1 { grid.cell(at) == :floor(exit.room) })
+      and (if exit.gap.adjoins(at) and exit.steps_to(at) is none { grid.cell(at) is :wall })
+      and (if exit.crosses(at) { grid.cell(at) == ground })
+      and (if exit.passes(at) { not grid.cell(at).is_walkable() })
+      and (if exit.ends_at(at) { grid.cell(at) is :outside })
   }
 }
 
@@ -109,10 +141,14 @@ spec fn is_bare(grid: Grid) -> Bool {
   every at: Point { grid.cell(at) is :unused | :outside }
 }
 
+// The entrance is as it was, and there's no new approach or exit.
 spec fn keeps_way_in(before: Grid, after: Grid) -> Bool {
-  every entry: Entry {
+  (every entry: Entry {
     if is_only_way_in(entry, before) { is_only_way_in(entry, after) }
-  }
+  })
+    and every at: Point {
+      if after.cell(at) is :approach | :exit(_) { before.cell(at) == after.cell(at) }
+    }
 }
 
 // No walkable cell has changed, and the outside is where it was.
@@ -154,4 +190,31 @@ internal proof fn Plan.entry_is_allowed(self, outline: Outline) {
     gate = entry.opening.at.step(inward, -entry.approach)
     prove outline.opens_at(gate, inward) and gate.step(inward, -1) == start
   }
+}
+
+// Every other walkable cell has walls or floor beside it.
+proof fn Plan.only_approaches_meet_bare_ground(self, exit: Exit, at: Point) {
+  require exit.passes(at), @cell(at).is_walkable()
+  require every on: Point {
+    if exit.crosses(on) { @cell(on) is :unused }
+  }
+
+  claim @cell(at) is :approach
+
+  on = exit.level_with(at)
+  prove exit.crosses(on) and at.adjoins(on) and @cell(on) is :unused
+}
+
+// Nothing beside a new exit's gap or path is an approach, so neither is beside an earlier path.
+proof fn Plan.new_exit_is_apart(self, exit: Exit, earlier: Exit, at: Point) {
+  require @has_place_for(exit), runs_outside(earlier, @grid, :approach), earlier.passes(at)
+  claim at != exit.gap and not exit.crosses(at)
+
+  on = earlier.level_with(at)
+  prove earlier.crosses(on) and at.adjoins(on) and @cell(on) is :approach
+}
+
+// The point in line with the path that's nearest to this one.
+spec fn Exit.level_with(self, at: Point) -> Point {
+  if @outward is :north | :south { Point { ..at, x: @gap.x } } else { Point { ..at, y: @gap.y } }
 }
