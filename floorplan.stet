@@ -64,6 +64,7 @@ pub fn grow(
     result.accounts_for_rooms(wish_list)
       and result.accounts_for_connections(wish_list)
       and result.accounts_for_exits(wish_list)
+      and result.accounts_for_walks(wish_list)
   }
 
   attempts.best(wish_list, within, edit rng, options)
@@ -71,7 +72,11 @@ pub fn grow(
 
 // Counts the steps from every cell to the nearest way out. That visits the whole plan, so call it
 // once, and ask the result about each cell or room.
-pub fn steps_out(floor_plan: Plan) -> Steps { steps.measure(floor_plan) }
+pub fn steps_out(floor_plan: Plan) -> Steps {
+  claim result.are_those_of(floor_plan)
+
+  steps.measure(floor_plan)
+}
 
 // Draws a plan as text, with a line for each row. '#' is a wall, '+' a door, ':' a corridor, 'E'
 // the entrance, 'X' an exit, '=' an approach or an exit's path, and '.' unused ground. A room's

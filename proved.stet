@@ -3,6 +3,7 @@
 import ./src/geometry { Direction, Point, Rect }
 import ./src/outcome { Missed, Outcome }
 import ./src/plan { Exit, Link, Plan }
+import ./src/steps { Steps, leads_out }
 import ./src/wishes { Wishes }
 
 pub proof fn rooms_never_overlap(plan: Plan, at: Point) {
@@ -69,9 +70,11 @@ pub proof fn a_corridor_never_cuts_through_a_room(plan: Plan, on_floor: Point) {
 
 pub proof fn complete_means_every_wish_is_met(outcome: Outcome, wishes: Wishes) {
   require outcome.accounts_for_rooms(wishes), outcome.accounts_for_connections(wishes)
+  require outcome.accounts_for_exits(wishes), outcome.accounts_for_walks(wishes)
   claim outcome.is_complete() == wishes_are_met(outcome.plan, wishes)
 
   if outcome.missed.first() is some(missed) { prove outcome.missed.has(missed) }
+  if outcome.too_far.first() is some(room) { prove outcome.too_far.has(room) }
   if outcome.left_out.keys().first() is some(name) { prove wishes.lists(name) }
   prove every index, room in outcome.plan.rooms {
     every connection in wishes.connections {
@@ -84,6 +87,12 @@ pub proof fn complete_means_every_wish_is_met(outcome: Outcome, wishes: Wishes) 
 
 spec fn wishes_are_met(plan: Plan, wishes: Wishes) -> Bool {
   (every kind in wishes.kinds { plan.count_of(kind.name) == kind.count })
+    and plan.exits.size == wishes.exits
+    and (every room in plan.rooms {
+      every at: Point {
+        if wishes.longest_walk is some(limit) and room.floor.has(at) { leads_out(plan, at, limit) }
+      }
+    })
     and every index, room in plan.rooms {
       every connection in wishes.connections {
         if connection.from == room.kind { is_linked(plan, index, connection.to) }
@@ -129,6 +138,16 @@ pub proof fn an_exit_only_leads_to_its_room(plan: Plan, index: Int, from: Point,
 }
 
 spec fn is_on_exit(exit: Exit, at: Point) -> Bool { at == exit.gap or exit.crosses(at) }
+
+// A room's walk is the least limit that all of its floor is within.
+pub proof fn a_walk_is_the_most_steps(plan: Plan, steps: Steps, room: Int, limit: Size) {
+  require steps.are_those_of(plan), 0 <= room < plan.rooms.size
+  claim if steps.walk(room) returns walk {
+    (walk <= limit) == every at: Point {
+      if plan.rooms[room].floor.has(at) { leads_out(plan, at, limit) }
+    }
+  }
+}
 
 // However you explore from the entrance, if you go on until there's no walkable cell next to one
 // that you've seen, you've seen all of every room.

@@ -30,6 +30,7 @@ pub fn best(wishes: Wishes, outline: Outline, edit rng: Rng, options: Options) -
     result.accounts_for_rooms(wishes)
       and result.accounts_for_connections(wishes)
       and result.accounts_for_exits(wishes)
+      and result.accounts_for_walks(wishes)
   }
 
   wishes.check()

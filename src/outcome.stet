@@ -1,8 +1,9 @@
 // Compares a finished plan with the wishes. It goes by the plan alone, and not by what the search
 // believed that it had done.
 
+import ./geometry { Point }
 import ./plan { Link, Plan, Room }
-import ./steps
+import ./steps { leads_out }
 import ./wishes { Connection, RoomKind, Wishes }
 
 pub data Outcome {
@@ -53,6 +54,24 @@ pub spec fn Outcome.accounts_for_exits(self, wishes: Wishes) -> Bool {
   @plan.exits.size + @exits_left_out == wishes.exits
 }
 
+// Just the rooms that are over the longest walk are listed, each once and in order.
+pub spec fn Outcome.accounts_for_walks(self, wishes: Wishes) -> Bool {
+  lists_too_far(@too_far, @plan, wishes, @plan.rooms.size)
+}
+
+spec fn lists_too_far(listed: [Int], plan: Plan, wishes: Wishes, rooms: Int) -> Bool {
+  (every i in 1..listed.size { listed[i - 1] < listed[i] })
+    and (every room in listed { 0 <= room < rooms })
+    and every room in 0..rooms { listed.has(room) == is_too_far(plan, room, wishes) }
+}
+
+spec fn is_too_far(plan: Plan, room: Int, wishes: Wishes) -> Bool {
+  limit = wishes.longest_walk else return false
+  0 <= room < plan.rooms.size and any at: Point {
+    plan.rooms[room].floor.has(at) and not leads_out(plan, at, limit)
+  }
+}
+
 spec fn unplaced(plan: Plan, kind: RoomKind) -> Int { kind.count - plan.count_of(kind.name) }
 
 spec fn is_wished(wish: Missed, rooms: [Room], connections: [Connection]) -> Bool {
@@ -73,9 +92,9 @@ spec fn is_of_kind(plan: Plan, room: Int, kind: Str) -> Bool {
 }
 
 internal fn Outcome.of(take plan: Plan, wishes: Wishes) -> Outcome {
-  proved require wishes.has_unique_names() and plan.has_only_rooms_of(wishes)
+  proved require wishes.makes_sense() and plan.has_only_rooms_of(wishes)
   claim result.accounts_for_rooms(wishes) and result.accounts_for_connections(wishes)
-  claim result.accounts_for_exits(wishes)
+  claim result.accounts_for_exits(wishes) and result.accounts_for_walks(wishes)
   claim identical(result.plan, old plan)
 
   left_out = rooms_left_out(plan, wishes)
@@ -86,10 +105,15 @@ internal fn Outcome.of(take plan: Plan, wishes: Wishes) -> Outcome {
 }
 
 fn rooms_too_far(plan: Plan, wishes: Wishes) -> List<Int> {
+  proved require wishes.makes_sense()
+  claim lists_too_far(result, plan, wishes, plan.rooms.size)
+
   limit = wishes.longest_walk else return []
   measured = steps.measure(plan)
   var too_far = List<Int>()
   for room in 0..plan.rooms.size {
+    invariant lists_too_far(too_far, plan, wishes, room)
+
     if measured.walk(room) > limit { too_far.push(room) }
   }
 
