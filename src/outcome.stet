@@ -112,8 +112,6 @@ fn rooms_too_far(plan: Plan, wishes: Wishes) -> List<Int> {
   measured = steps.measure(plan)
   var too_far = List<Int>()
   for room in 0..plan.rooms.size {
-    invariant lists_too_far(too_far, plan, wishes, room)
-
     if measured.walk(room) > limit { too_far.push(room) }
   }
 

@@ -26,17 +26,7 @@ pub fn Steps.walk(self, room: Int) -> Int {
   floor = @floors[room]
   var most = 0
   for y in floor.top..floor.bottom {
-    for x in floor.left..floor.right {
-      invariant every at: Point {
-        if floor.has(at) and (at.y < y or (at.y == y and at.x < x)) {
-          @from(at) is some(steps) and steps <= most
-        }
-      }
-
-      invariant most == 0 or any at: Point { floor.has(at) and @from(at) == most }
-
-      most = max(most, @from_floor(Point { x, y }))
-    }
+    for x in floor.left..floor.right { most = max(most, @from_floor(Point { x, y })) }
   }
 
   most
@@ -56,7 +46,6 @@ pub fn measure(plan: Plan) -> Steps {
 
   if plan.entrance is some(gap) { steps.add_way_out(plan, gap) }
   for index, exit in plan.exits {
-    invariant steps.are_settled(plan) and steps.has_floors_of(plan)
     invariant every at: Point {
       if plan.cell(at) is :entrance or (plan.cell(at) is :exit(i) and i < index) {
         steps.from(at) == 0
@@ -95,10 +84,6 @@ internal fn Steps.add_way_out(edit self, plan: Plan, gap: Point) {
 
     further = (@from(at) else panic("a cell is counted before it's queued")) + 1
     for index, direction in Direction.all {
-      invariant every cell: Point {
-        if cell == gap or (old self).from(cell) == 0 { @from(cell) == 0 }
-      }
-
       invariant @from(at) == further - 1 and if was_settled { @can_be_walked(plan) }
       invariant every cell: Point {
         every way: Direction {

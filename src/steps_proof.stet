@@ -96,7 +96,6 @@ proof fn Steps.no_way_is_shorter(self, plan: Plan, at: Point, steps: Int) {
       }
     } by {
       @no_way_is_shorter(plan, next, steps - 1)
-      prove every way in Direction.all { @is_passed_on(plan, next, way) }
     }
   }
 }
