@@ -40,6 +40,47 @@ fn main() {
 ```
 `#` is a wall, `+` a door, `:` a corridor, `E` the entrance, `=` its approach and `.` unused ground. Call `grow` again with the same generator for another plan. demo/main.stet draws a house, an office and a dungeon: build it with `stet build demo/main.stet -o tmp/demo`, and run `tmp/demo 7`, with any seed.
 
+## Exits, and the way out
+To give that house two fire exits, and keep every cell within 15 steps of a way out, grow it like this:
+
+```stet
+var rng = random.new(7)
+safer = Wishes { ..wishes, exits: 2, longest_walk: 15 }
+outcome = floorplan.grow(safer, Outline.rectangle(24, 12), edit rng)
+Console.print(floorplan.draw(outcome.plan))
+
+steps = floorplan.steps_out(outcome.plan)
+Console.print("The hall's walk is {steps.walk(0)} steps")  // It's 10.
+```
+```text
+...##########...########
+...#        #####      X
+...#        +   # bed  #
+...# lounge #   #      #
+...#        #   +      #
+===X        #   ########
+...##########hal+      #
+.....#      #   # bed  #
+.....# bed  +   #      #
+.....#      #   ########
+.....#      #   #.......
+.....#########E##.......
+```
+An exit, `X`, is a gap in a room's wall. Its path, `=`, runs straight over unused ground to the open air, and never to a closed courtyard. A path shares no cell or side with another, or with the entrance's approach.
+
+| Field of `Wishes` | Default | What it sets |
+|-|-|-|
+| `exits` | 0 | How many exits to build, besides the entrance. |
+| `exit_kinds` | `[]` | The names of the kinds of room that may have one. If it's empty, any may. |
+| `exit_spacing` | 10 | The fewest steps from a new exit's gap to the nearest way out that's already there. |
+| `longest_walk` | none | The most steps from any cell of a room to a way out. A room that's over it is listed, and stays in the plan. |
+
+Exits are chosen one by one, once the rooms and links are built. Each takes the place that's the most steps from a way out so far, and of those, the one with the shortest path. **Rooms aren't moved to make way for an exit,** so a hallway that's walled in by other rooms gets none. The search tries again while an exit is left out or a room is too far, but it never gives up a room or a connection for them.
+
+`floorplan.steps_out(plan)` measures any plan, with or without exits. It visits every cell, so call it once and keep the result:
+- `steps.from(point)` is the fewest steps to the entrance or an exit, going side to side over floors, doors and corridors. The gap itself is 0. It's none for any other cell, even an approach.
+- `steps.walk(room)` is the most steps from any cell of a room's floor. It takes an index in `plan.rooms`.
+
 ## What you give it
 - **Kinds.** A `Span` includes both its ends. Sizes are of the floor, without its walls, and a room may be turned either way. The entrance leads into the first kind, and earlier kinds get their space first.
 - **Connections.** `Connection { from: "bed", to: "hall" }` asks that each bed has its own door or corridor to some hall.
@@ -55,42 +96,50 @@ fn main() {
 | `corridor_percent` | 0 | How often a corridor is tried before a shared door. With 0, there's only a corridor where no shared door will do. |
 | `attempts` | 20 | How many plans may be grown in search of one that meets every wish. If any of them leaves a room out, the later attempts use smaller sizes, so to fill an outline with rooms of all sizes, use 1. |
 
-`grow` fails with a `WishError` only if the list makes no sense, as when a connection names an unknown kind. Asking for too much is fine.
+`grow` fails with a `WishError` only if the list makes no sense, as when it names an unknown kind or has a negative number. Asking for too much is fine.
 
 ## What you get back
 | In the `Outcome` | What it holds |
 |-|-|
-| `plan.cell(point)` | `:floor(room)`, `:corridor(link)`, `:door(door)`, `:wall`, `:entrance`, `:approach`, `:unused` or `:outside`. The numbers are indexes in the lists below. `is_walkable()` gives an occupancy grid of `plan.width` by `plan.height`. |
+| `plan.cell(point)` | `:floor(room)`, `:corridor(link)`, `:door(door)`, `:wall`, `:entrance`, `:exit(exit)`, `:approach`, `:unused` or `:outside`. An exit's path is labeled `:approach` too. The numbers are indexes in the lists below. `is_walkable()` gives an occupancy grid of `plan.width` by `plan.height`. |
 | `plan.rooms` | Each room's `kind` and `floor`, a `Rect` that doesn't include its `right` and `bottom`. |
 | `plan.links` | The edges of the room graph: `from`, `to`, `first_door`, `last_door` and the cells of the `corridor`, which is empty for a shared door. |
 | `plan.doors` | Where each door is `at`, the cells `behind` and `ahead` of it, and its `link`. |
 | `plan.entrance` | The gap in the wall of room 0, or none if no room was placed. |
+| `plan.exits` | The exits in the order they were chosen: each one's `room`, its `gap`, the direction `outward`, and the cells of its `path` from the gap to the outline's edge. |
 | `left_out` | How many rooms of each kind didn't fit. |
 | `missed` | The required connections that placed rooms lack. |
-| `is_complete()` | Whether those two are both empty. |
+| `exits_left_out` | How many exits weren't built. |
+| `too_far` | The rooms whose walk is over `longest_walk`, as indexes in rising order. |
+| `is_complete()` | Whether those four show nothing. |
 
 The search is greedy, so a wish that's left out may still have been possible. More attempts usually help. If rooms each need one of a later kind, as beds need baths, some attempts place them in pairs. The first never does, so allow at least 2 `attempts`. Pairs are only tried once both kinds and all those before them have fitted, apart from any that are too large for the outline. So where space is short, beds still come before baths.
 
-A house takes about 0.3 ms, and one attempt fills a grid of 1,000 by 1,000 with 18,000 rooms in about 0.4 s. Rooms that are hundreds of cells across take up to about 0.05 s each. With a very large `max_corridor_length`, each connection that's missed on such a grid costs about 3 ms. A list that can't be met uses every attempt.
+A house takes about 0.3 ms, and one attempt fills a grid of 1,000 by 1,000 with 18,000 rooms in about 0.4 s. Adding 100 exits and measuring every cell takes about 0.1 s more. Rooms that are hundreds of cells across take up to about 0.05 s each. With a very large `max_corridor_length`, each connection that's missed on such a grid costs about 3 ms. A list that can't be met uses every attempt.
 
 ## What's proved, and what's tested
-The claims are on `grow` and `Plan`, and in proved.stet. They cover each call that returns or fails, and don't say that it can't panic or run forever.
+The claims are on `grow`, `steps_out` and `Plan`, and in proved.stet. They cover each call that returns or fails, and don't say that it can't panic or run forever.
 
 **Proved:**
-- `grow` refuses a wish list just if it makes no sense: a name is repeated or unknown, or a size or a count is impossible.
+- `grow` refuses a wish list just if it makes no sense: a name is repeated or unknown, or a size, a count, the spacing or the longest walk is impossible.
 - The first room is placed whenever a requested kind fits at an entrance at its least size, and it's of that kind or an earlier one. So a plan is only empty if none fits.
 - The entrance is never in a piece of the outline with a smaller count of cells than one where the first room's kind fits at an entrance. Finding the pieces and counting their cells is only tested.
 - For each kind, the rooms placed and left out add up to exactly those requested. No room is of an unlisted kind, and `left_out` has no other names and no zeros.
 - `missed` has exactly the connections of placed rooms that no link makes, and `is_complete()` is true just if every wish was met.
 - There's one entrance, and a straight walk leads from outside the outline, over any approach and through it, into the first room. That the room lies just behind it is checked at run time.
 - If you fixed the entrance, that walk crosses the outline's edge at your cell. Otherwise it starts in the open air, never in a closed courtyard, and the approach is at most two cells long.
+- Every exit has its room's floor behind it and a wall on each hand, and its path runs straight to the open air.
+- Whoever steps off an exit or its path, within the outline, is in that exit's room. So it opens no way between rooms.
+- The exits built and left out add up to exactly those requested, and each is in a kind of room that may have one. That any are built is only tested.
+- The steps given for a cell are the fewest that lead to a way out, and there's no answer just if no steps do. A room's walk is the most of those on its floor.
+- `too_far` has exactly the rooms with a cell that's over the longest walk, in order.
 - `Outline.rectangle` holds just its own cells. `with_entrance` accepts just the cells on the edge, and leaves the shape alone.
 
 **Checked at run time, and proved from those checks.** The search proposes each room, door and corridor, and that's checked on every call before it's built. So a bug in the search would be a panic, and not a plan that breaks these rules:
 - Rooms never overlap, and the cells agree with the lists of rooms, doors and corridors.
 - Every cell of every room can be reached from the entrance, without diagonal steps.
 - A door has open floor on two opposite sides, and a wall on each hand.
-- A corridor never cuts through a room or its walls. Each room and corridor is closed in by walls, doors and the entrance.
+- A corridor never cuts through a room or its walls. Each room and corridor is closed in by walls, doors, the entrance and exits.
 - Every door is at an end of the link that it names, and a link leads only to its own two rooms. So there's no way between rooms within the plan that the room graph doesn't show.
 - Nothing is built outside the outline.
 - Every room has a size that its kind allows, and no corridor is longer than `max_corridor_length`.
@@ -101,6 +150,8 @@ The claims are on `grow` and `Plan`, and in proved.stet. They cover each call th
 - No room is left out so that a later kind can have its space, unless an earlier kind waits for that one. With a `corridor_percent` of 0, there's only a corridor where no shared door would have done.
 - Smaller sizes are tried in a tight outline, and a plan of a few rooms is quick whatever its options.
 - The first room is set back no further than it has to be in its piece, and the best attempt is the one that's kept.
+- Each exit goes to the farthest place, with the shortest path, and apart from other paths. One is only left out if there's no place, or the spacing stops it. Exits and steps are compared with a slow model.
+- Exits and a longest walk never cost a room or a connection. Without them, the first example's house has the same plans as before they were added.
 - A corridor is one cell wide and never branches.
 - Two rooms have at most one link, a loop is only made for a required connection, and `missed` has no repeats.
 - A refusal names the right fault.

@@ -13,6 +13,17 @@ pub fn diamond(radius: Size) -> Outline {
   })
 }
 
+pub fn readme_house() -> Wishes {
+  Wishes {
+    kinds: [
+      kind("hall", (2, 3), (6, 9)),
+      kind("lounge", (4, 6), (6, 8)),
+      kind("bed", (3, 4), (4, 6), 3),
+    ],
+    connections: [connection("lounge", "hall"), connection("bed", "hall")],
+  }
+}
+
 pub fn one_room() -> Wishes { Wishes { kinds: [kind("den", (4, 4), (4, 4))] } }
 
 // The floor of `one_room` then runs from (1, 1) to (4, 4).

@@ -2,24 +2,15 @@
 // were added.
 
 import codec
-import floorplan { Outline, Rect, Wishes }
+import floorplan { Outline, Rect }
 import sha256
 import ./rules { cells_of }
-import ./samples { connection, for_100_seeds, kind }
+import ./samples { for_100_seeds, readme_house }
 
 test "README's house has the same plans, cell for cell" {
-  wishes = Wishes {
-    kinds: [
-      kind("hall", (2, 3), (6, 9)),
-      kind("lounge", (4, 6), (6, 8)),
-      kind("bed", (3, 4), (4, 6), 3),
-    ],
-    connections: [connection("lounge", "hall"), connection("bed", "hall")],
-  }
-
   cells = cells_of(Rect { left: 0, top: 0, right: 24, bottom: 12 })
   var labels = ""
-  for outcome in for_100_seeds(wishes, Outline.rectangle(24, 12)) {
+  for outcome in for_100_seeds(readme_house(), Outline.rectangle(24, 12)) {
     labels.add("{cells.map(at => outcome.plan.cell(at))}\n")
   }
 
