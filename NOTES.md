@@ -1,7 +1,7 @@
 # Notes
 
 ## Open questions about the spec
-None.
+- Should a plan be empty if only a dead end fits at an entrance? Visitors aren't to come in through the toilet, but rule 8 says that a plan is only empty if no room fits. Rule 8 is kept: the entrance leads into that dead end, and it's the plan's only room.
 
 ## What must always hold
 1. Rooms never overlap.
@@ -18,6 +18,8 @@ None.
 12. The steps given for a cell are the fewest that lead to a way out, which is the entrance or an exit.
 13. Every exit that I asked for is either built or counted as left out, and just the rooms whose walk is over my limit are listed.
 14. With the same random numbers, asking for exits or a longest walk never gives a plan that ranks lower on rooms and connections.
+15. No walk from another room, to a third room or to a way out, passes through a dead end.
+16. A dead end has at most one link, and no exit.
 
 ## Other rules that a user would notice
 - A connection from A to B asks that each A has its own door or corridor to some B. It asks nothing of a second B, and several As may be linked to the same one.
@@ -29,12 +31,13 @@ None.
 - Two rooms have at most one link, and a plan only has a loop where a required connection makes one.
 - A room is never its own neighbor, so a connection from a kind to itself needs a second room. A connection that's listed twice counts once.
 - The connections of a room that was left out aren't listed as missed.
-- A room with no required connection, or whose partners have no space beside them, is attached to the earliest room that has space, whatever its kind. With a `corridor_percent` of 0, that's space for a shared door, if any room has it.
+- A room with no required connection, or whose partners have no space beside them, is attached to the earliest room that has space and isn't a dead end. With a `corridor_percent` of 0, that's space for a shared door, if any room has it.
 - A kind waits for one that it shares a connection with, even if that's later in the list, but for no more of its rooms than it has itself.
+- A dead end waits in that way for every kind that it shares a connection with, and for the first room. No kind waits for a dead end, and a connection between two dead ends is always missed.
 - A kind that has run out of space gets the first chance to share a door with each new room, or pair of rooms.
 - If every room fits, they may be placed in an order that follows the connections, and not the list.
 - Kinds that come before any that's left out may be placed in pairs, as a bed and then its bath, in place of waiting for each other. Such a bed is attached as if it had no need of a bath. A kind that's too large for the outline doesn't count as left out here.
-- If the first kind doesn't fit at the entrance, the entrance leads into the next kind that does.
+- The entrance leads into the first kind that fits there and isn't a dead end. If there's none, it leads into the first dead end that fits.
 - If the first room can't touch the outline's edge at the entrance, it's set back behind a straight approach, where nothing is built. Unless the entrance is fixed, that's at most two cells long.
 - An entrance that isn't fixed never opens onto a closed courtyard.
 - A drawing shows a room's name as it's spelled, even if it has an `E`, `X`, `#`, `+` or `:`. A program should read `plan.cell`, and not the drawing.
