@@ -342,6 +342,8 @@ fn Grower.site_at(
   ways: [Way],
   edit rng: Rng,
 ) -> Site? {
+  if not @needs.takes_links(host) { return none }
+
   least = try footprints.last()
   for way in ways {
     if @too_large[host].any(((tried, size)) => tried == way and size.fits_in(least)) { continue }

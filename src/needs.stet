@@ -15,16 +15,20 @@ internal data Turn { kind: Int, up_to: Int }
 internal data Follower { kind: Int, is_own: Bool }
 
 internal type Needs {
+  // For each kind, whether it's a dead end. Such a room gets its one link as it's built.
+  dead_ends: List<Bool>,
+
   // For each kind, the kinds that its rooms have to connect to.
   targets: List<List<Int>>,
 
-  // For each kind, the kinds that it shares a connection with, in either direction.
+  // For each kind, the kinds that it shares a connection with, in either direction, and so would
+  // like to host. A dead end has none.
   partners: List<List<Int>>,
 
   // For each kind, the kinds that it leads.
   followers: List<List<Follower>>,
 
-  // For each kind, how many placed rooms still need a link to it.
+  // For each kind, how many placed rooms still need a link to it, and could take one.
   demand: List<Int>,
 
   // For each kind, by how many the unplaced rooms that need it outnumber its own rooms.
@@ -40,6 +44,7 @@ internal fn Needs.new(wishes: Wishes, paired: Int = 0) -> Needs {
   var indexes = Map<Text, Int>()
   for index, kind in wishes.kinds { indexes[kind.name] = index }
 
+  dead_ends = wishes.kinds.map(kind => kind.is_dead_end)
   var targets = List.filled(wishes.kinds.size, List<Int>())
   var partners = List.filled(wishes.kinds.size, List<Int>())
   var crowding = wishes.kinds.map(kind => -i128(kind.count))
@@ -48,12 +53,14 @@ internal fn Needs.new(wishes: Wishes, paired: Int = 0) -> Needs {
     to = indexes.get(connection.to) else panic("the wishes were checked")
     if targets[from].has(to) { continue }
     targets[from].push(to)
-    crowding[to] += wishes.kinds[from].count
-    _ = partners[from].push_unique(to)
-    _ = partners[to].push_unique(from)
+    if not dead_ends[to] { crowding[to] += wishes.kinds[from].count }
+    for (host, guest) in [(from, to), (to, from)] {
+      if not dead_ends[host] { _ = partners[host].push_unique(guest) }
+    }
   }
 
   var needs = Needs {
+    dead_ends,
     targets,
     partners,
     followers: List.filled(wishes.kinds.size, List<Follower>()),
@@ -107,16 +114,22 @@ internal fn Needs.followers_of(self, kind: Int) -> [Follower] { @followers[kind]
 
 internal fn Needs.kind_of(self, room: Int) -> Int { @kinds[room] }
 
+internal fn Needs.is_dead_end(self, kind: Int) -> Bool { @dead_ends[kind] }
+
+// Says whether a placed room may get another link.
+internal fn Needs.takes_links(self, room: Int) -> Bool { not @dead_ends[@kinds[room]] }
+
 // A hub is a kind, such as a hallway, whose rooms each have more than one yet to attach to them.
 internal fn Needs.is_hub(self, kind: Int) -> Bool { @crowding[kind] > 0 }
 
 internal fn Needs.add_room(edit self, kind: Int) {
   @kinds.push(kind)
-  @unmet.push(@targets[kind])
-  for target in @targets[kind] {
-    @demand[target] += 1
-    @crowding[target] -= 1
-  }
+  for target in @targets[kind] { @crowding[target] -= 1 }
+
+  // Whatever a dead end's one link doesn't meet is missed for good.
+  unmet = if @dead_ends[kind] { List<Int>() } else { copy @targets[kind] }
+  for target in unmet { @demand[target] += 1 }
+  @unmet.push(unmet)
 }
 
 internal fn Needs.add_link(edit self, a: Int, b: Int) {
@@ -129,15 +142,16 @@ internal fn Needs.add_link(edit self, a: Int, b: Int) {
 
 // Says whether it's worth looking for another link to this room.
 internal fn Needs.may_want_link(self, room: Int) -> Bool {
-  not @unmet[room].is_empty() or @demand[@kinds[room]] > 0
+  @takes_links(room)
+    and (@unmet[room].any(target => not @dead_ends[target]) or @demand[@kinds[room]] > 0)
 }
 
 // Says whether a room still needs a link to one of this kind.
 internal fn Needs.lacks(self, room: Int, kind: Int) -> Bool { @unmet[room].has(kind) }
 
-// Says whether a link between two rooms would meet a need of either.
+// Says whether another link between two rooms is allowed, and would meet a need of either.
 internal fn Needs.wants_link(self, a: Int, b: Int) -> Bool {
-  a != b and (@lacks(a, @kinds[b]) or @lacks(b, @kinds[a]))
+  a != b and @takes_links(a) and @takes_links(b) and (@lacks(a, @kinds[b]) or @lacks(b, @kinds[a]))
 }
 
 // Says whether a new room has its own follower of the host's kind, and the host doesn't need it.
@@ -149,9 +163,13 @@ fn Needs.has_own(self, leader: Int, kind: Int) -> Bool {
   @followers[leader].has(Follower { kind, is_own: true })
 }
 
-// Counts the needs that a new room would meet if it were linked to all of these rooms.
+// Counts the needs that a new room would meet if it were linked to all of these rooms that allow
+// it.
 internal fn Needs.met_by(self, kind: Int, neighbors: [Int]) -> Int {
-  own = @targets[kind].count(target => neighbors.any(room => @kinds[room] == target))
+  own = @targets[kind].count(target => {
+    not @dead_ends[target] and neighbors.any(room => @kinds[room] == target)
+  })
+
   own + neighbors.count(room => @lacks(room, kind))
 }
 

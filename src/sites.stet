@@ -177,7 +177,7 @@ internal fn Search.best_floor(self, floors: [Rect], host: Int?, edit rng: Rng) -
   claim (result is none) == every floor in floors { not @plan.is_free(floor) }
 
   var ranked = floors.map(floor => {
-    var linked = neighbors(@plan, floor)
+    var linked = if @needs.is_dead_end(@kind) { List<Int>() } else { neighbors(@plan, floor) }
     if host is some(room) { _ = linked.push_unique(room) }
     (@needs.met_by(@kind, linked), scoring.score(@plan, @needs, @kind, floor), floor)
   })

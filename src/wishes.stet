@@ -7,7 +7,15 @@ pub data Span { min: Int, max: Int }
 
 // The sizes are of the floor, without its walls. A room may be turned, so its length can run either
 // from north to south or from east to west.
-pub data RoomKind { name: Text, width: Span, length: Span, count: Int = 1 }
+pub data RoomKind {
+  name: Text,
+  width: Span,
+  length: Span,
+  count: Int = 1,
+
+  // Nobody walks through a dead end. It has at most one link, and no exit.
+  is_dead_end: Bool = false,
+}
 
 // Asks that each room of one kind has a door or a corridor to some other room of the second kind.
 pub data Connection { from: Text, to: Text }

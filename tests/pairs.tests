@@ -5,11 +5,7 @@ import random { Rng }
 import ./choices { expect_corridors_needed, expect_earlier_kinds_first, wholly_placed }
 import ./reach { expect_no_corridor_overlooked }
 import ./rules { expect_rules }
-import ./samples { connection, for_100_seeds, kind, linked_kinds }
-
-fn beds(count: Int) -> RoomKind { kind("bed", (4, 4), (5, 6), count) }
-
-fn baths(count: Int) -> RoomKind { kind("bath", (2, 2), (2, 3), count) }
+import ./samples { baths, beds, connection, for_100_seeds, kind, linked_kinds }
 
 fn suites(count: Int) -> Wishes {
   Wishes { kinds: [beds(count), baths(count)], connections: [connection("bed", "bath")] }

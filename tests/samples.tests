@@ -7,6 +7,12 @@ pub fn kind(name: Str, width: (Int, Int), length: (Int, Int), count: Int = 1) ->
   RoomKind { name, width: Span(width.0, width.1), length: Span(length.0, length.1), count }
 }
 
+pub fn dead_end(listed: RoomKind) -> RoomKind { RoomKind { ..listed, is_dead_end: true } }
+
+pub fn beds(count: Int) -> RoomKind { kind("bed", (4, 4), (5, 6), count) }
+
+pub fn baths(count: Int) -> RoomKind { kind("bath", (2, 2), (2, 3), count) }
+
 pub fn diamond(radius: Size) -> Outline {
   Outline.of(2 * radius + 1, 2 * radius + 1, at => {
     (at.x - radius).abs() + (at.y - radius).abs() <= radius

@@ -1,0 +1,48 @@
+// Rooms that nobody walks through.
+
+import floorplan { Missed, Outline, Plan, RoomKind, Wishes }
+import ./samples { baths, beds, connection, dead_end, for_100_seeds, kind, linked_kinds, point }
+
+// Returns the kinds that each room of one kind is linked to.
+fn links_of(plan: Plan, name: Str) -> List<List<Text>> {
+  List
+    .filled_by(plan.rooms.size, room => room)
+    .filter(room => plan.rooms[room].kind == name)
+    .map(room => linked_kinds(plan, room))
+}
+
+fn hall() -> RoomKind { kind("hall", (3, 3), (3, 3)) }
+
+test "a room that could only be attached to a dead end is left out" {
+  stores = kind("store", (3, 3), (3, 3), 3)
+  outline = Outline.rectangle(17, 5).with_entrance(point(0, 2))
+  for outcome in for_100_seeds(Wishes { kinds: [hall(), stores] }, outline) {
+    expect outcome.plan.rooms.map(room => room.floor.left) == [1, 5, 9, 13]
+  }
+
+  for outcome in for_100_seeds(Wishes { kinds: [hall(), dead_end(stores)] }, outline) {
+    expect outcome.plan.rooms.map(room => room.kind) == ["hall", "store"]
+    expect outcome.left_out == Map.of_pairs([("store", 2)])
+  }
+}
+
+test "a connection that would need a second link is missed" {
+  wishes = Wishes { kinds: [beds(2), dead_end(baths(1))], connections: [connection("bed", "bath")] }
+  for outcome in for_100_seeds(wishes, Outline.rectangle(30, 30)) {
+    plan = outcome.plan
+    expect plan.rooms.size == 3 and links_of(plan, "bath") == [["bed"]]
+
+    [missed] = outcome.missed else panic("just one connection is missed")
+    expect missed.to == "bath" and plan.rooms[missed.room].kind == "bed"
+    expect linked_kinds(plan, missed.room) == ["bed"]
+  }
+}
+
+test "two dead ends are never linked, even if they're asked to be" {
+  wishes = Wishes { kinds: [hall(), dead_end(baths(2))], connections: [connection("bath", "bath")] }
+
+  for outcome in for_100_seeds(wishes, Outline.rectangle(30, 30)) {
+    expect links_of(outcome.plan, "bath") == [["hall"], ["hall"]]
+    expect outcome.missed == [Missed { room: 1, to: "bath" }, Missed { room: 2, to: "bath" }]
+  }
+}
