@@ -28,7 +28,7 @@ pub data Wishes {
   // How many ways out to build besides the entrance.
   exits: Int = 0,
 
-  // The kinds of room that may have an exit. If it's empty, any may.
+  // The kinds of room that may have an exit. If it's empty, any may. A dead end never does.
   exit_kinds: List<Text> = [],
 
   // The fewest steps from a new exit's gap to the nearest way out that's already there.
@@ -100,7 +100,8 @@ pub spec fn RoomKind.has_size_of(self, floor: Rect) -> Bool {
 }
 
 internal fn Wishes.allows_exit_from(self, kind: Str) -> Bool {
-  @exit_kinds.is_empty() or @exit_kinds.has(kind)
+  (@exit_kinds.is_empty() or @exit_kinds.has(kind))
+    and not @kinds.any(listed => listed.is_dead_end and listed.name == kind)
 }
 
 // Fails if the list makes no sense. One that merely asks for too much is fine.

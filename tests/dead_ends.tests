@@ -46,3 +46,18 @@ test "two dead ends are never linked, even if they're asked to be" {
     expect outcome.missed == [Missed { room: 1, to: "bath" }, Missed { room: 2, to: "bath" }]
   }
 }
+
+test "a dead end has no exit, even if it's named for one" {
+  kinds = [hall(), dead_end(kind("store", (3, 3), (3, 3)))]
+  wishes = Wishes { kinds, exits: 1, exit_spacing: 0 }
+  outline = Outline.rectangle(9, 5).with_entrance(point(0, 1))
+  for outcome in for_100_seeds(wishes, outline) {
+    expect outcome.plan.exits.map(exit => (exit.room, exit.gap)) == [(0, point(3, 4))]
+    expect outcome.is_complete()
+  }
+
+  for outcome in for_100_seeds(Wishes { ..wishes, exit_kinds: ["store"] }, outline) {
+    expect outcome.plan.rooms.size == 2
+    expect outcome.plan.exits.is_empty() and outcome.exits_left_out == 1
+  }
+}
