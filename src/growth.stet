@@ -76,14 +76,18 @@ internal fn grow(
     progress: List.filled(wishes.kinds.size, Progress {}),
   }
 
-  if grower.begin(entries, edit rng) is some(first) { grower.spread(first, order, edit rng) }
+  // A dead end only gets the entrance if the plan would be empty otherwise.
+  begun = grower.begin(entries, edit rng, of_dead_ends: false)
+    else grower.begin(entries, edit rng, of_dead_ends: true)
+  if begun is some(first) { grower.spread(first, order, edit rng) }
 
   proof grower.plan.entry_is_allowed(outline)
   grower.plan
 }
 
-// Builds a room of the first kind that fits at an entrance, and returns that kind.
-fn Grower.begin(edit self, entries: [Entry], edit rng: Rng) -> Int? {
+// Builds a room of the first kind that fits at an entrance, and returns that kind. It tries either
+// the dead ends or the others.
+fn Grower.begin(edit self, entries: [Entry], edit rng: Rng, of_dead_ends: Bool) -> Int? {
   proved require are_all_entries(entries, @outline) and @plan.rooms.is_empty()
   claim begins_with_first_fit(@plan, @wishes, @outline)
     and (result is none) == @plan.rooms.is_empty()
@@ -95,7 +99,7 @@ fn Grower.begin(edit self, entries: [Entry], edit rng: Rng) -> Int? {
       earlier.count == 0 or not fits_at_entrance(earlier.width.min, earlier.length.min, @outline, 0)
     }
 
-    if @is_done(kind) { continue }
+    if @is_done(kind) or @wishes.kinds[kind].is_dead_end != of_dead_ends { continue }
     footprints = sites.draw_footprints(@wishes.kinds[kind], @plan, edit rng)
     search = Search { outline: @outline, plan: @plan, needs: @needs, kind, footprints }
     spec width = @wishes.kinds[kind].width.min

@@ -20,7 +20,8 @@ pub data RoomKind {
 // Asks that each room of one kind has a door or a corridor to some other room of the second kind.
 pub data Connection { from: Text, to: Text }
 
-// The entrance leads into the first kind. Earlier kinds get their space before later ones.
+// The entrance leads into the first kind that isn't a dead end. Earlier kinds get their space
+// before later ones.
 pub data Wishes {
   kinds: List<RoomKind>,
   connections: List<Connection> = [],

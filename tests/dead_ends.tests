@@ -61,3 +61,30 @@ test "a dead end has no exit, even if it's named for one" {
     expect outcome.plan.exits.is_empty() and outcome.exits_left_out == 1
   }
 }
+
+fn toilet() -> RoomKind { dead_end(kind("toilet", (2, 2), (2, 2))) }
+
+test "the entrance leads into the first kind that fits and isn't a dead end" {
+  var kinds: List<RoomKind> = [toilet(), kind("hall", (3, 3), (8, 8))]
+  has_barn = each(false, true)
+  if has_barn { kinds.insert(1, kind("barn", (19, 19), (19, 19))) }
+
+  for outcome in for_100_seeds(Wishes { kinds }, Outline.rectangle(20, 20)) {
+    expect outcome.plan.rooms.map(room => room.kind) == ["hall", "toilet"]
+    expect links_of(outcome.plan, "toilet") == [["hall"]] and outcome.is_complete() == not has_barn
+  }
+}
+
+test "if only a dead end fits at the entrance, it's the only room" {
+  // The hall fits behind the toilet, but not in line with the entrance.
+  outline = Outline.of(5, 8, at => at.x < 4 or at.y > 2).with_entrance(point(0, 1))
+  unmarked = Wishes { kinds: [RoomKind { ..toilet(), is_dead_end: false }, hall()] }
+  expect for_100_seeds(unmarked, outline).all(outcome => outcome.is_complete())
+
+  var kinds: List<RoomKind> = [RoomKind { ..toilet(), count: 2 }]
+  if each(false, true) { kinds.insert(each(0, 1), hall()) }
+  for outcome in for_100_seeds(Wishes { kinds }, outline) {
+    expect outcome.plan.rooms.map(room => room.kind) == ["toilet"]
+    expect outcome.left_out["toilet"] == 1
+  }
+}
