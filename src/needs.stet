@@ -178,21 +178,37 @@ internal fn Needs.met_by(self, kind: Int, neighbors: [Int]) -> Int {
 internal fn Needs.turns(self, kinds: [RoomKind], first: Int, order: Order) -> List<Turn> {
   (reached, awaited) = @follow_connections(first)
   sequence = if order is :as_listed { List.filled_by(kinds.size, kind => kind) } else { reached }
+  hosts = @hosts_of_dead_ends()
   var turns = List<Turn>(), granted = List.filled(kinds.size, 0)
   for index in sequence {
-    var chain = List<Turn>(), next: Int? = index, up_to = kinds[index].count
-    while next is some(kind) {
-      up_to = min(up_to, kinds[kind].count)
-      if up_to <= granted[kind] { break }
-      granted[kind] = up_to
-      chain.push(Turn { kind, up_to })
-      next = awaited[kind]
-    }
+    for due in hosts[index] + [index] {
+      var chain = List<Turn>(), next: Int? = due, up_to = kinds[index].count
+      while next is some(kind) {
+        up_to = min(up_to, kinds[kind].count)
+        if up_to <= granted[kind] { break }
+        granted[kind] = up_to
+        chain.push(Turn { kind, up_to })
+        next = awaited[kind]
+      }
 
-    turns.append(chain.reversed())
+      turns.append(chain.reversed())
+    }
   }
 
   turns
+}
+
+// For each dead end, returns the kinds that could host it and make a connection. It can't be linked
+// to one that comes later, so it waits for them all.
+fn Needs.hosts_of_dead_ends(self) -> List<List<Int>> {
+  var hosts = List.filled(@partners.size, List<Int>())
+  for host, guests in @partners {
+    for guest in guests {
+      if @dead_ends[guest] { hosts[guest].push(host) }
+    }
+  }
+
+  hosts
 }
 
 // Returns the kinds in the order that they're reached, and for each kind, the partner that it was
@@ -201,7 +217,7 @@ internal fn Needs.turns(self, kinds: [RoomKind], first: Int, order: Order) -> Li
 fn Needs.follow_connections(self, first: Int) -> (List<Int>, List<Int?>) {
   roots = List
     .filled_by(@targets.size, kind => kind)
-    .sorted_by(kind => (kind != first, @needs_a_host(kind)))
+    .sorted_by(kind => (kind != first, @dead_ends[kind], @needs_a_host(kind)))
 
   var awaited = List<Int?>.filled(@targets.size, none), is_seen = List.filled(@targets.size, false)
   var reached = List<Int>(), ready = Heap<Int>()
@@ -226,7 +242,9 @@ fn Needs.follow_connections(self, first: Int) -> (List<Int>, List<Int?>) {
 
 fn Needs.needs_a_host(self, kind: Int) -> Bool {
   @targets[kind].any(target => {
-    target != kind and not @followers[kind].any(follower => follower.kind == target)
+    target != kind
+      and not @dead_ends[target]
+      and not @followers[kind].any(follower => follower.kind == target)
   })
 }
 

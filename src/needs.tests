@@ -43,6 +43,28 @@ test "a kind only waits for what it needs" {
   expect turns_of([1, 0, 1, 1], [(1, 3), (3, 0)]) == [(0, 1), (2, 1), (3, 1)]
 }
 
+// Kind 1 is a dead end.
+fn turns_with_dead_end(counts: [Int], connections: [(Int, Int)]) -> List<(Int, Int)> {
+  var wishes = wishes_of(counts, connections)
+  wishes.kinds[1].is_dead_end = true
+  Needs.new(wishes).turns(wishes.kinds, 0, :as_listed).map(turn => (turn.kind, turn.up_to))
+}
+
+test "a dead end waits for each kind that it shares a connection with, from either end" {
+  wish = each((1, 2), (2, 1))
+  expect turns_with_dead_end([1, 2, 9], [wish]) == [(0, 1), (2, 2), (1, 2), (2, 9)]
+  expect turns_with_dead_end([1, 2, 9], [wish, (0, 1)]) == [(0, 1), (2, 2), (1, 2), (2, 9)]
+  expect turns_with_dead_end([1, 2, 1, 1], [(3, 1), wish]) == [(0, 1), (2, 1), (3, 1), (1, 2)]
+  expect turns_with_dead_end([1, 2, 2, 1], [wish, (2, 3), (3, 0)])
+    == [(0, 1), (3, 1), (2, 2), (1, 2)]
+}
+
+test "no kind waits for a dead end" {
+  var wishes = wishes_of([1, 1, 1, 1], [(1, 3), (3, 0)])
+  wishes.kinds[3].is_dead_end = true
+  expect Needs.new(wishes).turns(wishes.kinds, 0, :as_listed).map(turn => turn.kind) == [0, 1, 2, 3]
+}
+
 test "in the order by connection, whole kinds follow the connections from the first" {
   wishes = wishes_of([1, 5, 2, 9], [(2, 3), (3, 0)])
   turns = Needs.new(wishes).turns(wishes.kinds, 0, :by_connection)

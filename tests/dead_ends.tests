@@ -1,6 +1,6 @@
 // Rooms that nobody walks through.
 
-import floorplan { Missed, Outline, Plan, RoomKind, Wishes }
+import floorplan { Missed, Options, Outcome, Outline, Plan, RoomKind, Wishes }
 import ./samples { baths, beds, connection, dead_end, for_100_seeds, kind, linked_kinds, point }
 
 // Returns the kinds that each room of one kind is linked to.
@@ -86,5 +86,27 @@ test "if only a dead end fits at the entrance, it's the only room" {
   for outcome in for_100_seeds(Wishes { kinds }, outline) {
     expect outcome.plan.rooms.map(room => room.kind) == ["toilet"]
     expect outcome.left_out["toilet"] == 1
+  }
+}
+
+fn complete_plans(outcomes: [Outcome]) -> Int { outcomes.count(outcome => outcome.is_complete()) }
+
+test "baths wait for beds that are later in the list" {
+  wishes = Wishes {
+    kinds: [kind("hall", (3, 3), (12, 12)), dead_end(baths(3)), beds(3)],
+    connections: [connection("bed", "bath")],
+  }
+
+  expect complete_plans(for_100_seeds(wishes, Outline.rectangle(40, 40))) >= 95
+}
+
+test "a dead end waits for a second kind if the first doesn't fit" {
+  wishes = Wishes {
+    kinds: [hall(), dead_end(baths(1)), kind("barn", (39, 39), (39, 39)), beds(1)],
+    connections: [connection("barn", "bath"), connection("bed", "bath")],
+  }
+
+  for outcome in for_100_seeds(wishes, Outline.rectangle(40, 40), Options { attempts: 1 }) {
+    expect links_of(outcome.plan, "bath") == [["bed"]]
   }
 }
