@@ -52,7 +52,7 @@ pub fn best(wishes: Wishes, outline: Outline, edit rng: Rng, options: Options) -
     order: Order = if is_any_order_fair and attempt % 2 == 1 { :by_connection } else { :as_listed }
 
     // Half of the attempts in each order place rooms in pairs.
-    paired = if attempt % 4 is 1 | 2 { settled_kinds(outcome, wishes, outline) } else { 0 }
+    paired = if attempt % 4 is 1 | 2 { pairable_kinds(outcome, wishes, outline) } else { 0 }
 
     grown = growth.grow(asked, outline, entries, options, order, paired, edit rng)
     next = finish(grown, wishes, outline)
@@ -71,9 +71,15 @@ inline fn finish(take plan: Plan, wishes: Wishes, outline: Outline) -> Outcome {
 // Counts the kinds before the first that has a room left out. A better plan has all of their rooms
 // too, so whichever of them goes first, it costs no room of an earlier kind. A kind that's too
 // large for the outline is left out of every plan, and has nothing to lose.
-fn settled_kinds(outcome: Outcome, wishes: Wishes, outline: Outline) -> Int {
-  wishes.kinds.find_where(kind => outcome.left_out.has(kind.name) and fits_anywhere(kind, outline))
-    else wishes.kinds.size
+fn pairable_kinds(outcome: Outcome, wishes: Wishes, outline: Outline) -> Int {
+  short = wishes.kinds.find_where(
+    kind => outcome.left_out.has(kind.name) and fits_anywhere(kind, outline)
+  ) else return wishes.kinds.size
+
+  // Dead ends can't host each other, so they run out of walls even on open ground, unless they're
+  // paired. They lead no other kind, so only earlier kinds could lose by that, and those are
+  // settled.
+  if wishes.kinds[short].is_dead_end { short + 1 } else { short }
 }
 
 fn fits_anywhere(kind: RoomKind, outline: Outline) -> Bool {

@@ -10,7 +10,7 @@ internal type Order = as_listed | by_connection
 // A kind's turn to be placed, which lasts until it has this many rooms.
 internal data Turn { kind: Int, up_to: Int }
 
-// A later kind whose rooms are placed along with those of an earlier one, its leader. If there are
+// A kind whose rooms are placed along with those of another, its leader. If there are
 // enough, each of the leader's rooms gets its own. Otherwise they're spread evenly among them.
 internal data Follower { kind: Int, is_own: Bool }
 
@@ -39,7 +39,7 @@ internal type Needs {
   unmet: List<List<Int>> = [],
 }
 
-// Only kinds whose index is below `paired` lead or follow.
+// Only kinds whose index is below `paired` follow another.
 internal fn Needs.new(wishes: Wishes, paired: Int = 0) -> Needs {
   var indexes = Map<Text, Int>()
   for index, kind in wishes.kinds { indexes[kind.name] = index }
@@ -68,7 +68,7 @@ internal fn Needs.new(wishes: Wishes, paired: Int = 0) -> Needs {
     crowding,
   }
 
-  for kind in 0..paired {
+  for kind in 0..wishes.kinds.size {
     needs.followers[kind] = needs.choose_followers(wishes.kinds, kind, paired)
   }
 
@@ -78,17 +78,26 @@ internal fn Needs.new(wishes: Wishes, paired: Int = 0) -> Needs {
 // Rooms that are placed one after another wall each other in, so the inner ones can't be linked to
 // a later kind. A kind leads those that it needs one each of. If it has no hall to line up along,
 // and isn't a hall itself, it leads its other partners too. Pairing a house's or an office's rooms
-// any further than that costs more connections than it makes.
+// any further than that costs more connections than it makes. A dead end can't be linked later, so
+// it follows each of its partners, even one that's later in the list.
 fn Needs.choose_followers(self, kinds: [RoomKind], leader: Int, paired: Int) -> List<Follower> {
   count = kinds[leader].count
   halls = @targets[leader].filter(target => @is_hall_for(kinds, target, leader))
   is_hall = @is_hall(kinds, leader)
   var followers = List<Follower>()
   for kind in @partners[leader] {
-    if not (leader < kind < paired) or max(count, kinds[kind].count) < 2 { continue }
+    if kind >= paired { continue }
+    if @dead_ends[kind] {
+      followers.push(Follower { kind, is_own: kinds[kind].count >= count })
+      continue
+    }
+
+    if kind <= leader or max(count, kinds[kind].count) < 2 { continue }
 
     // A kind that needs some other earlier one has to be free to go beside that.
-    if @targets[kind].any(target => target < kind and target != leader) { continue }
+    if @targets[kind].any(target => target < kind and target != leader and not @dead_ends[target]) {
+      continue
+    }
 
     is_own = kinds[kind].count >= count and not @is_hall(kinds, kind)
     needs_one_each = is_own and @targets[leader].has(kind)
@@ -101,7 +110,7 @@ fn Needs.choose_followers(self, kinds: [RoomKind], leader: Int, paired: Int) -> 
 
 // A hall is needed by at least twice as many rooms of one kind as it has itself.
 fn Needs.is_hall_for(self, kinds: [RoomKind], hall: Int, other: Int) -> Bool {
-  @targets[other].has(hall) and kinds[hall].count <= kinds[other].count / 2
+  not @dead_ends[hall] and @targets[other].has(hall) and kinds[hall].count <= kinds[other].count / 2
 }
 
 fn Needs.is_hall(self, kinds: [RoomKind], kind: Int) -> Bool {

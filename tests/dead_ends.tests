@@ -1,6 +1,7 @@
 // Rooms that nobody walks through.
 
 import floorplan { Missed, Options, Outcome, Outline, Plan, RoomKind, Wishes }
+import random
 import ./samples { baths, beds, connection, dead_end, for_100_seeds, kind, linked_kinds, point }
 
 // Returns the kinds that each room of one kind is linked to.
@@ -109,4 +110,58 @@ test "a dead end waits for a second kind if the first doesn't fit" {
   for outcome in for_100_seeds(wishes, Outline.rectangle(40, 40), Options { attempts: 1 }) {
     expect links_of(outcome.plan, "bath") == [["bed"]]
   }
+}
+
+fn has_one_link_each(plan: Plan, name: Str) -> Bool {
+  links_of(plan, name).all(linked => linked.size == 1)
+}
+
+test "on open ground, eight beds each get a bath that has one link" {
+  set_time_limit(120s)
+  wishes = Wishes { kinds: [beds(8), dead_end(baths(8))], connections: [connection("bed", "bath")] }
+  outcomes = for_100_seeds(wishes, Outline.rectangle(100, 100))
+  expect complete_plans(outcomes) >= 95
+  expect outcomes.all(outcome => has_one_link_each(outcome.plan, "bath"))
+}
+
+test "in a hotel, no bath has an exit or a second link" {
+  set_time_limit(120s)
+  wishes = Wishes {
+    kinds: [
+      kind("lobby", (6, 8), (8, 12)),
+      kind("hallway", (2, 2), (20, 30), 3),
+      beds(20),
+      dead_end(baths(20)),
+    ],
+    connections: [
+      connection("hallway", "lobby"),
+      connection("bed", "hallway"),
+      connection("bath", "bed"),
+      connection("bed", "bath"),
+    ],
+    exits: 3,
+  }
+
+  outcomes = for_100_seeds(wishes, Outline.rectangle(100, 100))
+  expect complete_plans(outcomes) >= 95
+  for outcome in outcomes {
+    plan = outcome.plan
+    expect has_one_link_each(plan, "bath")
+    expect plan.exits.all(exit => plan.rooms[exit.room].kind != "bath")
+  }
+}
+
+// The first attempt leaves baths out, since only the outermost beds have a wall to spare.
+test "hundreds of beds each get a bath, whichever is listed first" {
+  set_time_limit(120s)
+  var rng = random.new(each(0..3))
+  var kinds: List<RoomKind> = [beds(300), kind("barn", (198, 198), (198, 198))]
+  kinds.insert(each(0, 1), dead_end(baths(300)))
+  wishes = Wishes {
+    kinds,
+    connections: [each(connection("bed", "bath"), connection("bath", "bed"))],
+  }
+
+  outcome = floorplan.grow(wishes, Outline.rectangle(200, 200), edit rng)
+  expect outcome.left_out.keys() == ["barn"] and outcome.missed.is_empty()
 }
