@@ -35,7 +35,7 @@
 - A kind waits for one that it shares a connection with, even if that's later in the list, but for no more of its rooms than it has itself.
 - A dead end waits in that way for every kind that it shares a connection with, and for the first room. No kind waits for a dead end, and a connection between two dead ends is always missed.
 - A kind that has run out of space gets the first chance to share a door with each new room, or pair of rooms.
-- If every room fits, they may be placed in an order that follows the connections, and not the list.
+- If every room fits, they may be placed in an order that follows the connections or puts the dead ends last, and not the list.
 - Kinds that come before any that's left out may be placed in pairs, as a bed and then its bath, in place of waiting for each other. Such a bed is attached as if it had no need of a bath. A kind that's too large for the outline doesn't count as left out here.
 - A dead end may be paired once the kinds before it have fitted, even if some of its own rooms were left out. It follows its partner, even one that's later in the list.
 - The entrance leads into the first kind that fits there and isn't a dead end. If there's none, it leads into the first dead end that fits.

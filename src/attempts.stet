@@ -38,6 +38,7 @@ pub fn best(wishes: Wishes, outline: Outline, edit rng: Rng, options: Options) -
   first = growth.grow(wishes, outline, entries, options, :as_listed, 0, edit rng)
   var outcome = finish(first, wishes, outline)
   var is_tight = not outcome.left_out.is_empty()
+  has_dead_ends = wishes.kinds.any(kind => kind.is_dead_end and kind.count > 0)
   for attempt in 1..options.attempts {
     if outcome.is_complete() { break }
 
@@ -47,16 +48,34 @@ pub fn best(wishes: Wishes, outline: Outline, edit rng: Rng, options: Options) -
     half = options.attempts / 2
     asked = if is_tight and remaining < half { shrunk(wishes, remaining, half) } else { wishes }
 
+    // Dead ends may have walled the plan in, with ground to spare. Some attempts bet that every
+    // room fits if those go last. That's only fair to earlier kinds if it does, so a lost bet is
+    // dropped.
+    is_bet = is_tight and has_dead_ends and remaining >= half and attempt % 4 == 1
+
     // Once every room has fitted, no plan that leaves one out will be kept, so any order is fair.
     is_any_order_fair = outcome.left_out.is_empty()
-    order: Order = if is_any_order_fair and attempt % 2 == 1 { :by_connection } else { :as_listed }
+    order: Order = if is_bet {
+      :dead_ends_last
+    } else if is_any_order_fair and attempt % 2 == 1 {
+      :by_connection
+    } else {
+      :as_listed
+    }
 
     // Half of the attempts in each order place rooms in pairs.
-    paired = if attempt % 4 is 1 | 2 { pairable_kinds(outcome, wishes, outline) } else { 0 }
+    paired = if is_bet {
+      wishes.kinds.size
+    } else if attempt % 4 is 1 | 2 {
+      pairable_kinds(outcome, wishes, outline)
+    } else {
+      0
+    }
 
     grown = growth.grow(asked, outline, entries, options, order, paired, edit rng)
     next = finish(grown, wishes, outline)
     if not next.left_out.is_empty() { is_tight = true }
+    if is_bet and first_short_kind(next, wishes, outline) is not none { continue }
     if shortfall(next, wishes) < shortfall(outcome, wishes) { outcome = next }
   }
 
@@ -69,17 +88,19 @@ inline fn finish(take plan: Plan, wishes: Wishes, outline: Outline) -> Outcome {
 }
 
 // Counts the kinds before the first that has a room left out. A better plan has all of their rooms
-// too, so whichever of them goes first, it costs no room of an earlier kind. A kind that's too
-// large for the outline is left out of every plan, and has nothing to lose.
+// too, so whichever of them goes first, it costs no room of an earlier kind.
 fn pairable_kinds(outcome: Outcome, wishes: Wishes, outline: Outline) -> Int {
-  short = wishes.kinds.find_where(
-    kind => outcome.left_out.has(kind.name) and fits_anywhere(kind, outline)
-  ) else return wishes.kinds.size
+  short = first_short_kind(outcome, wishes, outline) else return wishes.kinds.size
 
   // Dead ends can't host each other, so they run out of walls even on open ground, unless they're
   // paired. They lead no other kind, so only earlier kinds could lose by that, and those are
   // settled.
   if wishes.kinds[short].is_dead_end { short + 1 } else { short }
+}
+
+// A kind that's too large for the outline is left out of every plan, and has nothing to lose.
+fn first_short_kind(outcome: Outcome, wishes: Wishes, outline: Outline) -> Int? {
+  wishes.kinds.find_where(kind => outcome.left_out.has(kind.name) and fits_anywhere(kind, outline))
 }
 
 fn fits_anywhere(kind: RoomKind, outline: Outline) -> Bool {

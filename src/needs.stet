@@ -4,8 +4,9 @@
 import ./wishes { RoomKind, Wishes }
 
 // The order of the list gives earlier kinds their space first. Following the connections makes more
-// of them, since a room that needs no host can't take the walls of one that others need.
-internal type Order = as_listed | by_connection
+// of them, since a room that needs no host can't take the walls of one that others need. Putting
+// the dead ends last keeps them from walling in the rooms that the others have to grow from.
+internal type Order = as_listed | by_connection | dead_ends_last
 
 // A kind's turn to be placed, which lasts until it has this many rooms.
 internal data Turn { kind: Int, up_to: Int }
@@ -186,7 +187,13 @@ internal fn Needs.met_by(self, kind: Int, neighbors: [Int]) -> Int {
 // no more rooms than the other has.
 internal fn Needs.turns(self, kinds: [RoomKind], first: Int, order: Order) -> List<Turn> {
   (reached, awaited) = @follow_connections(first)
-  sequence = if order is :as_listed { List.filled_by(kinds.size, kind => kind) } else { reached }
+  listed = List.filled_by(kinds.size, kind => kind)
+  sequence = match order {
+    :as_listed => listed
+    :by_connection => reached
+    :dead_ends_last => listed.sorted_by(kind => @dead_ends[kind])
+  }
+
   hosts = @hosts_of_dead_ends()
   var turns = List<Turn>(), granted = List.filled(kinds.size, 0)
   for index in sequence {
