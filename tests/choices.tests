@@ -3,16 +3,22 @@
 
 import floorplan { Cell, Direction, Link, Outcome, Plan, Point, Rect, RoomKind, Wishes }
 import ./rules { cells_of, least_floors_at }
-import ./samples { connection }
+import ./samples { connection, is_dead_end }
 
 // The plan as it stood at some point.
-type Stage { plan: read Plan, built: Map<Point, Cell> = Map(), rooms: Size = 0, links: Size = 0 }
+type Stage {
+  plan: read Plan,
+  wishes: read Wishes,
+  built: Map<Point, Cell> = Map(),
+  rooms: Size = 0,
+  links: Size = 0,
+}
 
 // Visits each room after the first, with the link that reached it and the stage just before.
-fn replay(plan: Plan, visit: fn(Stage, Link)) {
+fn replay(plan: Plan, wishes: Wishes, visit: fn(Stage, Link)) {
   if plan.rooms.is_empty() { return }
 
-  var stage = Stage { plan }
+  var stage = Stage { plan, wishes }
   stage.add_next_room()
   for link in plan.links {
     if link.to == stage.rooms {
@@ -48,6 +54,8 @@ fn Stage.cell(self, at: Point) -> Cell {
 
 // Says whether a room of this kind, at its least size, could share a door with the host.
 fn Stage.has_space_beside(self, host: Int, kind: RoomKind) -> Bool {
+  if is_dead_end(@plan, host, @wishes) { return false }
+
   floor = @plan.rooms[host].floor
   cells_of(floor).any(inside => Direction.all.any(way => {
     door = inside.step(way)
@@ -78,7 +86,7 @@ fn Stage.lacks_link(self, room: Int, kind: Str) -> Bool {
 // shared a door with that host, or with another that would have done as well. A bed that's
 // placed with its bath still needs its hall, so a door to another's bath wouldn't have.
 pub fn expect_corridors_needed(plan: Plan, wishes: Wishes, settled: [Text]) {
-  replay(plan, (stage, link) => {
+  replay(plan, wishes, (stage, link) => {
     if link.corridor.is_empty() { return }
 
     (host, name) = (plan.rooms[link.from].kind, plan.rooms[link.to].kind)
@@ -103,19 +111,56 @@ pub fn expect_corridors_needed(plan: Plan, wishes: Wishes, settled: [Text]) {
 
 // A room is never placed while one of an earlier kind could have been, unless the earlier kind or
 // one before it may be waiting for this room. A kind waits for no more rooms than it has itself.
-// The settled kinds may be placed in any order among themselves.
+// The settled kinds may be placed in any order among themselves, and a dead end may be paired ahead
+// of them.
 pub fn expect_earlier_kinds_first(plan: Plan, wishes: Wishes, settled: [Text]) {
-  replay(plan, (stage, link) => {
+  replay(plan, wishes, (stage, link) => {
     name = plan.rooms[link.to].kind
     joined = kinds_joined_to(name, wishes)
     for kind in wishes.kinds {
       may_be_waiting = joined.has(kind.name) and kind.count > stage.count_of(name)
       if kind.name == name or may_be_waiting { return }
       if stage.count_of(kind.name) == kind.count { continue }
-      if settled.has(kind.name) and settled.has(name) { continue }
+      if settled.has(kind.name) and (settled.has(name) or is_dead_end(plan, link.to, wishes)) {
+        continue
+      }
+
       for host in 0..stage.rooms { expect not stage.has_space_beside(host, kind) }
     }
   })
+}
+
+// A dead end's link only makes no connection if no room that would have made one had space for it.
+pub fn expect_dead_ends_connected(plan: Plan, wishes: Wishes) {
+  replay(plan, wishes, (stage, link) => {
+    name = plan.rooms[link.to].kind
+    kind = wishes.kinds.first_where(listed => listed.name == name) else panic("an unlisted kind")
+    if not kind.is_dead_end or stage.would_connect(link.from, name) { return }
+
+    for host in 0..stage.rooms {
+      expect not (stage.would_connect(host, name) and stage.has_space_beside(host, kind))
+    }
+
+    // It waited for each kind that it shares a connection with, while there was space for that.
+    for other in wishes.kinds {
+      is_shared = wishes.connections.has(connection(name, other.name))
+        or wishes.connections.has(connection(other.name, name))
+      if not is_shared
+          or other.is_dead_end
+          or stage.count_of(other.name) >= min(other.count, kind.count) {
+        continue
+      }
+
+      for host in 0..stage.rooms { expect not stage.has_space_beside(host, other) }
+    }
+  })
+}
+
+// Says whether a link from the host to a new room of this kind would make a connection.
+fn Stage.would_connect(self, host: Int, kind: Str) -> Bool {
+  name = @plan.rooms[host].kind
+  @wishes.connections.has(connection(kind, name))
+    or (@wishes.connections.has(connection(name, kind)) and @lacks_link(host, kind))
 }
 
 pub fn wholly_placed(outcome: Outcome, wishes: Wishes) -> List<Text> {

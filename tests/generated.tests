@@ -2,10 +2,12 @@
 
 import floorplan { Options, Outcome, Outline, Rect, RoomKind, Span, Wishes }
 import random { Rng }
-import ./choices { expect_corridors_needed, expect_earlier_kinds_first, wholly_placed }
+import ./choices {
+  expect_corridors_needed, expect_dead_ends_connected, expect_earlier_kinds_first, wholly_placed,
+}
 import ./reach { expect_no_corridor_overlooked }
 import ./rules { expect_rules }
-import ./samples { connection, diamond, kind, point }
+import ./samples { connection, diamond, is_dead_end, kind, point }
 
 fn random_kind(name: Str, edit rng: Rng) -> RoomKind {
   (width, length) = (rng.between(1, 4), rng.between(1, 6))
@@ -183,6 +185,56 @@ test "the rules hold with exits, for the first few hundred seeds" {
   expect exits.count(exit => exit.path.size > 2) > 100
   expect 100 < outcomes.count(outcome => outcome.exits_left_out > 0) < 500
   expect 100 < outcomes.count(outcome => outcome.too_far.is_empty()) < 500
+}
+
+fn expect_dead_end_rules_for(seed: Int) -> (Outcome, Wishes) {
+  var rng = random.new(seed)
+  var plain = random_wishes(edit rng)
+  for edit listed in plain.kinds { listed.is_dead_end = rng.below(5) < 2 }
+  outline = if rng.below(6) == 0 { random_pieces(edit rng) } else { random_outline(edit rng) }
+  options = Options {
+    max_corridor_length: rng.below(16),
+    corridor_percent: 50 * rng.below(3),
+    attempts: [1, 2, 5, 12][rng.below(4)],
+  }
+
+  wishes = with_random_exits(plain, edit rng)
+  var twin = copy rng
+  outcome = floorplan.grow(wishes, outline, edit rng, options)
+  expect_rules(outcome, wishes, outline)
+  expect_no_corridor_overlooked(outcome, wishes, options.max_corridor_length)
+
+  // The replays don't know of exits.
+  without = floorplan.grow(plain, outline, edit twin, options)
+  expect rank_on_rooms(outcome, wishes) <= rank_on_rooms(without, wishes)
+  expect_dead_ends_connected(without.plan, plain)
+  settled = if options.attempts == 1 { List<Text>() } else { wholly_placed(without, plain) }
+  expect_earlier_kinds_first(without.plan, plain, settled)
+  if options.corridor_percent == 0 { expect_corridors_needed(without.plan, plain, settled) }
+  (outcome, wishes)
+}
+
+test "the rules hold with dead ends, for any seed" (seed: Int) {
+  set_time_limit(120s)
+  _ = expect_dead_end_rules_for(seed)
+}
+
+test "the rules hold with dead ends, for the first few hundred seeds" {
+  set_time_limit(120s)
+  var among_others = 0, alone = 0
+  for seed in 0..600 {
+    (outcome, wishes) = expect_dead_end_rules_for(seed)
+    rooms = outcome.plan.rooms.size
+    if rooms == 1 and is_dead_end(outcome.plan, 0, wishes) { alone += 1 }
+    if rooms > 1 and is_dead_end(outcome.plan, rooms - 1, wishes) { among_others += 1 }
+  }
+
+  // Both sides of the entrance's rule were tried.
+  expect among_others > 100 and alone > 20
+}
+
+test "a dead end that has run out of space may be paired ahead of a kind that all fits" {
+  _ = expect_dead_end_rules_for(3194)
 }
 
 // Each kind has a wide range of sizes, and needs one or two of those before it.

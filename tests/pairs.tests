@@ -81,6 +81,45 @@ test "on open ground, any rooms that each want small ones of their own get them"
   }
 }
 
+// The search doesn't look ahead, so now and then a room takes a nook with no space for its dead
+// end.
+test "on open ground, they nearly always get them if those are dead ends" {
+  set_time_limit(120s)
+  var missed = 0
+  for seed in 0..300 {
+    var rng = random.new(seed)
+    var wishes = random_suites(edit rng)
+    mark_innermost(edit wishes, edit rng)
+    options = Options { corridor_percent: 30 * rng.below(2) }
+    outcome = floorplan.grow(wishes, Outline.rectangle(120, 120), edit rng, options)
+    expect outcome.left_out.is_empty()
+    missed += outcome.missed.size
+  }
+
+  expect missed <= 3
+}
+
+// Marks the small kinds that need just one link, with one for each owner, and may move one of them
+// up the list.
+fn mark_innermost(edit wishes: Wishes, edit rng: Rng) {
+  is_nested =
+    wishes.connections.any(wish => wish.from.starts_with("small") and wish.to.starts_with("small"))
+  most = wishes.kinds
+      .filter(listed => listed.name.starts_with("small"))
+      .map(listed => listed.count)
+      .max()
+    else panic("there's a small kind")
+  for edit listed in wishes.kinds {
+    listed.is_dead_end = listed.name == "small 1" or (listed.name == "small 0" and not is_nested)
+    if is_nested and listed.is_dead_end { listed.count = most }
+  }
+
+  if rng.below(2) == 0 and wishes.kinds.find_where(listed => listed.is_dead_end) is some(index) {
+    moved = wishes.kinds.remove(index)
+    wishes.kinds.insert(rng.below(index + 1), moved)
+  }
+}
+
 test "when there's a bath for each bed, none is put elsewhere" {
   var rng = random.new(each(0..20))
   plan = floorplan.grow(suites(8), Outline.rectangle(100, 100), edit rng).plan

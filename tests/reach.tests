@@ -2,10 +2,18 @@
 
 import floorplan { Direction, Outcome, Plan, Point, Rect, Wishes }
 import ./rules { cells_of, is_free, least_floors_at }
+import ./samples { is_dead_end }
 
 pub fn expect_no_corridor_overlooked(outcome: Outcome, wishes: Wishes, max_length: Int) {
   plan = outcome.plan
-  starts = plan.rooms.map(room => corridor_starts(plan, room.floor))
+  starts = List.filled_by(plan.rooms.size, room => {
+    if is_dead_end(plan, room, wishes) {
+      List<Point>()
+    } else {
+      corridor_starts(plan, plan.rooms[room].floor)
+    }
+  })
+
   for missed in outcome.missed {
     reached = reach(plan, starts[missed.room], max_length, none)
     for index, room in plan.rooms {

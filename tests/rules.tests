@@ -1,7 +1,7 @@
 // Checks the rules in NOTES.md on a finished plan, as a user would see it.
 
 import floorplan { Cell, Direction, Missed, Outcome, Outline, Plan, Point, Rect, RoomKind, Wishes }
-import ./samples { connection, linked_kinds, point }
+import ./samples { connection, is_dead_end, linked_kinds, point }
 import ./ways_out { expect_ways_out }
 
 pub fn expect_rules(outcome: Outcome, wishes: Wishes, outline: Outline) {
@@ -15,11 +15,12 @@ pub fn expect_rules(outcome: Outcome, wishes: Wishes, outline: Outline) {
   expect_graph_matches_cells(plan)
   expect_walls_closed(plan)
   expect_loops_required(plan, wishes)
+  expect_dead_ends_kept(plan, wishes)
   expect_ways_out(outcome, wishes, outline)
   expect_rooms_accounted_for(outcome, wishes)
   expect_connections_accounted_for(outcome, wishes)
   for kind in wishes.kinds {
-    if outcome.left_out.has(kind.name) { expect_no_space_for(plan, kind) }
+    if outcome.left_out.has(kind.name) { expect_no_space_for(plan, kind, wishes) }
   }
 }
 
@@ -92,10 +93,12 @@ fn approach_length(plan: Plan) -> Int {
 }
 
 // The first room is of the first kind that fits at an entrance, so a plan is only empty if no kind
-// fits. It's in the largest piece where that kind does, and is set back no further than it has to
-// be there.
+// fits. Dead ends come after all the others. It's in the largest piece where its kind fits, and is
+// set back no further than it has to be there.
 fn expect_first_room_placed(plan: Plan, wishes: Wishes, outline: Outline) {
-  for kind in wishes.kinds.filter(wanted => wanted.count > 0) {
+  for kind in wishes.kinds
+      .filter(wanted => wanted.count > 0)
+      .sorted_by(wanted => wanted.is_dead_end) {
     ways_in = ways_in_that_fit(kind, outline)
     if ways_in.is_empty() { continue }
     expect plan.rooms.first()?.kind == kind.name
@@ -240,6 +243,35 @@ fn expect_loops_required(plan: Plan, wishes: Wishes) {
   }
 }
 
+// A dead end has one gap in its walls. With them all shut, every other room and every exit can
+// still be reached from the entrance.
+fn expect_dead_ends_kept(plan: Plan, wishes: Wishes) {
+  shut = List.filled_by(plan.rooms.size, room => is_dead_end(plan, room, wishes))
+  if not shut.has(true) { return }
+
+  for room in 0..plan.rooms.size {
+    if not shut[room] { continue }
+    gaps = cells_of(plan.rooms[room].floor.with_border())
+      .filter(at => plan.cell(at) is :door(_) | :entrance | :exit(_))
+    expect gaps.size == 1 and plan.cell(gaps[0]) is not :exit(_)
+    expect linked_kinds(plan, room).size <= 1
+  }
+
+  var seen = Set<Point>(), pending: List<Point> = [plan.entrance else panic("there's no entrance")]
+  while pending.pop() is some(at) {
+    cell = plan.cell(at)
+    if seen.has(at) or not cell.is_walkable() or (cell is :floor(room) and shut[room]) { continue }
+    seen.add(at)
+    for direction in Direction.all { pending.push(at.step(direction)) }
+  }
+
+  for index, room in plan.rooms {
+    expect shut[index] or cells_of(room.floor).all(at => seen.has(at))
+  }
+
+  expect plan.exits.all(exit => seen.has(exit.gap))
+}
+
 // Nobody can leave a room or a corridor but by a door or a way out, even with a diagonal step.
 fn expect_walls_closed(plan: Plan) {
   for at in every_cell(plan).filter(at => is_floor(plan.cell(at))) {
@@ -278,8 +310,11 @@ fn expect_connections_accounted_for(outcome: Outcome, wishes: Wishes) {
       if wish.from != room.kind or linked.has(wish.to) { continue }
       missed.add(Missed { room: index, to: wish.to })
 
-      // It wasn't given up while one more door would have made it.
-      expect rooms_a_door_away(plan, room.floor).all(other => plan.rooms[other].kind != wish.to)
+      // It wasn't given up while one more door would have made it, unless that's a dead end's
+      // second.
+      if is_dead_end(plan, index, wishes) { continue }
+      expect rooms_a_door_away(plan, room.floor, wishes)
+        .all(other => plan.rooms[other].kind != wish.to)
     }
   }
 
@@ -287,10 +322,10 @@ fn expect_connections_accounted_for(outcome: Outcome, wishes: Wishes) {
 }
 
 // Tries the kind's least size everywhere. Wherever it fits, no door could lead to it from a room.
-fn expect_no_space_for(plan: Plan, kind: RoomKind) {
+fn expect_no_space_for(plan: Plan, kind: RoomKind, wishes: Wishes) {
   for at in every_cell(plan).filter(at => plan.cell(at) is :unused) {
     for floor in least_floors_at(kind, at) {
-      if is_free(plan, floor) { expect rooms_a_door_away(plan, floor).is_empty() }
+      if is_free(plan, floor) { expect rooms_a_door_away(plan, floor, wishes).is_empty() }
     }
   }
 }
@@ -300,8 +335,8 @@ pub fn is_free(plan: Plan, floor: Rect) -> Bool {
     and cells_of(floor.with_border()).all(cell => plan.cell(cell) is :unused | :wall)
 }
 
-// Returns the rooms that a new door in this floor's walls could lead to.
-fn rooms_a_door_away(plan: Plan, floor: Rect) -> List<Int> {
+// Returns the rooms that a new door in this floor's walls could lead to, apart from dead ends.
+fn rooms_a_door_away(plan: Plan, floor: Rect, wishes: Wishes) -> List<Int> {
   var rooms = List<Int>()
   for at in cells_of(floor) {
     for direction in Direction.all {
@@ -312,5 +347,5 @@ fn rooms_a_door_away(plan: Plan, floor: Rect) -> List<Int> {
     }
   }
 
-  rooms
+  rooms.filter(room => not is_dead_end(plan, room, wishes))
 }

@@ -58,3 +58,7 @@ pub fn for_100_seeds(
 
   outcomes
 }
+
+pub fn is_dead_end(plan: Plan, room: Int, wishes: Wishes) -> Bool {
+  wishes.kinds.any(listed => listed.name == plan.rooms[room].kind and listed.is_dead_end)
+}

@@ -2,6 +2,7 @@
 
 import floorplan { Cell, Direction, Exit, Outcome, Outline, Plan, Point, Wishes }
 import ./rules { cells_of, every_cell, open_air_of }
+import ./samples { is_dead_end }
 
 pub fn expect_ways_out(outcome: Outcome, wishes: Wishes, outline: Outline) {
   plan = outcome.plan
@@ -104,6 +105,7 @@ fn allowed_places(
   var places = List<Exit>()
   for index, room in plan.rooms {
     if not (wishes.exit_kinds.is_empty() or wishes.exit_kinds.has(room.kind)) { continue }
+    if is_dead_end(plan, index, wishes) { continue }
     for inside in cells_of(room.floor) {
       for outward in Direction.all {
         gap = inside.step(outward)
