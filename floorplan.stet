@@ -52,6 +52,7 @@ pub fn grow(
   claim if succeeds {
     result.plan.keeps_to(within)
       and result.plan.has_only_rooms_of(wish_list)
+      and result.plan.keeps_dead_ends_of(wish_list)
       and result.plan.has_no_corridor_over(options.max_corridor_length)
       and result.plan.is_entered_as_allowed(within)
       and entrances.begins_with_first_fit(result.plan, wish_list, within)

@@ -139,6 +139,56 @@ pub proof fn an_exit_only_leads_to_its_room(plan: Plan, index: Int, from: Point,
 
 spec fn is_on_exit(exit: Exit, at: Point) -> Bool { at == exit.gap or exit.crosses(at) }
 
+pub proof fn a_dead_end_has_one_link_and_no_exit(plan: Plan, wishes: Wishes, room: Int) {
+  require is_dead_end(plan, wishes, room)
+  claim every i, a in plan.links {
+    every j, b in plan.links {
+      if (a.from == room or a.to == room) and (b.from == room or b.to == room) { i == j }
+    }
+  }
+
+  claim every exit in plan.exits { exit.room != room }
+}
+
+// Whoever comes into a dead end can only go back the way they came, so no walk passes through it.
+pub proof fn a_dead_end_is_left_the_way_it_was_entered(
+  plan: Plan,
+  wishes: Wishes,
+  room: Int,
+  before: Point,
+  first: Point,
+  last: Point,
+  after: Point,
+) {
+  require is_dead_end(plan, wishes, room)
+  require steps_off(plan, room, first, before), steps_off(plan, room, last, after)
+  claim before == after
+
+  a_dead_end_has_one_link_and_no_exit(plan, wishes, room)
+  a_room_is_only_left_by_its_links(plan, room, first, before)
+  a_room_is_only_left_by_its_links(plan, room, last, after)
+}
+
+pub proof fn a_dead_end_only_has_the_entrance_if_it_is_alone(plan: Plan, wishes: Wishes) {
+  require is_dead_end(plan, wishes, 0)
+  claim plan.rooms.size == 1
+}
+
+// The room is of a kind that's marked, in a plan that meets the claims of `grow`.
+spec fn is_dead_end(plan: Plan, wishes: Wishes, room: Int) -> Bool {
+  plan.keeps_dead_ends_of(wishes)
+    and plan.has_only_exits_of(wishes)
+    and 0 <= room < plan.rooms.size
+    and wishes.has_dead_end(plan.rooms[room].kind)
+}
+
+spec fn steps_off(plan: Plan, room: Int, from: Point, to: Point) -> Bool {
+  plan.cell(from) == :floor(room)
+    and from.adjoins(to)
+    and plan.cell(to).is_walkable()
+    and plan.cell(to) != :floor(room)
+}
+
 // A room's walk is the least limit that all of its floor is within.
 pub proof fn a_walk_is_the_most_steps(plan: Plan, steps: Steps, room: Int, limit: Size) {
   require steps.are_those_of(plan), 0 <= room < plan.rooms.size

@@ -18,6 +18,7 @@ pub fn best(wishes: Wishes, outline: Outline, edit rng: Rng, options: Options) -
   claim if succeeds {
     result.plan.keeps_to(outline)
       and result.plan.has_only_rooms_of(wishes)
+      and result.plan.keeps_dead_ends_of(wishes)
       and result.plan.has_no_corridor_over(options.max_corridor_length)
       and result.plan.is_entered_as_allowed(outline)
       and entrances.begins_with_first_fit(result.plan, wishes, outline)
@@ -144,6 +145,7 @@ fn shrunk(wishes: Wishes, part: Int, whole: Int) -> Wishes {
 spec fn is_narrowed(before: RoomKind, after: RoomKind) -> Bool {
   after.name == before.name
     and after.count == before.count
+    and after.is_dead_end == before.is_dead_end
     and before.width.min == after.width.min <= after.width.max <= before.width.max
     and before.length.min == after.length.min <= after.length.max <= before.length.max
 }

@@ -10,11 +10,14 @@ import ./wishes { Wishes }
 const longest_free_approach = 2
 
 // If a requested room fits at an entrance, the plan isn't empty, and begins with that kind or an
-// earlier one.
+// earlier one. For this, the dead ends come after all the other kinds.
 pub spec fn begins_with_first_fit(plan: Plan, wishes: Wishes, outline: Outline) -> Bool {
   every i, kind in wishes.kinds {
     if kind.count > 0 and fits_at_entrance(kind.width.min, kind.length.min, outline, 0) {
-      not plan.rooms.is_empty() and any j in 0..=i { plan.rooms[0].kind == wishes.kinds[j].name }
+      not plan.rooms.is_empty() and any j, first in wishes.kinds {
+        plan.rooms[0].kind == first.name
+          and if first.is_dead_end == kind.is_dead_end { j <= i } else { kind.is_dead_end }
+      }
     }
   }
 }

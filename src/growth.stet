@@ -28,6 +28,7 @@ type Grower {
 }
   claim @wishes.makes_sense()
   claim @plan.keeps_to(@outline) and @plan.has_only_rooms_of(@wishes)
+  claim @plan.keeps_dead_ends_of(@wishes)
   claim if @plan.entry is some(entry) { entry.suits(@outline) }
   claim @plan.has_no_corridor_over(@options.max_corridor_length) and @plan.exits.is_empty()
   claim @progress.size == @wishes.kinds.size
@@ -64,7 +65,7 @@ internal fn grow(
   proved require wishes.makes_sense() and are_all_entries(entries, outline)
   claim result.keeps_to(outline) and result.has_only_rooms_of(wishes)
   claim result.is_entered_as_allowed(outline) and begins_with_first_fit(result, wishes, outline)
-  claim begins_in_largest_piece(result, wishes, outline)
+  claim begins_in_largest_piece(result, wishes, outline) and result.keeps_dead_ends_of(wishes)
   claim result.has_no_corridor_over(options.max_corridor_length) and result.exits.is_empty()
 
   var grower = Grower {
@@ -89,15 +90,18 @@ internal fn grow(
 // the dead ends or the others.
 fn Grower.begin(edit self, entries: [Entry], edit rng: Rng, of_dead_ends: Bool) -> Int? {
   proved require are_all_entries(entries, @outline) and @plan.rooms.is_empty()
-  claim begins_with_first_fit(@plan, @wishes, @outline)
-    and (result is none) == @plan.rooms.is_empty()
+  proved require if of_dead_ends { none_fit(@wishes.kinds, false, @outline) }
+  claim (result is none) == @plan.rooms.is_empty()
+  claim if result is none {
+    none_fit(@wishes.kinds, of_dead_ends, @outline)
+  } else {
+    begins_with_first_fit(@plan, @wishes, @outline)
+  }
+
   claim begins_in_largest_piece(@plan, @wishes, @outline)
 
   for kind in 0..@wishes.kinds.size {
-    // A kind is only passed over if none of it is wanted, or it can't fit.
-    invariant every earlier in @wishes.kinds[..kind] {
-      earlier.count == 0 or not fits_at_entrance(earlier.width.min, earlier.length.min, @outline, 0)
-    }
+    invariant none_fit(@wishes.kinds[..kind], of_dead_ends, @outline)
 
     if @is_done(kind) or @wishes.kinds[kind].is_dead_end != of_dead_ends { continue }
     footprints = sites.draw_footprints(@wishes.kinds[kind], @plan, edit rng)
@@ -119,6 +123,15 @@ fn Grower.begin(edit self, entries: [Entry], edit rng: Rng, of_dead_ends: Bool) 
   }
 
   none
+}
+
+// Each of the dead ends, or each of the other kinds, either isn't wanted or fits at no entrance.
+spec fn none_fit(kinds: [RoomKind], of_dead_ends: Bool, outline: Outline) -> Bool {
+  every kind in kinds {
+    kind.is_dead_end != of_dead_ends
+      or kind.count == 0
+      or not fits_at_entrance(kind.width.min, kind.length.min, outline, 0)
+  }
 }
 
 // On bare ground, only the outline can block a room.
@@ -370,9 +383,13 @@ fn Grower.build(edit self, kind: Int, host: Int, site: Site) {
   proved require not @is_done(kind)
 
   room = @plan.rooms.size
+  @check_not_dead_end(host)
+  spec rooms = @plan.rooms
+  spec links = @plan.links
 
   // allow(slow-guard): the check is linear in the size of the room.
   @plan.add_room(room_of(@wishes.kinds[kind], site.floor), host, site.passage)
+  proof @plan.link_keeps_dead_ends(rooms, links, host, room, site.passage, @wishes)
   @progress[kind].placed += 1
   @record_room(room, kind)
   @needs.add_link(host, room)
@@ -401,8 +418,22 @@ fn Grower.record_room(edit self, room: Int, kind: Int) {
 fn Grower.connect(edit self, from: Int, to: Int, passage: Passage) {
   require passage.corridor.size <= @options.max_corridor_length
 
+  @check_not_dead_end(from)
+  @check_not_dead_end(to)
+  spec links = @plan.links
   @plan.connect(from, to, passage)
+  proof @plan.link_keeps_dead_ends(@plan.rooms, links, from, to, passage, @wishes)
   @needs.add_link(from, to)
+}
+
+// The search only proposes a link, so each placed room that it joins is checked here.
+fn Grower.check_not_dead_end(self, room: Int) {
+  require 0 <= room < @plan.rooms.size
+  claim not @wishes.has_dead_end(@plan.rooms[room].kind)
+
+  kind = @wishes.kinds[@needs.kind_of(room)]
+  if kind.name != @plan.rooms[room].kind { panic("the needs know each room's kind") }
+  if kind.is_dead_end { panic("a dead end takes no second link") }
 }
 
 // The search only proposes a floor, so its size is checked here.

@@ -94,6 +94,11 @@ pub spec fn Plan.has_only_rooms_of(self, wishes: Wishes) -> Bool {
   }) and every kind in wishes.kinds { @count_of(kind.name) <= kind.count }
 }
 
+// No link starts from a dead end, and no two lead to the same one.
+pub spec fn Plan.keeps_dead_ends_of(self, wishes: Wishes) -> Bool {
+  dead_ends_are_kept(@rooms, @links, wishes)
+}
+
 pub spec fn Plan.count_of(self, kind: Str) -> Int { @rooms.count(room => room.kind == kind) }
 
 pub spec fn Plan.has_no_corridor_over(self, length: Int) -> Bool {
@@ -133,6 +138,7 @@ pub spec fn Plan.has_only_exits_of(self, wishes: Wishes) -> Bool {
   @exits.size <= wishes.exits and every exit in @exits {
     0 <= exit.room < @rooms.size
       and (wishes.exit_kinds.is_empty() or wishes.exit_kinds.has(@rooms[exit.room].kind))
+      and not wishes.has_dead_end(@rooms[exit.room].kind)
   }
 }
 

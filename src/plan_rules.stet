@@ -167,6 +167,36 @@ spec fn adds_link(before: [Link], after: [Link], from: Int, to: Int, passage: Pa
     and after[before.size].corridor == passage.corridor
 }
 
+spec fn dead_ends_are_kept(rooms: [Room], links: [Link], wishes: Wishes) -> Bool {
+  every i, link in links {
+    0 <= link.from < rooms.size
+      and 0 <= link.to < rooms.size
+      and not wishes.has_dead_end(rooms[link.from].kind)
+      and if wishes.has_dead_end(rooms[link.to].kind) {
+        every j in 0..i { links[j].to != link.to }
+      }
+  }
+}
+
+// The plan had these rooms and links before its latest link, which only leads to a dead end if
+// that's new.
+internal proof fn Plan.link_keeps_dead_ends(
+  self,
+  rooms: [Room],
+  links: [Link],
+  from: Int,
+  to: Int,
+  passage: Passage,
+  wishes: Wishes,
+) {
+  require dead_ends_are_kept(rooms, links, wishes), rooms.is_prefix_of(@rooms)
+  require adds_link(links, @links, from, to, passage)
+  require 0 <= from < rooms.size, not wishes.has_dead_end(rooms[from].kind)
+  require 0 <= to < @rooms.size,
+    to == rooms.size or (to < rooms.size and not wishes.has_dead_end(rooms[to].kind))
+  claim @keeps_dead_ends_of(wishes)
+}
+
 pub proof fn Plan.entry_is_walked(self) {
   claim if @entry is some(entry) {
     any start: Point {

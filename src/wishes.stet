@@ -154,6 +154,10 @@ pub spec fn Wishes.lists(self, name: Str) -> Bool {
   any kind in @kinds { kind.name == name }
 }
 
+pub spec fn Wishes.has_dead_end(self, name: Str) -> Bool {
+  any kind in @kinds { kind.name == name and kind.is_dead_end }
+}
+
 pub spec fn Wishes.has_unique_names(self) -> Bool {
   every i in 0..@kinds.size {
     every j in 0..i { @kinds[i].name != @kinds[j].name }
