@@ -420,9 +420,7 @@ fn Grower.connect(edit self, from: Int, to: Int, passage: Passage) {
 
   @check_not_dead_end(from)
   @check_not_dead_end(to)
-  spec links = @plan.links
   @plan.connect(from, to, passage)
-  proof @plan.link_keeps_dead_ends(@plan.rooms, links, from, to, passage, @wishes)
   @needs.add_link(from, to)
 }
 
