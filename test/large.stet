@@ -22,7 +22,7 @@ fn expect_rooms(title: Str, wishes: Wishes, corridor_percent: floorplan.Percent,
 }
 
 // The ground is a diamond, with a shed in each corner of the grid.
-fn expect_suites(count: Int) {
+fn expect_suites(title: Str, count: Int, is_dead_end: Bool, most_missed: Int) {
   outline = Outline.of(1000, 1000, at => {
     (across, down) = ((at.x - 500).abs(), (at.y - 500).abs())
     across + down < 500 or min(across, down) > 480
@@ -31,7 +31,7 @@ fn expect_suites(count: Int) {
   wishes = Wishes {
     kinds: [
       kind("bed", count),
-      RoomKind { name: "bath", width: Span(2, 2), length: Span(2, 3), count },
+      RoomKind { name: "bath", width: Span(2, 2), length: Span(2, 3), count, is_dead_end },
     ],
     connections: [Connection { from: "bed", to: "bath" }],
   }
@@ -39,8 +39,9 @@ fn expect_suites(count: Int) {
   var rng = random.new(1)
   started = Clock.monotonic()
   outcome = floorplan.grow(wishes, outline, edit rng)
-  Console.print("beds and baths: {outcome.plan.rooms.size} rooms in {Clock.monotonic() - started}")
-  if not outcome.is_complete() { panic("a wish wasn't met") }
+  Console.print("{title}: {outcome.plan.rooms.size} rooms in {Clock.monotonic() - started}")
+  if not outcome.left_out.is_empty() { panic("a room was left out") }
+  if outcome.missed.size > most_missed { panic("too many connections were missed") }
 }
 
 // Fills the outline with rooms, and then asks for the steps of every cell.
@@ -77,7 +78,10 @@ fn main() {
   connections = List.filled_by(2999, index => Connection { from: "{index + 1}", to: "{index}" })
   expect_rooms("a chain of kinds", Wishes { kinds, connections }, 0, 3000)
 
-  expect_suites(4000)
+  expect_suites("beds and baths", 4000, is_dead_end: false, most_missed: 0)
+
+  // About one bed in 200 takes a nook with no space for a bath, and can't share a dead end.
+  expect_suites("beds and dead ends", 4000, is_dead_end: true, most_missed: 40)
 
   expect_exits("a hundred exits", Outline.rectangle(1000, 1000), 100, 10, 100)
 
