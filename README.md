@@ -71,7 +71,7 @@ An exit, `X`, is a gap in a room's wall. Its path, `=`, runs straight over unuse
 | Field of `Wishes` | Default | What it sets |
 |-|-|-|
 | `exits` | 0 | How many exits to build, besides the entrance. |
-| `exit_kinds` | `[]` | The names of the kinds of room that may have one. If it's empty, any may. |
+| `exit_kinds` | `[]` | The names of the kinds of room that may have one. If it's empty, any may. A dead end never does. |
 | `exit_spacing` | 10 | The fewest steps from a new exit's gap to the nearest way out that's already there. |
 | `longest_walk` | none | The most steps from any cell of a room to a way out. A room that's over it is listed, and stays in the plan. |
 
@@ -81,8 +81,45 @@ Exits are chosen one by one, once the rooms and links are built. Each takes the 
 - `steps.from(point)` is the fewest steps to the entrance or an exit, going side to side over floors, doors and corridors. The gap itself is 0. It's none for any other cell, even an approach.
 - `steps.walk(room)` is the most steps from any cell of a room's floor. It takes an index in `plan.rooms`.
 
+## Dead ends
+To keep people from walking through a kind of room, mark it with `is_dead_end: true`:
+
+```stet
+var rng = random.new(7)
+suites = Wishes {
+  kinds: [
+    RoomKind { name: "hall", width: Span(2, 3), length: Span(6, 9) },
+    RoomKind { name: "bed", width: Span(3, 4), length: Span(4, 6), count: 2 },
+    RoomKind { name: "wc", width: Span(2, 2), length: Span(2, 3), count: 2, is_dead_end: true },
+  ],
+  connections: [Connection { from: "bed", to: "hall" }, Connection { from: "bed", to: "wc" }],
+}
+
+Console.print(floorplan.draw(floorplan.grow(suites, Outline.rectangle(20, 12), edit rng).plan))
+```
+```text
+######..............
+#    #..............
+#    #..............
+#bed ####...........
+#    +  #...........
+#    #wc#...........
+#    #  ########....
+#+#######      #....
+#       + bed  #####
+# hall  #      #wc #
+E       #      +   #
+####################
+```
+- A dead end has one link at most. A connection that would need a second is listed as missed, and a room that could only be attached to a dead end is left out. So if each bed needs a bath, ask for as many baths as beds.
+- It waits for the kinds that it shares a connection with, even if they're later in the list, so that its link can make one.
+- It never has an exit, even if it's in `exit_kinds`.
+- The entrance leads into the first other kind that fits there. **If only a dead end fits, it gets the entrance,** and is the plan's only room.
+
+Dead ends that come early in the list get their space first, and can use up the walls that later rooms would be attached to. Some attempts put them last, but those are only kept if every room fits. So if you ask for more than fits, list the dead ends after the rooms that they should be attached to. Among hundreds of beds, a few may take a nook with no space for a bath, and be listed as missed.
+
 ## What you give it
-- **Kinds.** A `Span` includes both its ends. Sizes are of the floor, without its walls, and a room may be turned either way. The entrance leads into the first kind, and earlier kinds get their space first.
+- **Kinds.** A `Span` includes both its ends. Sizes are of the floor, without its walls, and a room may be turned either way. The entrance leads into the first kind that isn't a dead end, and earlier kinds get their space first.
 - **Connections.** `Connection { from: "bed", to: "hall" }` asks that each bed has its own door or corridor to some hall.
 - **An outline,** which holds the walls too. Make it with `Outline.rectangle(width, height)`, `Outline.of(width, height, at => …)` or `Outline.parse(drawing)`, where `#` is inside, and `.` or a space is outside. To fix where people come in, put an `E` on the drawing's edge, or call `.with_entrance(point)`.
   - Only one piece of an outline is built on. A piece is a set of cells that are joined side to side, and not just at a corner. Unless you fix the entrance, it goes into the piece with the most cells, of those where the first room's kind fits at an entrance.
@@ -113,7 +150,7 @@ Exits are chosen one by one, once the rooms and links are built. Each takes the 
 | `too_far` | The rooms whose walk is over `longest_walk`, as indexes in rising order. |
 | `is_complete()` | Whether those four show nothing. |
 
-The search is greedy, so a wish that's left out may still have been possible. More attempts usually help. If rooms each need one of a later kind, as beds need baths, some attempts place them in pairs. The first never does, so allow at least 2 `attempts`. Pairs are only tried once both kinds and all those before them have fitted, apart from any that are too large for the outline. So where space is short, beds still come before baths.
+The search is greedy, so a wish that's left out may still have been possible. More attempts usually help. If rooms each need one of a later kind, as beds need baths, some attempts place them in pairs. The first never does, so allow at least 2 `attempts`. Pairs are only tried once both kinds and all those before them have fitted, apart from any that are too large for the outline. For a dead end, it's enough that the kinds before it have fitted. So where space is short, beds still come before baths.
 
 A house takes about 0.3 ms, and one attempt fills a grid of 1,000 by 1,000 with 18,000 rooms in about 0.4 s. Adding 100 exits and measuring every cell takes about 0.1 s more. Rooms that are hundreds of cells across take up to about 0.05 s each. With a very large `max_corridor_length`, each connection that's missed on such a grid costs about 3 ms. A list that can't be met uses every attempt.
 
@@ -122,7 +159,7 @@ The claims are on `grow`, `steps_out` and `Plan`, and in proved.stet. They cover
 
 **Proved:**
 - `grow` refuses a wish list just if it makes no sense: a name is repeated or unknown, or a size, a count, the spacing or the longest walk is impossible.
-- The first room is placed whenever a requested kind fits at an entrance at its least size, and it's of that kind or an earlier one. So a plan is only empty if none fits.
+- The first room is placed whenever a requested kind fits at an entrance at its least size, and it's of that kind or an earlier one, where dead ends count as coming after all the others. So a plan is only empty if none fits.
 - The entrance is never in a piece of the outline with a smaller count of cells than one where the first room's kind fits at an entrance. Finding the pieces and counting their cells is only tested.
 - For each kind, the rooms placed and left out add up to exactly those requested. No room is of an unlisted kind, and `left_out` has no other names and no zeros.
 - `missed` has exactly the connections of placed rooms that no link makes, and `is_complete()` is true just if every wish was met.
@@ -130,7 +167,7 @@ The claims are on `grow`, `steps_out` and `Plan`, and in proved.stet. They cover
 - If you fixed the entrance, that walk crosses the outline's edge at your cell. Otherwise it starts in the open air, never in a closed courtyard, and the approach is at most two cells long.
 - Every exit has its room's floor behind it and a wall on each hand, and its path runs straight to the open air.
 - Whoever steps off an exit or its path, within the outline, is in that exit's room. So it opens no way between rooms.
-- The exits built and left out add up to exactly those requested, and each is in a kind of room that may have one. That any are built is only tested.
+- The exits built and left out add up to exactly those requested, and each is in a kind of room that may have one, and never in a dead end. That any are built is only tested.
 - The steps given for a cell are the fewest that lead to a way out, and there's no answer just if no steps do. A room's walk is the most of those on its floor.
 - `too_far` has exactly the rooms with a cell that's over the longest walk, in order.
 - `Outline.rectangle` holds just its own cells. `with_entrance` accepts just the cells on the edge, and leaves the shape alone.
@@ -141,17 +178,19 @@ The claims are on `grow`, `steps_out` and `Plan`, and in proved.stet. They cover
 - A door has open floor on two opposite sides, and a wall on each hand.
 - A corridor never cuts through a room or its walls. Each room and corridor is closed in by walls, doors, the entrance and exits.
 - Every door is at an end of the link that it names, and a link leads only to its own two rooms. So there's no way between rooms within the plan that the room graph doesn't show.
+- A dead end has at most one link, and only has the entrance if it's the only room. Whoever comes into one can only leave by the cell that they came from, so no walk passes through it.
 - Nothing is built outside the outline.
 - Every room has a size that its kind allows, and no corridor is longer than `max_corridor_length`.
 
 **Only tested,** mostly on plans grown from random wishes and outlines:
 - The search ends, doesn't panic, and meets every wish of an everyday house or office. After the first room, no proof says that it places any more. The tests check that it leaves out no room, and misses no connection, that one more shared door or corridor would allow.
-- On open ground, rooms that each need a small one of their own get it.
+- On open ground, rooms that each need a small one of their own get it. If that's a dead end, they nearly always do.
+- A dead end waits for the kinds that it shares a connection with, and its link makes a connection if it could have shared a door with a room that would.
 - No room is left out so that a later kind can have its space, unless an earlier kind waits for that one. With a `corridor_percent` of 0, there's only a corridor where no shared door would have done.
 - Smaller sizes are tried in a tight outline, and a plan of a few rooms is quick whatever its options.
 - The first room is set back no further than it has to be in its piece, and the best attempt is the one that's kept.
 - Each exit goes to the farthest place, with the shortest path, and apart from other paths. One is only left out if there's no place, or the spacing stops it. Exits and steps are compared with a slow model.
-- Exits and a longest walk never cost a room or a connection. Without them, the first example's house has the same plans as before they were added.
+- Exits and a longest walk never cost a room or a connection. Without them, the first example's house has the same plans as before they were added. With or without them, it has the same plans as before dead ends were.
 - A corridor is one cell wide and never branches.
 - Two rooms have at most one link, a loop is only made for a required connection, and `missed` has no repeats.
 - A refusal names the right fault.
