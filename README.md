@@ -158,17 +158,17 @@ A house takes about 0.3 ms, and one attempt fills a grid of 1,000 by 1,000 with 
 The claims are on `grow`, `steps_out` and `Plan`, and in proved.stet. They cover each call that returns or fails, and don't say that it can't panic or run forever.
 
 **Proved:**
-- `grow` refuses a wish list just if it makes no sense: a name is repeated or unknown, or a size, a count, the spacing or the longest walk is impossible.
-- The first room is placed whenever a requested kind fits at an entrance at its least size, and it's of that kind or an earlier one, where dead ends count as coming after all the others. So a plan is only empty if none fits.
-- The entrance is never in a piece of the outline with a smaller count of cells than one where the first room's kind fits at an entrance. Finding the pieces and counting their cells is only tested.
+- `grow` refuses a wish list if, and only if, it makes no sense: two kinds have the same name, a name is unknown, or a size, a count, the spacing or the longest walk is impossible.
+- A plan is only empty if no requested kind fits at an entrance, at its least size. No kind that fits there is passed over for a later one, and for this, dead ends come last.
+- Unless you fix it, the entrance is in the largest piece of the outline where the first room's kind fits at an entrance. Finding the pieces and counting their cells is only tested.
 - For each kind, the rooms placed and left out add up to exactly those requested. No room is of an unlisted kind, and `left_out` has no other names and no zeros.
-- `missed` has exactly the connections of placed rooms that no link makes, and `is_complete()` is true just if every wish was met.
+- `missed` has exactly the connections of placed rooms that no link makes, and `is_complete()` is true if, and only if, every wish was met.
 - There's one entrance, and a straight walk leads from outside the outline, over any approach and through it, into the first room. That the room lies just behind it is checked at run time.
 - If you fixed the entrance, that walk crosses the outline's edge at your cell. Otherwise it starts in the open air, never in a closed courtyard, and the approach is at most two cells long.
 - Every exit has its room's floor behind it and a wall on each hand, and its path runs straight to the open air.
 - Whoever steps off an exit or its path, within the outline, is in that exit's room. So it opens no way between rooms.
-- The exits built and left out add up to exactly those requested, and each is in a kind of room that may have one, and never in a dead end. That any are built is only tested.
-- The steps given for a cell are the fewest that lead to a way out, and there's no answer just if no steps do. A room's walk is the most of those on its floor.
+- The exits built and left out add up to exactly those requested, and each is in a kind of room that may have one, and never in a dead end. That any are built, and that they keep `exit_spacing`, is only tested.
+- The steps given for a cell are the fewest that lead to a way out, over floors, doors and corridors, and there's an answer whenever there's such a walk. A fixed entrance counts as a way out even if it opens onto a closed courtyard. A room's walk is the most of those on its floor.
 - `too_far` has exactly the rooms with a cell that's over the longest walk, in order.
 - `Outline.rectangle` holds just its own cells. `with_entrance` accepts just the cells on the edge, and leaves the shape alone.
 
@@ -183,12 +183,12 @@ The claims are on `grow`, `steps_out` and `Plan`, and in proved.stet. They cover
 - Every room has a size that its kind allows, and no corridor is longer than `max_corridor_length`.
 
 **Only tested,** mostly on plans grown from random wishes and outlines:
-- The search ends, doesn't panic, and meets every wish of an everyday house or office. After the first room, no proof says that it places any more. The tests check that it leaves out no room, and misses no connection, that one more shared door or corridor would allow.
+- The search ends, doesn't panic, and meets every wish of a sample house and office. After the first room, no proof says that it places any more. The tests check that it leaves out no room, and misses no connection, that one more door or corridor would allow without giving a dead end a second link. It can still leave out rooms that would fit in another layout.
 - On open ground, rooms that each need a small one of their own get it. If that's a dead end, they nearly always do.
 - A dead end waits for the kinds that it shares a connection with, and its link makes a connection if it could have shared a door with a room that would.
 - No room is left out so that a later kind can have its space, unless an earlier kind waits for that one. With a `corridor_percent` of 0, there's only a corridor where no shared door would have done.
 - Smaller sizes are tried in a tight outline, and a plan of a few rooms is quick whatever its options.
-- The first room is set back no further than it has to be in its piece, and the best attempt is the one that's kept.
+- The first room is set back no further than it has to be in its piece, and the best attempt is the one that's kept. The exception is an attempt that puts the dead ends last and still leaves a room out, which can be dropped for a worse one.
 - Each exit goes to the farthest place, with the shortest path, and apart from other paths. One is only left out if there's no place, or the spacing stops it. Exits and steps are compared with a slow model.
 - Exits and a longest walk never cost a room or a connection. Without them, the first example's house has the same plans as before they were added. With or without them, it has the same plans as before dead ends were.
 - A corridor is one cell wide and never branches.
