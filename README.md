@@ -168,7 +168,8 @@ The claims are on `grow`, `steps_out` and `Plan`, and in proved.stet. They cover
 - Every exit has its room's floor behind it and a wall on each hand, and its path runs straight to the open air.
 - Whoever steps off an exit or its path, within the outline, is in that exit's room. So it opens no way between rooms.
 - The exits built and left out add up to exactly those requested, and each is in a kind of room that may have one, and never in a dead end. That any are built, and that they keep `exit_spacing`, is only tested.
-- The steps given for a cell are the fewest that lead to a way out, over floors, doors and corridors, and there's an answer whenever there's such a walk. A fixed entrance counts as a way out even if it opens onto a closed courtyard. A room's walk is the most of those on its floor.
+- The steps given for a cell are the fewest that lead to a way out, over floors, doors and corridors, and there's an answer whenever there's such a walk. A fixed entrance counts as a way out even if it opens onto a closed courtyard.
+- A room's walk is the most steps from any cell of its floor.
 - `too_far` has exactly the rooms with a cell that's over the longest walk, in order.
 - `Outline.rectangle` holds just its own cells. `with_entrance` accepts just the cells on the edge, and leaves the shape alone.
 
