@@ -1,7 +1,7 @@
 import floorplan { Outline, Wishes }
 import random
 import ./rules { expect_rules }
-import ./samples { kind, point }
+import ./samples { for_100_seeds, kind, point }
 
 fn one_den() -> Wishes { Wishes { kinds: [kind("den", (1, 1), (1, 1))] } }
 
@@ -45,4 +45,36 @@ test "a free entrance has an approach of up to two cells, and a fixed one of any
 
   fixed = floorplan.grow(one_den(), outline.with_entrance(point(0, 3)), edit rng)
   expect fixed.plan.entrance == point(length, 3)
+}
+
+test "an entrance on a corner is refused, and one beside it is accepted" {
+  outline = Outline.rectangle(24, 18)
+  corner = point(each(0, 23), each(0, 17))
+  expect outline.with_entrance(corner) fails _
+
+  rows = List.filled_by(18, y => {
+    List.filled_by(24, x => if point(x, y) == corner { "E" } else { "#" }).join("")
+  })
+
+  expect Outline.parse(rows.join("\n")) fails _
+  for at in [point(0, 1), point(1, 0)] { expect outline.with_entrance(at).entrance == at }
+}
+
+test "an entrance is refused if the outline is too thin for any room" {
+  expect Outline.rectangle(20, 2).with_entrance(point(5, 0)) fails _
+}
+
+fn one_hall() -> Wishes { Wishes { kinds: [kind("hall", (3, 3), (6, 6))] } }
+
+test "an entrance is accepted if it's just the listed rooms that are too large" {
+  outline = Outline.rectangle(3, 3).with_entrance(point(0, 1))
+  expect for_100_seeds(one_hall(), outline).all(outcome => outcome.plan.rooms.is_empty())
+}
+
+test "an entrance on the corner of a thin wing is accepted, and has a straight approach" {
+  outline = Outline.of(30, 20, at => at.x >= 10 or at.y is 8 | 9).with_entrance(point(0, 8))
+  for outcome in for_100_seeds(one_hall(), outline) {
+    expect outcome.is_complete() and outcome.plan.entrance == point(10, 8)
+    for x in 0..10 { expect outcome.plan.cell(point(x, 8)) == :approach }
+  }
 }
