@@ -15,6 +15,27 @@ pub spec fn Outline.opens_at(self, at: Point, inward: Direction) -> Bool {
   }
 }
 
+// Says whether someone who steps from outside onto this cell, and walks straight on, comes to a
+// place for a room of 1 by 1 before they're outside again. Any larger room has such a place just
+// behind its entrance.
+pub spec fn Outline.leads_to_room(self, at: Point, inward: Direction) -> Bool {
+  (any outside: Point { outside.steps_to(at, inward) == 1 and not @has(outside) })
+    and any floor: Point { @walks_to(at, floor, inward) and @has_all_around(floor) }
+}
+
+spec fn Outline.walks_to(self, from: Point, to: Point, way: Direction) -> Bool {
+  distance = from.steps_to(to, way) else return false
+  distance >= 1 and every at: Point {
+    if from.steps_to(at, way) is some(steps) and 0 <= steps < distance { @has(at) }
+  }
+}
+
+spec fn Outline.has_all_around(self, floor: Point) -> Bool {
+  every at: Point {
+    if floor.touches(at) { @has(at) }
+  }
+}
+
 // Says whether someone here could walk off the grid without ever stepping inside the outline.
 pub spec fn Outline.is_open_air(self, at: Point) -> Bool {
   not @has(at) and any steps: Steps { steps.count >= 0 and @is_escaped_from(at, steps) }

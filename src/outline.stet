@@ -96,7 +96,7 @@ pub fn Outline.parse(drawing: Str) -> Outline fails OutlineError {
 
 // Fixes the entrance at a cell that's inside the outline, and next to one that isn't.
 pub fn Outline.with_entrance(self, at: Point) -> Outline fails OutlineError {
-  claim succeeds == (@has(at) and any outside: Point { at.adjoins(outside) and not @has(outside) })
+  claim succeeds == any inward: Direction { @leads_to_room(at, inward) }
   claim if succeeds {
     result.entrance == at and every cell: Point { result.has(cell) == @has(cell) }
   }

@@ -1,6 +1,6 @@
-import floorplan { Outline, Wishes }
+import floorplan { Direction, Outline, Point, Rect, Wishes }
 import random
-import ./rules { expect_rules }
+import ./rules { cells_of, expect_rules }
 import ./samples { for_100_seeds, kind, point }
 
 fn one_den() -> Wishes { Wishes { kinds: [kind("den", (1, 1), (1, 1))] } }
@@ -76,5 +76,31 @@ test "an entrance on the corner of a thin wing is accepted, and has a straight a
   for outcome in for_100_seeds(one_hall(), outline) {
     expect outcome.is_complete() and outcome.plan.entrance == point(10, 8)
     for x in 0..10 { expect outcome.plan.cell(point(x, 8)) == :approach }
+  }
+}
+
+// Tries a floor of one cell everywhere, and walks straight out of it in each direction.
+fn useful_entrances(outline: Outline, grid: Rect) -> List<Point> {
+  cells_of(grid)
+    .filter(floor => cells_of(Rect.of_cell(floor).with_border()).all(at => outline.has(at)))
+    .flat_map(floor => Direction.all.map(outward => {
+      var at = floor
+      while outline.has(at.step(outward)) { at = at.step(outward) }
+      at
+    }))
+}
+
+test "an entrance is accepted just if a room of 1 by 1 can be entered from it, and then one is" {
+  var rng = random.new(each(0..200))
+  grid = Rect { left: 0, top: 0, right: rng.between(2, 9), bottom: rng.between(2, 9) }
+  holes = List.filled_by(rng.below(10), _ => point(rng.below(grid.right), rng.below(grid.bottom)))
+  outline = Outline.of(grid.right, grid.bottom, at => not holes.has(at))
+  useful = useful_entrances(outline, grid)
+  for at in cells_of(grid.with_border()) {
+    if useful.has(at) {
+      expect floorplan.grow(one_den(), outline.with_entrance(at), edit rng).is_complete()
+    } else {
+      expect outline.with_entrance(at) fails _
+    }
   }
 }
