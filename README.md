@@ -122,6 +122,7 @@ Dead ends that come early in the list get their space first, and can use up the 
 - **Kinds.** A `Span` includes both its ends. Sizes are of the floor, without its walls, and a room may be turned either way. The entrance leads into the first kind that isn't a dead end, and earlier kinds get their space first.
 - **Connections.** `Connection { from: "bed", to: "hall" }` asks that each bed has its own door or corridor to some hall.
 - **An outline,** which holds the walls too. Make it with `Outline.rectangle(width, height)`, `Outline.of(width, height, at => …)` or `Outline.parse(drawing)`, where `#` is inside, and `.` or a space is outside. To fix where people come in, put an `E` on the drawing's edge, or call `.with_entrance(point)`.
+  - A fixed entrance is refused with `:entrance_leads_nowhere(point)` if not even a room of 1 by 1 could be entered from it, directly or by a straight approach, as on a rectangle's corner. If it's just your own rooms that are too large, it's accepted, and the plan is empty.
   - Only one piece of an outline is built on. A piece is a set of cells that are joined side to side, and not just at a corner. Unless you fix the entrance, it goes into the piece with the most cells, of those where the first room's kind fits at an entrance.
   - An entrance may still land in a small part behind a narrow neck, so that rooms are left out. In that case, fix it where you want it.
   - A fixed entrance may open onto a closed courtyard, even one of a single cell. That's how to draw the stairwell of an upper floor.
@@ -171,7 +172,7 @@ The claims are on `grow`, `steps_out` and `Plan`, and in proved.stet. They cover
 - The steps given for a cell are the fewest that lead to a way out, over floors, doors and corridors, and there's an answer whenever there's such a walk. A fixed entrance counts as a way out even if it opens onto a closed courtyard.
 - A room's walk is the most steps from any cell of its floor.
 - `too_far` has exactly the rooms with a cell that's over the longest walk, in order.
-- `Outline.rectangle` holds just its own cells. `with_entrance` accepts just the cells on the edge, and leaves the shape alone.
+- `Outline.rectangle` holds just its own cells. `with_entrance` accepts just the cells on the edge from which a straight walk leads to a place for a room of 1 by 1, and leaves the shape alone.
 
 **Checked at run time, and proved from those checks.** The search proposes each room, door and corridor, and that's checked on every call before it's built. So a bug in the search would be a panic, and not a plan that breaks these rules:
 - Rooms never overlap, and the cells agree with the lists of rooms, doors and corridors.

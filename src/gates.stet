@@ -65,6 +65,36 @@ fn Outline.gates_at(self, at: Point) -> List<Gate> {
   Direction.all.filter(inward => not @has(at.step(inward, -1))).map(inward => Gate { at, inward })
 }
 
+// Walks straight in from a gate, looking for a floor of one cell whose walls are inside too.
+fn Outline.has_space_behind(self, gate: Gate) -> Bool {
+  claim result == any floor: Point {
+    @walks_to(gate.at, floor, gate.inward) and @has_all_around(floor)
+  }
+
+  var at = gate.at, distance: Size = 0
+  while @has(at) {
+    invariant gate.at.steps_to(at, gate.inward) == distance
+    invariant every passed: Point {
+      if gate.at.steps_to(passed, gate.inward) is some(steps) {
+        (if 0 <= steps < distance { @has(passed) })
+          and if 1 <= steps <= distance { not @has_all_around(passed) }
+      }
+    }
+
+    at = at.step(gate.inward)
+    distance += 1
+    if @surrounds(at) { return true }
+  }
+
+  false
+}
+
+fn Outline.surrounds(self, at: Point) -> Bool {
+  claim result == @has_all_around(at)
+
+  [-1, 0, 1].all(dy => [-1, 0, 1].all(dx => @has(Point { x: at.x + dx, y: at.y + dy })))
+}
+
 // Floods the outside, starting from a margin around the grid.
 internal fn Outline.gates_from_open_air(self) -> List<Gate> {
   claim every gate in result { @faces_open_air(gate) }

@@ -27,7 +27,11 @@ pub type Outline {
     0 <= at.y < @height and 0 <= at.x < @width and @rows[at.y][at.x]
   }
 
-pub type OutlineError = unknown_mark(Point) | second_entrance(Point) | entrance_not_on_edge(Point)
+pub type OutlineError =
+  | unknown_mark(Point)
+  | second_entrance(Point)
+  | entrance_not_on_edge(Point)
+  | entrance_leads_nowhere(Point)
 
 OutlineError is Shown {
   fn text(self) -> Text {
@@ -35,6 +39,8 @@ OutlineError is Shown {
       :unknown_mark(at) => "the mark at ({at.x}, {at.y}) isn't '#', 'E', '.' or a space"
       :second_entrance(at) => "there's a second entrance at ({at.x}, {at.y})"
       :entrance_not_on_edge(at) => "the entrance at ({at.x}, {at.y}) isn't on the outline's edge"
+      :entrance_leads_nowhere(at) => "the entrance at ({at.x}, {at.y}) leads nowhere, since not "
+        + "even a room of 1 by 1 and its walls fit straight in from it"
     }
   }
 }
@@ -94,14 +100,18 @@ pub fn Outline.parse(drawing: Str) -> Outline fails OutlineError {
   if entrance is some(at) { outline.with_entrance(at) } else { outline }
 }
 
-// Fixes the entrance at a cell that's inside the outline, and next to one that isn't.
+// Fixes the entrance at a cell that's inside the outline, and next to one that isn't. It's refused
+// if no room of any size could be entered from there, as on a rectangle's corner.
 pub fn Outline.with_entrance(self, at: Point) -> Outline fails OutlineError {
   claim succeeds == any inward: Direction { @leads_to_room(at, inward) }
+  claim (fails :entrance_not_on_edge(_))
+    != (@has(at) and any outside: Point { at.adjoins(outside) and not @has(outside) })
   claim if succeeds {
     result.entrance == at and every cell: Point { result.has(cell) == @has(cell) }
   }
 
   if not @has(at) or @gates_at(at).is_empty() { fail :entrance_not_on_edge(at) }
+  if not @gates_at(at).any(gate => @has_space_behind(gate)) { fail :entrance_leads_nowhere(at) }
   Outline { ..self, entrance: at }
 }
 

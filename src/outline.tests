@@ -1,10 +1,10 @@
 test "a drawing gives the shape and the entrance" {
-  outline = Outline.parse("##\r\n#E#\n. #\n")
-  expect (outline.width, outline.height) == (3, 3)
-  expect outline.entrance == Point { x: 1, y: 1 }
-  expect outline.has(Point { x: 1, y: 1 }) and outline.has(Point { x: 2, y: 2 })
-  for (x, y) in [(2, 0), (0, 2), (1, 2), (-1, 0), (0, 3)] { expect not outline.has(Point { x, y }) }
-  expect outline.gates() == [Gate { at: Point { x: 1, y: 1 }, inward: :north }]
+  outline = Outline.parse("##\r\n###\n###\n#E#\n. #\n")
+  expect (outline.width, outline.height) == (3, 5)
+  expect outline.entrance == Point { x: 1, y: 3 }
+  expect outline.has(Point { x: 1, y: 3 }) and outline.has(Point { x: 2, y: 4 })
+  for (x, y) in [(2, 0), (0, 4), (1, 4), (-1, 0), (0, 5)] { expect not outline.has(Point { x, y }) }
+  expect outline.gates() == [Gate { at: Point { x: 1, y: 3 }, inward: :north }]
 }
 
 test "a bad drawing is refused, with the place of its fault" {
@@ -23,7 +23,10 @@ test "a courtyard is only a way in if it's marked" {
   courtyard = Point { x: 1, y: 1 }
   expect ring.gates().size == 12
   expect ring.gates().all(gate => gate.at.step(gate.inward, -1) != courtyard)
-  expect ring.with_entrance(Point { x: 1, y: 0 }).gates().size == 2
+
+  // This entrance is between the courtyard and the open air, and leads east to a room.
+  marked = Outline.parse("...###\n.#####\n#.E###\n.#.###")
+  expect marked.gates().map(gate => gate.inward) == [:north, :east]
 }
 
 test "an empty outline has no way in" {
@@ -64,6 +67,9 @@ test "a refusal says where the fault is" {
   expect "{OutlineError.second_entrance(at)}" == "there's a second entrance at (1, 2)"
   expect "{OutlineError.entrance_not_on_edge(at)}"
     == "the entrance at (1, 2) isn't on the outline's edge"
+  expect "{OutlineError.entrance_leads_nowhere(at)}"
+    == "the entrance at (1, 2) leads nowhere, since not even a room of 1 by 1 and its walls fit "
+      + "straight in from it"
 }
 
 test "a piece is joined side to side, and not at a corner" {

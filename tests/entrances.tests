@@ -50,18 +50,18 @@ test "a free entrance has an approach of up to two cells, and a fixed one of any
 test "an entrance on a corner is refused, and one beside it is accepted" {
   outline = Outline.rectangle(24, 18)
   corner = point(each(0, 23), each(0, 17))
-  expect outline.with_entrance(corner) fails _
+  expect outline.with_entrance(corner) fails :entrance_leads_nowhere(corner)
 
   rows = List.filled_by(18, y => {
     List.filled_by(24, x => if point(x, y) == corner { "E" } else { "#" }).join("")
   })
 
-  expect Outline.parse(rows.join("\n")) fails _
+  expect Outline.parse(rows.join("\n")) fails :entrance_leads_nowhere(corner)
   for at in [point(0, 1), point(1, 0)] { expect outline.with_entrance(at).entrance == at }
 }
 
 test "an entrance is refused if the outline is too thin for any room" {
-  expect Outline.rectangle(20, 2).with_entrance(point(5, 0)) fails _
+  expect Outline.rectangle(20, 2).with_entrance(point(5, 0)) fails :entrance_leads_nowhere(_)
 }
 
 fn one_hall() -> Wishes { Wishes { kinds: [kind("hall", (3, 3), (6, 6))] } }
@@ -99,8 +99,10 @@ test "an entrance is accepted just if a room of 1 by 1 can be entered from it, a
   for at in cells_of(grid.with_border()) {
     if useful.has(at) {
       expect floorplan.grow(one_den(), outline.with_entrance(at), edit rng).is_complete()
+    } else if outline.has(at) and Direction.all.any(way => not outline.has(at.step(way))) {
+      expect outline.with_entrance(at) fails :entrance_leads_nowhere(at)
     } else {
-      expect outline.with_entrance(at) fails _
+      expect outline.with_entrance(at) fails :entrance_not_on_edge(at)
     }
   }
 }

@@ -35,9 +35,9 @@ fn random_outline(edit rng: Rng) -> Outline {
 
   outline = Outline.of(width, height, at => not holes.any(hole => hole.has(at)))
 
-  // If the point isn't on the edge, the plan picks its own entrance.
+  // If the point is refused, the plan picks its own entrance.
   entrance = point(rng.below(width), if rng.below(2) == 0 { 0 } else { rng.below(height) })
-  outline.with_entrance(entrance) catch :entrance_not_on_edge(_) { outline }
+  outline.with_entrance(entrance) catch _ { outline }
 }
 
 fn expect_rules_for(seed: Int) {
@@ -90,11 +90,7 @@ test "the rules hold where there's hardly space for a first room" {
     (width, height) = (rng.between(3, 11), rng.between(3, 11))
     holes = List.filled_by(rng.below(12), _ => point(rng.below(width), rng.below(height)))
     free = Outline.of(width, height, at => not holes.has(at))
-    outline = free.with_entrance(
-      point(rng.below(width), rng.below(height))
-    ) catch :entrance_not_on_edge(_) {
-      free
-    }
+    outline = free.with_entrance(point(rng.below(width), rng.below(height))) catch _ { free }
 
     outcome = floorplan.grow(wishes, outline, edit rng, Options { attempts: rng.between(1, 4) })
     expect_rules(outcome, wishes, outline)
