@@ -1,0 +1,54 @@
+// Checks that thousands of rooms are quick, whatever they're attached or connected to. Each list is
+// timed against filling a grid of a million cells, so that the limit suits any machine.
+
+import floorplan { Connection, Options, Outcome, Outline, RoomKind, Span, Wishes }
+import random
+
+fn kind(name: Str, width: Span, length: Span, count: Int) -> RoomKind {
+  RoomKind { name, width, length, count }
+}
+
+fn stores() -> RoomKind { kind("store", Span(3, 6), Span(4, 9), 20_000) }
+
+fn timed(wishes: Wishes, outline: Outline, options: Options) -> (Outcome, Duration) {
+  var rng = random.new(0)
+  started = Clock.monotonic()
+  outcome = floorplan.grow(wishes, outline, edit rng, Options { ..options, attempts: 1 })
+  (outcome, Clock.monotonic() - started)
+}
+
+fn grow_within(
+  limit: Duration,
+  title: Str,
+  wishes: Wishes,
+  outline: Outline,
+  options: Options = Options {},
+) -> Outcome {
+  (outcome, time) = timed(wishes, outline, options)
+  Console.print("{title}: {outcome.plan.rooms.size} rooms in {time}, of at most {limit}")
+  if time > limit { panic("a plan took too long") }
+  outcome
+}
+
+fn hotel(halls: Int, length: Span, beds: Int) -> Wishes {
+  Wishes {
+    kinds: [kind("hall", Span(3, 3), length, halls), kind("bed", Span(4, 4), Span(5, 6), beds)],
+    connections: [Connection { from: "bed", to: "hall" }],
+  }
+}
+
+fn expect_quick_hotels(fill: Duration) {
+  wing = hotel(1, Span(1980, 1980), 660)
+  one = grow_within(fill * 2, "one long hall", wing, Outline.rectangle(1990, 30))
+  if not one.left_out.is_empty() { panic("a room was left out") }
+
+  resort = Wishes { ..hotel(10, Span(500, 900), 2000), exits: 4, longest_walk: 100 }
+  ten = grow_within(fill * 3, "ten long halls", resort, Outline.rectangle(1000, 1000))
+  if not ten.left_out.is_empty() { panic("a room was left out") }
+  if not ten.missed.is_empty() { panic("a connection was missed") }
+}
+
+fn main() {
+  (_, fill) = timed(Wishes { kinds: [stores()] }, Outline.rectangle(1000, 1000), Options {})
+  expect_quick_hotels(fill)
+}
