@@ -2,7 +2,7 @@
 // timed against filling a grid of a million cells, so that the limit suits any machine.
 
 import floorplan { Connection, Options, Outcome, Outline, RoomKind, Span, Wishes }
-import random
+import random { Rng }
 
 fn kind(name: Str, width: Span, length: Span, count: Int) -> RoomKind {
   RoomKind { name, width, length, count }
@@ -48,7 +48,36 @@ fn expect_quick_hotels(fill: Duration) {
   if not ten.missed.is_empty() { panic("a connection was missed") }
 }
 
+fn random_span(least: Int, most: Int, edit rng: Rng) -> Span {
+  min = rng.between(least, most)
+  Span(min, min + rng.below(3))
+}
+
+// Small rooms line hosts that are thousands of cells around. There are far fewer rooms than fill
+// the grid, so they should take no longer, however they're connected and joined.
+fn expect_quick_along_hosts(seed: Int, fill: Duration) {
+  var rng = random.new(seed)
+  length = [500, 2000, 8000][seed % 3]
+  depth = 1_000_000 / (length + 20)
+  kinds = [
+    kind("host", random_span(1, depth / 8, edit rng), Span(length, length), rng.between(1, 2)),
+    RoomKind {
+      ..kind("small", random_span(1, 4, edit rng), random_span(2, 6, edit rng), length / 3),
+      is_dead_end: rng.below(3) == 0,
+    },
+  ]
+
+  wishes = Wishes {
+    kinds,
+    connections: List.filled(min(rng.below(4), 1), Connection { from: "small", to: "host" }),
+  }
+
+  options = Options { corridor_percent: [0, 0, 50, 100][rng.below(4)] }
+  _ = grow_within(fill * 4, "seed {seed}", wishes, Outline.rectangle(length + 20, depth), options)
+}
+
 fn main() {
   (_, fill) = timed(Wishes { kinds: [stores()] }, Outline.rectangle(1000, 1000), Options {})
+  for seed in 0..12 { expect_quick_along_hosts(seed, fill) }
   expect_quick_hotels(fill)
 }
