@@ -32,6 +32,7 @@
 - A room is never its own neighbor, so a connection from a kind to itself needs a second room. A connection that's listed twice counts once.
 - The connections of a room that was left out aren't listed as missed.
 - A room with no required connection, or whose partners have no space beside them, is attached to the earliest room that has space and isn't a dead end. With a `corridor_percent` of 0, that's space for a shared door, if any room has it.
+- Along a room that's 64 cells long or more, a kind of over 16 rooms fills the walls a stretch at a time, starting from that room's way in. A kind that others crowd around, such as a hallway, still looks at the whole wall.
 - A kind waits for one that it shares a connection with, even if that's later in the list, but for no more of its rooms than it has itself.
 - A dead end waits in that way for every kind that it shares a connection with, and for the first room. No kind waits for a dead end, and a connection between two dead ends is always missed.
 - A kind that has run out of space gets the first chance to share a door with each new room, or pair of rooms.

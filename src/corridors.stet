@@ -30,10 +30,16 @@ type Routes {
   followed: Size = 0,
 }
 
-// Finds a floor that a corridor from the host can lead to.
-internal fn to_new_room(search: Search, host: Int, max_length: Size, edit rng: Rng) -> Site? {
+// Finds a floor that a corridor from this part of the host's floor can lead to.
+internal fn to_new_room(
+  search: Search,
+  host: Int,
+  from: Rect,
+  max_length: Size,
+  edit rng: Rng,
+) -> Site? {
   plan = search.plan
-  var routes = routes_from(plan, host, max_length, edit rng)
+  var routes = routes_from(plan, from, max_length, edit rng)
   preferred = rng.between(shortest_preferred, longest_preferred)
 
   // The routes after these are in the right order already.
@@ -81,7 +87,7 @@ internal fn to_placed_room(
 ) -> (Int, Passage)? {
   if not needs.may_want_link(from) { return none }
 
-  var routes = routes_from(plan, from, max_length, edit rng), index = 0
+  var routes = routes_from(plan, plan.rooms[from].floor, max_length, edit rng), index = 0
   while routes.get(index) is some(route) {
     for last in route.ways_on() {
       :floor(to) = plan.cell(last.ahead()) else continue
@@ -105,7 +111,7 @@ fn patience(plan: Plan) -> Int { plan.width * plan.height / cells_per_route }
 fn wanted_exits(plan: Plan, needs: Needs, from: Int) -> List<Opening> {
   var exits = List<Opening>()
   for to in 0..plan.rooms.size {
-    if needs.wants_link(from, to) { exits.append(exits_of(plan, to)) }
+    if needs.wants_link(from, to) { exits.append(exits_of(plan, plan.rooms[to].floor)) }
   }
 
   exits
@@ -129,16 +135,16 @@ fn has_space_anywhere(plan: Plan, footprint: Footprint) -> Bool {
   })
 }
 
-fn routes_from(plan: Plan, room: Int, max_length: Size, edit rng: Rng) -> Routes {
+fn routes_from(plan: Plan, floor: Rect, max_length: Size, edit rng: Rng) -> Routes {
   if max_length == 0 { return Routes.new(plan, [], max_length) }
 
-  var exits = exits_of(plan, room)
+  var exits = exits_of(plan, floor)
   rng.shuffle(edit exits)
   Routes.new(plan, exits, max_length)
 }
 
-fn exits_of(plan: Plan, room: Int) -> List<Opening> {
-  Direction.all.flat_map(side => sites.exits(plan, plan.rooms[room].floor, side))
+fn exits_of(plan: Plan, floor: Rect) -> List<Opening> {
+  Direction.all.flat_map(side => sites.exits(plan, floor, side))
 }
 
 fn Routes.new(plan: Plan, exits: [Opening], max_length: Size) -> Routes {

@@ -117,6 +117,31 @@ internal fn Rect.edge(self, side: Direction) -> List<Point> {
   }
 }
 
+// Cuts the rectangle evenly into tiles that are less than twice this long each way, and returns
+// those along its edge.
+internal fn Rect.outer_tiles(self, length: Int) -> List<Rect> {
+  (columns, rows) = (max(@width() / length, 1), max(@height() / length, 1))
+  var tiles = List<Rect>()
+  for row in 0..rows {
+    for column in 0..columns {
+      if 0 < row < rows - 1 and 0 < column < columns - 1 { continue }
+      tiles.push(Rect {
+        left: @left + @width() * column / columns,
+        top: @top + @height() * row / rows,
+        right: @left + @width() * (column + 1) / columns,
+        bottom: @top + @height() * (row + 1) / rows,
+      })
+    }
+  }
+
+  tiles
+}
+
+// Counts the steps from a point to the rectangle's nearest cell.
+internal fn Rect.distance_from(self, at: Point) -> Int {
+  (at.x - at.x.clamp(@left, @right - 1)).abs() + (at.y - at.y.clamp(@top, @bottom - 1)).abs()
+}
+
 // Returns the side that the other rectangle's near edge is one wall away from, if there is one.
 internal fn Rect.side_facing(self, other: Rect) -> Direction? {
   if other.bottom + 1 == @top { return :north }

@@ -23,3 +23,14 @@ test "across_wall lists just the rectangles that a door could lead to" (
     }
   }
 }
+
+test "the outer tiles hold each cell of the edge once, and are less than twice the length" {
+  area = Rect { left: -2, top: 5, right: each(-1..12), bottom: each(6..19) }
+  tiles = area.outer_tiles(3)
+  for side in Direction.all {
+    for at in area.edge(side) { expect tiles.count(tile => tile.has(at)) == 1 }
+    for tile in tiles {
+      expect tile.edge(side).all(at => area.has(at)) and tile.edge(side).size < 6
+    }
+  }
+}

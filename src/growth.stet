@@ -12,6 +12,12 @@ import ./plan { Entry, Passage, Plan, Room }
 import ./sites { Footprint, Search, Site }
 import ./wishes { Options, RoomKind, Wishes }
 
+// A host that's twice this long is searched in stretches.
+const stretch_length = 32
+
+// A kind may search all of a host's walls for each of its rooms if it has no more than this.
+const few_rooms = 16
+
 // A plan that's being grown. A kind is an index in the wishes, and a host is the room that a new
 // one is attached to.
 type Grower {
@@ -21,10 +27,7 @@ type Grower {
   plan: Plan,
   needs: Needs,
   progress: List<Progress>,
-
-  // For each host, the sizes that didn't fit there, and by which way. Free ground only ever
-  // shrinks, so they never will.
-  too_large: List<List<(Way, Footprint)>> = [],
+  hosts: List<Host> = [],
 }
   claim @wishes.makes_sense()
   claim @plan.keeps_to(@outline) and @plan.has_only_rooms_of(@wishes)
@@ -36,6 +39,18 @@ type Grower {
 
 // How a new room is joined to its host.
 type Way = door | corridor
+
+// A placed room, as somewhere to attach others.
+type Host {
+  // The parts of its floor that have walls, starting from its way in. Most rooms have just one.
+  stretches: List<Rect>,
+
+  // Free ground only ever shrinks, so what didn't fit never will.
+  misfits: List<Misfit> = [],
+}
+
+// A size that didn't fit by this way, at this many of a host's first stretches.
+type Misfit { way: Way, size: Footprint, stretches: Size }
 
 // How far one kind has got. A host that had no space for it is crowded, which leaves only a
 // corridor to try. If that fails too, the host is passed over for good.
@@ -118,7 +133,7 @@ fn Grower.begin(edit self, entries: [Entry], edit rng: Rng, of_dead_ends: Bool) 
     // allow(slow-guard): the check is linear in the size of the room.
     @plan.begin(room_of(@wishes.kinds[kind], floor), entry)
     @progress[kind].placed += 1
-    @record_room(0, kind)
+    @record_room(0, kind, entry.opening.at)
     return kind
   }
 
@@ -362,20 +377,40 @@ fn Grower.site_at(
   if not @needs.takes_links(host) { return none }
 
   least = try footprints.last()
+  search = Search { outline: @outline, plan: @plan, needs: @needs, kind, footprints }
+  (is_whole, stretches) = (@searches_whole_host(kind), @hosts[host].stretches.size)
   for way in ways {
-    if @too_large[host].any(((tried, size)) => tried == way and size.fits_in(least)) { continue }
+    var next = @hosts[host].first_open_stretch(way, least)
+    while next < stretches {
+      from = if is_whole { @plan.rooms[host].floor } else { @hosts[host].stretches[next] }
+      found = match way {
+        :door => search.beside(host, from, edit rng)
+        :corridor =>
+          corridors.to_new_room(search, host, from, @options.max_corridor_length, edit rng)
+      }
 
-    search = Search { outline: @outline, plan: @plan, needs: @needs, kind, footprints }
-    found = match way {
-      :door => search.beside(host, edit rng)
-      :corridor => corridors.to_new_room(search, host, @options.max_corridor_length, edit rng)
+      if found is some(site) { return search.tidy(site, @wishes.kinds[kind]) }
+      next = if is_whole { stretches } else { next + 1 }
+      @hosts[host].misfits.push(Misfit { way, size: least, stretches: next })
     }
-
-    if found is some(site) { return search.tidy(site, @wishes.kinds[kind]) }
-    @too_large[host].push((way, least))
   }
 
   none
+}
+
+// Looking along all of a long hallway for each of its rooms takes quadratic time, so most rooms
+// settle for the first stretch that has space. Hubs can't, since they'd crowd each other there.
+fn Grower.searches_whole_host(self, kind: Int) -> Bool {
+  @needs.is_hub(kind) or @wishes.kinds[kind].count <= few_rooms
+}
+
+fn Host.first_open_stretch(self, way: Way, least: Footprint) -> Size {
+  var first: Size = 0
+  for misfit in @misfits {
+    if misfit.way == way and misfit.size.fits_in(least) { first = max(first, misfit.stretches) }
+  }
+
+  first
 }
 
 fn Grower.build(edit self, kind: Int, host: Int, site: Site) {
@@ -391,7 +426,7 @@ fn Grower.build(edit self, kind: Int, host: Int, site: Site) {
   @plan.add_room(room_of(@wishes.kinds[kind], site.floor), host, site.passage)
   proof @plan.link_keeps_dead_ends(rooms, links, host, room, site.passage, @wishes)
   @progress[kind].placed += 1
-  @record_room(room, kind)
+  @record_room(room, kind, site.passage.last.at)
   @needs.add_link(host, room)
 }
 
@@ -409,9 +444,10 @@ fn Grower.make_connections(edit self, room: Int, edit rng: Rng) {
   }
 }
 
-fn Grower.record_room(edit self, room: Int, kind: Int) {
+fn Grower.record_room(edit self, room: Int, kind: Int, way_in: Point) {
   @needs.add_room(kind)
-  @too_large.push([])
+  stretches = @plan.rooms[room].floor.outer_tiles(stretch_length)
+  @hosts.push(Host { stretches: stretches.sorted_by(stretch => stretch.distance_from(way_in)) })
   for partner in @needs.partners_of(kind) { @progress[partner].partners.push_back(room) }
 }
 

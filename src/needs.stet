@@ -124,7 +124,10 @@ internal fn Needs.followers_of(self, kind: Int) -> [Follower] { @followers[kind]
 
 internal fn Needs.kind_of(self, room: Int) -> Int { @kinds[room] }
 
-internal fn Needs.is_dead_end(self, kind: Int) -> Bool { @dead_ends[kind] }
+// Says whether a new room could meet a need by a link to any room but its host.
+internal fn Needs.may_want_neighbors(self, kind: Int) -> Bool {
+  not @dead_ends[kind] and (not @targets[kind].is_empty() or @demand[kind] > 0)
+}
 
 // Says whether a placed room may get another link.
 internal fn Needs.takes_links(self, room: Int) -> Bool { not @dead_ends[@kinds[room]] }

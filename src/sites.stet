@@ -154,9 +154,8 @@ internal spec fn Search.fits(self, floor: Rect) -> Bool {
   @outline.holds_room(floor) and @plan.is_free(floor)
 }
 
-// Finds a floor that can share a door with the host.
-internal fn Search.beside(self, host: Int, edit rng: Rng) -> Site? {
-  from = @plan.rooms[host].floor
+// Finds a floor that can share a door with this part of the host's floor.
+internal fn Search.beside(self, host: Int, from: Rect, edit rng: Rng) -> Site? {
   sides = Direction.all.filter(side => not exits(@plan, from, side).is_empty())
   for footprint in @footprints {
     var floors = sides.flat_map(side => {
@@ -177,7 +176,12 @@ internal fn Search.best_floor(self, floors: [Rect], host: Int?, edit rng: Rng) -
   claim (result is none) == every floor in floors { not @plan.is_free(floor) }
 
   var ranked = floors.map(floor => {
-    var linked = if @needs.is_dead_end(@kind) { List<Int>() } else { neighbors(@plan, floor) }
+    var linked = if @needs.may_want_neighbors(@kind) {
+      neighbors(@plan, floor)
+    } else {
+      List<Int>()
+    }
+
     if host is some(room) { _ = linked.push_unique(room) }
     (@needs.met_by(@kind, linked), scoring.score(@plan, @needs, @kind, floor), floor)
   })
@@ -246,7 +250,14 @@ internal fn shared_door(plan: Plan, from: Rect, to: Rect, edit rng: Rng) -> Pass
 // Returns the places for a door in the wall that two floors share, if they share one.
 fn doors_between(plan: Plan, from: Rect, to: Rect) -> List<Opening> {
   side = from.side_facing(to) else return []
-  openings(from, side).filter(opening => to.has(opening.ahead()) and plan.allows_door(opening))
+  facing = if side is :north | :south {
+    Rect { ..from, left: max(from.left, to.left), right: min(from.right, to.right) }
+  } else {
+    Rect { ..from, top: max(from.top, to.top), bottom: min(from.bottom, to.bottom) }
+  }
+
+  if facing.width() <= 0 or facing.height() <= 0 { return [] }
+  openings(facing, side).filter(opening => plan.allows_door(opening))
 }
 
 // Returns the floors that an opening could lead onto, leaving out some that plainly don't fit.

@@ -79,6 +79,24 @@ test "no wish is given up that one more corridor would meet" {
   }
 }
 
+// The hallway is searched in stretches, and more rooms want it than it has space for.
+test "the rules hold along a long hallway" {
+  set_time_limit(120s)
+  var rng = random.new(each(0..30))
+  length = rng.between(64, 130)
+  var wishes = random_wishes(edit rng)
+  wishes.kinds[0].count = rng.between(17, 70)
+  wishes.kinds.insert(0, kind("hall", (1, 3), (length, length)))
+  wishes.connections.push(connection("kind 0", "hall"))
+  outline = Outline.rectangle(length + rng.between(2, 9), rng.between(6, 18))
+  options = Options { corridor_percent: 50 * rng.below(2), attempts: 1 }
+
+  outcome = floorplan.grow(wishes, outline, edit rng, options)
+  expect_rules(outcome, wishes, outline)
+  expect_no_corridor_overlooked(outcome, wishes, options.max_corridor_length)
+  if options.corridor_percent == 0 { expect_corridors_needed(outcome.plan, wishes, []) }
+}
+
 // On a small, ragged outline, the first room often has one place or none, and courtyards are
 // common.
 test "the rules hold where there's hardly space for a first room" {
