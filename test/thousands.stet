@@ -76,8 +76,26 @@ fn expect_quick_along_hosts(seed: Int, fill: Duration) {
   _ = grow_within(fill * 4, "seed {seed}", wishes, Outline.rectangle(length + 20, depth), options)
 }
 
+fn offices(count: Int) -> RoomKind { kind("office", Span(4, 6), Span(4, 6), count) }
+
+// One of the offices is walled in by the others before there's any store.
+fn expect_quick_with_one_missed(fill: Duration) {
+  wishes = Wishes {
+    kinds: [offices(5), stores()],
+    connections: [Connection { from: "office", to: "store" }],
+  }
+
+  options = Options { max_corridor_length: 200 }
+  outcome = grow_within(fill * 4, "one missed", wishes, Outline.rectangle(1000, 1000), options)
+  if outcome.missed.size != 1 { panic("just one connection should be missed") }
+  if outcome.left_out.has("office") or outcome.plan.rooms.size < 5 + 17_500 {
+    panic("too few rooms were placed")
+  }
+}
+
 fn main() {
   (_, fill) = timed(Wishes { kinds: [stores()] }, Outline.rectangle(1000, 1000), Options {})
   for seed in 0..12 { expect_quick_along_hosts(seed, fill) }
   expect_quick_hotels(fill)
+  expect_quick_with_one_missed(fill)
 }
