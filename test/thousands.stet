@@ -73,7 +73,13 @@ fn expect_quick_along_hosts(seed: Int, fill: Duration) {
   }
 
   options = Options { corridor_percent: [0, 0, 50, 100][rng.below(4)] }
-  _ = grow_within(fill * 4, "seed {seed}", wishes, Outline.rectangle(length + 20, depth), options)
+  _ = grow_within(
+    fill * 4,
+    "hosts, seed {seed}",
+    wishes,
+    Outline.rectangle(length + 20, depth),
+    options,
+  )
 }
 
 fn offices(count: Int) -> RoomKind { kind("office", Span(4, 6), Span(4, 6), count) }
@@ -93,9 +99,27 @@ fn expect_quick_with_one_missed(fill: Duration) {
   }
 }
 
+// A few offices or thousands come before the stores, and either kind may want the other. However
+// many connections are missed, and however long a corridor may be, they cost little.
+fn expect_quick_with_any_missed(seed: Int, fill: Duration) {
+  var rng = random.new(seed)
+  (from, to) = if seed % 2 == 0 { ("office", "store") } else { ("store", "office") }
+  wishes = Wishes {
+    kinds: [offices([20, 300, 3000][seed % 3]), stores()],
+    connections: [Connection { from, to }],
+  }
+
+  pillars = rng.between(20, 200)
+  outline = Outline.of(1000, 1000, at => at.x % pillars > 0 or at.y % pillars > 0)
+  options = Options { max_corridor_length: [50, 200, 1_000_000][rng.below(3)] }
+  outcome = grow_within(fill * 10, "offices, seed {seed}", wishes, outline, options)
+  if outcome.missed.is_empty() { panic("the list should miss a connection") }
+}
+
 fn main() {
   (_, fill) = timed(Wishes { kinds: [stores()] }, Outline.rectangle(1000, 1000), Options {})
   for seed in 0..12 { expect_quick_along_hosts(seed, fill) }
   expect_quick_hotels(fill)
+  for seed in 0..6 { expect_quick_with_any_missed(seed, fill) }
   expect_quick_with_one_missed(fill)
 }
