@@ -15,6 +15,12 @@ const longest_preferred = 6
 // Trying a route costs about as much as looking at this many cells.
 const cells_per_route = 50
 
+// It costs about as much as seeing whether this many rooms are in range, too.
+const rooms_per_route = 32
+
+// Most searches for a placed room have found it within this many routes, if they ever do.
+const fewest_routes_tried = 32
+
 // The last cell of a route. previous is the index of the route that's one cell shorter.
 type Route { first: Opening, end: Point, heading: Direction, length: Int, previous: Int? }
 
@@ -29,6 +35,10 @@ type Routes {
   // How many of those that were found have been followed a step further.
   followed: Size = 0,
 }
+
+// For each placed room, an area that holds every cell that a corridor from it could reach. Free
+// ground only ever shrinks, so what one search finds out spares the later ones.
+internal type Ranges { max_length: Size, areas: List<Rect> = [] }
 
 // Finds a floor that a corridor from this part of the host's floor can lead to.
 internal fn to_new_room(
@@ -81,13 +91,17 @@ fn site_beyond(
 internal fn to_placed_room(
   plan: Plan,
   needs: Needs,
+  edit ranges: Ranges,
   from: Int,
-  max_length: Size,
   edit rng: Rng,
 ) -> (Int, Passage)? {
   if not needs.may_want_link(from) { return none }
 
-  var routes = routes_from(plan, plan.rooms[from].floor, max_length, edit rng), index = 0
+  var routes = routes_from(plan, plan.rooms[from].floor, ranges.max_length, edit rng), index = 0
+
+  // The rooms that it wants may be far off or walled in. Asking that costs about as much as the
+  // routes that were tried so far, so it's asked each time that they've doubled.
+  var next_check = fewest_routes_tried + needs.count_wanted_by(from) / rooms_per_route
   while routes.get(index) is some(route) {
     for last in route.ways_on() {
       :floor(to) = plan.cell(last.ahead()) else continue
@@ -96,26 +110,46 @@ internal fn to_placed_room(
       }
     }
 
-    if index == patience(plan) and routes.are_cut_off(wanted_exits(plan, needs, from)) { break }
+    if index == next_check {
+      if ranges.are_cut_off(plan, from, needs.wanted_by(from), index) { break }
+      next_check *= 2
+    }
+
     index += 1
   }
 
   none
 }
 
+internal fn Ranges.new(max_length: Size) -> Ranges { Ranges { max_length } }
+
+internal fn Ranges.add_room(edit self, floor: Rect) {
+  @areas.push(floor.with_margin(@max_length + 1))
+}
+
+// Says whether no corridor could join a room to any of the others. It searches back from each one
+// that's in range, and says no if that takes more than this many routes.
+fn Ranges.are_cut_off(edit self, plan: Plan, room: Int, others: [Int], most_routes: Int) -> Bool {
+  floor = plan.rooms[room].floor
+  for other in others {
+    if not @areas[other].overlaps(floor.with_margin(2)) { continue }
+
+    far = plan.rooms[other].floor
+    if far.width() + far.height() > most_routes { return false }
+    var back = Routes.new(plan, exits_of(plan, far), @max_length)
+    if back.get(most_routes) is not none { return false }
+
+    @areas[other] = far
+    for route in back.found { @areas[other] = @areas[other].including(route.end) }
+    if exits_of(plan, floor).any(exit => back.reached.has(exit.ahead())) { return false }
+  }
+
+  true
+}
+
 // How many routes a search tries before it's worth a pass over the whole plan, to see whether
 // there's anything to find.
 fn patience(plan: Plan) -> Int { plan.width * plan.height / cells_per_route }
-
-// Returns the exits of all the rooms that this one wants a link to.
-fn wanted_exits(plan: Plan, needs: Needs, from: Int) -> List<Opening> {
-  var exits = List<Opening>()
-  for to in 0..plan.rooms.size {
-    if needs.wants_link(from, to) { exits.append(exits_of(plan, plan.rooms[to].floor)) }
-  }
-
-  exits
-}
 
 // Says whether a floor of this size would fit on the unused ground, however far off.
 fn has_space_anywhere(plan: Plan, footprint: Footprint) -> Bool {
@@ -164,13 +198,6 @@ fn Routes.shorter_than(edit self, length: Int) -> List<Route> {
   var routes = List<Route>()
   while @get(routes.size) is some(route) and route.length < length { routes.push(route) }
   routes
-}
-
-// Says whether these exits only lead to small patches of ground that the routes haven't reached. If
-// so, they never will.
-fn Routes.are_cut_off(self, exits: [Opening]) -> Bool {
-  var back = Routes.new(@plan, exits, @max_length)
-  back.get(patience(@plan)) is none and not back.reached.has_any(@reached)
 }
 
 fn Routes.follow_next(edit self) {

@@ -97,6 +97,24 @@ pub fn Rect.with_border(self) -> Rect {
   Rect { left: @left - 1, top: @top - 1, right: @right + 1, bottom: @bottom + 1 }
 }
 
+internal fn Rect.with_margin(self, cells: Int) -> Rect {
+  Rect { left: @left - cells, top: @top - cells, right: @right + cells, bottom: @bottom + cells }
+}
+
+// Returns the least rectangle that holds both this one and the point.
+internal fn Rect.including(self, at: Point) -> Rect {
+  Rect {
+    left: min(@left, at.x),
+    top: min(@top, at.y),
+    right: max(@right, at.x + 1),
+    bottom: max(@bottom, at.y + 1),
+  }
+}
+
+internal fn Rect.overlaps(self, other: Rect) -> Bool {
+  @left < other.right and other.left < @right and @top < other.bottom and other.top < @bottom
+}
+
 // Moves one side outward.
 internal fn Rect.stretched(self, side: Direction, distance: Int) -> Rect {
   match side {

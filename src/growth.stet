@@ -1,7 +1,7 @@
 // Grows a plan outward from its entrance, one room at a time.
 
 import random { Rng }
-import ./corridors
+import ./corridors { Ranges }
 import ./entrances {
   are_all_entries, begins_in_largest_piece, begins_with_first_fit, fits_at_entrance,
 }
@@ -26,6 +26,7 @@ type Grower {
   options: Options,
   plan: Plan,
   needs: Needs,
+  ranges: Ranges,
   progress: List<Progress>,
   hosts: List<Host> = [],
 }
@@ -89,6 +90,7 @@ internal fn grow(
     options,
     plan: Plan.new(outline),
     needs: Needs.new(wishes, paired),
+    ranges: Ranges.new(options.max_corridor_length),
     progress: List.filled(wishes.kinds.size, Progress {}),
   }
 
@@ -438,14 +440,15 @@ fn Grower.make_connections(edit self, room: Int, edit rng: Rng) {
     @connect(room, to, sites.shared_door(@plan, floor, @plan.rooms[to].floor, edit rng))
   }
 
-  longest = @options.max_corridor_length
-  while corridors.to_placed_room(@plan, @needs, room, longest, edit rng) is some((to, passage)) {
+  while corridors.to_placed_room(@plan, @needs, edit @ranges, room, edit rng)
+      is some((to, passage)) {
     @connect(room, to, passage)
   }
 }
 
 fn Grower.record_room(edit self, room: Int, kind: Int, way_in: Point) {
   @needs.add_room(kind)
+  @ranges.add_room(@plan.rooms[room].floor)
   stretches = @plan.rooms[room].floor.outer_tiles(stretch_length)
   @hosts.push(Host { stretches: stretches.sorted_by(stretch => stretch.distance_from(way_in)) })
   for partner in @needs.partners_of(kind) { @progress[partner].partners.push_back(room) }

@@ -29,8 +29,11 @@ internal type Needs {
   // For each kind, the kinds that it leads.
   followers: List<List<Follower>>,
 
-  // For each kind, how many placed rooms still need a link to it, and could take one.
-  demand: List<Int>,
+  // For each kind, its placed rooms that could take a link.
+  supply: List<List<Int>>,
+
+  // For each kind, the placed rooms that still need a link to it, and could take one.
+  demand: List<Set<Int>>,
 
   // For each kind, by how many the unplaced rooms that need it outnumber its own rooms.
   crowding: List<i128>,
@@ -65,7 +68,8 @@ internal fn Needs.new(wishes: Wishes, paired: Int = 0) -> Needs {
     targets,
     partners,
     followers: List.filled(wishes.kinds.size, List<Follower>()),
-    demand: List.filled(wishes.kinds.size, 0),
+    supply: List.filled(wishes.kinds.size, List<Int>()),
+    demand: List.filled(wishes.kinds.size, Set<Int>()),
     crowding,
   }
 
@@ -126,7 +130,7 @@ internal fn Needs.kind_of(self, room: Int) -> Int { @kinds[room] }
 
 // Says whether a new room could meet a need by a link to any room but its host.
 internal fn Needs.may_want_neighbors(self, kind: Int) -> Bool {
-  not @dead_ends[kind] and (not @targets[kind].is_empty() or @demand[kind] > 0)
+  not @dead_ends[kind] and (not @targets[kind].is_empty() or @demand[kind].size > 0)
 }
 
 // Says whether a placed room may get another link.
@@ -136,12 +140,14 @@ internal fn Needs.takes_links(self, room: Int) -> Bool { not @dead_ends[@kinds[r
 internal fn Needs.is_hub(self, kind: Int) -> Bool { @crowding[kind] > 0 }
 
 internal fn Needs.add_room(edit self, kind: Int) {
+  room = @kinds.size
   @kinds.push(kind)
+  if not @dead_ends[kind] { @supply[kind].push(room) }
   for target in @targets[kind] { @crowding[target] -= 1 }
 
   // Whatever a dead end's one link doesn't meet is missed for good.
   unmet = if @dead_ends[kind] { List<Int>() } else { copy @targets[kind] }
-  for target in unmet { @demand[target] += 1 }
+  for target in unmet { @demand[target].add(room) }
   @unmet.push(unmet)
 }
 
@@ -149,14 +155,27 @@ internal fn Needs.add_link(edit self, a: Int, b: Int) {
   for (room, kind) in [(a, @kinds[b]), (b, @kinds[a])] {
     at = @unmet[room].find(kind) else continue
     _ = @unmet[room].remove(at)
-    @demand[kind] -= 1
+    _ = @demand[kind].swap_remove(room)
   }
 }
 
 // Says whether it's worth looking for another link to this room.
 internal fn Needs.may_want_link(self, room: Int) -> Bool {
   @takes_links(room)
-    and (@unmet[room].any(target => not @dead_ends[target]) or @demand[@kinds[room]] > 0)
+    and (@unmet[room].any(target => not @dead_ends[target]) or @demand[@kinds[room]].size > 0)
+}
+
+// Returns the rooms that a link from this one would meet a need with. One may be listed twice.
+internal fn Needs.wanted_by(self, room: Int) -> List<Int> {
+  var wanted = @demand[@kinds[room]].keys()
+  for target in @unmet[room] { wanted.extend(@supply[target]) }
+  wanted.retain(other => other != room)
+  wanted
+}
+
+// Counts about as many, without listing them.
+internal fn Needs.count_wanted_by(self, room: Int) -> Int {
+  @demand[@kinds[room]].size + @unmet[room].sum(target => @supply[target].size)
 }
 
 // Says whether a room still needs a link to one of this kind.

@@ -79,6 +79,23 @@ test "no wish is given up that one more corridor would meet" {
   }
 }
 
+// Some rooms are walled in and others have a pocket of ground, so searches are cut short.
+test "among dozens of rooms, no connection is missed that a long corridor would make" {
+  set_time_limit(120s)
+  var rng = random.new(each(0..40))
+  var wishes = random_wishes(edit rng)
+  for edit listed in wishes.kinds { listed.count *= 3 }
+  outline = Outline.of(48, 40, at => at.x % 16 != 15 or at.y % 13 < 5)
+  options = Options {
+    max_corridor_length: [8, 25, 200][rng.below(3)],
+    corridor_percent: 50 * rng.below(3),
+    attempts: 1,
+  }
+
+  outcome = floorplan.grow(wishes, outline, edit rng, options)
+  expect_no_corridor_overlooked(outcome, wishes, options.max_corridor_length)
+}
+
 // The hallway is searched in stretches, and more rooms want it than it has space for.
 test "the rules hold along a long hallway" {
   set_time_limit(120s)
