@@ -268,6 +268,78 @@ test "a dead end that has run out of space may be paired ahead of a kind that al
   _ = expect_dead_end_rules_for(3194)
 }
 
+// The giant may be anywhere in the list, be a dead end, and be at either end of connections.
+fn expect_giant_harmless_for(seed: Int) {
+  var rng = random.new(seed)
+  var without = random_wishes(edit rng)
+  for edit listed in without.kinds { listed.is_dead_end = rng.below(5) == 0 }
+  outline = random_outline(edit rng)
+  options = Options { corridor_percent: 50 * rng.below(2), attempts: [1, 2, 5, 12][rng.below(4)] }
+
+  // It's either too long, or would fill the grid and leave no space for its walls.
+  (width, length) = if rng.below(2) == 0 { (1, 40) } else { (outline.width, outline.height) }
+  giant = kind("giant", (width, 99), (length, 99), 0)
+  position = rng.below(without.kinds.size + 1)
+  without.kinds.insert(position, RoomKind { ..giant, is_dead_end: rng.below(4) == 0 })
+  for _ in 0..rng.below(3) {
+    other = copy without.kinds[rng.below(without.kinds.size)].name
+    is_from = rng.below(2) == 0
+    without.connections.push(
+      if is_from { connection("giant", other) } else { connection(other, "giant") }
+    )
+  }
+
+  var wishes = copy without
+  wishes.kinds[position].count = rng.between(1, 5)
+  var twin = copy rng
+  outcome = floorplan.grow(wishes, outline, edit rng, options)
+  expect_rules(outcome, wishes, outline)
+  others = Wishes { kinds: wishes.kinds.filter(listed => listed.name != "giant") }
+  expect rank_on_rooms(outcome, others)
+    <= rank_on_rooms(floorplan.grow(without, outline, edit twin, options), others)
+}
+
+test "a kind that's too large for the outline costs the others nothing, for any seed" (seed: Int) {
+  set_time_limit(120s)
+  expect_giant_harmless_for(seed)
+}
+
+test "a kind that's too large for the outline costs the others nothing, for the first seeds" {
+  set_time_limit(120s)
+  for seed in 0..300 { expect_giant_harmless_for(seed) }
+}
+
+// The last kind needs the hall, whose walls the others would take if they went first.
+fn random_floor(edit rng: Rng) -> Wishes {
+  var wishes = random_wishes(edit rng)
+  wishes.connections.truncate(rng.below(3))
+  wishes.kinds[0].count = rng.between(6, 14)
+  wishes.kinds.insert(0, kind("hall", (2, 3), (8, 16)))
+  wishes.kinds.push(kind("office", (3, 4), (4, 6), rng.between(2, 5)))
+  wishes.connections.push(connection("office", "hall"))
+  wishes
+}
+
+// The barn fits the outline, but not along with the hall.
+test "wherever it's listed, a kind that never gets a place costs no connection that's easy" {
+  set_time_limit(120s)
+  (outline, twice) = (Outline.rectangle(40, 40), Options { attempts: 2 })
+  var easy_cases = 0
+  for seed in 0..100 {
+    var rng = random.new(seed)
+    var wishes = random_floor(edit rng)
+    samples = List.filled_by(3, _ => floorplan.grow(wishes, outline, edit rng, twice))
+    if not samples.all(sample => sample.is_complete()) { continue }
+
+    easy_cases += 1
+    wishes.kinds.insert(rng.between(1, wishes.kinds.size), kind("barn", (37, 37), (37, 37)))
+    outcome = floorplan.grow(wishes, outline, edit rng)
+    expect outcome.left_out.keys() == ["barn"] and outcome.missed.is_empty()
+  }
+
+  expect easy_cases > 20
+}
+
 // Each kind has a wide range of sizes, and needs one or two of those before it.
 fn random_house(edit rng: Rng) -> Wishes {
   kinds = List.filled_by(rng.between(3, 6), index => {
