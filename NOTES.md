@@ -20,6 +20,7 @@
 14. With the same random numbers, asking for exits or a longest walk never gives a plan that ranks lower on rooms and connections.
 15. No walk from another room, to a third room or to a way out, passes through a dead end.
 16. A dead end has at most one link, and no exit.
+17. With the same random numbers, asking for a kind that's too large for the outline never gives the other kinds a plan that ranks lower on rooms and connections than asking for none of it.
 
 ## Other rules that a user would notice
 - A connection from A to B asks that each A has its own door or corridor to some B. It asks nothing of a second B, and several As may be linked to the same one.
@@ -37,7 +38,8 @@
 - A dead end waits in that way for every kind that it shares a connection with, and for the first room. No kind waits for a dead end, and a connection between two dead ends is always missed.
 - A kind that has run out of space gets the first chance to share a door with each new room, or pair of rooms.
 - If every room fits, they may be placed in an order that follows the connections or puts the dead ends last, and not the list.
-- Kinds that come before any that's left out may be placed in pairs, as a bed and then its bath, in place of waiting for each other. Such a bed is attached as if it had no need of a bath. A kind that's too large for the outline doesn't count as left out here.
+- Kinds that come before any that's left out may be placed in pairs, as a bed and then its bath, in place of waiting for each other. Such a bed is attached as if it had no need of a bath.
+- A kind that's too large for the outline, or has a count of 0, has no say in the plan, and nor do its connections. A connection to it is still listed as missed.
 - A dead end may be paired once the kinds before it have fitted, even if some of its own rooms were left out. It follows its partner, even one that's later in the list.
 - The entrance leads into the first kind that fits there and isn't a dead end. If there's none, it leads into the first dead end that fits.
 - If the first room can't touch the outline's edge at the entrance, it's set back behind a straight approach, where nothing is built. Unless the entrance is fixed, that's at most two cells long.

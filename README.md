@@ -134,7 +134,7 @@ Dead ends that come early in the list get their space first, and can use up the 
 | `corridor_percent` | 0 | How often a corridor is tried before a shared door. With 0, there's only a corridor where no shared door will do. |
 | `attempts` | 20 | How many plans may be grown in search of one that meets every wish. If any of them leaves a room out, the later attempts use smaller sizes, so to fill an outline with rooms of all sizes, use 1. |
 
-`grow` fails with a `WishError` only if the list makes no sense, as when it names an unknown kind or has a negative number. Asking for too much is fine.
+`grow` fails with a `WishError` only if the list makes no sense, as when it names an unknown kind or has a negative number. Asking for too much is fine. A kind that's too large for the outline is left out, and the others get the plan that they'd have had without it.
 
 ## What you get back
 | In the `Outcome` | What it holds |
@@ -151,7 +151,7 @@ Dead ends that come early in the list get their space first, and can use up the 
 | `too_far` | The rooms whose walk is over `longest_walk`, as indexes in rising order. |
 | `is_complete()` | Whether those four show nothing. |
 
-The search is greedy, so a wish that's left out may still have been possible. More attempts usually help. If rooms each need one of a later kind, as beds need baths, some attempts place them in pairs. The first never does, so allow at least 2 `attempts`. Pairs are only tried once both kinds and all those before them have fitted, apart from any that are too large for the outline. For a dead end, it's enough that the kinds before it have fitted. So where space is short, beds still come before baths.
+The search is greedy, so a wish that's left out may still have been possible. More attempts usually help. If rooms each need one of a later kind, as beds need baths, some attempts place them in pairs. The first never does, so allow at least 2 `attempts`. Pairs are only tried once both kinds and all those before them have fitted. For a dead end, it's enough that the kinds before it have fitted. So where space is short, beds still come before baths.
 
 A house takes about 0.3 ms, and one attempt fills a grid of 1,000 by 1,000 with 18,000 rooms in about 0.4 s. Adding 100 exits and measuring every cell takes about 0.1 s more. Rooms that are hundreds of cells across take up to about 0.05 s each, and 2,000 beds along ten such hallways take about 0.1 s more. Missing thousands of connections on such a grid adds up to about 1 s, even with a very large `max_corridor_length`. A list that can't be met uses every attempt.
 

@@ -4,13 +4,12 @@
 import random { Rng }
 import ./entrances
 import ./exits
-import ./geometry { Rect }
 import ./growth
 import ./needs { Order }
 import ./outcome { Outcome }
 import ./outline { Outline }
+import ./oversized
 import ./plan { Plan }
-import ./sites { Footprint }
 import ./wishes { Options, RoomKind, Span, Wishes }
 
 pub fn best(wishes: Wishes, outline: Outline, edit rng: Rng, options: Options) -> Outcome {
@@ -35,6 +34,17 @@ pub fn best(wishes: Wishes, outline: Outline, edit rng: Rng, options: Options) -
   }
 
   wishes.check()
+  possible = oversized.left_aside(wishes, outline)
+  outcome = search(possible, outline, edit rng, options)
+  prove outcome.plan.has_only_rooms_of(wishes)
+  prove outcome.plan.keeps_dead_ends_of(wishes)
+  prove outcome.plan.has_only_exits_of(wishes)
+  prove entrances.begins_with_first_fit(outcome.plan, wishes, outline)
+  prove entrances.begins_in_largest_piece(outcome.plan, wishes, outline)
+  if possible == wishes { outcome } else { Outcome.of(outcome.plan, wishes) }
+}
+
+inline fn search(wishes: Wishes, outline: Outline, edit rng: Rng, options: Options) -> Outcome {
   entries = entrances.entries_of(outline)
   first = growth.grow(wishes, outline, entries, options, :as_listed, 0, edit rng)
   var outcome = finish(first, wishes, outline)
@@ -68,7 +78,7 @@ pub fn best(wishes: Wishes, outline: Outline, edit rng: Rng, options: Options) -
     paired = if is_bet {
       wishes.kinds.size
     } else if attempt % 4 is 1 | 2 {
-      pairable_kinds(outcome, wishes, outline)
+      pairable_kinds(outcome, wishes)
     } else {
       0
     }
@@ -76,7 +86,7 @@ pub fn best(wishes: Wishes, outline: Outline, edit rng: Rng, options: Options) -
     grown = growth.grow(asked, outline, entries, options, order, paired, edit rng)
     next = finish(grown, wishes, outline)
     if not next.left_out.is_empty() { is_tight = true }
-    if is_bet and first_short_kind(next, wishes, outline) is not none { continue }
+    if is_bet and first_short_kind(next, wishes) is not none { continue }
     if shortfall(next, wishes) < shortfall(outcome, wishes) { outcome = next }
   }
 
@@ -90,8 +100,8 @@ inline fn finish(take plan: Plan, wishes: Wishes, outline: Outline) -> Outcome {
 
 // Counts the kinds before the first that has a room left out. A better plan has all of their rooms
 // too, so whichever of them goes first, it costs no room of an earlier kind.
-fn pairable_kinds(outcome: Outcome, wishes: Wishes, outline: Outline) -> Int {
-  short = first_short_kind(outcome, wishes, outline) else return wishes.kinds.size
+fn pairable_kinds(outcome: Outcome, wishes: Wishes) -> Int {
+  short = first_short_kind(outcome, wishes) else return wishes.kinds.size
 
   // Dead ends can't host each other, so they run out of walls even on open ground, unless they're
   // paired. They lead no other kind, so only earlier kinds could lose by that, and those are
@@ -99,23 +109,8 @@ fn pairable_kinds(outcome: Outcome, wishes: Wishes, outline: Outline) -> Int {
   if wishes.kinds[short].is_dead_end { short + 1 } else { short }
 }
 
-// A kind that's too large for the outline is left out of every plan, and has nothing to lose.
-fn first_short_kind(outcome: Outcome, wishes: Wishes, outline: Outline) -> Int? {
-  wishes.kinds.find_where(kind => outcome.left_out.has(kind.name) and fits_anywhere(kind, outline))
-}
-
-fn fits_anywhere(kind: RoomKind, outline: Outline) -> Bool {
-  least = Footprint { width: kind.width.min, length: kind.length.min }
-  for (width, height) in least.turns() {
-    for top in 1..outline.height - height {
-      for left in 1..outline.width - width {
-        floor = Rect { left, top, right: left + width, bottom: top + height }
-        if outline.covers(floor.with_border()) { return true }
-      }
-    }
-  }
-
-  false
+fn first_short_kind(outcome: Outcome, wishes: Wishes) -> Int? {
+  wishes.kinds.find_where(kind => outcome.left_out.has(kind.name))
 }
 
 // Less is better. A room of an earlier kind outweighs any number of later ones, so that a lounge is

@@ -1,4 +1,5 @@
 import ./geometry { Point }
+import ./wishes { Span }
 
 fn fits(width: Int, length: Int, outline: Outline) -> Bool {
   most = Int.max_value()
