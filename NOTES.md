@@ -38,6 +38,7 @@
 - A dead end waits in that way for every kind that it shares a connection with, and for the first room. No kind waits for a dead end, and a connection between two dead ends is always missed.
 - A kind that has run out of space gets the first chance to share a door with each new room, or pair of rooms.
 - If every room fits, they may be placed in an order that follows the connections or puts the dead ends last, and not the list.
+- If two attempts leave out the same rooms, and a connection is missed, the kinds that wholly fit may follow the connections, or be paired, too. None passes a kind that has just some of its rooms, or goes ahead of an earlier one that has space. Such a plan is only kept if they all still fit.
 - Kinds that come before any that's left out may be placed in pairs, as a bed and then its bath, in place of waiting for each other. Such a bed is attached as if it had no need of a bath.
 - A kind that's too large for the outline, or has a count of 0, has no say in the plan, and nor do its connections. A connection to it is still listed as missed.
 - A dead end may be paired once the kinds before it have fitted, even if some of its own rooms were left out. It follows its partner, even one that's later in the list.

@@ -151,7 +151,9 @@ Dead ends that come early in the list get their space first, and can use up the 
 | `too_far` | The rooms whose walk is over `longest_walk`, as indexes in rising order. |
 | `is_complete()` | Whether those four show nothing. |
 
-The search is greedy, so a wish that's left out may still have been possible. More attempts usually help. If rooms each need one of a later kind, as beds need baths, some attempts place them in pairs. The first never does, so allow at least 2 `attempts`. Pairs are only tried once both kinds and all those before them have fitted. For a dead end, it's enough that the kinds before it have fitted. So where space is short, beds still come before baths.
+The search is greedy, so a wish that's left out may still have been possible. More attempts usually help. If rooms each need one of a later kind, as beds need baths, some attempts place them in pairs. The first never does, so allow at least 2 `attempts`. Pairs are tried once both kinds and all those before them have fitted. For a dead end, it's enough that the kinds before it have fitted. So where space is short, beds still come before baths.
+
+If two attempts leave out the same rooms, as when a pool never fits beside the hall, later ones rearrange and pair the kinds that do fit, to make their connections. That takes at least 4 `attempts`. No kind is moved past one that got just some of its rooms, so list such a kind last.
 
 A house takes about 0.3 ms, and one attempt fills a grid of 1,000 by 1,000 with 18,000 rooms in about 0.4 s. Adding 100 exits and measuring every cell takes about 0.1 s more. Rooms that are hundreds of cells across take up to about 0.05 s each, and 2,000 beds along ten such hallways take about 0.1 s more. Missing thousands of connections on such a grid adds up to about 1 s, even with a very large `max_corridor_length`. A list that can't be met uses every attempt.
 

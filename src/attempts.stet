@@ -5,11 +5,12 @@ import random { Rng }
 import ./entrances
 import ./exits
 import ./growth
-import ./needs { Order }
 import ./outcome { Outcome }
 import ./outline { Outline }
 import ./oversized
 import ./plan { Plan }
+import ./ranking { Rank }
+import ./strategy { History, Strategy }
 import ./wishes { Options, RoomKind, Span, Wishes }
 
 pub fn best(wishes: Wishes, outline: Outline, edit rng: Rng, options: Options) -> Outcome {
@@ -46,10 +47,9 @@ pub fn best(wishes: Wishes, outline: Outline, edit rng: Rng, options: Options) -
 
 inline fn search(wishes: Wishes, outline: Outline, edit rng: Rng, options: Options) -> Outcome {
   entries = entrances.entries_of(outline)
-  first = growth.grow(wishes, outline, entries, options, :as_listed, 0, edit rng)
+  first = growth.grow(wishes, outline, entries, options, Strategy {}, edit rng)
   var outcome = finish(first, wishes, outline)
-  var is_tight = not outcome.left_out.is_empty()
-  has_dead_ends = wishes.kinds.any(kind => kind.is_dead_end and kind.count > 0)
+  var history = History.new(wishes.kinds, Rank.of(outcome, wishes))
   for attempt in 1..options.attempts {
     if outcome.is_complete() { break }
 
@@ -57,37 +57,16 @@ inline fn search(wishes: Wishes, outline: Outline, edit rng: Rng, options: Optio
     // They go on falling after the rooms all fit, since connections need space too.
     remaining = options.attempts - 1 - attempt
     half = options.attempts / 2
-    asked = if is_tight and remaining < half { shrunk(wishes, remaining, half) } else { wishes }
-
-    // Dead ends may have walled the plan in, with ground to spare. Some attempts bet that every
-    // room fits if those go last. That's only fair to earlier kinds if it does, so a lost bet is
-    // dropped.
-    is_bet = is_tight and has_dead_ends and remaining >= half and attempt % 4 == 1
-
-    // Once every room has fitted, no plan that leaves one out will be kept, so any order is fair.
-    is_any_order_fair = outcome.left_out.is_empty()
-    order: Order = if is_bet {
-      :dead_ends_last
-    } else if is_any_order_fair and attempt % 2 == 1 {
-      :by_connection
+    asked = if history.is_tight and remaining < half {
+      shrunk(wishes, remaining, half)
     } else {
-      :as_listed
+      wishes
     }
 
-    // Half of the attempts in each order place rooms in pairs.
-    paired = if is_bet {
-      wishes.kinds.size
-    } else if attempt % 4 is 1 | 2 {
-      pairable_kinds(outcome, wishes)
-    } else {
-      0
-    }
-
-    grown = growth.grow(asked, outline, entries, options, order, paired, edit rng)
-    next = finish(grown, wishes, outline)
-    if not next.left_out.is_empty() { is_tight = true }
-    if is_bet and first_short_kind(next, wishes) is not none { continue }
-    if shortfall(next, wishes) < shortfall(outcome, wishes) { outcome = next }
+    strategy = history.next_strategy(attempt, is_early: remaining >= half)
+    next =
+      finish(growth.grow(asked, outline, entries, options, strategy, edit rng), wishes, outline)
+    if history.record(strategy, Rank.of(next, wishes)) { outcome = next }
   }
 
   outcome
@@ -96,29 +75,6 @@ inline fn search(wishes: Wishes, outline: Outline, edit rng: Rng, options: Optio
 inline fn finish(take plan: Plan, wishes: Wishes, outline: Outline) -> Outcome {
   exits.add(edit plan, wishes, outline)
   Outcome.of(plan, wishes)
-}
-
-// Counts the kinds before the first that has a room left out. A better plan has all of their rooms
-// too, so whichever of them goes first, it costs no room of an earlier kind.
-fn pairable_kinds(outcome: Outcome, wishes: Wishes) -> Int {
-  short = first_short_kind(outcome, wishes) else return wishes.kinds.size
-
-  // Dead ends can't host each other, so they run out of walls even on open ground, unless they're
-  // paired. They lead no other kind, so only earlier kinds could lose by that, and those are
-  // settled.
-  if wishes.kinds[short].is_dead_end { short + 1 } else { short }
-}
-
-fn first_short_kind(outcome: Outcome, wishes: Wishes) -> Int? {
-  wishes.kinds.find_where(kind => outcome.left_out.has(kind.name))
-}
-
-// Less is better. A room of an earlier kind outweighs any number of later ones, so that a lounge is
-// never given up for two cupboards, and rooms outweigh connections. Exits and walks only break
-// ties, so they never cost a room or a connection.
-fn shortfall(outcome: Outcome, wishes: Wishes) -> (List<Int>, Int, Int, Int) {
-  rooms = wishes.kinds.map(kind => outcome.left_out.get(kind.name) else 0)
-  (rooms, outcome.missed.size, outcome.exits_left_out, outcome.too_far.size)
 }
 
 // Keeps just the lowest part of each range of sizes.

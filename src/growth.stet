@@ -6,10 +6,11 @@ import ./entrances {
   are_all_entries, begins_in_largest_piece, begins_with_first_fit, fits_at_entrance,
 }
 import ./geometry { Point, Rect }
-import ./needs { Follower, Needs, Order, Turn }
+import ./needs { Follower, Needs, Turn }
 import ./outline { Outline }
 import ./plan { Entry, Passage, Plan, Room }
 import ./sites { Footprint, Search, Site }
+import ./strategy { Strategy }
 import ./wishes { Options, RoomKind, Wishes }
 
 // A host that's twice this long is searched in stretches.
@@ -24,6 +25,7 @@ type Grower {
   wishes: read Wishes,
   outline: read Outline,
   options: Options,
+  strategy: read Strategy,
   plan: Plan,
   needs: Needs,
   ranges: Ranges,
@@ -67,15 +69,13 @@ type Progress {
   next_crowded_host: Size = 0,
 }
 
-// Grows one plan. The wishes have been checked, and the entries are the outline's. The kinds whose
-// index is below `paired` may be placed in pairs.
+// Grows one plan. The wishes have been checked, and the entries are the outline's.
 internal fn grow(
   wishes: Wishes,
   outline: Outline,
   entries: [Entry],
   options: Options,
-  order: Order,
-  paired: Int,
+  strategy: Strategy,
   edit rng: Rng,
 ) -> Plan {
   proved require wishes.makes_sense() and are_all_entries(entries, outline)
@@ -88,8 +88,9 @@ internal fn grow(
     wishes,
     outline,
     options,
+    strategy,
     plan: Plan.new(outline),
-    needs: Needs.new(wishes, paired),
+    needs: Needs.new(wishes, strategy.paired),
     ranges: Ranges.new(options.max_corridor_length),
     progress: List.filled(wishes.kinds.size, Progress {}),
   }
@@ -97,7 +98,7 @@ internal fn grow(
   // A dead end only gets the entrance if the plan would be empty otherwise.
   begun = grower.begin(entries, edit rng, of_dead_ends: false)
     else grower.begin(entries, edit rng, of_dead_ends: true)
-  if begun is some(first) { grower.spread(first, order, edit rng) }
+  if begun is some(first) { grower.spread(first, edit rng) }
 
   proof grower.plan.entry_is_allowed(outline)
   grower.plan
@@ -176,11 +177,11 @@ proof fn nothing_fits(search: Search, entries: [Entry], width: Int, length: Int,
 // A kind that ran out of space may find more beside the rooms that come after it. It's offered each
 // of those at once, before a later kind can take the space. Looking for a corridor costs more, so
 // that waits for the next round, and the rounds go on until nothing more fits.
-fn Grower.spread(edit self, first: Int, order: Order, edit rng: Rng) {
+fn Grower.spread(edit self, first: Int, edit rng: Rng) {
   claim (old @plan.rooms).is_prefix_of(@plan.rooms) and @plan.entrance == old @plan.entrance
 
   @finish(0, edit rng)
-  turns = @needs.turns(@wishes.kinds, first, order)
+  turns = @needs.turns(@wishes.kinds, first, @strategy)
   loop {
     before = @plan.rooms.size
     var unfinished = List<Turn>()
@@ -234,6 +235,13 @@ fn Grower.add_follower(edit self, host: Int, follower: Follower, edit rng: Rng) 
   is_due = follower.is_own or @is_behind(kind, @needs.kind_of(host))
   if @is_done(kind) or not is_due { return }
 
+  // It doesn't go ahead of an earlier kind that's short of space.
+  for earlier, share in @strategy.bet.first_items(kind) {
+    if share is not :whole and not @is_done(earlier) and @has_space_for(earlier, edit rng) {
+      return
+    }
+  }
+
   footprints = sites.draw_footprints(@wishes.kinds[kind], @plan, edit rng)
   site = @site_at_partner(host, kind, footprints, @draw_ways(edit rng), edit rng) else return
   @build(kind, host, site)
@@ -245,17 +253,19 @@ fn Grower.is_behind(self, kind: Int, other: Int) -> Bool {
     < i128(@progress[other].placed) * @wishes.kinds[kind].count
 }
 
-// Returns the first turn that isn't over, and whose next room could share a door with some host.
+// Returns the first turn that isn't over, and whose kind has space.
 fn Grower.earliest_with_space(edit self, turns: [Turn], edit rng: Rng) -> Turn? {
   for turn in turns {
-    if @is_over(turn) { continue }
-    footprints = sites.draw_footprints(@wishes.kinds[turn.kind], @plan, edit rng)
-    if @at_any_host(turn.kind, footprints.last_items(1), [:door], edit rng) is not none {
-      return turn
-    }
+    if not @is_over(turn) and @has_space_for(turn.kind, edit rng) { return turn }
   }
 
   none
+}
+
+// Says whether one more room of this kind could share a door with some host.
+fn Grower.has_space_for(edit self, kind: Int, edit rng: Rng) -> Bool {
+  footprints = sites.draw_footprints(@wishes.kinds[kind], @plan, edit rng)
+  @at_any_host(kind, footprints.last_items(1), [:door], edit rng) is not none
 }
 
 fn Grower.is_over(self, turn: Turn) -> Bool {

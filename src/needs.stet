@@ -1,12 +1,8 @@
 // Tracks which required connections are still to be made while a plan grows. Kinds and rooms are
 // known here by their indexes in the wishes and in the plan.
 
+import ./strategy { Share, Strategy }
 import ./wishes { RoomKind, Wishes }
-
-// The order of the list gives earlier kinds their space first. Following the connections makes more
-// of them, since a room that needs no host can't take the walls of one that others need. Putting
-// the dead ends last keeps them from walling in the rooms that the others have to grow from.
-internal type Order = as_listed | by_connection | dead_ends_last
 
 // A kind's turn to be placed, which lasts until it has this many rooms.
 internal data Turn { kind: Int, up_to: Int }
@@ -43,8 +39,8 @@ internal type Needs {
   unmet: List<List<Int>> = [],
 }
 
-// Only kinds whose index is below `paired` follow another.
-internal fn Needs.new(wishes: Wishes, paired: Int = 0) -> Needs {
+// Only the kinds in `paired` follow another.
+internal fn Needs.new(wishes: Wishes, paired: Set<Int> = Set()) -> Needs {
   var indexes = Map<Text, Int>()
   for index, kind in wishes.kinds { indexes[kind.name] = index }
 
@@ -85,13 +81,18 @@ internal fn Needs.new(wishes: Wishes, paired: Int = 0) -> Needs {
 // and isn't a hall itself, it leads its other partners too. Pairing a house's or an office's rooms
 // any further than that costs more connections than it makes. A dead end can't be linked later, so
 // it follows each of its partners, even one that's later in the list.
-fn Needs.choose_followers(self, kinds: [RoomKind], leader: Int, paired: Int) -> List<Follower> {
+fn Needs.choose_followers(
+  self,
+  kinds: [RoomKind],
+  leader: Int,
+  paired: Set<Int>,
+) -> List<Follower> {
   count = kinds[leader].count
   halls = @targets[leader].filter(target => @is_hall_for(kinds, target, leader))
   is_hall = @is_hall(kinds, leader)
   var followers = List<Follower>()
   for kind in @partners[leader] {
-    if kind >= paired { continue }
+    if not paired.has(kind) { continue }
     if @dead_ends[kind] {
       followers.push(Follower { kind, is_own: kinds[kind].count >= count })
       continue
@@ -207,12 +208,12 @@ internal fn Needs.met_by(self, kind: Int, neighbors: [Int]) -> Int {
 
 // Returns the turns that the kinds take. A kind that another waits for has an early turn too, for
 // no more rooms than the other has.
-internal fn Needs.turns(self, kinds: [RoomKind], first: Int, order: Order) -> List<Turn> {
+internal fn Needs.turns(self, kinds: [RoomKind], first: Int, strategy: Strategy) -> List<Turn> {
   (reached, awaited) = @follow_connections(first)
   listed = List.filled_by(kinds.size, kind => kind)
-  sequence = match order {
+  sequence = match strategy.order {
     :as_listed => listed
-    :by_connection => reached
+    :by_connection => fairly_ordered(reached, strategy.bet)
     :dead_ends_last => listed.sorted_by(kind => @dead_ends[kind])
   }
 
@@ -234,6 +235,21 @@ internal fn Needs.turns(self, kinds: [RoomKind], first: Int, order: Order) -> Li
   }
 
   turns
+}
+
+// Keeps to the preferred order as far as that's fair. No kind passes one that has only some of its
+// rooms, in either direction. One that has none still gets a try before each later kind.
+fn fairly_ordered(preferred: [Int], shares: [Share]) -> List<Int> {
+  var places = List.filled(preferred.size, 0), earliest = preferred.size
+  for place, kind in preferred { places[kind] = place }
+  for kind, share in reverse shares {
+    if share is :whole { earliest = min(earliest, places[kind]) } else { places[kind] = earliest }
+  }
+
+  List
+    .filled_by(shares.size, kind => kind)
+    .chunks_by(kind => shares[kind] is :partial)
+    .flat_map(run => run.sorted_by(kind => places[kind]))
 }
 
 // For each dead end, returns the kinds that could host it and make a connection. It can't be linked

@@ -19,7 +19,7 @@ fn needs_of(kind_count: Size, connections: [(Int, Int)]) -> Needs {
 
 fn turns_of(counts: [Int], connections: [(Int, Int)], first: Int = 0) -> List<(Int, Int)> {
   wishes = wishes_of(counts, connections)
-  Needs.new(wishes).turns(wishes.kinds, first, :as_listed).map(turn => (turn.kind, turn.up_to))
+  Needs.new(wishes).turns(wishes.kinds, first, Strategy {}).map(turn => (turn.kind, turn.up_to))
 }
 
 fn order_of(kind_count: Size, connections: [(Int, Int)], first: Int = 0) -> List<Int> {
@@ -47,7 +47,7 @@ test "a kind only waits for what it needs" {
 fn turns_with_dead_end(counts: [Int], connections: [(Int, Int)]) -> List<(Int, Int)> {
   var wishes = wishes_of(counts, connections)
   wishes.kinds[1].is_dead_end = true
-  Needs.new(wishes).turns(wishes.kinds, 0, :as_listed).map(turn => (turn.kind, turn.up_to))
+  Needs.new(wishes).turns(wishes.kinds, 0, Strategy {}).map(turn => (turn.kind, turn.up_to))
 }
 
 test "a dead end waits for each kind that it shares a connection with, from either end" {
@@ -62,13 +62,23 @@ test "a dead end waits for each kind that it shares a connection with, from eith
 test "no kind waits for a dead end" {
   var wishes = wishes_of([1, 1, 1, 1], [(1, 3), (3, 0)])
   wishes.kinds[3].is_dead_end = true
-  expect Needs.new(wishes).turns(wishes.kinds, 0, :as_listed).map(turn => turn.kind) == [0, 1, 2, 3]
+  expect Needs.new(wishes).turns(wishes.kinds, 0, Strategy {}).map(turn => turn.kind)
+    == [0, 1, 2, 3]
 }
 
 test "in the order by connection, whole kinds follow the connections from the first" {
   wishes = wishes_of([1, 5, 2, 9], [(2, 3), (3, 0)])
-  turns = Needs.new(wishes).turns(wishes.kinds, 0, :by_connection)
+  turns = Needs.new(wishes)
+    .turns(wishes.kinds, 0, Strategy { order: :by_connection, bet: List.filled(4, Share.whole) })
   expect turns.map(turn => (turn.kind, turn.up_to)) == [(0, 1), (3, 9), (2, 2), (1, 5)]
+}
+
+test "no kind passes one that has some of its rooms, and one with none goes before the later ones" {
+  preferred = [0, 4, 3, 2, 1]
+  expect fairly_ordered(preferred, [:whole, :whole, :whole, :whole, :whole]) == preferred
+  expect fairly_ordered(preferred, [:whole, :whole, :partial, :whole, :whole]) == [0, 1, 2, 4, 3]
+  expect fairly_ordered(preferred, [:whole, :whole, :nothing, :whole, :whole]) == [0, 2, 4, 3, 1]
+  expect fairly_ordered(preferred, [:whole, :whole, :whole, :whole, :nothing]) == [0, 3, 2, 1, 4]
 }
 
 test "a link meets the needs of both its rooms, once" {
@@ -91,8 +101,8 @@ test "a kind is a hub while more rooms are waiting for it than it has" {
 }
 
 // Returns each leader and follower, and whether the leader's rooms each get their own.
-fn pairs_of(counts: [Int], connections: [(Int, Int)], paired: Int) -> List<(Int, Int, Bool)> {
-  needs = Needs.new(wishes_of(counts, connections), paired)
+fn pairs_of(counts: [Int], connections: [(Int, Int)], paired: Size) -> List<(Int, Int, Bool)> {
+  needs = Needs.new(wishes_of(counts, connections), Set.of(List.filled_by(paired, kind => kind)))
   var pairs = List<(Int, Int, Bool)>()
   for leader in 0..counts.size {
     for follower in needs.followers_of(leader) {

@@ -27,6 +27,12 @@ test "a pool that's too large for the outline costs no office its link" {
 
 test "nor does one that fits the outline, but never beside the hall" {
   set_time_limit(120s)
-  outcomes = office_floor_with(kind("pool", (36, 36), (36, 36)), 3)
+  outcomes = office_floor_with(kind("pool", (36, 36), (36, 36)), each(3, 2))
+  expect outcomes.count(lacks_just_a_pool) >= 95
+}
+
+test "nor does a second pool, where there's only space for one" {
+  set_time_limit(120s)
+  outcomes = office_floor_with(kind("pool", (19, 19), (19, 19), 2), 1)
   expect outcomes.count(lacks_just_a_pool) >= 95
 }
