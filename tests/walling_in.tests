@@ -1,7 +1,9 @@
 // Dead ends that come early in the list, and the later rooms that they could wall in.
 
-import floorplan { Outcome, Outline, RoomKind, Wishes }
-import ./samples { beds, dead_end, for_100_seeds, kind, point }
+import floorplan { Options, Outcome, Outline, Plan, Rect, RoomKind, Wishes }
+import random { Rng }
+import ./rules { cells_of, expect_rules }
+import ./samples { beds, connection, dead_end, for_100_seeds, kind, point }
 
 fn house() -> List<RoomKind> {
   [
@@ -62,4 +64,58 @@ test "a dead end keeps the last of the ground, since it shuts nobody out of more
   for outcome in for_100_seeds(wishes, Outline.rectangle(9, 5).with_entrance(point(0, 1))) {
     expect outcome.left_out == Map.of_pairs([("bed", 1)])
   }
+}
+
+fn random_kind(name: Str, most: Int, edit rng: Rng) -> RoomKind {
+  (width, length) = (rng.between(1, 4), rng.between(2, 6))
+  kind(name, (width, width + rng.below(2)), (length, length + rng.below(3)), rng.between(1, most))
+}
+
+// A hall is followed by up to dozens of dead ends, and other kinds come among and after those.
+fn random_wishes(most_others: Int, edit rng: Rng) -> Wishes {
+  var kinds: List<RoomKind> = [kind("hall", (2, 3), (3, 9))]
+  for index in 0..rng.between(1, 3) {
+    kinds.push(dead_end(random_kind("dead end {index}", [4, 12, 60][rng.below(3)], edit rng)))
+  }
+
+  for index in 0..rng.between(1, 3) {
+    kinds.insert(rng.between(2, kinds.size), random_kind("other {index}", most_others, edit rng))
+  }
+
+  connections = List.filled_by(rng.below(3), _ => {
+    connection(kinds[rng.below(kinds.size)].name, kinds[rng.below(kinds.size)].name)
+  })
+
+  Wishes { kinds, connections }
+}
+
+fn lacks_only_dead_ends(outcome: Outcome, wishes: Wishes) -> Bool {
+  wishes.kinds.all(listed => listed.is_dead_end or not outcome.left_out.has(listed.name))
+}
+
+test "on open ground, no number of early dead ends costs another room" {
+  set_time_limit(120s)
+  var rng = random.new(each(0..100))
+  wishes = random_wishes(8, edit rng)
+  options = Options { corridor_percent: 50 * rng.below(2) }
+  outcome = floorplan.grow(wishes, Outline.rectangle(70, 70), edit rng, options)
+  expect lacks_only_dead_ends(outcome, wishes)
+}
+
+fn has_unused_square(plan: Plan, side: Int) -> Bool {
+  cells_of(Rect { left: 0, top: 0, right: plan.width, bottom: plan.height }).any(at => {
+    cells_of(Rect { left: at.x, top: at.y, right: at.x + side, bottom: at.y + side })
+      .all(cell => plan.cell(cell) is :unused)
+  })
+}
+
+// Any of the kinds would fit in the square, along with its walls.
+test "where not everything fits, another room is only left out once the ground is used up" {
+  set_time_limit(120s)
+  var rng = random.new(each(0..100))
+  wishes = random_wishes(40, edit rng)
+  outline = Outline.rectangle(rng.between(14, 32), rng.between(14, 32))
+  outcome = floorplan.grow(wishes, outline, edit rng)
+  expect_rules(outcome, wishes, outline)
+  expect lacks_only_dead_ends(outcome, wishes) or not has_unused_square(outcome.plan, 8)
 }
