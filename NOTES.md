@@ -1,7 +1,7 @@
 # Notes
 
 ## Open questions about the spec
-- Should a plan be empty if only a dead end fits at an entrance? Visitors aren't to come in through the toilet, but rule 8 says that a plan is only empty if no room fits. Rule 8 is kept: the entrance leads into that dead end, and it's the plan's only room.
+- Does a dead end wall in a later dead end? Neither can host the other, so they only compete for the walls of other rooms. I've kept the order of the list there: early stores may take every wall, and leave a later wc out on open ground.
 
 ## What must always hold
 1. Rooms never overlap.
@@ -12,7 +12,7 @@
 6. Nothing is built outside my outline, and every room and corridor has a size that I allowed.
 7. The same wishes and the same random numbers give the same plan.
 8. A wish list that makes sense is never refused, and its plan is only empty if no room fits at an entrance.
-9. No room is left out so that a room of a later kind can have its space, unless it's one that an earlier kind waits for.
+9. No room is left out so that a later kind can have its space, unless an earlier kind waits for that one, or it's a dead end that would wall later rooms in.
 10. An entrance that I didn't fix is never in a smaller piece of the outline when the first room's kind fits at an entrance of a larger one.
 11. Every exit leads from its room to the open air, and never to a closed courtyard.
 12. The steps given for a cell are the fewest that lead to a way out, which is the entrance or an exit.
@@ -36,17 +36,20 @@
 - Along a room that's 64 cells long or more, a kind of over 16 rooms fills the walls a stretch at a time, starting from that room's way in. A kind that others crowd around, such as a hallway, still looks at the whole wall.
 - A kind waits for one that it shares a connection with, even if that's later in the list, but for no more of its rooms than it has itself.
 - A dead end waits in that way for every kind that it shares a connection with, and for the first room. No kind waits for a dead end, and a connection between two dead ends is always missed.
+- A dead end walls a later room in if that isn't a dead end, is left out, and would fit on unused ground that only a door or a corridor from the dead end could reach. Ground for one room is enough.
+- Once an attempt has been walled in, a dead end whose place would do that waits, along with the other dead ends, until one more room is built. They then get the first chance again. If no other room has space, they stop waiting.
 - A kind that has run out of space gets the first chance to share a door with each new room, or pair of rooms.
 - If every room fits, they may be placed in an order that follows the connections or puts the dead ends last, and not the list.
 - If two attempts leave out the same rooms, and a connection is missed, the kinds that wholly fit may follow the connections, or be paired, too. None passes a kind that has just some of its rooms, or goes ahead of an earlier one that has space. Such a plan is only kept if they all still fit.
 - Kinds that come before any that's left out may be placed in pairs, as a bed and then its bath, in place of waiting for each other. Such a bed is attached as if it had no need of a bath.
 - A kind that's too large for the outline, or has a count of 0, has no say in the plan, and nor do its connections. A connection to it is still listed as missed.
 - A dead end may be paired once the kinds before it have fitted, even if some of its own rooms were left out. It follows its partner, even one that's later in the list.
-- The entrance leads into the first kind that fits there and isn't a dead end. If there's none, it leads into the first dead end that fits.
+- The entrance leads into the first kind that fits there and isn't a dead end. If there's none, it leads into the first dead end that fits, which is then the only room.
 - If the first room can't touch the outline's edge at the entrance, it's set back behind a straight approach, where nothing is built. Unless the entrance is fixed, that's at most two cells long.
 - An entrance that isn't fixed never opens onto a closed courtyard.
 - A drawing shows a room's name as it's spelled, even if it has an `E`, `X`, `#`, `+` or `:`. A program should read `plan.cell`, and not the drawing.
 - Of several attempts, the best is the one that leaves out the fewest rooms of the first kind, then of the second and so on, then misses the fewest connections, then leaves out the fewest exits, and then has the fewest rooms over the longest walk.
+- The exception is a plan that has more of the rooms that aren't dead ends, and only gives up dead ends that wall them in. That one is better. Fewer such dead ends also settle a tie, ahead of exits.
 - An exit is a gap of one cell in a room's wall, with a wall on each hand. It isn't a door, and a corridor never has one.
 - An exit's path runs straight over unused ground, and shares no cell and no side with another path or the entrance's approach. They may touch at a corner.
 - Exits are chosen one by one, after the rooms and links. Each takes the place whose floor cell is the most steps from a way out so far, and then the one with the shortest path. They stop when that cell's steps plus one are less than the spacing.

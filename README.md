@@ -116,10 +116,12 @@ E       #      +   #
 - It never has an exit, even if it's in `exit_kinds`.
 - The entrance leads into the first other kind that fits there. **If only a dead end fits, it gets the entrance,** and is the plan's only room.
 
-Dead ends that come early in the list get their space first, and can use up the walls that later rooms would be attached to. Some attempts put them last, but those are only kept if every room fits. So if you ask for more than fits, list the dead ends after the rooms that they should be attached to. Among hundreds of beds, a few may take a nook with no space for a bath, and be listed as missed.
+Dead ends that come early in the list get their space first, unless they'd wall later rooms out of unused ground. Then they wait for those rooms, and where that isn't enough, some dead ends are left out instead. So an early wc still comes before a thousand cupboards. **This takes more than one attempt,** since the first keeps to the list. Allow at least 2 `attempts`, or 4 if the later rooms have to be reached by a corridor. With just 1, list the dead ends last.
+
+Among hundreds of beds, a few may take a nook with no space for a bath, and be listed as missed.
 
 ## What you give it
-- **Kinds.** A `Span` includes both its ends. Sizes are of the floor, without its walls, and a room may be turned either way. The entrance leads into the first kind that isn't a dead end, and earlier kinds get their space first.
+- **Kinds.** A `Span` includes both its ends. Sizes are of the floor, without its walls, and a room may be turned either way. The entrance leads into the first kind that isn't a dead end, and earlier kinds get their space first, apart from dead ends that would wall the others in.
 - **Connections.** `Connection { from: "bed", to: "hall" }` asks that each bed has its own door or corridor to some hall.
 - **An outline,** which holds the walls too. Make it with `Outline.rectangle(width, height)`, `Outline.of(width, height, at => …)` or `Outline.parse(drawing)`, where `#` is inside, and `.` or a space is outside. To fix where people come in, put an `E` on the drawing's edge, or call `.with_entrance(point)`.
   - A fixed entrance is refused with `:entrance_leads_nowhere(point)` if not even a room of 1 by 1 could be entered from it, directly or by a straight approach, as on a rectangle's corner. If it's just your own rooms that are too large, it's accepted, and the plan is empty.
@@ -189,10 +191,11 @@ The claims are on `grow`, `steps_out` and `Plan`, and in proved.stet. They cover
 **Only tested,** mostly on plans grown from random wishes and outlines:
 - The search ends, doesn't panic, and meets every wish of a sample house and office. After the first room, no proof says that it places any more. The tests check that it leaves out no room, and misses no connection, that one more door or corridor would allow without giving a dead end a second link. It can still leave out rooms that would fit in another layout.
 - On open ground, rooms that each need a small one of their own get it. If that's a dead end, they nearly always do.
+- Early dead ends keep no later room from unused ground, and none is given up where the first attempt left no such ground.
 - A dead end waits for the kinds that it shares a connection with, and its link makes a connection if it could have shared a door with a room that would.
-- No room is left out so that a later kind can have its space, unless an earlier kind waits for that one. With a `corridor_percent` of 0, there's only a corridor where no shared door would have done.
+- No room is left out so that a later kind can have its space, unless an earlier kind waits for that one, or it's a dead end that would wall later rooms in. With a `corridor_percent` of 0, there's only a corridor where no shared door would have done.
 - Smaller sizes are tried in a tight outline, and a plan of a few rooms is quick whatever its options.
-- The first room is set back no further than it has to be in its piece, and the best attempt is the one that's kept. The exception is an attempt that puts the dead ends last and still leaves a room out, which can be dropped for a worse one.
+- The first room is set back no further than it has to be in its piece, and the best attempt is the one that's kept. The exception is an attempt that leaves the list's order and then lacks a room that it counted on, which can be dropped for a worse one.
 - Each exit goes to the farthest place, with the shortest path, and apart from other paths. One is only left out if there's no place, or the spacing stops it. Exits and steps are compared with a slow model.
 - Exits and a longest walk never cost a room or a connection. Without them, the first example's house has the same plans as before they were added. With or without them, it has the same plans as before dead ends were.
 - A corridor is one cell wide and never branches.

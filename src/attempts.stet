@@ -4,11 +4,10 @@
 import random { Rng }
 import ./entrances
 import ./exits
-import ./growth
+import ./growth { Grown }
 import ./outcome { Outcome }
 import ./outline { Outline }
 import ./oversized
-import ./plan { Plan }
 import ./ranking { Rank }
 import ./strategy { History, Strategy }
 import ./wishes { Options, RoomKind, Span, Wishes }
@@ -48,8 +47,8 @@ pub fn best(wishes: Wishes, outline: Outline, edit rng: Rng, options: Options) -
 inline fn search(wishes: Wishes, outline: Outline, edit rng: Rng, options: Options) -> Outcome {
   entries = entrances.entries_of(outline)
   first = growth.grow(wishes, outline, entries, options, Strategy {}, edit rng)
-  var outcome = finish(first, wishes, outline)
-  var history = History.new(wishes.kinds, Rank.of(outcome, wishes))
+  (first_outcome, first_rank) = finish(first, wishes, outline)
+  var outcome = first_outcome, history = History.new(wishes.kinds, outline, first_rank)
   for attempt in 1..options.attempts {
     if outcome.is_complete() { break }
 
@@ -64,17 +63,20 @@ inline fn search(wishes: Wishes, outline: Outline, edit rng: Rng, options: Optio
     }
 
     strategy = history.next_strategy(attempt, is_early: remaining >= half)
-    next =
-      finish(growth.grow(asked, outline, entries, options, strategy, edit rng), wishes, outline)
-    if history.record(strategy, Rank.of(next, wishes)) { outcome = next }
+    grown = growth.grow(asked, outline, entries, options, strategy, edit rng)
+    (next, rank) = finish(grown, wishes, outline)
+    if history.record(strategy, rank) { outcome = next }
   }
 
   outcome
 }
 
-inline fn finish(take plan: Plan, wishes: Wishes, outline: Outline) -> Outcome {
+inline fn finish(take grown: Grown, wishes: Wishes, outline: Outline) -> (Outcome, Rank) {
+  var plan = take grown.plan
   exits.add(edit plan, wishes, outline)
-  Outcome.of(plan, wishes)
+  outcome = Outcome.of(plan, wishes)
+  rank = Rank.of(outcome, wishes, grown.blamed)
+  (outcome, rank)
 }
 
 // Keeps just the lowest part of each range of sizes.

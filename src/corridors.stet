@@ -86,6 +86,32 @@ fn site_beyond(
   none
 }
 
+// Says whether a corridor from one of a floor's exits could lead to space for a room of this size.
+// That floor needn't be built yet.
+internal fn lead_to_space(
+  search: Search,
+  size: Footprint,
+  exits: [Opening],
+  floor: Rect,
+  max_length: Size,
+) -> Bool {
+  (plan, taken) = (search.plan, floor.with_border())
+  var routes = Routes.new(plan, exits, max_length), index = 0
+
+  // This keeps the routes out of that floor's walls.
+  for side in Direction.all { routes.reached.extend(taken.edge(side)) }
+  while routes.get(index) is some(route) {
+    for last in route.ways_on() {
+      if search.floors_beyond(last, size).any(space => not space.overlaps(taken)) { return true }
+    }
+
+    if index == patience(plan) and not has_space_anywhere(plan, size) { break }
+    index += 1
+  }
+
+  false
+}
+
 // Finds the shortest corridor from a room to another that would meet a need, and returns that room
 // too.
 internal fn to_placed_room(
@@ -152,7 +178,7 @@ fn Ranges.are_cut_off(edit self, plan: Plan, room: Int, others: [Int], most_rout
 fn patience(plan: Plan) -> Int { plan.width * plan.height / cells_per_route }
 
 // Says whether a floor of this size would fit on the unused ground, however far off.
-fn has_space_anywhere(plan: Plan, footprint: Footprint) -> Bool {
+internal fn has_space_anywhere(plan: Plan, footprint: Footprint) -> Bool {
   footprint.turns().any(((width, height)) => {
     // For each column, how many of the latest rows had a wide enough run of unused cells end there.
     var depths = List.filled(plan.width, 0)

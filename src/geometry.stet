@@ -197,6 +197,28 @@ internal fn Rect.across_wall(self, side: Direction, width: Int, height: Int) -> 
   rects
 }
 
+// Returns the rectangles of this size that are one wall away, or touch that wall's corner, in
+// clockwise order.
+internal fn Rect.ring(self, width: Int, height: Int) -> List<Rect> {
+  corners = Rect {
+    left: @left - 1 - width,
+    top: @top - 1 - height,
+    right: @right + 2,
+    bottom: @bottom + 2,
+  }
+
+  path = corners.edge(:north)
+    + corners.edge(:east)
+    + corners.edge(:south).reversed()
+    + corners.edge(:west).reversed()
+  path.map(at => sized(at.x, at.y, width, height))
+}
+
+// Says whether one of the ring's rectangles is straight across the wall, and not round a corner.
+internal fn Rect.is_beside(self, other: Rect) -> Bool {
+  (other.left < @right and @left < other.right) or (other.top < @bottom and @top < other.bottom)
+}
+
 internal spec fn Rect.has_size(self, width: Int, height: Int) -> Bool {
   @right - @left == width and @bottom - @top == height
 }

@@ -34,3 +34,16 @@ test "the outer tiles hold each cell of the edge once, and are less than twice t
     }
   }
 }
+
+test "a ring goes round a rectangle a step at a time, and holds all that face it" {
+  floor = Rect { left: 2, top: -1, right: each(3, 6), bottom: each(0, 2) }
+  (width, height) = (each(1, 3), each(1, 2))
+  ring = floor.ring(width, height)
+  for index, place in ring {
+    next = ring[(index + 1) % ring.size]
+    expect (place.left - next.left).abs() + (place.top - next.top).abs() <= 1
+  }
+
+  facing = Direction.all.flat_map(side => floor.across_wall(side, width, height))
+  expect Set.of(ring.filter(place => floor.is_beside(place))) == Set.of(facing)
+}

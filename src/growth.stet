@@ -1,5 +1,7 @@
 // Grows a plan outward from its entrance, one room at a time.
 
+part waiting
+
 import random { Rng }
 import ./corridors { Ranges }
 import ./entrances {
@@ -11,6 +13,7 @@ import ./outline { Outline }
 import ./plan { Entry, Passage, Plan, Room }
 import ./sites { Footprint, Search, Site }
 import ./strategy { Strategy }
+import ./walling
 import ./wishes { Options, RoomKind, Wishes }
 
 // A host that's twice this long is searched in stretches.
@@ -31,6 +34,7 @@ type Grower {
   ranges: Ranges,
   progress: List<Progress>,
   hosts: List<Host> = [],
+  dead_ends: DeadEnds,
 }
   claim @wishes.makes_sense()
   claim @plan.keeps_to(@outline) and @plan.has_only_rooms_of(@wishes)
@@ -69,6 +73,9 @@ type Progress {
   next_crowded_host: Size = 0,
 }
 
+// A plan, and for each kind, how many of its dead ends wall later rooms in.
+internal data Grown { plan: Plan, blamed: List<Int> }
+
 // Grows one plan. The wishes have been checked, and the entries are the outline's.
 internal fn grow(
   wishes: Wishes,
@@ -77,12 +84,15 @@ internal fn grow(
   options: Options,
   strategy: Strategy,
   edit rng: Rng,
-) -> Plan {
+) -> Grown {
   proved require wishes.makes_sense() and are_all_entries(entries, outline)
-  claim result.keeps_to(outline) and result.has_only_rooms_of(wishes)
-  claim result.is_entered_as_allowed(outline) and begins_with_first_fit(result, wishes, outline)
-  claim begins_in_largest_piece(result, wishes, outline) and result.keeps_dead_ends_of(wishes)
-  claim result.has_no_corridor_over(options.max_corridor_length) and result.exits.is_empty()
+  claim result.plan.keeps_to(outline) and result.plan.has_only_rooms_of(wishes)
+  claim result.plan.is_entered_as_allowed(outline)
+    and begins_with_first_fit(result.plan, wishes, outline)
+  claim begins_in_largest_piece(result.plan, wishes, outline)
+    and result.plan.keeps_dead_ends_of(wishes)
+  claim result.plan.has_no_corridor_over(options.max_corridor_length)
+    and result.plan.exits.is_empty()
 
   var grower = Grower {
     wishes,
@@ -93,6 +103,7 @@ internal fn grow(
     needs: Needs.new(wishes, strategy.paired),
     ranges: Ranges.new(options.max_corridor_length),
     progress: List.filled(wishes.kinds.size, Progress {}),
+    dead_ends: if strategy.kept_open is :nothing { :heedless } else { :wary },
   }
 
   // A dead end only gets the entrance if the plan would be empty otherwise.
@@ -101,7 +112,8 @@ internal fn grow(
   if begun is some(first) { grower.spread(first, edit rng) }
 
   proof grower.plan.entry_is_allowed(outline)
-  grower.plan
+  blamed = grower.blame()
+  Grown { plan: grower.plan, blamed }
 }
 
 // Builds a room of the first kind that fits at an entrance, and returns that kind. It tries either
@@ -188,23 +200,34 @@ fn Grower.spread(edit self, first: Int, edit rng: Rng) {
     for turn in turns {
       while @add_room(turn, edit rng) {
         while @earliest_with_space(unfinished, edit rng) is some(earlier) {
-          if not @add_room(earlier, edit rng) { panic("there's space for a shared door") }
+          if not @add_room(earlier, edit rng) and not @is_waiting(earlier.kind) {
+            panic("there's space for a shared door")
+          }
         }
       }
 
       if not @is_over(turn) { unfinished.push(turn) }
     }
 
-    if @plan.rooms.size == before { return }
+    if @plan.rooms.size > before { continue }
+    if @dead_ends is not :waiting { return }
+
+    // No other room has space, so there's nothing left to wait for.
+    @dead_ends = :heedless
   }
 }
 
-// Returns false if the turn is over, or there's no space.
+// Returns false if the turn is over, there's no space, or it's a dead end that has to wait.
 fn Grower.add_room(edit self, turn: Turn, edit rng: Rng) -> Bool {
   claim (old @plan.rooms).is_prefix_of(@plan.rooms)
 
-  if @is_over(turn) { return false }
+  if @is_over(turn) or @is_waiting(turn.kind) { return false }
   (host, site) = @find_site(turn.kind, edit rng) else return false
+  if @would_wall_in(turn.kind, host, site, edit rng) {
+    @dead_ends = :waiting
+    return false
+  }
+
   @build(turn.kind, host, site)
   @finish(@plan.rooms.size - 1, edit rng)
   true
@@ -244,7 +267,7 @@ fn Grower.add_follower(edit self, host: Int, follower: Follower, edit rng: Rng) 
 
   footprints = sites.draw_footprints(@wishes.kinds[kind], @plan, edit rng)
   site = @site_at_partner(host, kind, footprints, @draw_ways(edit rng), edit rng) else return
-  @build(kind, host, site)
+  if not @would_wall_in(kind, host, site, edit rng) { @build(kind, host, site) }
 }
 
 // Says whether a kind has placed a smaller share of its rooms than another has.
@@ -256,7 +279,8 @@ fn Grower.is_behind(self, kind: Int, other: Int) -> Bool {
 // Returns the first turn that isn't over, and whose kind has space.
 fn Grower.earliest_with_space(edit self, turns: [Turn], edit rng: Rng) -> Turn? {
   for turn in turns {
-    if not @is_over(turn) and @has_space_for(turn.kind, edit rng) { return turn }
+    if @is_over(turn) or @is_waiting(turn.kind) { continue }
+    if @has_space_for(turn.kind, edit rng) { return turn }
   }
 
   none
@@ -440,6 +464,7 @@ fn Grower.build(edit self, kind: Int, host: Int, site: Site) {
   @progress[kind].placed += 1
   @record_room(room, kind, site.passage.last.at)
   @needs.add_link(host, room)
+  if @dead_ends is :waiting and @needs.takes_links(room) { @dead_ends = :wary }
 }
 
 // Makes the required connections that a room allows, by doors where it can.

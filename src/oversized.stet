@@ -20,7 +20,7 @@ internal fn left_aside(wishes: Wishes, outline: Outline) -> Wishes {
     invariant every i, listed in wishes.kinds { is_kept_if_it_fits(listed, kinds[i], outline) }
 
     // This spares thousands of kinds a pass over the outline each.
-    least = Footprint { width: kind.width.min, length: kind.length.min }
+    least = Footprint.least_of(kind)
     if kind.count == 0 or fitting.any(larger => least.fits_in(larger)) { continue }
     if fits_anywhere(kind, outline) { fitting.push(least) } else { kinds[index].count = 0 }
   }

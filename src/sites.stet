@@ -27,6 +27,10 @@ internal data Search {
 
 internal data Site { floor: Rect, passage: Passage }
 
+internal fn Footprint.least_of(kind: RoomKind) -> Footprint {
+  Footprint { width: kind.width.min, length: kind.length.min }
+}
+
 // Says whether this floor would fit wherever the other does.
 internal fn Footprint.fits_in(self, other: Footprint) -> Bool {
   (@width <= other.width and @length <= other.length)
@@ -296,7 +300,7 @@ fn Search.floors_facing(self, from: Rect, side: Direction, across: Int, depth: I
 
 // A quick test that rules out nearly all floors that don't fit. What's built is all of a piece, so
 // it can't be inside a floor without crossing its edge.
-fn Search.may_fit(self, floor: Rect) -> Bool {
+internal fn Search.may_fit(self, floor: Rect) -> Bool {
   claim if @fits(floor) { result }
 
   @outline.covers(floor.with_border()) and clearance.has_unused_edge(@plan, floor)

@@ -1,7 +1,8 @@
 // Decides how each attempt is grown, from what the earlier ones have shown.
 
+import ./outline { Outline }
 import ./ranking { Rank }
-import ./wishes { RoomKind, Wishes }
+import ./wishes { RoomKind }
 
 // The order of the list gives earlier kinds their space first. Following the connections makes more
 // of them, since a room that needs no host can't take the walls of one that others need. Putting
@@ -10,6 +11,9 @@ internal type Order = as_listed | by_connection | dead_ends_last
 
 // How many of a kind's rooms a plan has.
 internal type Share = whole | partial | nothing
+
+// The ways on that a dead end has to leave open for later rooms. If it can't, it waits for them.
+internal type KeptOpen = nothing | doors | doors_and_corridors
 
 internal data Strategy {
   order: Order = :as_listed,
@@ -20,33 +24,53 @@ internal data Strategy {
   // An attempt may bet on each kind's share. One that's whole can give up its place in the order,
   // since that costs it nothing. It's only fair if the bet is won, so a lost bet is dropped.
   bet: List<Share> = [],
+
+  kept_open: KeptOpen = :nothing,
 }
 
 internal type History {
   kinds: [RoomKind],
   best: Rank,
 
+  // The least that any attempt has owed. A plan that leaves out more would have given up a dead end
+  // that needn't wall anything in.
+  least_owed: List<Int>,
+
+  // The rooms at their least sizes take no more cells than the grid has.
+  could_all_fit: Bool,
+
   // Some attempt has left a room out.
   internal readonly is_tight: Bool,
+
+  // In some attempt, a dead end has walled a later room in.
+  was_walled_in: Bool,
 
   // The latest attempt left out the same rooms as the best one before it.
   is_steady: Bool = false,
 }
 
-internal fn History.new(kinds: [RoomKind], take first: Rank) -> History {
-  History { kinds, is_tight: not first.has_every_room(), best: first }
+internal fn History.new(kinds: [RoomKind], outline: Outline, take first: Rank) -> History {
+  History {
+    kinds,
+    could_all_fit: kinds.sum(kind => least_cells(kind)) <= outline.width * outline.height,
+    is_tight: not first.has_every_room(),
+    was_walled_in: first.is_walled_in(),
+    least_owed: first.owed,
+    best: first,
+  }
+}
+
+// Each room has two walls to itself, and may share the others.
+fn least_cells(kind: RoomKind) -> i128 {
+  i128(kind.count) * (i128(kind.width.min) + 1) * (i128(kind.length.min) + 1)
 }
 
 // The attempts after the first are numbered from 1. The early ones are at full size.
 internal fn History.next_strategy(self, attempt: Int, is_early: Bool) -> Strategy {
-  // Dead ends may have walled the plan in, with ground to spare. Some attempts bet that every room
-  // fits if those go last.
-  has_dead_ends = @kinds.any(kind => kind.is_dead_end and kind.count > 0)
-  if @is_tight and has_dead_ends and is_early and attempt % 4 == 1 {
-    every_kind = Set.of(List.filled_by(@kinds.size, kind => kind))
+  if @puts_dead_ends_last(attempt, is_early) {
     return Strategy {
       order: :dead_ends_last,
-      paired: every_kind,
+      paired: Set.of(List.filled_by(@kinds.size, kind => kind)),
       bet: List.filled(@kinds.size, Share.whole),
     }
   }
@@ -66,13 +90,31 @@ internal fn History.next_strategy(self, attempt: Int, is_early: Bool) -> Strateg
     }
   }
 
-  Strategy { order, paired, bet }
+  Strategy { order, paired, bet, kept_open: @kept_open(attempt) }
 }
 
-// Counts the kinds before the first that has a room left out. A better plan has all of their rooms
-// too, so whichever of them goes first, it costs no room of an earlier kind.
+// Some attempts bet that every room fits if the dead ends go last, into what the others leave over.
+// The later attempts only do while there's reason to think that it's dead ends that are in the way.
+fn History.puts_dead_ends_last(self, attempt: Int, is_early: Bool) -> Bool {
+  if is_early {
+    @is_tight and attempt % 4 == 1 and @kinds.any(kind => kind.is_dead_end and kind.count > 0)
+  } else {
+    @was_walled_in and attempt % 2 == 0 and @could_all_fit and @best.lacks_other_rooms()
+  }
+}
+
+// A dead end that waits can lose its place, so none does until a plan has been walled in, and once
+// that's mended, some attempts try without again. A corridor is a room's last resort, so the wait
+// for one is long, and few attempts have it.
+fn History.kept_open(self, attempt: Int) -> KeptOpen {
+  is_wary = @best.is_walled_in() or (@was_walled_in and attempt % 3 != 0)
+  if not is_wary { :nothing } else if attempt % 4 == 3 { :doors_and_corridors } else { :doors }
+}
+
+// Counts the kinds before the first that's owed a room. A better plan has all of their rooms too,
+// so whichever of them goes first, it costs no room of an earlier kind.
 fn History.pairable_kinds(self) -> Int {
-  short = @best.left_out.find_where(count => count > 0) else return @kinds.size
+  short = @best.owed.find_where(count => count > 0) else return @kinds.size
 
   // Dead ends can't host each other, so they run out of walls even on open ground, unless they're
   // paired. They lead no other kind, so only earlier kinds could lose by that, and those are
@@ -84,6 +126,7 @@ fn History.pairable_kinds(self) -> Int {
 internal fn History.record(edit self, strategy: Strategy, take rank: Rank) -> Bool {
   @is_steady = rank.left_out == @best.left_out
   if not rank.has_every_room() { @is_tight = true }
+  if rank.is_walled_in() { @was_walled_in = true }
 
   // A kind that gave up its place, or was moved ahead, has to have all its rooms or the same share.
   shares = @shares_in(rank)
@@ -93,7 +136,8 @@ internal fn History.record(edit self, strategy: Strategy, take rank: Rank) -> Bo
     }
   }
 
-  if not rank.is_better_than(@best) { return false }
+  if rank.owed < @least_owed { @least_owed = rank.owed }
+  if rank.left_out > @least_owed or not rank.is_better_than(@best) { return false }
   @best = rank
   true
 }

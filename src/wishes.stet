@@ -21,7 +21,7 @@ pub data RoomKind {
 pub data Connection { from: Text, to: Text }
 
 // The entrance leads into the first kind that isn't a dead end. Earlier kinds get their space
-// before later ones.
+// before later ones, apart from dead ends that would wall those in.
 pub data Wishes {
   kinds: List<RoomKind>,
   connections: List<Connection> = [],

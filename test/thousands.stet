@@ -13,7 +13,7 @@ fn stores() -> RoomKind { kind("store", Span(3, 6), Span(4, 9), 20_000) }
 fn timed(wishes: Wishes, outline: Outline, options: Options) -> (Outcome, Duration) {
   var rng = random.new(0)
   started = Clock.monotonic()
-  outcome = floorplan.grow(wishes, outline, edit rng, Options { ..options, attempts: 1 })
+  outcome = floorplan.grow(wishes, outline, edit rng, options)
   (outcome, Clock.monotonic() - started)
 }
 
@@ -22,7 +22,7 @@ fn grow_within(
   title: Str,
   wishes: Wishes,
   outline: Outline,
-  options: Options = Options {},
+  options: Options = Options { attempts: 1 },
 ) -> Outcome {
   (outcome, time) = timed(wishes, outline, options)
   Console.print("{title}: {outcome.plan.rooms.size} rooms in {time}, of at most {limit}")
@@ -72,7 +72,7 @@ fn expect_quick_along_hosts(seed: Int, fill: Duration) {
     connections: List.filled(min(rng.below(4), 1), Connection { from: "small", to: "host" }),
   }
 
-  options = Options { corridor_percent: [0, 0, 50, 100][rng.below(4)] }
+  options = Options { corridor_percent: [0, 0, 50, 100][rng.below(4)], attempts: 1 }
   _ = grow_within(
     fill * 4,
     "hosts, seed {seed}",
@@ -91,7 +91,7 @@ fn expect_quick_with_one_missed(fill: Duration) {
     connections: [Connection { from: "office", to: "store" }],
   }
 
-  options = Options { max_corridor_length: 200 }
+  options = Options { max_corridor_length: 200, attempts: 1 }
   outcome = grow_within(fill * 4, "one missed", wishes, Outline.rectangle(1000, 1000), options)
   if outcome.missed.size != 1 { panic("just one connection should be missed") }
   if outcome.left_out.has("office") or outcome.plan.rooms.size < 5 + 17_500 {
@@ -111,15 +111,30 @@ fn expect_quick_with_any_missed(seed: Int, fill: Duration) {
 
   pillars = rng.between(20, 200)
   outline = Outline.of(1000, 1000, at => at.x % pillars > 0 or at.y % pillars > 0)
-  options = Options { max_corridor_length: [50, 200, 1_000_000][rng.below(3)] }
+  options = Options { max_corridor_length: [50, 200, 1_000_000][rng.below(3)], attempts: 1 }
   outcome = grow_within(fill * 10, "offices, seed {seed}", wishes, outline, options)
   if outcome.missed.is_empty() { panic("the list should miss a connection") }
 }
 
+// The first attempt is walled in at once. In the second, each dead end looks at what it would shut
+// out, so it takes longer than a plain fill.
+fn expect_quick_with_early_dead_ends(fill: Duration) {
+  closets = RoomKind { ..kind("closet", Span(3, 3), Span(3, 3), 100_000), is_dead_end: true }
+  wishes = Wishes { kinds: [offices(1), closets, stores()] }
+  options = Options { attempts: 2 }
+  plan =
+    grow_within(fill * 15, "early dead ends", wishes, Outline.rectangle(1000, 1000), options).plan
+  for name in ["closet", "store"] {
+    if plan.rooms.count(room => room.kind == name) < 10_000 { panic("too few rooms were placed") }
+  }
+}
+
 fn main() {
-  (_, fill) = timed(Wishes { kinds: [stores()] }, Outline.rectangle(1000, 1000), Options {})
+  (_, fill) =
+    timed(Wishes { kinds: [stores()] }, Outline.rectangle(1000, 1000), Options { attempts: 1 })
   for seed in 0..12 { expect_quick_along_hosts(seed, fill) }
   expect_quick_hotels(fill)
   for seed in 0..6 { expect_quick_with_any_missed(seed, fill) }
   expect_quick_with_one_missed(fill)
+  expect_quick_with_early_dead_ends(fill)
 }

@@ -112,8 +112,13 @@ pub fn expect_corridors_needed(plan: Plan, wishes: Wishes, settled: [Text]) {
 // A room is never placed while one of an earlier kind could have been, unless the earlier kind or
 // one before it may be waiting for this room. A kind waits for no more rooms than it has itself.
 // The settled kinds may be placed in any order among themselves, and a dead end may be paired ahead
-// of them.
-pub fn expect_earlier_kinds_first(plan: Plan, wishes: Wishes, settled: [Text]) {
+// of them. If dead ends may wait, that's only for rooms that aren't dead ends.
+pub fn expect_earlier_kinds_first(
+  plan: Plan,
+  wishes: Wishes,
+  settled: [Text],
+  may_wait: Bool = false,
+) {
   replay(plan, wishes, (stage, link) => {
     name = plan.rooms[link.to].kind
     joined = kinds_joined_to(name, wishes)
@@ -121,6 +126,7 @@ pub fn expect_earlier_kinds_first(plan: Plan, wishes: Wishes, settled: [Text]) {
       may_be_waiting = joined.has(kind.name) and kind.count > stage.count_of(name)
       if kind.name == name or may_be_waiting { return }
       if stage.count_of(kind.name) == kind.count { continue }
+      if may_wait and kind.is_dead_end and not is_dead_end(plan, link.to, wishes) { continue }
       if settled.has(kind.name) and (settled.has(name) or is_dead_end(plan, link.to, wishes)) {
         continue
       }

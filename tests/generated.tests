@@ -240,7 +240,7 @@ fn expect_dead_end_rules_for(seed: Int) -> (Outcome, Wishes) {
   expect rank_on_rooms(outcome, wishes) <= rank_on_rooms(without, wishes)
   expect_dead_ends_connected(without.plan, plain)
   settled = if options.attempts == 1 { List<Text>() } else { wholly_placed(without, plain) }
-  expect_earlier_kinds_first(without.plan, plain, settled)
+  expect_earlier_kinds_first(without.plan, plain, settled, may_wait: options.attempts > 1)
   if options.corridor_percent == 0 { expect_corridors_needed(without.plan, plain, settled) }
   (outcome, wishes)
 }

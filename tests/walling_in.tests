@@ -2,7 +2,7 @@
 
 import floorplan { Options, Outcome, Outline, Plan, Rect, RoomKind, Wishes }
 import random { Rng }
-import ./rules { cells_of, expect_rules }
+import ./rules { cells_of, expect_rules, is_free, least_floors_at }
 import ./samples { beds, connection, dead_end, for_100_seeds, kind, point }
 
 fn house() -> List<RoomKind> {
@@ -66,6 +66,50 @@ test "a dead end keeps the last of the ground, since it shuts nobody out of more
   }
 }
 
+test "a dead end waits until it's the last room of a strip" {
+  kinds = [square("hall"), dead_end(square("store")), square("bed", 9)]
+  for outcome in for_100_seeds(
+    Wishes { kinds },
+    Outline.rectangle(17, 5).with_entrance(point(0, 1)),
+  ) {
+    expect outcome.plan.rooms.map(room => room.kind) == ["hall", "bed", "bed", "store"]
+  }
+}
+
+test "a dead end whose only place is in the way is left out" {
+  kinds = [square("hall"), dead_end(square("store")), kind("bed", (2, 2), (3, 3), 5)]
+
+  // Beyond the store's place, the wing is too thin for it.
+  outline = Outline.of(40, 5, at => at.x < 9 or at.y < 4).with_entrance(point(0, 1))
+  for outcome in for_100_seeds(Wishes { kinds }, outline) {
+    expect outcome.left_out == Map.of_pairs([("store", 1)])
+  }
+}
+
+test "closets leave a neck open for a corridor to the ground beyond" {
+  set_time_limit(120s)
+  kinds = [square("hall"), dead_end(kind("closet", (1, 2), (1, 2), 6)), beds(100)]
+  outline = Outline.of(50, 14, at => max(at.x, at.y) < 9 or at.x > 15 or 1 <= at.y <= 3)
+  for outcome in for_100_seeds(Wishes { kinds }, outline.with_entrance(point(0, 1))) {
+    expect left_out(outcome, "closet") == 0 and left_out(outcome, "bed") <= 92
+  }
+}
+
+test "early stores all come before a thousand cupboards, which then fill the ground" {
+  set_time_limit(120s)
+  var rng = random.new(each(0..20))
+  kinds = [square("hall"), dead_end(square("store", 20)), cupboards()]
+  outcome = floorplan.grow(Wishes { kinds }, Outline.rectangle(40, 40), edit rng)
+  expect left_out(outcome, "store") == 0 and left_out(outcome, "cupboard") < 900
+}
+
+test "two attempts are enough to keep the later rooms" {
+  set_time_limit(120s)
+  wishes = Wishes { kinds: [square("hall"), dead_end(square("store", 1000)), beds(10)] }
+  outcomes = for_100_seeds(wishes, Outline.rectangle(60, 60), Options { attempts: 2 })
+  expect outcomes.all(outcome => left_out(outcome, "bed") == 0)
+}
+
 fn random_kind(name: Str, most: Int, edit rng: Rng) -> RoomKind {
   (width, length) = (rng.between(1, 4), rng.between(2, 6))
   kind(name, (width, width + rng.below(2)), (length, length + rng.below(3)), rng.between(1, most))
@@ -118,4 +162,32 @@ test "where not everything fits, another room is only left out once the ground i
   outcome = floorplan.grow(wishes, outline, edit rng)
   expect_rules(outcome, wishes, outline)
   expect lacks_only_dead_ends(outcome, wishes) or not has_unused_square(outcome.plan, 8)
+}
+
+fn has_ground_for(plan: Plan, listed: RoomKind) -> Bool {
+  cells_of(Rect { left: 0, top: 0, right: plan.width, bottom: plan.height })
+    .any(at => least_floors_at(listed, at).any(floor => is_free(plan, floor)))
+}
+
+// The first attempt keeps to the list, so it shows how many dead ends there's space for.
+test "no dead end is given up for later rooms that had no unused ground to be shut out of" {
+  set_time_limit(120s)
+  var full_cases = 0
+  for seed in 0..400 {
+    var rng = random.new(seed)
+    wishes = random_wishes(40, edit rng)
+    outline = Outline.rectangle(rng.between(8, 18), rng.between(8, 18))
+    var twin = copy rng
+    first = floorplan.grow(wishes, outline, edit twin, Options { attempts: 1 })
+    short =
+      wishes.kinds.filter(listed => not listed.is_dead_end and first.left_out.has(listed.name))
+    if short.is_empty() or short.any(listed => has_ground_for(first.plan, listed)) { continue }
+
+    full_cases += 1
+    best = floorplan.grow(wishes, outline, edit rng)
+    expect wishes.kinds.map(listed => left_out(best, listed.name))
+      <= wishes.kinds.map(listed => left_out(first, listed.name))
+  }
+
+  expect full_cases > 50
 }
