@@ -40,7 +40,7 @@
 - Once an attempt has been walled in, a dead end whose place would do that waits, along with the other dead ends, until one more room is built. They then get the first chance again. If no other room has space, they stop waiting.
 - A kind that has run out of space gets the first chance to share a door with each new room, or pair of rooms.
 - If every room fits, they may be placed in an order that follows the connections or puts the dead ends last, and not the list.
-- If two attempts leave out the same rooms, and a connection is missed, the kinds that wholly fit may follow the connections, or be paired, too. None passes a kind that has just some of its rooms, or goes ahead of an earlier one that has space. Such a plan is only kept if they all still fit.
+- If two attempts leave out the same rooms, and a connection is missed, the kinds that wholly fit may follow the connections, or be paired, too. None passes a kind that has just some of its rooms, or one that waits for it, or takes space that an earlier kind with no rooms could use. Such a plan is only kept if they all still fit.
 - Kinds that come before any that's left out may be placed in pairs, as a bed and then its bath, in place of waiting for each other. Such a bed is attached as if it had no need of a bath.
 - A kind that's too large for the outline, or has a count of 0, has no say in the plan, and nor do its connections. A connection to it is still listed as missed.
 - A dead end may be paired once the kinds before it have fitted, even if some of its own rooms were left out. It follows its partner, even one that's later in the list.

@@ -210,14 +210,20 @@ internal fn Needs.met_by(self, kind: Int, neighbors: [Int]) -> Int {
 // no more rooms than the other has.
 internal fn Needs.turns(self, kinds: [RoomKind], first: Int, strategy: Strategy) -> List<Turn> {
   (reached, awaited) = @follow_connections(first)
+  hosts = @hosts_of_dead_ends()
   listed = List.filled_by(kinds.size, kind => kind)
   sequence = match strategy.order {
     :as_listed => listed
-    :by_connection => fairly_ordered(reached, strategy.bet)
+    :by_connection => {
+      is_fixed = listed.map(kind => {
+        (hosts[kind] + [kind]).any(due => leads_to_partial(due, kind, awaited, strategy.bet))
+      })
+
+      fairly_ordered(reached, strategy.bet, is_fixed)
+    }
     :dead_ends_last => listed.sorted_by(kind => @dead_ends[kind])
   }
 
-  hosts = @hosts_of_dead_ends()
   var turns = List<Turn>(), granted = List.filled(kinds.size, 0)
   for index in sequence {
     for due in hosts[index] + [index] {
@@ -237,9 +243,21 @@ internal fn Needs.turns(self, kinds: [RoomKind], first: Int, strategy: Strategy)
   turns
 }
 
-// Keeps to the preferred order as far as that's fair. No kind passes one that has only some of its
-// rooms, in either direction. One that has none still gets a try before each later kind.
-fn fairly_ordered(preferred: [Int], shares: [Share]) -> List<Int> {
+// Says whether a kind's turn, with those that it waits for, has one for a kind that gets only some
+// of its rooms, and is no earlier in the list than `least`.
+fn leads_to_partial(due: Int, least: Int, awaited: [Int?], shares: [Share]) -> Bool {
+  var next: Int? = due
+  while next is some(kind) {
+    if kind >= least and shares[kind] is :partial { return true }
+    next = awaited[kind]
+  }
+
+  false
+}
+
+// Keeps to the preferred order as far as that's fair. No kind passes a fixed one, in either
+// direction. One that has no rooms still gets a try before each later kind.
+fn fairly_ordered(preferred: [Int], shares: [Share], is_fixed: [Bool]) -> List<Int> {
   var places = List.filled(preferred.size, 0), earliest = preferred.size
   for place, kind in preferred { places[kind] = place }
   for kind, share in reverse shares {
@@ -248,8 +266,8 @@ fn fairly_ordered(preferred: [Int], shares: [Share]) -> List<Int> {
 
   List
     .filled_by(shares.size, kind => kind)
-    .chunks_by(kind => shares[kind] is :partial)
-    .flat_map(run => run.sorted_by(kind => places[kind]))
+    .chunks_by(kind => is_fixed[kind])
+    .flat_map(run => run.sorted_by(kind => if is_fixed[kind] { kind } else { places[kind] }))
 }
 
 // For each dead end, returns the kinds that could host it and make a connection. It can't be linked

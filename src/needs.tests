@@ -73,12 +73,23 @@ test "in the order by connection, whole kinds follow the connections from the fi
   expect turns.map(turn => (turn.kind, turn.up_to)) == [(0, 1), (3, 9), (2, 2), (1, 5)]
 }
 
+fn order_with(shares: [Share], connections: [(Int, Int)]) -> List<Int> {
+  wishes = wishes_of([1, 1, 1, 1, 1], connections)
+  strategy = Strategy { order: :by_connection, bet: copy shares }
+  Needs.new(wishes).turns(wishes.kinds, 0, strategy).map(turn => turn.kind)
+}
+
 test "no kind passes one that has some of its rooms, and one with none goes before the later ones" {
-  preferred = [0, 4, 3, 2, 1]
-  expect fairly_ordered(preferred, [:whole, :whole, :whole, :whole, :whole]) == preferred
-  expect fairly_ordered(preferred, [:whole, :whole, :partial, :whole, :whole]) == [0, 1, 2, 4, 3]
-  expect fairly_ordered(preferred, [:whole, :whole, :nothing, :whole, :whole]) == [0, 2, 4, 3, 1]
-  expect fairly_ordered(preferred, [:whole, :whole, :whole, :whole, :nothing]) == [0, 3, 2, 1, 4]
+  hall = [(3, 0), (4, 0)]
+  expect order_with([:whole, :whole, :whole, :whole, :whole], hall) == [0, 3, 4, 1, 2]
+  expect order_with([:whole, :whole, :partial, :whole, :whole], hall) == [0, 1, 2, 3, 4]
+  expect order_with([:whole, :partial, :whole, :whole, :whole], hall) == [0, 1, 3, 4, 2]
+  expect order_with([:whole, :whole, :nothing, :whole, :whole], hall) == [0, 2, 3, 4, 1]
+  expect order_with([:whole, :whole, :whole, :whole, :nothing], hall) == [0, 3, 1, 2, 4]
+}
+
+test "nor does it pass one that waits for such a kind" {
+  expect order_with([:whole, :whole, :whole, :whole, :partial], [(2, 4), (4, 0)]) == [0, 1, 4, 2, 3]
 }
 
 test "a link meets the needs of both its rooms, once" {

@@ -320,6 +320,40 @@ fn random_floor(edit rng: Rng) -> Wishes {
   wishes
 }
 
+// A large kind that another waits for often gets just some of its rooms.
+fn expect_fair_order_for(seed: Int) {
+  var rng = random.new(seed)
+  var wishes = random_floor(edit rng)
+  wishes.connections.append(
+    List.filled_by(
+      rng.below(4),
+      _ => connection(
+        wishes.kinds[rng.below(wishes.kinds.size)].name,
+        wishes.kinds[rng.below(wishes.kinds.size)].name,
+      ),
+    )
+  )
+  wishes.kinds.insert(
+    rng.between(1, wishes.kinds.size),
+    kind("big", (10, 10), (12, 12), rng.between(1, 3)),
+  )
+  wishes.connections.push(connection(wishes.kinds[rng.below(wishes.kinds.size)].name, "big"))
+  outcome =
+    floorplan.grow(wishes, Outline.rectangle(rng.between(18, 32), rng.between(18, 32)), edit rng)
+  settled = wholly_placed(outcome, wishes)
+  expect_earlier_kinds_first(outcome.plan, wishes, settled)
+  expect_corridors_needed(outcome.plan, wishes, settled)
+}
+
+test "where a large kind doesn't fit, only the kinds that do leave the list's order" {
+  set_time_limit(120s)
+  for seed in 0..50 { expect_fair_order_for(seed) }
+}
+
+test "a kind that waits for one that's short of space doesn't take it ahead of earlier kinds" {
+  expect_fair_order_for(each(102_915, 111_814, 118_030))
+}
+
 // The barn fits the outline, but not along with the hall.
 test "wherever it's listed, a kind that never gets a place costs no connection that's easy" {
   set_time_limit(120s)
