@@ -159,6 +159,13 @@ If two attempts leave out the same rooms, as when a pool never fits beside the h
 
 A house takes about 0.3 ms, and one attempt fills a grid of 1,000 by 1,000 with 18,000 rooms in about 0.4 s. Adding 100 exits and measuring every cell takes about 0.1 s more. Rooms that are hundreds of cells across take up to about 0.05 s each, and 2,000 beds along ten such hallways take about 0.1 s more. Missing thousands of connections on such a grid adds up to about 1 s, even with a very large `max_corridor_length`. A list that can't be met uses every attempt.
 
+## Limits
+- **Many hallways can wall each other in,** so that rooms which need one are left out or miss their link, even on open ground. Ask for the hallways to connect to each other, with `Connection { from: "hall", to: "hall" }`.
+- **A hallway may be laid along the outer wall,** where one of its sides serves no room. Fix the entrance where you want the hallway to begin.
+- **Rooms outrank connections,** so filling all the spare ground, as with a thousand cupboards, can cost a connection. Ask for no more of the filler than fits.
+- **A kind that an earlier one waits for can take space ahead of its turn.** If a gym needs a lounge that's earlier in the list, and only the gym is connected to the hall, the lounge waits for the gym, and may then not fit. Connect the earlier kind to the hall too, or drop the connection between them.
+- **A drawing gives one cell to each code point of a name,** so wide or combining characters bend its walls in a terminal. Use plain names for drawings, or draw from `plan.cell` yourself.
+
 ## What's proved, and what's tested
 The claims are on `grow`, `steps_out` and `Plan`, and in proved.stet. They cover each call that returns or fails, and don't say that it can't panic or run forever.
 
@@ -194,7 +201,8 @@ The claims are on `grow`, `steps_out` and `Plan`, and in proved.stet. They cover
 - Early dead ends keep no later room from unused ground, and none is given up where the first attempt left no such ground.
 - A dead end waits for the kinds that it shares a connection with, and its link makes a connection if it could have shared a door with a room that would.
 - No room is left out so that a later kind can have its space, unless an earlier kind waits for that one, or it's a dead end that would wall later rooms in. With a `corridor_percent` of 0, there's only a corridor where no shared door would have done.
-- Smaller sizes are tried in a tight outline, and a plan of a few rooms is quick whatever its options.
+- A kind that's too large for the outline never lowers the rank of the other kinds' plan, and one that never gets a place costs them no connection that's easy to make.
+- Smaller sizes are tried in a tight outline, and a plan of a few rooms is quick whatever its options. So are thousands of rooms along long hallways, or with missed connections.
 - The first room is set back no further than it has to be in its piece, and the best attempt is the one that's kept. The exception is an attempt that leaves the list's order and then lacks a room that it counted on, which can be dropped for a worse one.
 - Each exit goes to the farthest place, with the shortest path, and apart from other paths. One is only left out if there's no place, or the spacing stops it. Exits and steps are compared with a slow model.
 - Exits and a longest walk never cost a room or a connection. Without them, the first example's house has the same plans as before they were added. With or without them, it has the same plans as before dead ends were.
