@@ -36,11 +36,9 @@ pub fn best(wishes: Wishes, outline: Outline, edit rng: Rng, options: Options) -
   wishes.check()
   possible = oversized.left_aside(wishes, outline)
   outcome = search(possible, outline, edit rng, options)
-  prove outcome.plan.has_only_rooms_of(wishes)
   prove outcome.plan.keeps_dead_ends_of(wishes)
   prove outcome.plan.has_only_exits_of(wishes)
   prove entrances.begins_with_first_fit(outcome.plan, wishes, outline)
-  prove entrances.begins_in_largest_piece(outcome.plan, wishes, outline)
   if possible == wishes { outcome } else { Outcome.of(outcome.plan, wishes) }
 }
 

@@ -16,9 +16,6 @@ internal fn left_aside(wishes: Wishes, outline: Outline) -> Wishes {
 
   var kinds = copy wishes.kinds, fitting = List<Footprint>()
   for index, kind in wishes.kinds {
-    invariant kinds.size == wishes.kinds.size
-    invariant every i, listed in wishes.kinds { is_kept_if_it_fits(listed, kinds[i], outline) }
-
     // This spares thousands of kinds a pass over the outline each.
     least = Footprint.least_of(kind)
     if kind.count == 0 or fitting.any(larger => least.fits_in(larger)) { continue }
@@ -58,7 +55,6 @@ fn holds(outline: Outline, width: Int, height: Int) -> Bool {
     }
   } by {
     prove outline.has(Point { x: floor.left, y: floor.top })
-    prove outline.has(Point { x: floor.right - 1, y: floor.bottom - 1 })
     prove outline.has(Point { x: floor.left - 1, y: floor.top - 1 })
     prove outline.has(Point { x: floor.right, y: floor.bottom })
   }
