@@ -86,23 +86,28 @@ fn site_beyond(
   none
 }
 
-// Says whether a corridor from one of a floor's exits could lead to space for a room of this size.
-// That floor needn't be built yet.
+// Says whether a corridor from one of these exits could lead to space for a room of this size. Both
+// keep clear of a floor that isn't built yet, if there is one.
 internal fn lead_to_space(
   search: Search,
   size: Footprint,
   exits: [Opening],
-  floor: Rect,
   max_length: Size,
+  unbuilt: Rect? = none,
 ) -> Bool {
-  (plan, taken) = (search.plan, floor.with_border())
-  var routes = Routes.new(plan, exits, max_length), index = 0
+  if max_length == 0 { return false }
 
-  // This keeps the routes out of that floor's walls.
-  for side in Direction.all { routes.reached.extend(taken.edge(side)) }
+  (plan, taken) = (search.plan, unbuilt?.with_border())
+  var routes = Routes.new(plan, exits, max_length), index = 0
+  if taken is some(walls) {
+    routes.reached.extend(Direction.all.flat_map(side => walls.edge(side)))
+  }
+
   while routes.get(index) is some(route) {
     for last in route.ways_on() {
-      if search.floors_beyond(last, size).any(space => not space.overlaps(taken)) { return true }
+      if search.floors_beyond(last, size).any(floor => taken?.overlaps(floor) != true) {
+        return true
+      }
     }
 
     if index == patience(plan) and not has_space_anywhere(plan, size) { break }
@@ -203,7 +208,7 @@ fn routes_from(plan: Plan, floor: Rect, max_length: Size, edit rng: Rng) -> Rout
   Routes.new(plan, exits, max_length)
 }
 
-fn exits_of(plan: Plan, floor: Rect) -> List<Opening> {
+internal fn exits_of(plan: Plan, floor: Rect) -> List<Opening> {
   Direction.all.flat_map(side => sites.exits(plan, floor, side))
 }
 

@@ -10,7 +10,7 @@ import ./entrances {
 import ./geometry { Point, Rect }
 import ./needs { Follower, Needs, Turn }
 import ./outline { Outline }
-import ./plan { Entry, Passage, Plan, Room }
+import ./plan { Entry, Opening, Passage, Plan, Room }
 import ./sites { Footprint, Search, Site }
 import ./strategy { Strategy }
 import ./walling

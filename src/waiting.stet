@@ -30,26 +30,36 @@ fn Grower.would_wall_in(edit self, kind: Int, host: Int, site: Site, edit rng: R
 
 // For each kind, counts the dead ends that shut a later room out of the finished plan.
 fn Grower.blame(self) -> List<Int> {
-  // Most plans that leave a room out have no ground for it, and then no dead end needs a look.
-  var has_ground = Map<Footprint, Bool>()
-  var later = List.filled_by(@wishes.kinds.size, kind => @kinds_after(kind))
-  for edit kinds in later {
-    kinds.retain((least, _) => {
-      has_ground.get_or_insert_by(least, () => corridors.has_space_anywhere(@plan, least))
-    })
-  }
-
-  var blamed = List.filled(@wishes.kinds.size, 0)
+  later = List.filled_by(@wishes.kinds.size, kind => @kinds_after(kind))
+  var blamed = List.filled(@wishes.kinds.size, 0), reaches = Map<Footprint, Size?>()
   for index, room in @plan.rooms {
     kind = @needs.kind_of(index)
-    is_to_blame = later[kind].any((least, other) => {
-      walling.shuts_out(@search_for(other), least, room.floor, [], @options.max_corridor_length)
-    })
-
-    if is_to_blame { blamed[kind] += 1 }
+    for least, other in later[kind] {
+      search = @search_for(other)
+      reach =
+        reaches.get_or_insert_by(least, () => @reach_worth_searching(search, least)) else continue
+      if walling.shuts_out(search, least, room.floor, [], reach) {
+        blamed[kind] += 1
+        break
+      }
+    }
   }
 
   blamed
+}
+
+// Spares each dead end a search of its own. It's none if there's no ground for a room of this size,
+// and 0 if there's none that a corridor from any dead end could lead to.
+fn Grower.reach_worth_searching(self, search: Search, size: Footprint) -> Size? {
+  if not corridors.has_space_anywhere(@plan, size) { return none }
+
+  var exits = List<Opening>()
+  for index, room in @plan.rooms {
+    if not @needs.takes_links(index) { exits.append(corridors.exits_of(@plan, room.floor)) }
+  }
+
+  longest = @options.max_corridor_length
+  if corridors.lead_to_space(search, size, exits, longest) { longest } else { 0 }
 }
 
 // For a dead end, returns the kinds that it mustn't wall in, by their least sizes. Those come after

@@ -21,7 +21,7 @@ internal fn shuts_out(
   }
 
   reach > 0
-    and corridors.lead_to_space(search, size, cut_off_exits(search, floor, corridor), floor, reach)
+    and corridors.lead_to_space(search, size, cut_off_exits(search, floor, corridor), reach, floor)
 }
 
 // Slides a room of this size all the way round the floor. Returns the places beside it that are in

@@ -129,6 +129,18 @@ fn expect_quick_with_early_dead_ends(fill: Duration) {
   }
 }
 
+// The barn only fits on an island, which no corridor from a dead end can reach.
+fn expect_quick_with_ground_out_of_reach(fill: Duration) {
+  closets = RoomKind { ..kind("closet", Span(3, 3), Span(3, 3), 3000), is_dead_end: true }
+  wishes = Wishes {
+    kinds: [offices(300), closets, kind("barn", Span(290, 290), Span(290, 290), 1)],
+  }
+
+  outline = Outline.of(1000, 1000, at => at.x < 280 or (at.x > 600 and at.y < 300))
+  options = Options { max_corridor_length: 1_000_000, attempts: 1 }
+  _ = grow_within(fill * 10, "ground out of reach", wishes, outline, options)
+}
+
 fn main() {
   (_, fill) =
     timed(Wishes { kinds: [stores()] }, Outline.rectangle(1000, 1000), Options { attempts: 1 })
@@ -137,4 +149,5 @@ fn main() {
   for seed in 0..6 { expect_quick_with_any_missed(seed, fill) }
   expect_quick_with_one_missed(fill)
   expect_quick_with_early_dead_ends(fill)
+  expect_quick_with_ground_out_of_reach(fill)
 }
