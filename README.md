@@ -157,7 +157,7 @@ The search is greedy, so a wish that's left out may still have been possible. Mo
 
 If two attempts leave out the same rooms, as when a pool never fits beside the hall, later ones rearrange and pair the kinds that do fit, to make their connections. That takes at least 4 `attempts`. No kind is moved past one that got just some of its rooms, so list such a kind last.
 
-A house takes about 0.3 ms, and one attempt fills a grid of 1,000 by 1,000 with 18,000 rooms in about 0.4 s. Adding 100 exits and measuring every cell takes about 0.1 s more. Rooms that are hundreds of cells across take up to about 0.05 s each, and 2,000 beds along ten such hallways take about 0.1 s more. Missing thousands of connections on such a grid adds up to about 1 s, even with a very large `max_corridor_length`. A list that can't be met uses every attempt.
+A house takes about 0.3 ms, and one attempt fills a grid of 1,000 by 1,000 with 18,000 rooms in about 0.4 s. Adding 100 exits and measuring every cell takes about 0.1 s more. Rooms that are hundreds of cells across take up to about 0.05 s each, and 2,000 beds along ten such hallways take about 0.1 s more. Missing thousands of connections on such a grid adds up to about 1 s, even with a very large `max_corridor_length`. A list that can't be met uses every attempt, unless all that it lacks is a kind that's too large for the outline.
 
 ## Limits
 - **Many hallways can wall each other in,** so that rooms which need one are left out or miss their link, even on open ground. Ask for the hallways to connect to each other, with `Connection { from: "hall", to: "hall" }`.
@@ -198,7 +198,7 @@ The claims are on `grow`, `steps_out` and `Plan`, and in proved.stet. They cover
 **Only tested,** mostly on plans grown from random wishes and outlines:
 - The search ends, doesn't panic, and meets every wish of a sample house and office. After the first room, no proof says that it places any more. The tests check that it leaves out no room, and misses no connection, that one more door or corridor would allow without giving a dead end a second link. It can still leave out rooms that would fit in another layout.
 - On open ground, rooms that each need a small one of their own get it. If that's a dead end, they nearly always do.
-- Early dead ends keep no later room from unused ground, and none is given up where the first attempt left no such ground.
+- Early dead ends keep no later room from unused ground, unless that's a dead end too. None is given up where the first attempt left no such ground.
 - A dead end waits for the kinds that it shares a connection with, and its link makes a connection if it could have shared a door with a room that would.
 - No room is left out so that a later kind can have its space, unless an earlier kind waits for that one, or it's a dead end that would wall later rooms in. With a `corridor_percent` of 0, there's only a corridor where no shared door would have done.
 - A kind that's too large for the outline never lowers the rank of the other kinds' plan, and one that never gets a place costs them no connection that's easy to make.
