@@ -1,8 +1,5 @@
 # Notes
 
-## Open questions about the spec
-- Does a dead end wall in a later dead end? Neither can host the other, so they only compete for the walls of other rooms. I've kept the order of the list there: early stores may take every wall, and leave a later wc out on open ground.
-
 ## What must always hold
 1. Rooms never overlap.
 2. I can walk in from outside by the entrance, and from there to every placed room.
@@ -42,7 +39,8 @@
 - If every room fits, they may be placed in an order that follows the connections or puts the dead ends last, and not the list.
 - If two attempts leave out the same rooms, and a connection is missed, the kinds that wholly fit may follow the connections, or be paired, too. None passes a kind that has just some of its rooms, or one that waits for it, or takes space that an earlier kind with no rooms could use. Such a plan is only kept if they all still fit.
 - Kinds that come before any that's left out may be placed in pairs, as a bed and then its bath, in place of waiting for each other. Such a bed is attached as if it had no need of a bath.
-- A kind that's too large for the outline, or has a count of 0, has no say in the plan, and nor do its connections. A connection to it is still listed as missed.
+- Among dead ends, the order of the list stands, so early stores may take every wall from a later wc.
+- With a kind that's too large for the outline, the others get the plan that they'd have had with a count of 0 for it. The search ignores the connections of either, but one to it is still listed as missed.
 - A dead end may be paired once the kinds before it have fitted, even if some of its own rooms were left out. It follows its partner, even one that's later in the list.
 - The entrance leads into the first kind that fits there and isn't a dead end. If there's none, it leads into the first dead end that fits, which is then the only room.
 - If the first room can't touch the outline's edge at the entrance, it's set back behind a straight approach, where nothing is built. Unless the entrance is fixed, that's at most two cells long.
