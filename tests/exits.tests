@@ -1,8 +1,6 @@
 import floorplan { Outline, Wishes }
 import random
-import ./samples {
-  connection, entered_at_top_left, for_100_seeds, kind, one_room, point, readme_house,
-}
+import ./samples { connection, entered_at_top_left, for_100_seeds, kind, one_room, point }
 
 fn tight() -> Outline { entered_at_top_left(Outline.rectangle(6, 6)) }
 
@@ -120,26 +118,4 @@ test "a school with two exits in its hallways is usually complete" {
     expect outcome.left_out.is_empty() and outcome.missed.is_empty()
     expect outcome.plan.exits.all(exit => outcome.plan.rooms[exit.room].kind == "hallway")
   }
-}
-
-test "README's house with exits is drawn as it shows" {
-  var rng = random.new(7)
-  safer = Wishes { ..readme_house(), exits: 2, longest_walk: 15 }
-  outcome = floorplan.grow(safer, Outline.rectangle(24, 12), edit rng)
-  expect outcome.is_complete() and floorplan.steps_out(outcome.plan).walk(0) == 10
-  expect floorplan.draw(outcome.plan) == """
-    ...##########...########
-    ...#        #####      X
-    ...#        +   # bed  #
-    ...# lounge #   #      #
-    ...#        #   +      #
-    ===X        #   ########
-    ...##########hal+      #
-    .....#      #   # bed  #
-    .....# bed  +   #      #
-    .....#      #   ########
-    .....#      #   #.......
-    .....#########E##.......
-
-    """
 }

@@ -1,7 +1,8 @@
 // Rooms that don't fit, and what that may cost the others.
 
 import floorplan { Outcome, Outline, RoomKind, Wishes }
-import ./samples { connection, for_100_seeds, kind }
+import ./rules { every_cell }
+import ./samples { connection, for_100_seeds, kind, readme_house }
 
 fn office_floor_with(pool: RoomKind, position: Int) -> List<Outcome> {
   var kinds: List<RoomKind> = [
@@ -35,4 +36,19 @@ test "nor does a second pool, where there's only space for one" {
   set_time_limit(120s)
   outcomes = office_floor_with(kind("pool", (19, 19), (19, 19), 2), 1)
   expect outcomes.count(lacks_just_a_pool) >= 95
+}
+
+test "a garage with a count of 0 changes no cell of a house, and a connection to it is missed" {
+  var wishes = readme_house()
+  wishes.kinds.push(kind("garage", (5, 5), (6, 6), 0))
+  wishes.connections.push(connection("lounge", "garage"))
+  outline = Outline.rectangle(24, 12)
+  without = for_100_seeds(readme_house(), outline)
+  for seed, outcome in for_100_seeds(wishes, outline) {
+    plan = outcome.plan
+    expect every_cell(plan).all(at => plan.cell(at) == without[seed].plan.cell(at))
+    expect outcome.left_out.is_empty()
+    expect outcome.missed.map(missed => (plan.rooms[missed.room].kind, missed.to))
+      == [("lounge", "garage")]
+  }
 }

@@ -110,6 +110,31 @@ test "two attempts are enough to keep the later rooms" {
   expect outcomes.all(outcome => left_out(outcome, "bed") == 0)
 }
 
+test "early stores take every wall from a later wc, unless that's listed before them" {
+  set_time_limit(120s)
+  (stores, wc) = (dead_end(square("store", 20)), dead_end(square("wc")))
+  outline = Outline.rectangle(40, 40)
+  for outcome in for_100_seeds(Wishes { kinds: [square("hall"), stores, wc] }, outline) {
+    expect outcome.left_out == Map.of_pairs([("store", 16), ("wc", 1)])
+  }
+
+  for outcome in for_100_seeds(Wishes { kinds: [square("hall"), wc, stores] }, outline) {
+    expect outcome.left_out == Map.of_pairs([("store", 17)])
+  }
+}
+
+test "with one attempt, closets wall the beds in unless they're listed last" {
+  set_time_limit(120s)
+  (hall, closets) = (kind("hall", (3, 3), (6, 6)), dead_end(kind("closet", (2, 2), (2, 2), 12)))
+  early = Wishes { kinds: [hall, closets, beds(30)] }
+  last = Wishes { kinds: [hall, beds(30), closets] }
+  (outline, once, twice) =
+    (Outline.rectangle(50, 50), Options { attempts: 1 }, Options { attempts: 2 })
+  expect for_100_seeds(early, outline, once).all(outcome => outcome.plan.rooms.size <= 6)
+  expect for_100_seeds(early, outline, twice).all(outcome => outcome.is_complete())
+  expect for_100_seeds(last, outline, once).all(outcome => outcome.is_complete())
+}
+
 fn random_kind(name: Str, most: Int, edit rng: Rng) -> RoomKind {
   (width, length) = (rng.between(1, 4), rng.between(2, 6))
   kind(name, (width, width + rng.below(2)), (length, length + rng.below(3)), rng.between(1, most))
