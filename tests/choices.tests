@@ -2,7 +2,7 @@
 // then. It relies on the rooms and the links being listed in the order that they were built.
 
 import floorplan { Cell, Direction, Link, Outcome, Plan, Point, Rect, RoomKind, Wishes }
-import ./rules { cells_of, least_floors_at }
+import ./cells { cells_of, least_floors_at }
 import ./samples { connection, is_dead_end }
 
 // The plan as it stood at some point.

@@ -1,6 +1,7 @@
 import floorplan { Direction, Outline, Point, Rect, Wishes }
 import random
-import ./rules { cells_of, expect_rules }
+import ./cells { cells_of }
+import ./rules { expect_rules }
 import ./samples { for_100_seeds, kind, point }
 
 fn one_den() -> Wishes { Wishes { kinds: [kind("den", (1, 1), (1, 1))] } }

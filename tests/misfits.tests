@@ -1,7 +1,7 @@
 // Rooms that don't fit, and what that may cost the others.
 
 import floorplan { Outcome, Outline, RoomKind, Wishes }
-import ./rules { every_cell }
+import ./cells { every_cell }
 import ./samples { connection, for_100_seeds, kind, readme_house }
 
 fn office_floor_with(pool: RoomKind, position: Int) -> List<Outcome> {

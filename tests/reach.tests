@@ -1,7 +1,7 @@
 // Checks by a plain search that a plan gave up no wish that one more corridor would have met.
 
 import floorplan { Direction, Outcome, Plan, Point, Rect, Wishes }
-import ./rules { cells_of, is_free, least_floors_at }
+import ./cells { cells_of, is_free, least_floors_at }
 import ./samples { is_dead_end }
 
 pub fn expect_no_corridor_overlooked(outcome: Outcome, wishes: Wishes, max_length: Int) {

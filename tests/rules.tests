@@ -1,7 +1,8 @@
 // Checks the rules in NOTES.md on a finished plan, as a user would see it.
 
 import floorplan { Cell, Direction, Missed, Outcome, Outline, Plan, Point, Rect, RoomKind, Wishes }
-import ./samples { connection, is_dead_end, linked_kinds, point }
+import ./cells { cells_of, every_cell, flood, is_free, least_floors_at, open_air_of }
+import ./samples { connection, is_dead_end, linked_kinds }
 import ./ways_out { expect_ways_out }
 
 pub fn expect_rules(outcome: Outcome, wishes: Wishes, outline: Outline) {
@@ -24,19 +25,6 @@ pub fn expect_rules(outcome: Outcome, wishes: Wishes, outline: Outline) {
   }
 }
 
-pub fn cells_of(area: Rect) -> List<Point> {
-  var cells = List<Point>()
-  for y in area.top..area.bottom {
-    for x in area.left..area.right { cells.push(point(x, y)) }
-  }
-
-  cells
-}
-
-pub fn every_cell(plan: Plan) -> List<Point> {
-  cells_of(Rect { left: -1, top: -1, right: plan.width + 1, bottom: plan.height + 1 })
-}
-
 fn is_floor(cell: Cell) -> Bool { cell is :floor(_) | :corridor(_) }
 
 fn expect_outline_kept(plan: Plan, outline: Outline) {
@@ -55,15 +43,8 @@ fn expect_rooms_apart(plan: Plan) {
 
 fn expect_all_reachable(plan: Plan) {
   expect (plan.entrance is none) == plan.rooms.is_empty()
-  var reached = Set<Point>(), pending = List<Point>()
-  if plan.entrance is some(at) { pending.push(at) }
-
-  while pending.pop() is some(at) {
-    if reached.has(at) or not plan.cell(at).is_walkable() { continue }
-    reached.add(at)
-    for direction in Direction.all { pending.push(at.step(direction)) }
-  }
-
+  starts: List<Point> = if plan.entrance is some(at) { [at] } else { [] }
+  reached = flood(starts, at => plan.cell(at).is_walkable())
   for at in every_cell(plan) { expect plan.cell(at).is_walkable() == reached.has(at) }
 }
 
@@ -122,16 +103,7 @@ fn expect_first_room_placed(plan: Plan, wishes: Wishes, outline: Outline) {
 }
 
 // Returns the outline's cells that are joined to this one, side to side.
-fn piece_of(start: Point, outline: Outline) -> Set<Point> {
-  var piece = Set<Point>(), pending: List<Point> = [start]
-  while pending.pop() is some(at) {
-    if piece.has(at) or not outline.has(at) { continue }
-    piece.add(at)
-    for direction in Direction.all { pending.push(at.step(direction)) }
-  }
-
-  piece
-}
+fn piece_of(start: Point, outline: Outline) -> Set<Point> { flood([start], at => outline.has(at)) }
 
 data WayIn { entrance: Point, approach: Int }
 
@@ -162,25 +134,6 @@ fn ways_in_that_fit(kind: RoomKind, outline: Outline) -> List<WayIn> {
   }
 
   ways_in
-}
-
-pub fn least_floors_at(kind: RoomKind, at: Point) -> List<Rect> {
-  [(kind.width.min, kind.length.min), (kind.length.min, kind.width.min)].map(((width, height)) => {
-    Rect { left: at.x, top: at.y, right: at.x + width, bottom: at.y + height }
-  })
-}
-
-// Returns the cells around the grid, and those that they lead to without entering the outline.
-pub fn open_air_of(outline: Outline) -> Set<Point> {
-  grid = Rect { left: 0, top: 0, right: outline.width, bottom: outline.height }
-  var open_air = Set<Point>(), pending = cells_of(grid.with_border()).filter(at => not grid.has(at))
-  while pending.pop() is some(at) {
-    if open_air.has(at) or outline.has(at) or not grid.with_border().has(at) { continue }
-    open_air.add(at)
-    for direction in Direction.all { pending.push(at.step(direction)) }
-  }
-
-  open_air
 }
 
 fn expect_doors_on_floor(plan: Plan) {
@@ -257,13 +210,10 @@ fn expect_dead_ends_kept(plan: Plan, wishes: Wishes) {
     expect linked_kinds(plan, room).size <= 1
   }
 
-  var seen = Set<Point>(), pending: List<Point> = [plan.entrance else panic("there's no entrance")]
-  while pending.pop() is some(at) {
+  seen = flood([plan.entrance else panic("there's no entrance")], at => {
     cell = plan.cell(at)
-    if seen.has(at) or not cell.is_walkable() or (cell is :floor(room) and shut[room]) { continue }
-    seen.add(at)
-    for direction in Direction.all { pending.push(at.step(direction)) }
-  }
+    cell.is_walkable() and not (cell is :floor(room) and shut[room])
+  })
 
   for index, room in plan.rooms {
     expect shut[index] or cells_of(room.floor).all(at => seen.has(at))
@@ -328,11 +278,6 @@ fn expect_no_space_for(plan: Plan, kind: RoomKind, wishes: Wishes) {
       if is_free(plan, floor) { expect rooms_a_door_away(plan, floor, wishes).is_empty() }
     }
   }
-}
-
-pub fn is_free(plan: Plan, floor: Rect) -> Bool {
-  cells_of(floor).all(cell => plan.cell(cell) is :unused)
-    and cells_of(floor.with_border()).all(cell => plan.cell(cell) is :unused | :wall)
 }
 
 // Returns the rooms that a new door in this floor's walls could lead to, apart from dead ends.

@@ -3,7 +3,7 @@
 import codec
 import floorplan { Outline, Rect, Wishes }
 import sha256
-import ./rules { cells_of }
+import ./cells { cells_of }
 import ./samples { for_100_seeds, readme_house }
 
 fn digest_of_cells(wishes: Wishes) -> Text {

@@ -2,7 +2,8 @@
 
 import floorplan { Options, Outcome, Outline, Plan, Rect, RoomKind, Wishes }
 import random { Rng }
-import ./rules { cells_of, expect_rules, is_free, least_floors_at }
+import ./cells { cells_of, is_free, least_floors_at }
+import ./rules { expect_rules }
 import ./samples { beds, connection, dead_end, for_100_seeds, kind, point }
 
 fn house() -> List<RoomKind> {

@@ -1,7 +1,7 @@
 // Checks the exits and steps of a finished plan against a slow, plain model.
 
 import floorplan { Cell, Direction, Exit, Outcome, Outline, Plan, Point, Wishes }
-import ./rules { cells_of, every_cell, open_air_of }
+import ./cells { cells_of, every_cell, flood, open_air_of }
 import ./samples { is_dead_end }
 
 pub fn expect_ways_out(outcome: Outcome, wishes: Wishes, outline: Outline) {
@@ -57,13 +57,12 @@ fn expect_exits_labeled(plan: Plan) {
 // Someone who never goes through a door sees no floor but that of the room they began in.
 fn expect_no_way_round_doors(plan: Plan) {
   for index, room in plan.rooms {
-    var seen = Set<Point>(), pending = cells_of(room.floor)
-    while pending.pop() is some(at) {
-      cell = plan.cell(at)
-      if seen.has(at) or not cell.is_walkable() or cell is :door(_) { continue }
-      expect not cell.is_floor() or cell == :floor(index)
-      seen.add(at)
-      for direction in Direction.all { pending.push(at.step(direction)) }
+    seen = flood(cells_of(room.floor), at => {
+      plan.cell(at).is_walkable() and plan.cell(at) is not :door(_)
+    })
+
+    for at in seen {
+      expect not plan.cell(at).is_floor() or plan.cell(at) == :floor(index)
     }
   }
 }
