@@ -1,44 +1,16 @@
 // Grows plans from random wishes within random outlines, and checks every rule on each.
 
-import floorplan { Options, Outcome, Outline, Rect, RoomKind, Span, Wishes }
+import floorplan { Options, Outcome, Outline, RoomKind, Span, Wishes }
 import random { Rng }
 import ./choices {
   expect_corridors_needed, expect_dead_ends_connected, expect_earlier_kinds_first, wholly_placed,
 }
+import ./random_inputs {
+  random_connection, random_floor, random_outline, random_pieces, random_wishes, with_random_exits,
+}
 import ./reach { expect_no_corridor_overlooked }
 import ./rules { expect_rules }
-import ./samples { connection, diamond, is_dead_end, kind, point }
-
-fn random_kind(name: Str, edit rng: Rng) -> RoomKind {
-  (width, length) = (rng.between(1, 4), rng.between(1, 6))
-  kind(name, (width, width + rng.below(3)), (length, length + rng.below(4)), rng.below(6))
-}
-
-fn random_wishes(edit rng: Rng) -> Wishes {
-  kinds = List.filled_by(rng.between(1, 6), index => random_kind("kind {index}", edit rng))
-  connections = List.filled_by(rng.below(8), _ => {
-    connection(kinds[rng.below(kinds.size)].name, kinds[rng.below(kinds.size)].name)
-  })
-
-  Wishes { kinds, connections }
-}
-
-// The holes make notches, courtyards, pillars and islands.
-fn random_outline(edit rng: Rng) -> Outline {
-  if rng.below(8) == 0 { return diamond(rng.below(14)) }
-
-  (width, height) = (rng.between(3, 32), rng.between(3, 24))
-  holes = List.filled_by(rng.below(6), _ => {
-    (left, top) = (rng.between(-3, width), rng.between(-3, height))
-    Rect { left, top, right: left + rng.between(1, 9), bottom: top + rng.between(1, 9) }
-  })
-
-  outline = Outline.of(width, height, at => not holes.any(hole => hole.has(at)))
-
-  // If the point is refused, the plan picks its own entrance.
-  entrance = point(rng.below(width), if rng.below(2) == 0 { 0 } else { rng.below(height) })
-  outline.with_entrance(entrance) catch _ { outline }
-}
+import ./samples { connection, is_dead_end, kind, point }
 
 fn expect_rules_for(seed: Int) {
   var rng = random.new(seed)
@@ -136,24 +108,6 @@ test "the rules hold where there's hardly space for a first room" {
   expect 100 < empty_plans < 500
 }
 
-// Each tile of a coarse grid is bare, or holds a square that fills it, a smaller block, a diamond
-// or a ring with an island. So pieces often tie in size, join, or just touch at a corner.
-fn random_pieces(edit rng: Rng) -> Outline {
-  side = rng.between(5, 11)
-  tiles = List.filled_by(6, _ => (rng.below(7), rng.between(2, side - 1), rng.between(2, side - 1)))
-  Outline.of(3 * side, 2 * side, at => {
-    (shape, width, height) = tiles[at.y / side * 3 + at.x / side]
-    (x, y) = (at.x % side, at.y % side)
-    match shape {
-      0 => true
-      1 | 2 => x < width and y < height
-      3 => (x - side / 2).abs() + (y - side / 2).abs() < side / 2
-      4 => min(min(x, y), side - 1 - max(x, y)) != 1
-      else => false
-    }
-  })
-}
-
 test "the rules hold for an outline in several pieces" {
   set_time_limit(120s)
   for seed in 0..600 {
@@ -162,16 +116,6 @@ test "the rules hold for an outline in several pieces" {
     outline = random_pieces(edit rng)
     outcome = floorplan.grow(wishes, outline, edit rng, Options { attempts: rng.between(1, 6) })
     expect_rules(outcome, wishes, outline)
-  }
-}
-
-fn with_random_exits(wishes: Wishes, edit rng: Rng) -> Wishes {
-  Wishes {
-    ..wishes,
-    exits: [0, 1, 2, 3, 6, 1000][rng.below(6)],
-    exit_kinds: List.filled_by(rng.below(3), _ => wishes.kinds[rng.below(wishes.kinds.size)].name),
-    exit_spacing: rng.below(16),
-    longest_walk: if rng.below(3) == 0 { none } else { rng.below(20) },
   }
 }
 
@@ -309,30 +253,14 @@ test "a kind that's too large for the outline costs the others nothing, for the 
   for seed in 0..300 { expect_giant_harmless_for(seed) }
 }
 
-// The last kind needs the hall, whose walls the others would take if they went first.
-fn random_floor(edit rng: Rng) -> Wishes {
-  var wishes = random_wishes(edit rng)
-  wishes.connections.truncate(rng.below(3))
-  wishes.kinds[0].count = rng.between(6, 14)
-  wishes.kinds.insert(0, kind("hall", (2, 3), (8, 16)))
-  wishes.kinds.push(kind("office", (3, 4), (4, 6), rng.between(2, 5)))
-  wishes.connections.push(connection("office", "hall"))
-  wishes
-}
-
 // A large kind that another waits for often gets just some of its rooms.
 fn expect_fair_order_for(seed: Int) {
   var rng = random.new(seed)
   var wishes = random_floor(edit rng)
-  wishes.connections.append(
-    List.filled_by(
-      rng.below(4),
-      _ => connection(
-        wishes.kinds[rng.below(wishes.kinds.size)].name,
-        wishes.kinds[rng.below(wishes.kinds.size)].name,
-      ),
-    )
-  )
+  for _ in 0..rng.below(4) {
+    wishes.connections.push(random_connection(wishes.kinds, edit rng))
+  }
+
   wishes.kinds.insert(
     rng.between(1, wishes.kinds.size),
     kind("big", (10, 10), (12, 12), rng.between(1, 3)),

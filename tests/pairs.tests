@@ -1,8 +1,9 @@
 // Rooms that each need a small one of their own.
 
-import floorplan { Connection, Options, Outline, RoomKind, Wishes }
+import floorplan { Connection, Options, Outline, RoomKind, Span, Wishes }
 import random { Rng }
 import ./choices { expect_corridors_needed, expect_earlier_kinds_first, wholly_placed }
+import ./random_inputs { Sizes, random_kind }
 import ./reach { expect_no_corridor_overlooked }
 import ./rules { expect_rules }
 import ./samples { baths, beds, connection, for_100_seeds, kind, linked_kinds }
@@ -35,31 +36,32 @@ test "where there isn't space for all, beds come before baths" {
   }
 }
 
-fn random_kind(name: Str, least: Int, most: Int, count: Int, edit rng: Rng) -> RoomKind {
-  (width, length) = (rng.between(least, most), rng.between(least, most))
-  kind(name, (width, width + rng.below(2)), (length, length + rng.below(3)), count)
+fn sides(least: Int, most: Int) -> Sizes {
+  Sizes { widths: Span(least, most), lengths: Span(least, most) }
 }
 
 // Large rooms have one or two small ones each, which may be wished for from either end. There may
 // be other rooms anywhere in the list, and a lobby, which may need a spare small room of its own.
 fn random_suites(edit rng: Rng) -> Wishes {
   count = rng.between(2, 30)
-  var kinds: List<RoomKind> = [random_kind("large", 4, 6, count, edit rng)]
+  var kinds: List<RoomKind> = [RoomKind { ..random_kind("large", sides(4, 6), edit rng), count }]
   var connections = List<Connection>()
   for index in 0..rng.between(1, 2) {
     (owner, name) = (copy kinds[rng.below(kinds.size)].name, "small {index}")
-    kinds.push(random_kind(name, 1, 3, count, edit rng))
+    kinds.push(RoomKind { ..random_kind(name, sides(1, 3), edit rng), count })
     ends = rng.below(3)
     if ends != 0 { connections.push(connection(owner, name)) }
     if ends != 1 { connections.push(connection(name, owner)) }
   }
 
   if rng.below(2) == 0 {
-    kinds.insert(rng.below(kinds.size + 1), random_kind("other", 2, 5, rng.below(20), edit rng))
+    (position, others) = (rng.below(kinds.size + 1), rng.below(20))
+    other = random_kind("other", sides(2, 5), edit rng)
+    kinds.insert(position, RoomKind { ..other, count: others })
   }
 
   if rng.below(2) == 0 {
-    kinds.insert(0, random_kind("lobby", 6, 8, 1, edit rng))
+    kinds.insert(0, random_kind("lobby", sides(6, 8), edit rng))
     if rng.below(2) == 0 and not connections.has(connection("small 0", "large")) {
       connections.push(connection("lobby", "small 0"))
       for edit listed in kinds {

@@ -1,10 +1,11 @@
 // Dead ends that come early in the list, and the later rooms that they could wall in.
 
-import floorplan { Options, Outcome, Outline, Plan, Rect, RoomKind, Wishes }
+import floorplan { Options, Outcome, Outline, Plan, Rect, RoomKind, Span, Wishes }
 import random { Rng }
 import ./cells { cells_of, is_free, least_floors_at }
+import ./random_inputs { Sizes, random_connection, random_kind }
 import ./rules { expect_rules }
-import ./samples { beds, connection, dead_end, for_100_seeds, kind, point }
+import ./samples { beds, dead_end, for_100_seeds, kind, point }
 
 fn house() -> List<RoomKind> {
   [
@@ -136,27 +137,26 @@ test "with one attempt, closets wall the beds in unless they're listed last" {
   expect for_100_seeds(last, outline, once).all(outcome => outcome.is_complete())
 }
 
-fn random_kind(name: Str, most: Int, edit rng: Rng) -> RoomKind {
-  (width, length) = (rng.between(1, 4), rng.between(2, 6))
-  kind(name, (width, width + rng.below(2)), (length, length + rng.below(3)), rng.between(1, most))
-}
-
 // A hall is followed by up to dozens of dead ends, and other kinds come among and after those.
-fn random_wishes(most_others: Int, edit rng: Rng) -> Wishes {
+fn random_early_dead_ends(most_others: Int, edit rng: Rng) -> Wishes {
+  sizes = Sizes { widths: Span(1, 4), lengths: Span(2, 6) }
   var kinds: List<RoomKind> = [kind("hall", (2, 3), (3, 9))]
   for index in 0..rng.between(1, 3) {
-    kinds.push(dead_end(random_kind("dead end {index}", [4, 12, 60][rng.below(3)], edit rng)))
+    most = [4, 12, 60][rng.below(3)]
+    drawn = random_kind("dead end {index}", sizes, edit rng)
+    kinds.push(RoomKind { ..drawn, count: rng.between(1, most), is_dead_end: true })
   }
 
   for index in 0..rng.between(1, 3) {
-    kinds.insert(rng.between(2, kinds.size), random_kind("other {index}", most_others, edit rng))
+    position = rng.between(2, kinds.size)
+    drawn = random_kind("other {index}", sizes, edit rng)
+    kinds.insert(position, RoomKind { ..drawn, count: rng.between(1, most_others) })
   }
 
-  connections = List.filled_by(rng.below(3), _ => {
-    connection(kinds[rng.below(kinds.size)].name, kinds[rng.below(kinds.size)].name)
-  })
-
-  Wishes { kinds, connections }
+  Wishes {
+    kinds,
+    connections: List.filled_by(rng.below(3), _ => random_connection(kinds, edit rng)),
+  }
 }
 
 fn lacks_only_dead_ends(outcome: Outcome, wishes: Wishes) -> Bool {
@@ -166,7 +166,7 @@ fn lacks_only_dead_ends(outcome: Outcome, wishes: Wishes) -> Bool {
 test "on open ground, no number of early dead ends costs another room" {
   set_time_limit(120s)
   var rng = random.new(each(0..100))
-  wishes = random_wishes(8, edit rng)
+  wishes = random_early_dead_ends(8, edit rng)
   options = Options { corridor_percent: 50 * rng.below(2) }
   outcome = floorplan.grow(wishes, Outline.rectangle(70, 70), edit rng, options)
   expect lacks_only_dead_ends(outcome, wishes)
@@ -183,7 +183,7 @@ fn has_unused_square(plan: Plan, side: Int) -> Bool {
 test "where not everything fits, another room is only left out once the ground is used up" {
   set_time_limit(120s)
   var rng = random.new(each(0..100))
-  wishes = random_wishes(40, edit rng)
+  wishes = random_early_dead_ends(40, edit rng)
   outline = Outline.rectangle(rng.between(14, 32), rng.between(14, 32))
   outcome = floorplan.grow(wishes, outline, edit rng)
   expect_rules(outcome, wishes, outline)
@@ -201,7 +201,7 @@ test "no dead end is given up for later rooms that had no unused ground to be sh
   var full_cases = 0
   for seed in 0..400 {
     var rng = random.new(seed)
-    wishes = random_wishes(40, edit rng)
+    wishes = random_early_dead_ends(40, edit rng)
     outline = Outline.rectangle(rng.between(8, 18), rng.between(8, 18))
     var twin = copy rng
     first = floorplan.grow(wishes, outline, edit twin, Options { attempts: 1 })
