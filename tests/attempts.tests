@@ -1,5 +1,7 @@
-import floorplan { Options, Outcome, Outline, Wishes }
-import random
+// What more attempts gain, how they shrink rooms, and which of them is kept.
+
+import floorplan { Options, Outcome, Outline, RoomKind, Span, Wishes }
+import random { Rng }
 import ./rules { expect_rules }
 import ./samples { connection, for_100_seeds, kind, point }
 
@@ -55,6 +57,70 @@ test "rooms shrink when that's the only way to fit them all" {
   outline = Outline.rectangle(13, 13).with_entrance(point(0, 1))
   wishes = Wishes { kinds: [kind("den", (3, 9), (3, 9), 9)] }
   expect floorplan.grow(wishes, outline, edit rng).is_complete()
+}
+
+test "rooms go on shrinking until their connections are made too" {
+  var rng = random.new(each(0..10))
+  wishes = Wishes {
+    ..house(),
+    kinds: [
+      kind("hall", (2, 3), (8, 12)),
+      kind("lounge", (5, 9), (6, 12)),
+      kind("kitchen", (4, 8), (5, 9)),
+      kind("bedroom", (3, 7), (4, 9), 3),
+      kind("bath", (2, 4), (3, 5), 2),
+    ],
+  }
+
+  outcome = floorplan.grow(wishes, Outline.rectangle(20, 16), edit rng, Options { attempts: 200 })
+  expect outcome.is_complete()
+}
+
+// Each kind has a wide range of sizes, and needs one or two of those before it.
+fn random_house(edit rng: Rng) -> Wishes {
+  kinds = List.filled_by(rng.between(3, 6), index => {
+    (width, length) = (rng.between(2, 4), rng.between(3, 7))
+    count = if index < 2 { 1 } else { rng.between(1, 3) }
+    kind("kind {index}", (width, 2 * width), (length, 2 * length), count)
+  })
+
+  connections = List.filled_by(2 * kinds.size - 2, index => {
+    from = 1 + index / 2
+    connection(kinds[from].name, kinds[rng.below(from)].name)
+  })
+
+  Wishes { kinds, connections }
+}
+
+fn at_least_sizes(wishes: Wishes) -> Wishes {
+  kinds = wishes.kinds.map(listed => RoomKind {
+    ..listed,
+    width: Span(listed.width.min, listed.width.min),
+    length: Span(listed.length.min, listed.length.min),
+  })
+
+  Wishes { ..wishes, kinds }
+}
+
+test "in a tight outline, allowing larger rooms never costs a wish that's easy with small ones" {
+  set_time_limit(120s)
+  var tight_cases = 0
+  for seed in 0..600 {
+    var rng = random.new(seed)
+    wishes = random_house(edit rng)
+    outline = Outline.rectangle(rng.between(14, 22), rng.between(14, 22))
+    once = Options { attempts: 1 }
+    small = List.filled_by(10, _ => floorplan.grow(at_least_sizes(wishes), outline, edit rng, once))
+    if small.count(outcome => outcome.is_complete()) < 6 { continue }
+
+    mixed = List.filled_by(10, _ => floorplan.grow(wishes, outline, edit rng, once))
+    if mixed.count(outcome => outcome.left_out.is_empty()) > 5 { continue }
+
+    tight_cases += 1
+    expect floorplan.grow(wishes, outline, edit rng, Options { attempts: 100 }).is_complete()
+  }
+
+  expect tight_cases > 20
 }
 
 test "more attempts never give up an earlier kind for later ones" {
@@ -130,23 +196,6 @@ test "ties on rooms go to the fewest exits left out, and then to the fewest room
   best = floorplan.grow(wishes, outline, edit rng, Options { attempts: 6 })
   expect floorplan.draw(best.plan) == floorplan.draw(expected.plan)
   expect rng.next() == twin.next()
-}
-
-test "rooms go on shrinking until their connections are made too" {
-  var rng = random.new(each(0..10))
-  wishes = Wishes {
-    ..house(),
-    kinds: [
-      kind("hall", (2, 3), (8, 12)),
-      kind("lounge", (5, 9), (6, 12)),
-      kind("kitchen", (4, 8), (5, 9)),
-      kind("bedroom", (3, 7), (4, 9), 3),
-      kind("bath", (2, 4), (3, 5), 2),
-    ],
-  }
-
-  outcome = floorplan.grow(wishes, Outline.rectangle(20, 16), edit rng, Options { attempts: 200 })
-  expect outcome.is_complete()
 }
 
 test "where there's space for all, rooms that need no hall leave its walls to those that do" {

@@ -165,18 +165,3 @@ test "hundreds of beds each get a bath, whichever is listed first" {
   outcome = floorplan.grow(wishes, Outline.rectangle(200, 200), edit rng)
   expect outcome.left_out.keys() == ["barn"] and outcome.missed.is_empty()
 }
-
-test "on open ground, dead ends that come early in the list don't wall the other rooms out" {
-  set_time_limit(120s)
-  stores = dead_end(kind("store", (3, 3), (3, 3), each(4, 8)))
-  var kinds: List<RoomKind> = [hall(), beds(5)]
-  kinds.insert(each(0, 1), stores)
-  expect complete_plans(for_100_seeds(Wishes { kinds }, Outline.rectangle(60, 60))) >= 95
-}
-
-test "where not all of them fit, dead ends still get their space before later kinds" {
-  kinds = [hall(), dead_end(kind("store", (3, 3), (3, 3), 40)), beds(5)]
-  for outcome in for_100_seeds(Wishes { kinds }, Outline.rectangle(24, 24)) {
-    expect outcome.left_out.has("store") and outcome.plan.rooms[1].kind == "store"
-  }
-}

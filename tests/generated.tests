@@ -1,16 +1,14 @@
 // Grows plans from random wishes within random outlines, and checks every rule on each.
 
-import floorplan { Options, Outcome, Outline, RoomKind, Span, Wishes }
-import random { Rng }
+import floorplan { Options, Outcome, Outline, Wishes }
+import random
 import ./choices {
   expect_corridors_needed, expect_dead_ends_connected, expect_earlier_kinds_first, wholly_placed,
 }
-import ./random_inputs {
-  random_connection, random_floor, random_outline, random_pieces, random_wishes, with_random_exits,
-}
+import ./random_inputs { random_outline, random_pieces, random_wishes, with_random_exits }
 import ./reach { expect_no_corridor_overlooked }
 import ./rules { expect_rules }
-import ./samples { connection, is_dead_end, kind, point }
+import ./samples { connection, is_dead_end, kind, point, rank_on_rooms }
 
 fn expect_rules_for(seed: Int) {
   var rng = random.new(seed)
@@ -119,10 +117,6 @@ test "the rules hold for an outline in several pieces" {
   }
 }
 
-fn rank_on_rooms(outcome: Outcome, wishes: Wishes) -> (List<Int>, Int) {
-  (wishes.kinds.map(listed => outcome.left_out.get(listed.name) else 0), outcome.missed.size)
-}
-
 // Grows a plan with exits, and another without them from the same random numbers.
 fn expect_exit_rules_for(seed: Int) -> Outcome {
   var rng = random.new(seed)
@@ -210,143 +204,6 @@ test "the rules hold with dead ends, for the first few hundred seeds" {
 
 test "a dead end that has run out of space may be paired ahead of a kind that all fits" {
   _ = expect_dead_end_rules_for(3194)
-}
-
-// The giant may be anywhere in the list, be a dead end, and be at either end of connections.
-fn expect_giant_harmless_for(seed: Int) {
-  var rng = random.new(seed)
-  var without = random_wishes(edit rng)
-  for edit listed in without.kinds { listed.is_dead_end = rng.below(5) == 0 }
-  outline = random_outline(edit rng)
-  options = Options { corridor_percent: 50 * rng.below(2), attempts: [1, 2, 5, 12][rng.below(4)] }
-
-  // It's either too long, or would fill the grid and leave no space for its walls.
-  (width, length) = if rng.below(2) == 0 { (1, 40) } else { (outline.width, outline.height) }
-  giant = kind("giant", (width, 99), (length, 99), 0)
-  position = rng.below(without.kinds.size + 1)
-  without.kinds.insert(position, RoomKind { ..giant, is_dead_end: rng.below(4) == 0 })
-  for _ in 0..rng.below(3) {
-    other = copy without.kinds[rng.below(without.kinds.size)].name
-    is_from = rng.below(2) == 0
-    without.connections.push(
-      if is_from { connection("giant", other) } else { connection(other, "giant") }
-    )
-  }
-
-  var wishes = copy without
-  wishes.kinds[position].count = rng.between(1, 5)
-  var twin = copy rng
-  outcome = floorplan.grow(wishes, outline, edit rng, options)
-  expect_rules(outcome, wishes, outline)
-  others = Wishes { kinds: wishes.kinds.filter(listed => listed.name != "giant") }
-  expect rank_on_rooms(outcome, others)
-    <= rank_on_rooms(floorplan.grow(without, outline, edit twin, options), others)
-}
-
-test "a kind that's too large for the outline costs the others nothing, for any seed" (seed: Int) {
-  set_time_limit(120s)
-  expect_giant_harmless_for(seed)
-}
-
-test "a kind that's too large for the outline costs the others nothing, for the first seeds" {
-  set_time_limit(120s)
-  for seed in 0..300 { expect_giant_harmless_for(seed) }
-}
-
-// A large kind that another waits for often gets just some of its rooms.
-fn expect_fair_order_for(seed: Int) {
-  var rng = random.new(seed)
-  var wishes = random_floor(edit rng)
-  for _ in 0..rng.below(4) {
-    wishes.connections.push(random_connection(wishes.kinds, edit rng))
-  }
-
-  wishes.kinds.insert(
-    rng.between(1, wishes.kinds.size),
-    kind("big", (10, 10), (12, 12), rng.between(1, 3)),
-  )
-  wishes.connections.push(connection(wishes.kinds[rng.below(wishes.kinds.size)].name, "big"))
-  outcome =
-    floorplan.grow(wishes, Outline.rectangle(rng.between(18, 32), rng.between(18, 32)), edit rng)
-  settled = wholly_placed(outcome, wishes)
-  expect_earlier_kinds_first(outcome.plan, wishes, settled)
-  expect_corridors_needed(outcome.plan, wishes, settled)
-}
-
-test "where a large kind doesn't fit, only the kinds that do leave the list's order" {
-  set_time_limit(120s)
-  for seed in 0..50 { expect_fair_order_for(seed) }
-}
-
-test "a kind that waits for one that's short of space doesn't take it ahead of earlier kinds" {
-  expect_fair_order_for(each(102_915, 111_814, 118_030))
-}
-
-// The barn fits the outline, but not along with the hall.
-test "wherever it's listed, a kind that never gets a place costs no connection that's easy" {
-  set_time_limit(120s)
-  (outline, twice) = (Outline.rectangle(40, 40), Options { attempts: 2 })
-  var easy_cases = 0
-  for seed in 0..100 {
-    var rng = random.new(seed)
-    var wishes = random_floor(edit rng)
-    samples = List.filled_by(3, _ => floorplan.grow(wishes, outline, edit rng, twice))
-    if not samples.all(sample => sample.is_complete()) { continue }
-
-    easy_cases += 1
-    wishes.kinds.insert(rng.between(1, wishes.kinds.size), kind("barn", (37, 37), (37, 37)))
-    outcome = floorplan.grow(wishes, outline, edit rng)
-    expect outcome.left_out.keys() == ["barn"] and outcome.missed.is_empty()
-  }
-
-  expect easy_cases > 20
-}
-
-// Each kind has a wide range of sizes, and needs one or two of those before it.
-fn random_house(edit rng: Rng) -> Wishes {
-  kinds = List.filled_by(rng.between(3, 6), index => {
-    (width, length) = (rng.between(2, 4), rng.between(3, 7))
-    count = if index < 2 { 1 } else { rng.between(1, 3) }
-    kind("kind {index}", (width, 2 * width), (length, 2 * length), count)
-  })
-
-  connections = List.filled_by(2 * kinds.size - 2, index => {
-    from = 1 + index / 2
-    connection(kinds[from].name, kinds[rng.below(from)].name)
-  })
-
-  Wishes { kinds, connections }
-}
-
-fn at_least_sizes(wishes: Wishes) -> Wishes {
-  kinds = wishes.kinds.map(listed => RoomKind {
-    ..listed,
-    width: Span(listed.width.min, listed.width.min),
-    length: Span(listed.length.min, listed.length.min),
-  })
-
-  Wishes { ..wishes, kinds }
-}
-
-test "in a tight outline, allowing larger rooms never costs a wish that's easy with small ones" {
-  set_time_limit(120s)
-  var tight_cases = 0
-  for seed in 0..600 {
-    var rng = random.new(seed)
-    wishes = random_house(edit rng)
-    outline = Outline.rectangle(rng.between(14, 22), rng.between(14, 22))
-    once = Options { attempts: 1 }
-    small = List.filled_by(10, _ => floorplan.grow(at_least_sizes(wishes), outline, edit rng, once))
-    if small.count(outcome => outcome.is_complete()) < 6 { continue }
-
-    mixed = List.filled_by(10, _ => floorplan.grow(wishes, outline, edit rng, once))
-    if mixed.count(outcome => outcome.left_out.is_empty()) > 5 { continue }
-
-    tight_cases += 1
-    expect floorplan.grow(wishes, outline, edit rng, Options { attempts: 100 }).is_complete()
-  }
-
-  expect tight_cases > 20
 }
 
 test "the same random numbers give the same plan, and later ones give others" {

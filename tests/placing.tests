@@ -1,5 +1,9 @@
+// Where rooms are placed, and in what order.
+
 import floorplan { Connection, Options, Outline, Rect, Wishes }
 import random
+import ./choices { expect_corridors_needed, expect_earlier_kinds_first, wholly_placed }
+import ./random_inputs { random_connection, random_floor }
 import ./samples { connection, diamond, kind, point }
 
 test "rooms fill a strip exactly, and the rest are left out" {
@@ -116,4 +120,33 @@ test "a lounge gets a wider part before the later cupboards that lead there" {
   ]
 
   expect not floorplan.grow(Wishes { kinds }, outline, edit rng).left_out.has("lounge")
+}
+
+// A large kind that another waits for often gets just some of its rooms.
+fn expect_fair_order_for(seed: Int) {
+  var rng = random.new(seed)
+  var wishes = random_floor(edit rng)
+  for _ in 0..rng.below(4) {
+    wishes.connections.push(random_connection(wishes.kinds, edit rng))
+  }
+
+  wishes.kinds.insert(
+    rng.between(1, wishes.kinds.size),
+    kind("big", (10, 10), (12, 12), rng.between(1, 3)),
+  )
+  wishes.connections.push(connection(wishes.kinds[rng.below(wishes.kinds.size)].name, "big"))
+  outcome =
+    floorplan.grow(wishes, Outline.rectangle(rng.between(18, 32), rng.between(18, 32)), edit rng)
+  settled = wholly_placed(outcome, wishes)
+  expect_earlier_kinds_first(outcome.plan, wishes, settled)
+  expect_corridors_needed(outcome.plan, wishes, settled)
+}
+
+test "where a large kind doesn't fit, only the kinds that do leave the list's order" {
+  set_time_limit(120s)
+  for seed in 0..50 { expect_fair_order_for(seed) }
+}
+
+test "a kind that waits for one that's short of space doesn't take it ahead of earlier kinds" {
+  expect_fair_order_for(each(102_915, 111_814, 118_030))
 }

@@ -62,3 +62,8 @@ pub fn for_100_seeds(
 pub fn is_dead_end(plan: Plan, room: Int, wishes: Wishes) -> Bool {
   wishes.kinds.any(listed => listed.name == plan.rooms[room].kind and listed.is_dead_end)
 }
+
+// The lower, the better.
+pub fn rank_on_rooms(outcome: Outcome, wishes: Wishes) -> (List<Int>, Int) {
+  (wishes.kinds.map(listed => outcome.left_out.get(listed.name) else 0), outcome.missed.size)
+}

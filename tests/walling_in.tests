@@ -38,6 +38,22 @@ test "in an outline that's too small for it, that house has its lounge and kitch
     >= 95
 }
 
+test "on open ground, dead ends that come early in the list don't wall the other rooms out" {
+  set_time_limit(120s)
+  stores = dead_end(square("store", each(4, 8)))
+  var kinds: List<RoomKind> = [square("hall"), beds(5)]
+  kinds.insert(each(0, 1), stores)
+  outcomes = for_100_seeds(Wishes { kinds }, Outline.rectangle(60, 60))
+  expect outcomes.count(outcome => outcome.is_complete()) >= 95
+}
+
+test "where not all of them fit, a dead end that walls nothing in still comes before later kinds" {
+  kinds = [square("hall"), dead_end(square("store", 40)), beds(5)]
+  for outcome in for_100_seeds(Wishes { kinds }, Outline.rectangle(24, 24)) {
+    expect outcome.left_out.has("store") and outcome.plan.rooms[1].kind == "store"
+  }
+}
+
 test "a few stores too many cost no bed" {
   set_time_limit(120s)
   wishes = Wishes { kinds: [square("hall"), dead_end(square("store", 20)), beds(10)] }

@@ -1,4 +1,5 @@
-// A list that doesn't use a wish gives the plans that it did before that wish was added.
+// Pins every cell of the plans that README's house gets from the seeds 0 to 99, with and without
+// exits. A user may keep a seed in place of its plan, so a change to these has to be deliberate.
 
 import codec
 import floorplan { Outline, Rect, Wishes }
@@ -16,12 +17,12 @@ fn digest_of_cells(wishes: Wishes) -> Text {
   codec.hex(sha256.sha256(labels))
 }
 
-test "README's house has the same plans, cell for cell" {
+test "README's house has the pinned plans, cell for cell" {
   expect digest_of_cells(readme_house())
     == "2fbf60ad7cea32ba2b34212c3ed5e0ba02d62c7da63cc3f5ec867077b879c323"
 }
 
-test "README's house with exits has the same plans, cell for cell" {
+test "README's house with exits has the pinned plans, cell for cell" {
   expect digest_of_cells(Wishes { ..readme_house(), exits: 2, longest_walk: 15 })
     == "d45cc631039739a44c361365827c573e6d00540a4586dc5b3eb25b3dbbf9511a"
 }
