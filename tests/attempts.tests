@@ -3,9 +3,9 @@
 import floorplan { Options, Outcome, Outline, RoomKind, Span, Wishes }
 import random { Rng }
 import ./rules { expect_rules }
-import ./samples { connection, for_100_seeds, kind, point }
+import ./samples { complete_plans, connection, for_100_seeds, kind, point, rank_on_rooms }
 
-fn house() -> Wishes {
+fn everyday_house() -> Wishes {
   Wishes {
     kinds: [
       kind("hall", (2, 3), (8, 12)),
@@ -43,7 +43,7 @@ fn office() -> Wishes {
 test "an everyday house or office has every wish met" {
   var rng = random.new(each(0..30))
   (wishes, outline) = each(
-    (house(), Outline.rectangle(30, 20)),
+    (everyday_house(), Outline.rectangle(30, 20)),
     (office(), Outline.of(64, 30, at => at.x < 40 or at.y >= 12)),
   )
 
@@ -62,7 +62,7 @@ test "rooms shrink when that's the only way to fit them all" {
 test "rooms go on shrinking until their connections are made too" {
   var rng = random.new(each(0..10))
   wishes = Wishes {
-    ..house(),
+    ..everyday_house(),
     kinds: [
       kind("hall", (2, 3), (8, 12)),
       kind("lounge", (5, 9), (6, 12)),
@@ -111,7 +111,7 @@ test "in a tight outline, allowing larger rooms never costs a wish that's easy w
     outline = Outline.rectangle(rng.between(14, 22), rng.between(14, 22))
     once = Options { attempts: 1 }
     small = List.filled_by(10, _ => floorplan.grow(at_least_sizes(wishes), outline, edit rng, once))
-    if small.count(outcome => outcome.is_complete()) < 6 { continue }
+    if complete_plans(small) < 6 { continue }
 
     mixed = List.filled_by(10, _ => floorplan.grow(wishes, outline, edit rng, once))
     if mixed.count(outcome => outcome.left_out.is_empty()) > 5 { continue }
@@ -140,11 +140,8 @@ test "more attempts never give up an earlier kind for later ones" {
 
 // The sizes are fixed, so nothing shrinks, and the list already follows the connections. So each
 // attempt is the same as a call with just one.
-test "the best attempt is kept, and none is made after one that's complete" {
-  var rng = random.new(each(0..20))
-  var twin = copy rng
-  outline = Outline.rectangle(each(12, 14, 17), 12)
-  wishes = Wishes {
+fn dens_and_wcs() -> Wishes {
+  Wishes {
     kinds: [
       kind("hall", (2, 2), (5, 5)),
       kind("den", (4, 4), (5, 5), 2),
@@ -152,50 +149,34 @@ test "the best attempt is kept, and none is made after one that's complete" {
     ],
     connections: [connection("den", "hall"), connection("wc", "hall")],
   }
+}
 
+// Replays a search as calls with one attempt each, and expects it to stop where they do, and to
+// keep their best.
+fn expect_best_attempt_kept(seed: Int, wishes: Wishes, outline: Outline) {
+  var rng = random.new(seed)
+  var twin = copy rng
   var singles = List<Outcome>()
   while singles.size < 6 and not singles.any(single => single.is_complete()) {
     singles.push(floorplan.grow(wishes, outline, edit twin, Options { attempts: 1 }))
   }
 
-  expected = try singles.min_by(single => {
-    (["hall", "den", "wc"].map(name => single.left_out.get(name) else 0), single.missed.size)
-  })
+  expected = singles.min_by(single => {
+    (rank_on_rooms(single, wishes), single.exits_left_out, single.too_far.size)
+  }) else panic("there's a first attempt")
 
   best = floorplan.grow(wishes, outline, edit rng, Options { attempts: 6 })
   expect floorplan.draw(best.plan) == floorplan.draw(expected.plan)
   expect rng.next() == twin.next()
 }
 
-// As above, each attempt is the same as a call with just one.
+test "the best attempt is kept, and none is made after one that's complete" {
+  expect_best_attempt_kept(each(0..20), dens_and_wcs(), Outline.rectangle(each(12, 14, 17), 12))
+}
+
 test "ties on rooms go to the fewest exits left out, and then to the fewest rooms too far" {
-  var rng = random.new(each(0..40))
-  var twin = copy rng
-  outline = Outline.rectangle(each(12, 17), 12)
-  wishes = Wishes {
-    kinds: [
-      kind("hall", (2, 2), (5, 5)),
-      kind("den", (4, 4), (5, 5), 2),
-      kind("wc", (2, 2), (3, 3), 3),
-    ],
-    connections: [connection("den", "hall"), connection("wc", "hall")],
-    exits: each(1, 4),
-    longest_walk: 9,
-  }
-
-  var singles = List<Outcome>()
-  while singles.size < 6 and not singles.any(single => single.is_complete()) {
-    singles.push(floorplan.grow(wishes, outline, edit twin, Options { attempts: 1 }))
-  }
-
-  expected = try singles.min_by(single => {
-    rooms = ["hall", "den", "wc"].map(name => single.left_out.get(name) else 0)
-    (rooms, single.missed.size, single.exits_left_out, single.too_far.size)
-  })
-
-  best = floorplan.grow(wishes, outline, edit rng, Options { attempts: 6 })
-  expect floorplan.draw(best.plan) == floorplan.draw(expected.plan)
-  expect rng.next() == twin.next()
+  wishes = Wishes { ..dens_and_wcs(), exits: each(1, 4), longest_walk: 9 }
+  expect_best_attempt_kept(each(0..40), wishes, Outline.rectangle(each(12, 17), 12))
 }
 
 test "where there's space for all, rooms that need no hall leave its walls to those that do" {
@@ -212,22 +193,18 @@ test "where there's space for all, rooms that need no hall leave its walls to th
   expect floorplan.grow(wishes, Outline.rectangle(60, 60), edit rng).is_complete()
 }
 
-fn complete_plans(wishes: Wishes, outline: Outline) -> Int {
-  for_100_seeds(wishes, outline).count(outcome => outcome.is_complete())
-}
-
 // The same house, but each bedroom needs a bath, and there are enough.
 fn en_suite_house() -> Wishes {
   Wishes {
-    kinds: house().kinds[..4] + [kind("bath", (2, 2), (2, 3), 3)],
-    connections: house().connections[..4] + [connection("bedroom", "bath")],
+    kinds: everyday_house().kinds[..4] + [kind("bath", (2, 2), (2, 3), 3)],
+    connections: everyday_house().connections[..4] + [connection("bedroom", "bath")],
   }
 }
 
 // A new way of placing rooms takes attempts from the others, and mustn't bring these rates down.
 test "in a close outline, an everyday house or office is usually complete" {
   set_time_limit(120s)
-  expect complete_plans(house(), Outline.rectangle(20, 16)) >= 78
-  expect complete_plans(en_suite_house(), Outline.rectangle(24, 18)) >= 91
-  expect complete_plans(office(), Outline.rectangle(44, 28)) >= 95
+  expect complete_plans(for_100_seeds(everyday_house(), Outline.rectangle(20, 16))) >= 78
+  expect complete_plans(for_100_seeds(en_suite_house(), Outline.rectangle(24, 18))) >= 91
+  expect complete_plans(for_100_seeds(office(), Outline.rectangle(44, 28))) >= 95
 }

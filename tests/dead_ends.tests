@@ -1,8 +1,10 @@
 // Rooms that nobody walks through.
 
-import floorplan { Missed, Options, Outcome, Outline, Plan, RoomKind, Wishes }
+import floorplan { Missed, Options, Outline, Plan, RoomKind, Wishes }
 import random
-import ./samples { baths, beds, connection, dead_end, for_100_seeds, kind, linked_kinds, point }
+import ./samples {
+  baths, beds, complete_plans, connection, dead_end, for_100_seeds, kind, linked_kinds, point,
+}
 
 // Returns the kinds that each room of one kind is linked to.
 fn links_of(plan: Plan, name: Str) -> List<List<Text>> {
@@ -89,8 +91,6 @@ test "if only a dead end fits at the entrance, it's the only room" {
     expect outcome.left_out["toilet"] == 1
   }
 }
-
-fn complete_plans(outcomes: [Outcome]) -> Int { outcomes.count(outcome => outcome.is_complete()) }
 
 test "baths wait for beds that are later in the list" {
   wishes = Wishes {

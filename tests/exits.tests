@@ -1,6 +1,8 @@
 import floorplan { Outline, Wishes }
 import random
-import ./samples { connection, entered_at_top_left, for_100_seeds, kind, one_room, point }
+import ./samples {
+  complete_plans, connection, entered_at_top_left, for_100_seeds, kind, one_room, point,
+}
 
 fn tight() -> Outline { entered_at_top_left(Outline.rectangle(6, 6)) }
 
@@ -113,7 +115,7 @@ test "a school with two exits in its hallways is usually complete" {
   }
 
   outcomes = for_100_seeds(wishes, Outline.rectangle(70, 40))
-  expect outcomes.count(outcome => outcome.is_complete()) >= 90
+  expect complete_plans(outcomes) >= 90
   for outcome in outcomes {
     expect outcome.left_out.is_empty() and outcome.missed.is_empty()
     expect outcome.plan.exits.all(exit => outcome.plan.rooms[exit.room].kind == "hallway")

@@ -6,7 +6,7 @@ import ./choices { expect_corridors_needed, expect_earlier_kinds_first, wholly_p
 import ./random_inputs { Sizes, random_kind }
 import ./reach { expect_no_corridor_overlooked }
 import ./rules { expect_rules }
-import ./samples { baths, beds, connection, for_100_seeds, kind, linked_kinds }
+import ./samples { baths, beds, complete_plans, connection, for_100_seeds, kind, linked_kinds }
 
 fn suites(count: Int) -> Wishes {
   Wishes { kinds: [beds(count), baths(count)], connections: [connection("bed", "bath")] }
@@ -15,7 +15,7 @@ fn suites(count: Int) -> Wishes {
 test "on open ground, eight beds each get a bath" {
   set_time_limit(120s)
   outcomes = for_100_seeds(suites(8), Outline.rectangle(100, 100))
-  expect outcomes.count(outcome => outcome.is_complete()) >= 95
+  expect complete_plans(outcomes) >= 95
 }
 
 test "behind a lobby, twenty beds each get a bath, and each bath a bed" {
@@ -26,7 +26,7 @@ test "behind a lobby, twenty beds each get a bath, and each bath a bed" {
   }
 
   outcomes = for_100_seeds(wishes, Outline.rectangle(100, 100))
-  expect outcomes.count(outcome => outcome.is_complete()) >= 95
+  expect complete_plans(outcomes) >= 95
 }
 
 test "where there isn't space for all, beds come before baths" {

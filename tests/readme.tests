@@ -2,7 +2,9 @@
 
 import floorplan { Outcome, Outline, Wishes }
 import random
-import ./samples { beds, connection, dead_end, for_100_seeds, kind, point, readme_house }
+import ./samples {
+  beds, complete_plans, connection, dead_end, for_100_seeds, kind, point, readme_house,
+}
 
 fn grown_from_seed_7(wishes: Wishes, outline: Outline) -> Outcome {
   var rng = random.new(7)
@@ -97,7 +99,7 @@ test "a lounge that waits for a gym loses its space, unless it's connected to th
   wishes.connections.push(connection("lounge", "hall"))
   outcomes = for_100_seeds(wishes, outline)
   expect outcomes.all(outcome => not outcome.left_out.has("lounge"))
-  expect outcomes.count(outcome => outcome.is_complete()) == 49
+  expect complete_plans(outcomes) == 49
 }
 
 test "a hallway may be laid along the outer wall, unless the entrance is fixed" {
@@ -109,7 +111,7 @@ test "a hallway may be laid along the outer wall, unless the entrance is fixed" 
   }
 
   free = for_100_seeds(wishes, outline)
-  expect free.count(outcome => outcome.is_complete()) == 62
+  expect complete_plans(free) == 62
   expect free.all(outcome => outcome.left_out.is_empty())
   expect free.count(outcome => not outcome.missed.is_empty()) == 38
 

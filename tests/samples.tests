@@ -67,3 +67,7 @@ pub fn is_dead_end(plan: Plan, room: Int, wishes: Wishes) -> Bool {
 pub fn rank_on_rooms(outcome: Outcome, wishes: Wishes) -> (List<Int>, Int) {
   (wishes.kinds.map(listed => outcome.left_out.get(listed.name) else 0), outcome.missed.size)
 }
+
+pub fn complete_plans(outcomes: [Outcome]) -> Int {
+  outcomes.count(outcome => outcome.is_complete())
+}

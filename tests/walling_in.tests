@@ -5,18 +5,20 @@ import random { Rng }
 import ./cells { cells_of, is_free, least_floors_at }
 import ./random_inputs { Sizes, random_connection, random_kind }
 import ./rules { expect_rules }
-import ./samples { beds, dead_end, for_100_seeds, kind, point }
+import ./samples { beds, complete_plans, dead_end, for_100_seeds, kind, point }
 
-fn house() -> List<RoomKind> {
-  [
-    kind("hall", (2, 3), (6, 9)),
-    dead_end(kind("wc", (2, 2), (2, 3), 2)),
-    dead_end(kind("closet", (2, 2), (2, 2), 3)),
-    dead_end(kind("pantry", (2, 3), (3, 3))),
-    kind("lounge", (4, 6), (6, 8)),
-    kind("kitchen", (4, 5), (5, 7)),
-    kind("bed", (3, 4), (4, 6), 3),
-  ]
+fn house_with_dead_ends() -> Wishes {
+  Wishes {
+    kinds: [
+      kind("hall", (2, 3), (6, 9)),
+      dead_end(kind("wc", (2, 2), (2, 3), 2)),
+      dead_end(kind("closet", (2, 2), (2, 2), 3)),
+      dead_end(kind("pantry", (2, 3), (3, 3))),
+      kind("lounge", (4, 6), (6, 8)),
+      kind("kitchen", (4, 5), (5, 7)),
+      kind("bed", (3, 4), (4, 6), 3),
+    ],
+  }
 }
 
 fn square(name: Str, count: Int = 1) -> RoomKind { kind(name, (3, 3), (3, 3), count) }
@@ -27,13 +29,13 @@ fn left_out(outcome: Outcome, name: Str) -> Int { outcome.left_out.get(name) els
 
 test "a house whose dead ends are listed early is complete" {
   set_time_limit(120s)
-  outcomes = for_100_seeds(Wishes { kinds: house() }, Outline.rectangle(20, 16))
-  expect outcomes.count(outcome => outcome.is_complete()) >= 95
+  outcomes = for_100_seeds(house_with_dead_ends(), Outline.rectangle(20, 16))
+  expect complete_plans(outcomes) >= 95
 }
 
 test "in an outline that's too small for it, that house has its lounge and kitchen" {
   set_time_limit(120s)
-  outcomes = for_100_seeds(Wishes { kinds: house() }, Outline.rectangle(18, 14))
+  outcomes = for_100_seeds(house_with_dead_ends(), Outline.rectangle(18, 14))
   expect outcomes.count(outcome => left_out(outcome, "lounge") + left_out(outcome, "kitchen") == 0)
     >= 95
 }
@@ -44,7 +46,7 @@ test "on open ground, dead ends that come early in the list don't wall the other
   var kinds: List<RoomKind> = [square("hall"), beds(5)]
   kinds.insert(each(0, 1), stores)
   outcomes = for_100_seeds(Wishes { kinds }, Outline.rectangle(60, 60))
-  expect outcomes.count(outcome => outcome.is_complete()) >= 95
+  expect complete_plans(outcomes) >= 95
 }
 
 test "where not all of them fit, a dead end that walls nothing in still comes before later kinds" {
@@ -67,12 +69,12 @@ test "early closets cost none of the beds that nearly fill the outline" {
   set_time_limit(120s)
   kinds = [kind("hall", (3, 3), (6, 6)), dead_end(kind("closet", (2, 2), (2, 2), 12)), beds(70)]
   outcomes = for_100_seeds(Wishes { kinds }, Outline.rectangle(50, 50))
-  expect outcomes.count(outcome => outcome.is_complete()) >= 95
+  expect complete_plans(outcomes) >= 95
 }
 
 test "an early wc still comes before a thousand cupboards" {
   set_time_limit(120s)
-  wishes = Wishes { kinds: house()[..2] + [cupboards()] }
+  wishes = Wishes { kinds: house_with_dead_ends().kinds[..2] + [cupboards()] }
   expect for_100_seeds(wishes, Outline.rectangle(20, 16))
     .all(outcome => left_out(outcome, "wc") == 0)
 }
