@@ -1,20 +1,13 @@
 // Grows plans on a grid of a million cells, where work that's quadratic in the rooms would show.
 
-import floorplan { Connection, Options, Outline, Point, RoomKind, Span, Wishes }
+import floorplan { Connection, Options, Outline, Plan, Point, RoomKind, Span, Wishes }
 import random
-
-fn kind(name: Str, count: Int) -> RoomKind {
-  RoomKind { name, width: Span(3, 6), length: Span(4, 9), count }
-}
+import ./timing { mid_sized, timed, timed_grow }
 
 fn expect_rooms(title: Str, wishes: Wishes, corridor_percent: floorplan.Percent, at_least: Int) {
-  var rng = random.new(1)
-  started = Clock.monotonic()
   options = Options { corridor_percent, attempts: 1 }
-  outcome = floorplan.grow(wishes, Outline.rectangle(1000, 1000), edit rng, options)
+  (outcome, _) = timed_grow(title, wishes, Outline.rectangle(1000, 1000), options, seed: 1)
   placed = outcome.plan.rooms.size
-  Console.print("{title}: {placed} rooms in {Clock.monotonic() - started}")
-
   if placed < at_least { panic("too few rooms were placed") }
   if placed + outcome.left_out.values().sum() != wishes.kinds.sum(asked => asked.count) {
     panic("the rooms placed and left out don't add up")
@@ -30,35 +23,39 @@ fn expect_suites(title: Str, count: Int, is_dead_end: Bool, most_missed: Int) {
 
   wishes = Wishes {
     kinds: [
-      kind("bed", count),
+      mid_sized("bed", count),
       RoomKind { name: "bath", width: Span(2, 2), length: Span(2, 3), count, is_dead_end },
     ],
     connections: [Connection { from: "bed", to: "bath" }],
   }
 
-  var rng = random.new(1)
-  started = Clock.monotonic()
-  outcome = floorplan.grow(wishes, outline, edit rng)
-  Console.print("{title}: {outcome.plan.rooms.size} rooms in {Clock.monotonic() - started}")
+  (outcome, _) = timed_grow(title, wishes, outline, Options {}, seed: 1)
   if not outcome.left_out.is_empty() { panic("a room was left out") }
   if outcome.missed.size > most_missed { panic("too many connections were missed") }
+}
+
+fn count_cells_with_steps(plan: Plan) -> Int {
+  steps = floorplan.steps_out(plan)
+  var cells = 0
+  for y in 0..plan.height {
+    for x in 0..plan.width {
+      if steps.from(Point { x, y }) is not none { cells += 1 }
+    }
+  }
+
+  cells
 }
 
 // Fills the outline with rooms, and then asks for the steps of every cell.
 fn expect_exits(title: Str, outline: Outline, exits: Int, exit_spacing: Int, at_least: Int) {
   rooms = RoomKind { name: "room", width: Span(4, 8), length: Span(4, 8), count: 1_000_000 }
-  var rng = random.new(0), answers = 0
-  started = Clock.monotonic()
   wishes = Wishes { kinds: [rooms], exits, exit_spacing }
-  plan = floorplan.grow(wishes, outline, edit rng, Options { attempts: 1 }).plan
-  steps = floorplan.steps_out(plan)
-  for y in 0..plan.height {
-    for x in 0..plan.width {
-      if steps.from(Point { x, y }) is not none { answers += 1 }
-    }
-  }
+  var rng = random.new(0)
+  ((plan, answers), time) = timed(() => {
+    grown = floorplan.grow(wishes, outline, edit rng, Options { attempts: 1 }).plan
+    (grown, count_cells_with_steps(grown))
+  })
 
-  time = Clock.monotonic() - started
   Console.print("{title}: {plan.exits.size} exits and the steps of {answers} cells in {time}")
   if plan.exits.size < at_least { panic("too few exits were built") }
   if time >= 5s { panic("the exits and steps took too long") }
@@ -71,10 +68,10 @@ fn expect_exits(title: Str, outline: Outline, exits: Int, exit_spacing: Int, at_
 }
 
 fn main() {
-  expect_rooms("full of rooms", Wishes { kinds: [kind("room", 1_000_000)] }, 0, 18_000)
-  expect_rooms("full of corridors", Wishes { kinds: [kind("room", 1_000_000)] }, 100, 14_000)
+  expect_rooms("full of rooms", Wishes { kinds: [mid_sized("room", 1_000_000)] }, 0, 18_000)
+  expect_rooms("full of corridors", Wishes { kinds: [mid_sized("room", 1_000_000)] }, 100, 14_000)
 
-  kinds = List.filled_by(3000, index => kind("{index}", 1))
+  kinds = List.filled_by(3000, index => mid_sized("{index}", 1))
   connections = List.filled_by(2999, index => Connection { from: "{index + 1}", to: "{index}" })
   expect_rooms("a chain of kinds", Wishes { kinds, connections }, 0, 3000)
 

@@ -3,25 +3,13 @@
 
 import floorplan { Connection, Options, Outline, RoomKind, Span, Wishes }
 import random { Rng }
+import ./timing { grow_within, kind, mid_sized, time_to_fill }
 
-fn kind(name: Str, width: Span, length: Span, count: Int) -> RoomKind {
-  RoomKind { name, width, length, count }
-}
-
-fn dens(count: Int) -> RoomKind { kind("den", Span(3, 6), Span(4, 9), count) }
-
-fn time_of(wishes: Wishes, outline: Outline, options: Options) -> Duration {
-  var rng = random.new(1)
-  started = Clock.monotonic()
-  outcome = floorplan.grow(wishes, outline, edit rng, Options { ..options, attempts: 1 })
-  if outcome.plan.rooms.is_empty() { panic("no room was placed") }
-  Clock.monotonic() - started
-}
+fn dens(count: Int) -> RoomKind { mid_sized("den", count) }
 
 fn expect_quick(title: Str, limit: Duration, wishes: Wishes, outline: Outline, options: Options) {
-  time = time_of(wishes, outline, options)
-  Console.print("{title}: {time}, of at most {limit}")
-  if time > limit { panic("a plan took too long") }
+  outcome = grow_within(limit, title, wishes, outline, Options { ..options, attempts: 1 }, seed: 1)
+  if outcome.plan.rooms.is_empty() { panic("no room was placed") }
 }
 
 // A kind may be small, large, or long and thin.
@@ -59,7 +47,7 @@ fn expect_quick_for(seed: Int, limit: Duration) {
 
 fn main() {
   ground = Outline.rectangle(1000, 1000)
-  limit = time_of(Wishes { kinds: [dens(1_000_000)] }, ground, Options {}) * 10
+  limit = time_to_fill() * 10
 
   for seed in 0..60 { expect_quick_for(seed, limit) }
 

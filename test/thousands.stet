@@ -1,34 +1,11 @@
 // Checks that thousands of rooms are quick, whatever they're attached or connected to. Each list is
 // timed against filling a grid of a million cells, so that the limit suits any machine.
 
-import floorplan { Connection, Options, Outcome, Outline, RoomKind, Span, Wishes }
+import floorplan { Connection, Options, Outline, RoomKind, Span, Wishes }
 import random { Rng }
+import ./timing { grow_within, kind, mid_sized, time_to_fill }
 
-fn kind(name: Str, width: Span, length: Span, count: Int) -> RoomKind {
-  RoomKind { name, width, length, count }
-}
-
-fn stores() -> RoomKind { kind("store", Span(3, 6), Span(4, 9), 20_000) }
-
-fn timed(wishes: Wishes, outline: Outline, options: Options) -> (Outcome, Duration) {
-  var rng = random.new(0)
-  started = Clock.monotonic()
-  outcome = floorplan.grow(wishes, outline, edit rng, options)
-  (outcome, Clock.monotonic() - started)
-}
-
-fn grow_within(
-  limit: Duration,
-  title: Str,
-  wishes: Wishes,
-  outline: Outline,
-  options: Options = Options { attempts: 1 },
-) -> Outcome {
-  (outcome, time) = timed(wishes, outline, options)
-  Console.print("{title}: {outcome.plan.rooms.size} rooms in {time}, of at most {limit}")
-  if time > limit { panic("a plan took too long") }
-  outcome
-}
+fn stores() -> RoomKind { mid_sized("store", 20_000) }
 
 fn hotel(halls: Int, length: Span, beds: Int) -> Wishes {
   Wishes {
@@ -142,8 +119,7 @@ fn expect_quick_with_ground_out_of_reach(fill: Duration) {
 }
 
 fn main() {
-  (_, fill) =
-    timed(Wishes { kinds: [stores()] }, Outline.rectangle(1000, 1000), Options { attempts: 1 })
+  fill = time_to_fill()
   for seed in 0..12 { expect_quick_along_hosts(seed, fill) }
   expect_quick_hotels(fill)
   for seed in 0..6 { expect_quick_with_any_missed(seed, fill) }
