@@ -45,7 +45,7 @@ pub fn best(wishes: Wishes, outline: Outline, edit rng: Rng, options: Options) -
 inline fn search(wishes: Wishes, outline: Outline, edit rng: Rng, options: Options) -> Outcome {
   entries = entrances.entries_of(outline)
   first = growth.grow(wishes, outline, entries, options, Strategy {}, edit rng)
-  (first_outcome, first_rank) = finish(first, wishes, outline)
+  (first_outcome, first_rank) = add_exits_and_rank(first, wishes, outline)
   var outcome = first_outcome, history = History.new(wishes.kinds, outline, first_rank)
   for attempt in 1..options.attempts {
     if outcome.is_complete() { break }
@@ -62,14 +62,18 @@ inline fn search(wishes: Wishes, outline: Outline, edit rng: Rng, options: Optio
 
     strategy = history.next_strategy(attempt, is_early: remaining >= half)
     grown = growth.grow(asked, outline, entries, options, strategy, edit rng)
-    (next, rank) = finish(grown, wishes, outline)
+    (next, rank) = add_exits_and_rank(grown, wishes, outline)
     if history.record(strategy, rank) { outcome = next }
   }
 
   outcome
 }
 
-inline fn finish(take grown: Grown, wishes: Wishes, outline: Outline) -> (Outcome, Rank) {
+inline fn add_exits_and_rank(
+  take grown: Grown,
+  wishes: Wishes,
+  outline: Outline,
+) -> (Outcome, Rank) {
   var plan = take grown.plan
   exits.add(edit plan, wishes, outline)
   outcome = Outcome.of(plan, wishes)

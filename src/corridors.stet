@@ -86,19 +86,19 @@ fn site_beyond(
   none
 }
 
-// Says whether a corridor from one of these exits could lead to space for a room of this size. Both
-// keep clear of a floor that isn't built yet, if there is one.
+// Says whether a corridor from one of these openings could lead to space for a room of this size.
+// Both keep clear of a floor that isn't built yet, if there is one.
 internal fn lead_to_space(
   search: Search,
   size: Footprint,
-  exits: [Opening],
+  starts: [Opening],
   max_length: Size,
   unbuilt: Rect? = none,
 ) -> Bool {
   if max_length == 0 { return false }
 
   (plan, taken) = (search.plan, unbuilt?.with_border())
-  var routes = Routes.new(plan, exits, max_length), index = 0
+  var routes = Routes.new(plan, starts, max_length), index = 0
   if taken is some(walls) {
     routes.reached.extend(Direction.all.flat_map(side => walls.edge(side)))
   }
@@ -167,12 +167,12 @@ fn Ranges.are_cut_off(edit self, plan: Plan, room: Int, others: [Int], most_rout
 
     far = plan.rooms[other].floor
     if far.width() + far.height() > most_routes { return false }
-    var back = Routes.new(plan, exits_of(plan, far), @max_length)
+    var back = Routes.new(plan, starts_around(plan, far), @max_length)
     if back.get(most_routes) is not none { return false }
 
     @areas[other] = far
     for route in back.found { @areas[other] = @areas[other].including(route.end) }
-    if exits_of(plan, floor).any(exit => back.reached.has(exit.ahead())) { return false }
+    if starts_around(plan, floor).any(start => back.reached.has(start.ahead())) { return false }
   }
 
   true
@@ -184,7 +184,7 @@ fn patience(plan: Plan) -> Int { plan.width * plan.height / cells_per_route }
 
 // Says whether a floor of this size would fit on the unused ground, however far off.
 internal fn has_space_anywhere(plan: Plan, footprint: Footprint) -> Bool {
-  footprint.turns().any(((width, height)) => {
+  footprint.orientations().any(((width, height)) => {
     // For each column, how many of the latest rows had a wide enough run of unused cells end there.
     var depths = List.filled(plan.width, 0)
     for y in 0..plan.height {
@@ -203,17 +203,18 @@ internal fn has_space_anywhere(plan: Plan, footprint: Footprint) -> Bool {
 fn routes_from(plan: Plan, floor: Rect, max_length: Size, edit rng: Rng) -> Routes {
   if max_length == 0 { return Routes.new(plan, [], max_length) }
 
-  var exits = exits_of(plan, floor)
-  rng.shuffle(edit exits)
-  Routes.new(plan, exits, max_length)
+  var starts = starts_around(plan, floor)
+  rng.shuffle(edit starts)
+  Routes.new(plan, starts, max_length)
 }
 
-internal fn exits_of(plan: Plan, floor: Rect) -> List<Opening> {
-  Direction.all.flat_map(side => sites.exits(plan, floor, side))
+// Returns the places in a floor's walls where a corridor could start.
+internal fn starts_around(plan: Plan, floor: Rect) -> List<Opening> {
+  Direction.all.flat_map(side => sites.free_openings(plan, floor, side))
 }
 
-fn Routes.new(plan: Plan, exits: [Opening], max_length: Size) -> Routes {
-  found = exits.map(first => {
+fn Routes.new(plan: Plan, starts: [Opening], max_length: Size) -> Routes {
+  found = starts.map(first => {
     Route { first, end: first.ahead(), heading: first.direction, length: 1, previous: none }
   })
 

@@ -6,7 +6,7 @@ test "there's space somewhere just if some area of that size is unused" (rows: [
   outline = Outline.of(4, 3, at => rows[at.y][at.x])
   footprint = Footprint { width: each(1..=3), length: each(1..=5) }
   var fits = false
-  for (width, height) in footprint.turns() {
+  for (width, height) in footprint.orientations() {
     for top in 0..3 {
       for left in 0..4 {
         if outline.covers(Rect { left, top, right: left + width, bottom: top + height }) {
@@ -40,7 +40,7 @@ test "two rooms are cut off just if no route from one comes to a door of the oth
     var routes = routes_from(plan, room.floor, max_length, edit rng)
     ends = routes.shorter_than(max_length + 1).map(route => route.end)
     for to, other in plan.rooms {
-      is_reached = exits_of(plan, other.floor).any(exit => ends.has(exit.ahead()))
+      is_reached = starts_around(plan, other.floor).any(start => ends.has(start.ahead()))
       expect ranges.are_cut_off(plan, from, [to], 999) == not is_reached
     }
   }

@@ -42,11 +42,11 @@ proof fn Outline.flood_finds_every_gate(self, is_seen: [List<Bool>], gates: [Gat
   }
 
   prove every at: Point {
-    every steps: Steps {
-      if @is_within_margin(at) and @is_escaped_from(at, steps) { is_marked(is_seen, at) }
+    every limit: StepLimit {
+      if @is_within_margin(at) and @is_escaped_from(at, limit) { is_marked(is_seen, at) }
     }
   } by {
-    @open_air_is_flooded(is_seen, gates, at, steps)
+    @open_air_is_flooded(is_seen, gates, at, limit)
   }
 }
 
@@ -56,14 +56,14 @@ proof fn Outline.open_air_is_flooded(
   is_seen: [List<Bool>],
   gates: [Gate],
   at: Point,
-  steps: Steps,
+  limit: StepLimit,
 ) {
-  require @is_flooded(is_seen, gates), @is_within_margin(at), @is_escaped_from(at, steps)
+  require @is_flooded(is_seen, gates), @is_within_margin(at), @is_escaped_from(at, limit)
   claim is_marked(is_seen, at)
-  decreases steps.count
+  decreases limit.steps
 
   if 0 <= at.x < @width and 0 <= at.y < @height {
-    fewer = Steps { count: steps.count - 1 }
+    fewer = StepLimit { steps: limit.steps - 1 }
     prove every next: Point {
       if at.adjoins(next) and @is_escaped_from(next, fewer) { is_marked(is_seen, at) }
     } by {
@@ -102,9 +102,9 @@ proof fn Outline.open_air_spreads(self, from: Point, to: Point) {
   require @is_open_air(from), to.adjoins(from), not @has(to)
   claim @is_open_air(to)
 
-  prove every steps: Steps {
-    if steps.count >= 0 and @is_escaped_from(from, steps) { @is_open_air(to) }
+  prove every limit: StepLimit {
+    if limit.steps >= 0 and @is_escaped_from(from, limit) { @is_open_air(to) }
   } by {
-    prove @is_escaped_from(to, Steps { count: steps.count + 1 })
+    prove @is_escaped_from(to, StepLimit { steps: limit.steps + 1 })
   }
 }

@@ -38,18 +38,19 @@ spec fn Outline.has_all_around(self, floor: Point) -> Bool {
 
 // Says whether someone here could walk off the grid without ever stepping inside the outline.
 pub spec fn Outline.is_open_air(self, at: Point) -> Bool {
-  not @has(at) and any steps: Steps { steps.count >= 0 and @is_escaped_from(at, steps) }
+  not @has(at) and any limit: StepLimit { limit.steps >= 0 and @is_escaped_from(at, limit) }
 }
 
-spec data Steps { count: Int }
+// The most steps that a walk off the grid may take.
+spec data StepLimit { steps: Int }
 
-spec fn Outline.is_escaped_from(self, at: Point, steps: Steps) -> Bool {
-  decreases steps.count
+spec fn Outline.is_escaped_from(self, at: Point, limit: StepLimit) -> Bool {
+  decreases limit.steps
 
   if @has(at) { return false }
   if not (0 <= at.x < @width and 0 <= at.y < @height) { return true }
-  steps.count > 0 and any next: Point {
-    at.adjoins(next) and @is_escaped_from(next, Steps { count: steps.count - 1 })
+  limit.steps > 0 and any next: Point {
+    at.adjoins(next) and @is_escaped_from(next, StepLimit { steps: limit.steps - 1 })
   }
 }
 

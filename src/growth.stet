@@ -16,8 +16,8 @@ import ./strategy { Strategy }
 import ./walling
 import ./wishes { Options, RoomKind, Wishes }
 
-// A host that's twice this long is searched in stretches.
-const stretch_length = 32
+// A host that's twice this long is searched in tiles.
+const tile_length = 32
 
 // A kind may search all of a host's walls for each of its rooms if it has no more than this.
 const few_rooms = 16
@@ -50,14 +50,14 @@ type Way = door | corridor
 // A placed room, as somewhere to attach others.
 type Host {
   // The parts of its floor that have walls, starting from its way in. Most rooms have just one.
-  stretches: List<Rect>,
+  tiles: List<Rect>,
 
   // Free ground only ever shrinks, so what didn't fit never will.
   misfits: List<Misfit> = [],
 }
 
-// A size that didn't fit by this way, at this many of a host's first stretches.
-type Misfit { way: Way, size: Footprint, stretches: Size }
+// A size that didn't fit by this way, at this many of a host's first tiles.
+type Misfit { way: Way, size: Footprint, tiles: Size }
 
 // How far one kind has got. A host that had no space for it is crowded, which leaves only a
 // corridor to try. If that fails too, the host is passed over for good.
@@ -192,7 +192,7 @@ proof fn nothing_fits(search: Search, entries: [Entry], width: Int, length: Int,
 fn Grower.spread(edit self, first: Int, edit rng: Rng) {
   claim (old @plan.rooms).is_prefix_of(@plan.rooms) and @plan.entrance == old @plan.entrance
 
-  @finish(0, edit rng)
+  @add_followers_and_links(0, edit rng)
   turns = @needs.turns(@wishes.kinds, first, @strategy)
   loop {
     before = @plan.rooms.size
@@ -229,13 +229,13 @@ fn Grower.add_room(edit self, turn: Turn, edit rng: Rng) -> Bool {
   }
 
   @build(turn.kind, host, site)
-  @finish(@plan.rooms.size - 1, edit rng)
+  @add_followers_and_links(@plan.rooms.size - 1, edit rng)
   true
 }
 
 // Gives the newest room its followers, and them theirs. Each room's other connections come after
 // that, so that a bedroom doesn't take a corridor to the next one's bathroom.
-fn Grower.finish(edit self, newest: Int, edit rng: Rng) {
+fn Grower.add_followers_and_links(edit self, newest: Int, edit rng: Rng) {
   claim (old @plan.rooms).is_prefix_of(@plan.rooms)
 
   var room = newest
@@ -414,11 +414,11 @@ fn Grower.site_at(
 
   least = try footprints.last()
   search = Search { outline: @outline, plan: @plan, needs: @needs, kind, footprints }
-  (is_whole, stretches) = (@searches_whole_host(kind), @hosts[host].stretches.size)
+  (is_whole, tiles) = (@searches_whole_host(kind), @hosts[host].tiles.size)
   for way in ways {
-    var next = @hosts[host].first_open_stretch(way, least)
-    while next < stretches {
-      from = if is_whole { @plan.rooms[host].floor } else { @hosts[host].stretches[next] }
+    var next = @hosts[host].first_open_tile(way, least)
+    while next < tiles {
+      from = if is_whole { @plan.rooms[host].floor } else { @hosts[host].tiles[next] }
       found = match way {
         :door => search.beside(host, from, edit rng)
         :corridor =>
@@ -426,8 +426,8 @@ fn Grower.site_at(
       }
 
       if found is some(site) { return search.tidy(site, @wishes.kinds[kind]) }
-      next = if is_whole { stretches } else { next + 1 }
-      @hosts[host].misfits.push(Misfit { way, size: least, stretches: next })
+      next = if is_whole { tiles } else { next + 1 }
+      @hosts[host].misfits.push(Misfit { way, size: least, tiles: next })
     }
   }
 
@@ -435,15 +435,15 @@ fn Grower.site_at(
 }
 
 // Looking along all of a long hallway for each of its rooms takes quadratic time, so most rooms
-// settle for the first stretch that has space. Hubs can't, since they'd crowd each other there.
+// settle for the first tile that has space. Hubs can't, since they'd crowd each other there.
 fn Grower.searches_whole_host(self, kind: Int) -> Bool {
   @needs.is_hub(kind) or @wishes.kinds[kind].count <= few_rooms
 }
 
-fn Host.first_open_stretch(self, way: Way, least: Footprint) -> Size {
+fn Host.first_open_tile(self, way: Way, least: Footprint) -> Size {
   var first: Size = 0
   for misfit in @misfits {
-    if misfit.way == way and misfit.size.fits_in(least) { first = max(first, misfit.stretches) }
+    if misfit.way == way and misfit.size.fits_in(least) { first = max(first, misfit.tiles) }
   }
 
   first
@@ -484,8 +484,8 @@ fn Grower.make_connections(edit self, room: Int, edit rng: Rng) {
 fn Grower.record_room(edit self, room: Int, kind: Int, way_in: Point) {
   @needs.add_room(kind)
   @ranges.add_room(@plan.rooms[room].floor)
-  stretches = @plan.rooms[room].floor.outer_tiles(stretch_length)
-  @hosts.push(Host { stretches: stretches.sorted_by(stretch => stretch.distance_from(way_in)) })
+  tiles = @plan.rooms[room].floor.outer_tiles(tile_length)
+  @hosts.push(Host { tiles: tiles.sorted_by(tile => tile.distance_from(way_in)) })
   for partner in @needs.partners_of(kind) { @progress[partner].partners.push_back(room) }
 }
 

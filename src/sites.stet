@@ -41,7 +41,7 @@ internal spec fn Footprint.is_size_of(self, floor: Rect) -> Bool {
   floor.has_size(@width, @length) or floor.has_size(@length, @width)
 }
 
-internal fn Footprint.turns(self) -> List<(Int, Int)> {
+internal fn Footprint.orientations(self) -> List<(Int, Int)> {
   if @width == @length { [(@width, @length)] } else { [(@width, @length), (@length, @width)] }
 }
 
@@ -160,10 +160,11 @@ internal spec fn Search.fits(self, floor: Rect) -> Bool {
 
 // Finds a floor that can share a door with this part of the host's floor.
 internal fn Search.beside(self, host: Int, from: Rect, edit rng: Rng) -> Site? {
-  sides = Direction.all.filter(side => not exits(@plan, from, side).is_empty())
+  sides = Direction.all.filter(side => not free_openings(@plan, from, side).is_empty())
   for footprint in @footprints {
     var floors = sides.flat_map(side => {
-      footprint.turns().flat_map(((across, depth)) => @floors_facing(from, side, across, depth))
+      footprint.orientations()
+        .flat_map(((across, depth)) => @floors_facing(from, side, across, depth))
     })
 
     floors.retain(floor => not doors_between(@plan, from, floor).is_empty())
@@ -239,7 +240,7 @@ fn openings(floor: Rect, side: Direction) -> List<Opening> {
 }
 
 // Returns the places in one of a room's walls where a door would open onto free ground.
-internal fn exits(plan: Plan, floor: Rect, side: Direction) -> List<Opening> {
+internal fn free_openings(plan: Plan, floor: Rect, side: Direction) -> List<Opening> {
   openings(floor, side).filter(opening => {
     plan.has_space_for(Rect.of_cell(opening.ahead())) and plan.allows_door(opening)
   })
@@ -273,7 +274,7 @@ internal fn Search.floors_beyond(self, opening: Opening, footprint: Footprint) -
   }
 
   var floors = List<Rect>()
-  for (across, depth) in footprint.turns() {
+  for (across, depth) in footprint.orientations() {
     if not clearance.is_clear_beyond(@plan, opening, across, depth) { continue }
     floors.append(@floors_facing(Rect.of_cell(opening.behind()), opening.direction, across, depth))
   }

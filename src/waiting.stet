@@ -53,13 +53,13 @@ fn Grower.blame(self) -> List<Int> {
 fn Grower.reach_worth_searching(self, search: Search, size: Footprint) -> Size? {
   if not corridors.has_space_anywhere(@plan, size) { return none }
 
-  var exits = List<Opening>()
+  var starts = List<Opening>()
   for index, room in @plan.rooms {
-    if not @needs.takes_links(index) { exits.append(corridors.exits_of(@plan, room.floor)) }
+    if not @needs.takes_links(index) { starts.append(corridors.starts_around(@plan, room.floor)) }
   }
 
   longest = @options.max_corridor_length
-  if corridors.lead_to_space(search, size, exits, longest) { longest } else { 0 }
+  if corridors.lead_to_space(search, size, starts, longest) { longest } else { 0 }
 }
 
 // For a dead end, returns the kinds that it mustn't wall in, by their least sizes. Those come after

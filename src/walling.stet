@@ -16,12 +16,12 @@ internal fn shuts_out(
   corridor: [Point],
   reach: Size,
 ) -> Bool {
-  for (width, height) in size.turns() {
+  for (width, height) in size.orientations() {
     if not cut_off(search, floor, corridor, width, height).is_empty() { return true }
   }
 
   reach > 0
-    and corridors.lead_to_space(search, size, cut_off_exits(search, floor, corridor), reach, floor)
+    and corridors.lead_to_space(search, size, cut_off_starts(search, floor, corridor), reach, floor)
 }
 
 // Slides a room of this size all the way round the floor. Returns the places beside it that are in
@@ -44,7 +44,7 @@ fn cut_off(search: Search, floor: Rect, corridor: [Point], width: Int, height: I
 
 // Returns the places in the floor's walls that open onto ground where no host could have a
 // corridor.
-fn cut_off_exits(search: Search, floor: Rect, corridor: [Point]) -> List<Opening> {
+fn cut_off_starts(search: Search, floor: Rect, corridor: [Point]) -> List<Opening> {
   cut_off(search, floor, corridor, 1, 1).map(cell => {
     side = floor.side_facing(cell) else panic("the cell is beside the floor")
     Opening { at: Point { x: cell.left, y: cell.top }.step(side, -1), direction: side }

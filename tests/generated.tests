@@ -66,7 +66,7 @@ test "among dozens of rooms, no connection is missed that a long corridor would 
   expect_no_corridor_overlooked(outcome, wishes, options.max_corridor_length)
 }
 
-// The hallway is searched in stretches, and more rooms want it than it has space for.
+// The hallway is searched in tiles, and more rooms want it than it has space for.
 test "the rules hold along a long hallway" {
   set_time_limit(120s)
   var rng = random.new(each(0..30))
