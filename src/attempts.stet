@@ -5,11 +5,12 @@ import random { Rng }
 import ./entrances
 import ./exits
 import ./growth { Grown }
+import ./history { History }
 import ./outcome { Outcome }
 import ./outline { Outline }
 import ./oversized
 import ./ranking { Rank }
-import ./strategy { History, Strategy }
+import ./strategy { Strategy, next_strategy }
 import ./wishes { Options, RoomKind, Span, Wishes }
 
 pub fn best(wishes: Wishes, outline: Outline, edit rng: Rng, options: Options) -> Outcome {
@@ -60,7 +61,7 @@ inline fn search(wishes: Wishes, outline: Outline, edit rng: Rng, options: Optio
       wishes
     }
 
-    strategy = history.next_strategy(attempt, is_early: remaining >= half)
+    strategy = next_strategy(history, attempt, is_early: remaining >= half)
     grown = growth.grow(asked, outline, entries, options, strategy, edit rng)
     (next, rank) = add_exits_and_rank(grown, wishes, outline)
     if history.record(strategy, rank) { outcome = next }

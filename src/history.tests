@@ -1,6 +1,11 @@
 import ./wishes { Span }
 
-// The kinds are nine dead ends and nine beds. Some of the dead ends that were placed are to blame.
+const stores_and_beds: List<RoomKind> = [
+  RoomKind { name: "store", width: Span(1, 1), length: Span(1, 1), count: 9, is_dead_end: true },
+  RoomKind { name: "bed", width: Span(1, 1), length: Span(1, 1), count: 9 },
+]
+
+// Takes how many rooms were placed, and how many of those dead ends wall the beds in.
 fn rank(dead_ends: Int, blamed: Int, beds: Int) -> Rank {
   Rank {
     left_out: [9 - dead_ends, 9 - beds],
@@ -14,9 +19,7 @@ fn rank(dead_ends: Int, blamed: Int, beds: Int) -> Rank {
 
 // Returns the index of the attempt that's kept.
 fn best_of(ranks: [Rank]) -> Int {
-  bed = RoomKind { name: "bed", width: Span(1, 1), length: Span(1, 1), count: 9 }
-  kinds = [RoomKind { ..bed, name: "store", is_dead_end: true }, bed]
-  var history = History.new(kinds, Outline.rectangle(9, 9), ranks[0]), best = 0
+  var history = History.new(stores_and_beds, Outline.rectangle(9, 9), ranks[0]), best = 0
   for index in 1..ranks.size {
     if history.record(Strategy {}, ranks[index]) { best = index }
   }
@@ -33,4 +36,11 @@ test "a plan gives up dead ends for later rooms, but only those that wall them i
 
 test "a plan that's walled in is no step toward fewer dead ends than one that wasn't" {
   expect best_of([rank(5, 0, 1), rank(6, 3, 1), rank(4, 0, 9)]) == 1
+}
+
+test "an attempt that loses its bet is dropped, though it's better, and is still learned from" {
+  var history = History.new(stores_and_beds, Outline.rectangle(9, 9), rank(5, 0, 9))
+  expect not history.record(Strategy { bet: [:partial, :whole] }, rank(7, 1, 8))
+  expect history.best == rank(5, 0, 9) and history.was_walled_in
+  expect history.record(Strategy {}, rank(7, 1, 8))
 }
