@@ -10,7 +10,8 @@ import ./outcome { Outcome }
 import ./outline { Outline }
 import ./oversized
 import ./ranking { Rank }
-import ./strategy { Strategy, next_strategy }
+import ./schedule
+import ./strategy { Shrinkage, Strategy }
 import ./wishes { Options, RoomKind, Span, Wishes }
 
 pub fn best(wishes: Wishes, outline: Outline, edit rng: Rng, options: Options) -> Outcome {
@@ -48,20 +49,11 @@ inline fn search(wishes: Wishes, outline: Outline, edit rng: Rng, options: Optio
   first = growth.grow(wishes, outline, entries, options, Strategy {}, edit rng)
   (first_outcome, first_rank) = add_exits_and_rank(first, wishes, outline)
   var outcome = first_outcome, history = History.new(wishes.kinds, outline, first_rank)
-  for attempt in 1..options.attempts {
+  for made in 1..options.attempts {
     if outcome.is_complete() { break }
 
-    // Once any attempt has left a room out, the sizes fall toward their least over the second half.
-    // They go on falling after the rooms all fit, since connections need space too.
-    remaining = options.attempts - 1 - attempt
-    half = options.attempts / 2
-    asked = if history.is_tight and remaining < half {
-      shrunk(wishes, remaining, half)
-    } else {
-      wishes
-    }
-
-    strategy = next_strategy(history, attempt, is_early: remaining >= half)
+    strategy = schedule.next_strategy(history, made, options.attempts)
+    asked = if strategy.shrinkage is some(shrinkage) { shrunk(wishes, shrinkage) } else { wishes }
     grown = growth.grow(asked, outline, entries, options, strategy, edit rng)
     (next, rank) = add_exits_and_rank(grown, wishes, outline)
     if history.record(strategy, rank) { outcome = next }
@@ -83,11 +75,12 @@ inline fn add_exits_and_rank(
 }
 
 // Keeps just the lowest part of each range of sizes.
-fn shrunk(wishes: Wishes, part: Int, whole: Int) -> Wishes {
+fn shrunk(wishes: Wishes, shrinkage: Shrinkage) -> Wishes {
   proved require wishes.makes_sense()
   claim result.makes_sense() and result.kinds.size == wishes.kinds.size
   claim every i, kind in wishes.kinds { is_narrowed(kind, result.kinds[i]) }
 
+  Shrinkage { part, whole } = shrinkage
   kinds = wishes.kinds.map(kind => RoomKind {
     ..kind,
     width: lowest_part(kind.width, part, whole),
