@@ -8,8 +8,10 @@ import ./entrances {
   are_all_entries, begins_in_largest_piece, begins_with_first_fit, fits_at_entrance,
 }
 import ./geometry { Point, Rect }
-import ./needs { Follower, Needs, Turn }
+import ./kind_graph { KindGraph }
+import ./needs { Needs, Turn }
 import ./outline { Outline }
+import ./pairs { Follower, Pairs }
 import ./plan { Entry, Opening, Passage, Plan, Room }
 import ./sites { Footprint, Search, Site }
 import ./strategy { Strategy }
@@ -31,6 +33,7 @@ type Grower {
   strategy: read Strategy,
   plan: Plan,
   needs: Needs,
+  pairs: Pairs,
   ranges: Ranges,
   progress: List<Progress>,
   hosts: List<Host> = [],
@@ -94,13 +97,15 @@ internal fn grow(
   claim result.plan.has_no_corridor_over(options.max_corridor_length)
     and result.plan.exits.is_empty()
 
+  graph = KindGraph.of(wishes)
   var grower = Grower {
     wishes,
     outline,
     options,
     strategy,
     plan: Plan.new(outline),
-    needs: Needs.new(wishes, strategy.paired),
+    needs: Needs.new(graph),
+    pairs: Pairs.new(graph, strategy.paired),
     ranges: Ranges.new(options.max_corridor_length),
     progress: List.filled(wishes.kinds.size, Progress {}),
     dead_ends: if strategy.kept_open is :nothing { :heedless } else { :wary },
@@ -193,7 +198,7 @@ fn Grower.spread(edit self, first: Int, edit rng: Rng) {
   claim (old @plan.rooms).is_prefix_of(@plan.rooms) and @plan.entrance == old @plan.entrance
 
   @add_followers_and_links(0, edit rng)
-  turns = @needs.turns(@wishes.kinds, first, @strategy)
+  turns = @needs.turns(@pairs, first, @strategy)
   loop {
     before = @plan.rooms.size
     var unfinished = List<Turn>()
@@ -240,7 +245,7 @@ fn Grower.add_followers_and_links(edit self, newest: Int, edit rng: Rng) {
 
   var room = newest
   while room < @plan.rooms.size {
-    for follower in copy @needs.followers_of(@needs.kind_of(room)) {
+    for follower in copy @pairs.followers_of(@needs.kind_of(room)) {
       @add_follower(room, follower, edit rng)
     }
 
@@ -324,7 +329,7 @@ fn Grower.at_partner(
     if @needs.met_by(kind, [host]) == 0 { continue }
 
     // A bedroom that will get its own bathroom has no use for another's.
-    if @needs.brings_own(kind, host) and not @is_done(@needs.kind_of(host)) { continue }
+    if @brings_own(kind, host) and not @is_done(@needs.kind_of(host)) { continue }
 
     if @site_at_partner(host, kind, footprints, ways, edit rng) is some(site) {
       @progress[kind].partners.push_back(host)
@@ -347,7 +352,7 @@ fn Grower.at_crowded_partner(
     if @needs.met_by(kind, [host]) == 0 { continue }
 
     // One of the hosts that at_partner passed over might have had space for a door.
-    if @needs.brings_own(kind, host) { continue }
+    if @brings_own(kind, host) { continue }
 
     site = @site_at(host, kind, footprints, [:corridor], edit rng) else continue
     @progress[kind].crowded_partners.push_back(host)
@@ -355,6 +360,11 @@ fn Grower.at_crowded_partner(
   }
 
   none
+}
+
+// Says whether a new room has its own follower of the host's kind, and the host doesn't need it.
+fn Grower.brings_own(self, kind: Int, host: Int) -> Bool {
+  @pairs.has_own(kind, @needs.kind_of(host)) and not @needs.lacks(host, kind)
 }
 
 fn Grower.at_any_host(
