@@ -9,12 +9,13 @@ import ./entrances {
 }
 import ./geometry { Point, Rect }
 import ./kind_graph { KindGraph }
-import ./needs { Needs, Turn }
+import ./needs { Needs }
 import ./outline { Outline }
 import ./pairs { Follower, Pairs }
 import ./plan { Entry, Opening, Passage, Plan, Room }
 import ./sites { Footprint, Search, Site }
 import ./strategy { Strategy }
+import ./turns { Turn }
 import ./walling
 import ./wishes { Options, RoomKind, Wishes }
 
@@ -32,6 +33,7 @@ type Grower {
   options: Options,
   strategy: read Strategy,
   plan: Plan,
+  graph: read KindGraph,
   needs: Needs,
   pairs: Pairs,
   ranges: Ranges,
@@ -104,6 +106,7 @@ internal fn grow(
     options,
     strategy,
     plan: Plan.new(outline),
+    graph,
     needs: Needs.new(graph),
     pairs: Pairs.new(graph, strategy.paired),
     ranges: Ranges.new(options.max_corridor_length),
@@ -198,11 +201,11 @@ fn Grower.spread(edit self, first: Int, edit rng: Rng) {
   claim (old @plan.rooms).is_prefix_of(@plan.rooms) and @plan.entrance == old @plan.entrance
 
   @add_followers_and_links(0, edit rng)
-  turns = @needs.turns(@pairs, first, @strategy)
+  planned = turns.plan(@graph, @pairs, first, @strategy)
   loop {
     before = @plan.rooms.size
     var unfinished = List<Turn>()
-    for turn in turns {
+    for turn in planned {
       while @add_room(turn, edit rng) {
         while @earliest_with_space(unfinished, edit rng) is some(earlier) {
           if not @add_room(earlier, edit rng) and not @is_waiting(earlier.kind) {
@@ -282,8 +285,8 @@ fn Grower.is_behind(self, kind: Int, other: Int) -> Bool {
 }
 
 // Returns the first turn that isn't over, and whose kind has space.
-fn Grower.earliest_with_space(edit self, turns: [Turn], edit rng: Rng) -> Turn? {
-  for turn in turns {
+fn Grower.earliest_with_space(edit self, among: [Turn], edit rng: Rng) -> Turn? {
+  for turn in among {
     if @is_over(turn) or @is_waiting(turn.kind) { continue }
     if @has_space_for(turn.kind, edit rng) { return turn }
   }
@@ -496,7 +499,7 @@ fn Grower.record_room(edit self, room: Int, kind: Int, way_in: Point) {
   @ranges.add_room(@plan.rooms[room].floor)
   tiles = @plan.rooms[room].floor.outer_tiles(tile_length)
   @hosts.push(Host { tiles: tiles.sorted_by(tile => tile.distance_from(way_in)) })
-  for partner in @needs.partners_of(kind) { @progress[partner].partners.push_back(room) }
+  for partner in @graph.partners[kind] { @progress[partner].partners.push_back(room) }
 }
 
 fn Grower.connect(edit self, from: Int, to: Int, passage: Passage) {

@@ -2,11 +2,6 @@
 // known here by their indexes in the wishes and in the plan.
 
 import ./kind_graph { KindGraph }
-import ./pairs { Pairs }
-import ./strategy { Share, Strategy }
-
-// A kind's turn to be placed, which lasts until it has this many rooms.
-internal data Turn { kind: Int, up_to: Int }
 
 internal type Needs {
   graph: read KindGraph,
@@ -40,8 +35,6 @@ internal fn Needs.new(graph: KindGraph) -> Needs {
     crowding,
   }
 }
-
-internal fn Needs.partners_of(self, kind: Int) -> [Int] { @graph.partners[kind] }
 
 internal fn Needs.kind_of(self, room: Int) -> Int { @kinds[room] }
 
@@ -113,118 +106,3 @@ internal fn Needs.met_by(self, kind: Int, neighbors: [Int]) -> Int {
 
   own + neighbors.count(room => @lacks(room, kind))
 }
-
-// Returns the turns that the kinds take. A kind that another waits for has an early turn too, for
-// no more rooms than the other has.
-internal fn Needs.turns(self, pairs: Pairs, first: Int, strategy: Strategy) -> List<Turn> {
-  (reached, awaited) = @follow_connections(pairs, first)
-  hosts = @hosts_of_dead_ends()
-  listed = List.filled_by(@graph.size(), kind => kind)
-  sequence = match strategy.order {
-    :as_listed => listed
-    :by_connection => {
-      is_fixed = listed.map(kind => {
-        (hosts[kind] + [kind]).any(due => leads_to_partial(due, kind, awaited, strategy.bet))
-      })
-
-      fairly_ordered(reached, strategy.bet, is_fixed)
-    }
-    :dead_ends_last => listed.sorted_by(kind => @graph.dead_ends[kind])
-  }
-
-  var turns = List<Turn>(), granted = List.filled(@graph.size(), 0)
-  for index in sequence {
-    for due in hosts[index] + [index] {
-      var chain = List<Turn>(), next: Int? = due, up_to = @graph.counts[index]
-      while next is some(kind) {
-        up_to = min(up_to, @graph.counts[kind])
-        if up_to <= granted[kind] { break }
-        granted[kind] = up_to
-        chain.push(Turn { kind, up_to })
-        next = awaited[kind]
-      }
-
-      turns.append(chain.reversed())
-    }
-  }
-
-  turns
-}
-
-// Says whether a kind's turn, with those that it waits for, has one for a kind that gets only some
-// of its rooms, and is no earlier in the list than `least`.
-fn leads_to_partial(due: Int, least: Int, awaited: [Int?], shares: [Share]) -> Bool {
-  var next: Int? = due
-  while next is some(kind) {
-    if kind >= least and shares[kind] is :partial { return true }
-    next = awaited[kind]
-  }
-
-  false
-}
-
-// Keeps to the preferred order as far as that's fair. No kind passes a fixed one, in either
-// direction. One that has no rooms still gets a try before each later kind.
-fn fairly_ordered(preferred: [Int], shares: [Share], is_fixed: [Bool]) -> List<Int> {
-  var places = List.filled(preferred.size, 0), earliest = preferred.size
-  for place, kind in preferred { places[kind] = place }
-  for kind, share in reverse shares {
-    if share is :whole { earliest = min(earliest, places[kind]) } else { places[kind] = earliest }
-  }
-
-  List
-    .filled_by(shares.size, kind => kind)
-    .chunks_by(kind => is_fixed[kind])
-    .flat_map(run => run.sorted_by(kind => if is_fixed[kind] { kind } else { places[kind] }))
-}
-
-// For each dead end, returns the kinds that could host it and make a connection. It can't be linked
-// to one that comes later, so it waits for them all.
-fn Needs.hosts_of_dead_ends(self) -> List<List<Int>> {
-  var hosts = List.filled(@graph.partners.size, List<Int>())
-  for host, guests in @graph.partners {
-    for guest in guests {
-      if @graph.dead_ends[guest] { hosts[guest].push(host) }
-    }
-  }
-
-  hosts
-}
-
-// Returns the kinds in the order that they're reached, and for each kind, the partner that it was
-// reached from and so waits for. This starts from the first kind, and then from one that needs no
-// other but its followers, so that a bathroom hangs off its bedroom and not the other way round.
-fn Needs.follow_connections(self, pairs: Pairs, first: Int) -> (List<Int>, List<Int?>) {
-  roots = List
-    .filled_by(@graph.targets.size, kind => kind)
-    .sorted_by(kind => (kind != first, @graph.dead_ends[kind], @needs_a_host(pairs, kind)))
-
-  var awaited = List<Int?>.filled(@graph.targets.size, none)
-  var is_seen = List.filled(@graph.targets.size, false)
-  var reached = List<Int>(), ready = Heap<Int>()
-  for root in roots {
-    if is_seen[root] { continue }
-    is_seen[root] = true
-    ready.push(root, is_earlier)
-    while ready.pop(is_earlier) is some(kind) {
-      reached.push(kind)
-      for partner in @graph.partners[kind] {
-        // A kind doesn't wait for rooms that it brings with it.
-        if is_seen[partner] or pairs.has_own(partner, kind) { continue }
-        is_seen[partner] = true
-        awaited[partner] = kind
-        ready.push(partner, is_earlier)
-      }
-    }
-  }
-
-  (reached, awaited)
-}
-
-fn Needs.needs_a_host(self, pairs: Pairs, kind: Int) -> Bool {
-  @graph.targets[kind].any(target => {
-    target != kind and not @graph.dead_ends[target] and not pairs.leads(kind, target)
-  })
-}
-
-fn is_earlier(a: Int, b: Int) -> Bool { a < b }
