@@ -3,21 +3,20 @@
 part waiting
 
 import random { Rng }
-import ./corridors { Ranges }
-import ./entrances {
-  are_all_entries, begins_in_largest_piece, begins_with_first_fit, fits_at_entrance,
-}
+import ./corridors
+import ./draft { Draft }
+import ./entrances { are_all_entries, begins_in_largest_piece, begins_with_first_fit }
+import ./first_room
 import ./geometry { Point, Rect }
 import ./kind_graph { KindGraph }
-import ./needs { Needs }
 import ./outline { Outline }
 import ./pairs { Follower, Pairs }
-import ./plan { Entry, Opening, Passage, Plan, Room }
+import ./plan { Entry, Opening, Plan }
 import ./sites { Footprint, Search, Site }
 import ./strategy { Strategy }
 import ./turns { Turn }
 import ./walling
-import ./wishes { Options, RoomKind, Wishes }
+import ./wishes { Options, Wishes }
 
 // A host that's twice this long is searched in tiles.
 const tile_length = 32
@@ -25,29 +24,16 @@ const tile_length = 32
 // A kind may search all of a host's walls for each of its rooms if it has no more than this.
 const few_rooms = 16
 
-// A plan that's being grown. A kind is an index in the wishes, and a host is the room that a new
-// one is attached to.
+// A kind is an index in the wishes, and a host is the room that a new one is attached to.
 type Grower {
-  wishes: read Wishes,
-  outline: read Outline,
-  options: Options,
-  strategy: read Strategy,
-  plan: Plan,
+  draft: Draft,
   graph: read KindGraph,
-  needs: Needs,
+  strategy: read Strategy,
   pairs: Pairs,
-  ranges: Ranges,
   progress: List<Progress>,
   hosts: List<Host> = [],
   dead_ends: DeadEnds,
 }
-  claim @wishes.makes_sense()
-  claim @plan.keeps_to(@outline) and @plan.has_only_rooms_of(@wishes)
-  claim @plan.keeps_dead_ends_of(@wishes)
-  claim if @plan.entry is some(entry) { entry.suits(@outline) }
-  claim @plan.has_no_corridor_over(@options.max_corridor_length) and @plan.exits.is_empty()
-  claim @progress.size == @wishes.kinds.size
-    and every i, kind in @wishes.kinds { @progress[i].placed == @plan.count_of(kind.name) }
 
 // How a new room is joined to its host.
 type Way = door | corridor
@@ -67,8 +53,6 @@ type Misfit { way: Way, size: Footprint, tiles: Size }
 // How far one kind has got. A host that had no space for it is crowded, which leaves only a
 // corridor to try. If that fails too, the host is passed over for good.
 type Progress {
-  placed: Int = 0,
-
   // The hosts that could meet a need. They take turns, so that bathrooms spread over the bedrooms.
   partners: Deque<Int> = Deque(),
   crowded_partners: Deque<Int> = Deque(),
@@ -101,109 +85,35 @@ internal fn grow(
 
   graph = KindGraph.of(wishes)
   var grower = Grower {
-    wishes,
-    outline,
-    options,
-    strategy,
-    plan: Plan.new(outline),
+    draft: Draft.new(wishes, graph, outline, options),
     graph,
-    needs: Needs.new(graph),
+    strategy,
     pairs: Pairs.new(graph, strategy.paired),
-    ranges: Ranges.new(options.max_corridor_length),
     progress: List.filled(wishes.kinds.size, Progress {}),
     dead_ends: if strategy.kept_open is :nothing { :heedless } else { :wary },
   }
 
-  // A dead end only gets the entrance if the plan would be empty otherwise.
-  begun = grower.begin(entries, edit rng, of_dead_ends: false)
-    else grower.begin(entries, edit rng, of_dead_ends: true)
-  if begun is some(first) { grower.spread(first, edit rng) }
+  if first_room.place(edit grower.draft, entries, edit rng) is some(first) {
+    grower.spread(first, edit rng)
+  }
 
-  proof grower.plan.entry_is_allowed(outline)
+  proof grower.draft.plan.entry_is_allowed(outline)
   blamed = grower.blame()
-  Grown { plan: grower.plan, blamed }
-}
-
-// Builds a room of the first kind that fits at an entrance, and returns that kind. It tries either
-// the dead ends or the others.
-fn Grower.begin(edit self, entries: [Entry], edit rng: Rng, of_dead_ends: Bool) -> Int? {
-  proved require are_all_entries(entries, @outline) and @plan.rooms.is_empty()
-  proved require if of_dead_ends { none_fit(@wishes.kinds, false, @outline) }
-  claim (result is none) == @plan.rooms.is_empty()
-  claim if result is none {
-    none_fit(@wishes.kinds, of_dead_ends, @outline)
-  } else {
-    begins_with_first_fit(@plan, @wishes, @outline)
-  }
-
-  claim begins_in_largest_piece(@plan, @wishes, @outline)
-
-  for kind in 0..@wishes.kinds.size {
-    invariant none_fit(@wishes.kinds[..kind], of_dead_ends, @outline)
-
-    if @is_done(kind) or @wishes.kinds[kind].is_dead_end != of_dead_ends { continue }
-    footprints = sites.draw_footprints(@wishes.kinds[kind], @plan, edit rng)
-    search = Search { outline: @outline, plan: @plan, needs: @needs, kind, footprints }
-    spec width = @wishes.kinds[kind].width.min
-    spec length = @wishes.kinds[kind].length.min
-    (floor, entry) = search.at_entrance(entries, edit rng) else {
-      proof nothing_fits(search, entries, width, length, 0)
-      continue
-    }
-
-    proof nothing_fits(search, entries, width, length, search.piece_size(entry) + 1)
-
-    // allow(slow-guard): the check is linear in the size of the room.
-    @plan.begin(room_of(@wishes.kinds[kind], floor), entry)
-    @progress[kind].placed += 1
-    @record_room(0, kind, entry.opening.at)
-    return kind
-  }
-
-  none
-}
-
-// Each of the dead ends, or each of the other kinds, either isn't wanted or fits at no entrance.
-spec fn none_fit(kinds: [RoomKind], of_dead_ends: Bool, outline: Outline) -> Bool {
-  every kind in kinds {
-    kind.is_dead_end != of_dead_ends
-      or kind.count == 0
-      or not fits_at_entrance(kind.width.min, kind.length.min, outline, 0)
-  }
-}
-
-// On bare ground, only the outline can block a room.
-proof fn nothing_fits(search: Search, entries: [Entry], width: Int, length: Int, cells: Int) {
-  require search.plan.keeps_to(search.outline), search.plan.rooms.is_empty()
-  require are_all_entries(entries, search.outline), search.are_pieces_blocked(entries, cells)
-  require search.footprints.has(Footprint { width, length })
-    or max(width, length) > max(search.plan.width, search.plan.height)
-  claim not fits_at_entrance(width, length, search.outline, cells)
-
-  prove every floor: Rect {
-    if search.outline.holds_room(floor) {
-      search.fits(floor)
-        and 0 <= floor.left
-        and floor.right <= search.plan.width
-        and 0 <= floor.top
-        and floor.bottom <= search.plan.height
-    }
-  } by {
-    prove search.outline.has(Point { x: floor.left, y: floor.top })
-    prove search.outline.has(Point { x: floor.right - 1, y: floor.bottom - 1 })
-  }
+  Grown { plan: grower.draft.into_plan(), blamed }
 }
 
 // A kind that ran out of space may find more beside the rooms that come after it. It's offered each
 // of those at once, before a later kind can take the space. Looking for a corridor costs more, so
 // that waits for the next round, and the rounds go on until nothing more fits.
 fn Grower.spread(edit self, first: Int, edit rng: Rng) {
-  claim (old @plan.rooms).is_prefix_of(@plan.rooms) and @plan.entrance == old @plan.entrance
+  claim (old @draft.plan.rooms).is_prefix_of(@draft.plan.rooms)
+    and @draft.plan.entrance == old @draft.plan.entrance
 
+  @add_host(@draft.plan.entrance else panic("the first room has the entrance"))
   @add_followers_and_links(0, edit rng)
   planned = turns.plan(@graph, @pairs, first, @strategy)
   loop {
-    before = @plan.rooms.size
+    before = @draft.plan.rooms.size
     var unfinished = List<Turn>()
     for turn in planned {
       while @add_room(turn, edit rng) {
@@ -217,7 +127,7 @@ fn Grower.spread(edit self, first: Int, edit rng: Rng) {
       if not @is_over(turn) { unfinished.push(turn) }
     }
 
-    if @plan.rooms.size > before { continue }
+    if @draft.plan.rooms.size > before { continue }
     if @dead_ends is not :waiting { return }
 
     // No other room has space, so there's nothing left to wait for.
@@ -227,7 +137,7 @@ fn Grower.spread(edit self, first: Int, edit rng: Rng) {
 
 // Returns false if the turn is over, there's no space, or it's a dead end that has to wait.
 fn Grower.add_room(edit self, turn: Turn, edit rng: Rng) -> Bool {
-  claim (old @plan.rooms).is_prefix_of(@plan.rooms)
+  claim (old @draft.plan.rooms).is_prefix_of(@draft.plan.rooms)
 
   if @is_over(turn) or @is_waiting(turn.kind) { return false }
   (host, site) = @find_site(turn.kind, edit rng) else return false
@@ -237,51 +147,51 @@ fn Grower.add_room(edit self, turn: Turn, edit rng: Rng) -> Bool {
   }
 
   @build(turn.kind, host, site)
-  @add_followers_and_links(@plan.rooms.size - 1, edit rng)
+  @add_followers_and_links(@draft.plan.rooms.size - 1, edit rng)
   true
 }
 
 // Gives the newest room its followers, and them theirs. Each room's other connections come after
 // that, so that a bedroom doesn't take a corridor to the next one's bathroom.
 fn Grower.add_followers_and_links(edit self, newest: Int, edit rng: Rng) {
-  claim (old @plan.rooms).is_prefix_of(@plan.rooms)
+  claim (old @draft.plan.rooms).is_prefix_of(@draft.plan.rooms)
 
   var room = newest
-  while room < @plan.rooms.size {
-    for follower in copy @pairs.followers_of(@needs.kind_of(room)) {
+  while room < @draft.plan.rooms.size {
+    for follower in copy @pairs.followers_of(@draft.needs.kind_of(room)) {
       @add_follower(room, follower, edit rng)
     }
 
     // The first room has no earlier one to connect to.
-    if room > 0 { @make_connections(room, edit rng) }
+    if room > 0 { @draft.make_connections(room, edit rng) }
     room += 1
   }
 }
 
 // If there's no space for it at this host, it's left for its kind's own turn.
 fn Grower.add_follower(edit self, host: Int, follower: Follower, edit rng: Rng) {
-  claim (old @plan.rooms).is_prefix_of(@plan.rooms)
+  claim (old @draft.plan.rooms).is_prefix_of(@draft.plan.rooms)
 
   kind = follower.kind
-  is_due = follower.is_own or @is_behind(kind, @needs.kind_of(host))
-  if @is_done(kind) or not is_due { return }
+  is_due = follower.is_own or @is_behind(kind, @draft.needs.kind_of(host))
+  if @draft.is_done(kind) or not is_due { return }
 
   // It doesn't go ahead of an earlier kind that's short of space.
   for earlier, share in @strategy.bet.first_items(kind) {
-    if share is not :whole and not @is_done(earlier) and @has_space_for(earlier, edit rng) {
+    if share is not :whole and not @draft.is_done(earlier) and @has_space_for(earlier, edit rng) {
       return
     }
   }
 
-  footprints = sites.draw_footprints(@wishes.kinds[kind], @plan, edit rng)
+  footprints = @draft.draw_footprints(kind, edit rng)
   site = @site_at_partner(host, kind, footprints, @draw_ways(edit rng), edit rng) else return
   if not @would_wall_in(kind, host, site, edit rng) { @build(kind, host, site) }
 }
 
 // Says whether a kind has placed a smaller share of its rooms than another has.
 fn Grower.is_behind(self, kind: Int, other: Int) -> Bool {
-  i128(@progress[kind].placed) * @wishes.kinds[other].count
-    < i128(@progress[other].placed) * @wishes.kinds[kind].count
+  i128(@draft.placed[kind]) * @draft.wishes.kinds[other].count
+    < i128(@draft.placed[other]) * @draft.wishes.kinds[kind].count
 }
 
 // Returns the first turn that isn't over, and whose kind has space.
@@ -296,20 +206,18 @@ fn Grower.earliest_with_space(edit self, among: [Turn], edit rng: Rng) -> Turn? 
 
 // Says whether one more room of this kind could share a door with some host.
 fn Grower.has_space_for(edit self, kind: Int, edit rng: Rng) -> Bool {
-  footprints = sites.draw_footprints(@wishes.kinds[kind], @plan, edit rng)
+  footprints = @draft.draw_footprints(kind, edit rng)
   @at_any_host(kind, footprints.last_items(1), [:door], edit rng) is not none
 }
 
 fn Grower.is_over(self, turn: Turn) -> Bool {
-  @is_done(turn.kind) or @progress[turn.kind].placed >= turn.up_to
+  @draft.is_done(turn.kind) or @draft.placed[turn.kind] >= turn.up_to
 }
-
-fn Grower.is_done(self, kind: Int) -> Bool { @progress[kind].placed == @wishes.kinds[kind].count }
 
 // Returns a host and a site for one more room, or none if there's no space for it. Unless the
 // options call for a corridor, there's only one if no host that's as good has space for a door.
 fn Grower.find_site(edit self, kind: Int, edit rng: Rng) -> (Int, Site)? {
-  footprints = sites.draw_footprints(@wishes.kinds[kind], @plan, edit rng)
+  footprints = @draft.draw_footprints(kind, edit rng)
   ways = @draw_ways(edit rng)
   @at_partner(kind, footprints, ways, edit rng)
     else @at_crowded_partner(kind, footprints, edit rng)
@@ -318,7 +226,7 @@ fn Grower.find_site(edit self, kind: Int, edit rng: Rng) -> (Int, Site)? {
 }
 
 fn Grower.draw_ways(self, edit rng: Rng) -> List<Way> {
-  if rng.below(100) < @options.corridor_percent { [:corridor, :door] } else { [:door] }
+  if rng.below(100) < @draft.options.corridor_percent { [:corridor, :door] } else { [:door] }
 }
 
 fn Grower.at_partner(
@@ -329,10 +237,10 @@ fn Grower.at_partner(
   edit rng: Rng,
 ) -> (Int, Site)? {
   while @progress[kind].partners.pop_front() is some(host) {
-    if @needs.met_by(kind, [host]) == 0 { continue }
+    if @draft.needs.met_by(kind, [host]) == 0 { continue }
 
     // A bedroom that will get its own bathroom has no use for another's.
-    if @brings_own(kind, host) and not @is_done(@needs.kind_of(host)) { continue }
+    if @brings_own(kind, host) and not @draft.is_done(@draft.needs.kind_of(host)) { continue }
 
     if @site_at_partner(host, kind, footprints, ways, edit rng) is some(site) {
       @progress[kind].partners.push_back(host)
@@ -352,7 +260,7 @@ fn Grower.at_crowded_partner(
   edit rng: Rng,
 ) -> (Int, Site)? {
   while @progress[kind].crowded_partners.pop_front() is some(host) {
-    if @needs.met_by(kind, [host]) == 0 { continue }
+    if @draft.needs.met_by(kind, [host]) == 0 { continue }
 
     // One of the hosts that at_partner passed over might have had space for a door.
     if @brings_own(kind, host) { continue }
@@ -367,7 +275,7 @@ fn Grower.at_crowded_partner(
 
 // Says whether a new room has its own follower of the host's kind, and the host doesn't need it.
 fn Grower.brings_own(self, kind: Int, host: Int) -> Bool {
-  @pairs.has_own(kind, @needs.kind_of(host)) and not @needs.lacks(host, kind)
+  @pairs.has_own(kind, @draft.needs.kind_of(host)) and not @draft.needs.lacks(host, kind)
 }
 
 fn Grower.at_any_host(
@@ -377,7 +285,7 @@ fn Grower.at_any_host(
   ways: [Way],
   edit rng: Rng,
 ) -> (Int, Site)? {
-  while @progress[kind].next_host < @plan.rooms.size {
+  while @progress[kind].next_host < @draft.plan.rooms.size {
     host = @progress[kind].next_host
     if @site_at(host, kind, footprints, ways, edit rng) is some(site) { return (host, site) }
     @progress[kind].next_host += 1
@@ -410,7 +318,7 @@ fn Grower.site_at_partner(
   edit rng: Rng,
 ) -> Site? {
   // If the need is the host's own, a door to another host wouldn't meet it.
-  tried = if @needs.lacks(host, kind) { ways + [Way.corridor] } else { copy ways }
+  tried = if @draft.needs.lacks(host, kind) { ways + [Way.corridor] } else { copy ways }
   @site_at(host, kind, footprints, tried, edit rng)
 }
 
@@ -423,22 +331,22 @@ fn Grower.site_at(
   ways: [Way],
   edit rng: Rng,
 ) -> Site? {
-  if not @needs.takes_links(host) { return none }
+  if not @draft.needs.takes_links(host) { return none }
 
   least = try footprints.last()
-  search = Search { outline: @outline, plan: @plan, needs: @needs, kind, footprints }
+  search = @draft.search_for(kind, footprints)
   (is_whole, tiles) = (@searches_whole_host(kind), @hosts[host].tiles.size)
   for way in ways {
     var next = @hosts[host].first_open_tile(way, least)
     while next < tiles {
-      from = if is_whole { @plan.rooms[host].floor } else { @hosts[host].tiles[next] }
+      from = if is_whole { @draft.plan.rooms[host].floor } else { @hosts[host].tiles[next] }
       found = match way {
         :door => search.beside(host, from, edit rng)
         :corridor =>
-          corridors.to_new_room(search, host, from, @options.max_corridor_length, edit rng)
+          corridors.to_new_room(search, host, from, @draft.options.max_corridor_length, edit rng)
       }
 
-      if found is some(site) { return search.tidy(site, @wishes.kinds[kind]) }
+      if found is some(site) { return search.tidy(site, @draft.wishes.kinds[kind]) }
       next = if is_whole { tiles } else { next + 1 }
       @hosts[host].misfits.push(Misfit { way, size: least, tiles: next })
     }
@@ -450,7 +358,7 @@ fn Grower.site_at(
 // Looking along all of a long hallway for each of its rooms takes quadratic time, so most rooms
 // settle for the first tile that has space. Hubs can't, since they'd crowd each other there.
 fn Grower.searches_whole_host(self, kind: Int) -> Bool {
-  @needs.is_hub(kind) or @wishes.kinds[kind].count <= few_rooms
+  @draft.needs.is_hub(kind) or @draft.wishes.kinds[kind].count <= few_rooms
 }
 
 fn Host.first_open_tile(self, way: Way, least: Footprint) -> Size {
@@ -463,67 +371,19 @@ fn Host.first_open_tile(self, way: Way, least: Footprint) -> Size {
 }
 
 fn Grower.build(edit self, kind: Int, host: Int, site: Site) {
-  require site.passage.corridor.size <= @options.max_corridor_length
-  proved require not @is_done(kind)
+  proved require not @draft.is_done(kind)
 
-  room = @plan.rooms.size
-  @check_not_dead_end(host)
-  spec rooms = @plan.rooms
-  spec links = @plan.links
-
-  // allow(slow-guard): the check is linear in the size of the room.
-  @plan.add_room(room_of(@wishes.kinds[kind], site.floor), host, site.passage)
-  proof @plan.link_keeps_dead_ends(rooms, links, host, room, site.passage, @wishes)
-  @progress[kind].placed += 1
-  @record_room(room, kind, site.passage.last.at)
-  @needs.add_link(host, room)
-  if @dead_ends is :waiting and @needs.takes_links(room) { @dead_ends = :wary }
+  @draft.add_room(kind, host, site)
+  @add_host(site.passage.last.at)
+  if @dead_ends is :waiting and not @graph.dead_ends[kind] { @dead_ends = :wary }
 }
 
-// Makes the required connections that a room allows, by doors where it can.
-fn Grower.make_connections(edit self, room: Int, edit rng: Rng) {
-  floor = @plan.rooms[room].floor
-  for to in sites.neighbors(@plan, floor) {
-    if not @needs.wants_link(room, to) { continue }
-    @connect(room, to, sites.shared_door(@plan, floor, @plan.rooms[to].floor, edit rng))
-  }
-
-  while corridors.to_placed_room(@plan, @needs, edit @ranges, room, edit rng)
-      is some((to, passage)) {
-    @connect(room, to, passage)
-  }
-}
-
-fn Grower.record_room(edit self, room: Int, kind: Int, way_in: Point) {
-  @needs.add_room(kind)
-  @ranges.add_room(@plan.rooms[room].floor)
-  tiles = @plan.rooms[room].floor.outer_tiles(tile_length)
+// Adds the draft's newest room, which is entered here.
+fn Grower.add_host(edit self, way_in: Point) {
+  room = @draft.plan.rooms.size - 1
+  tiles = @draft.plan.rooms[room].floor.outer_tiles(tile_length)
   @hosts.push(Host { tiles: tiles.sorted_by(tile => tile.distance_from(way_in)) })
-  for partner in @graph.partners[kind] { @progress[partner].partners.push_back(room) }
-}
-
-fn Grower.connect(edit self, from: Int, to: Int, passage: Passage) {
-  require passage.corridor.size <= @options.max_corridor_length
-
-  @check_not_dead_end(from)
-  @check_not_dead_end(to)
-  @plan.connect(from, to, passage)
-  @needs.add_link(from, to)
-}
-
-// The search only proposes a link, so each placed room that it joins is checked here.
-fn Grower.check_not_dead_end(self, room: Int) {
-  require 0 <= room < @plan.rooms.size
-  claim not @wishes.has_dead_end(@plan.rooms[room].kind)
-
-  kind = @wishes.kinds[@needs.kind_of(room)]
-  if kind.name != @plan.rooms[room].kind { panic("the needs know each room's kind") }
-  if kind.is_dead_end { panic("a dead end takes no second link") }
-}
-
-// The search only proposes a floor, so its size is checked here.
-fn room_of(kind: RoomKind, floor: Rect) -> Room {
-  require kind.allows(floor)
-
-  Room { kind: kind.name, floor }
+  for partner in @graph.partners[@draft.needs.kind_of(room)] {
+    @progress[partner].partners.push_back(room)
+  }
 }
