@@ -17,11 +17,12 @@ fn Grower.would_wall_in(edit self, kind: Int, host: Int, site: Site, edit rng: R
   ways: List<Way> = if heeds_corridors { [:door, :corridor] } else { [:door] }
   reach: Size = if heeds_corridors { @draft.options.max_corridor_length } else { 0 }
   for least, later in @kinds_after(kind) {
-    search = @draft.search_for(later, [])
+    footprints = [least]
+    search = @draft.search_for(later, footprints)
     if not walling.shuts_out(search, least, site.floor, site.passage.corridor, reach) { continue }
 
     for near in [host] + sites.neighbors(@draft.plan, site.floor) {
-      if @site_at(near, later, [least], ways, edit rng) is not none { return true }
+      if @hosts.site_at(@draft, search, near, ways, edit rng) is not none { return true }
     }
   }
 
