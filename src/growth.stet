@@ -1,20 +1,19 @@
-// Grows a plan outward from its entrance, one room at a time.
-
-part waiting
+// Grows a plan outward from its entrance, one room at a time, by running the turns of its kinds
+// and bringing in their followers.
 
 import random { Rng }
-import ./corridors
 import ./draft { Draft }
 import ./entrances { are_all_entries, begins_in_largest_piece, begins_with_first_fit }
 import ./first_room
-import ./hosts { Hosts, Way }
+import ./hosts { Hosts }
 import ./kind_graph { KindGraph }
 import ./outline { Outline }
 import ./pairs { Follower, Pairs }
-import ./plan { Entry, Opening, Plan }
-import ./sites { Footprint, Search, Site }
+import ./plan { Entry, Plan }
+import ./sites { Site }
 import ./strategy { Strategy }
 import ./turns { Turn }
+import ./waiting { Wait }
 import ./walling
 import ./wishes { Options, Wishes }
 
@@ -25,7 +24,7 @@ type Grower {
   strategy: read Strategy,
   pairs: read Pairs,
   hosts: Hosts,
-  dead_ends: DeadEnds,
+  wait: Wait,
 }
 
 // A plan, and for each kind, how many of its dead ends wall later rooms in.
@@ -57,7 +56,7 @@ internal fn grow(
     strategy,
     pairs,
     hosts: Hosts.new(graph, pairs),
-    dead_ends: if strategy.kept_open is :nothing { :heedless } else { :wary },
+    wait: Wait.new(strategy.kept_open),
   }
 
   if first_room.place(edit grower.draft, entries, edit rng) is some(first) {
@@ -65,7 +64,7 @@ internal fn grow(
   }
 
   proof grower.draft.plan.entry_is_allowed(outline)
-  blamed = grower.blame()
+  blamed = walling.blame(grower.draft)
   Grown { plan: grower.draft.into_plan(), blamed }
 }
 
@@ -85,7 +84,7 @@ fn Grower.spread(edit self, first: Int, edit rng: Rng) {
     for turn in planned {
       while @add_room(turn, edit rng) {
         while @earliest_with_space(unfinished, edit rng) is some(earlier) {
-          if not @add_room(earlier, edit rng) and not @is_waiting(earlier.kind) {
+          if not @add_room(earlier, edit rng) and not @wait.holds_back(@draft, earlier.kind) {
             panic("there's space for a shared door")
           }
         }
@@ -95,10 +94,10 @@ fn Grower.spread(edit self, first: Int, edit rng: Rng) {
     }
 
     if @draft.plan.rooms.size > before { continue }
-    if @dead_ends is not :waiting { return }
+    if not @wait.is_on(@draft) { return }
 
     // No other room has space, so there's nothing left to wait for.
-    @dead_ends = :heedless
+    @wait.give_up()
   }
 }
 
@@ -106,10 +105,10 @@ fn Grower.spread(edit self, first: Int, edit rng: Rng) {
 fn Grower.add_room(edit self, turn: Turn, edit rng: Rng) -> Bool {
   claim (old @draft.plan.rooms).is_prefix_of(@draft.plan.rooms)
 
-  if @is_over(turn) or @is_waiting(turn.kind) { return false }
+  if @is_over(turn) or @wait.holds_back(@draft, turn.kind) { return false }
   (host, site) = @hosts.find_site(@draft, turn.kind, edit rng) else return false
-  if @would_wall_in(turn.kind, host, site, edit rng) {
-    @dead_ends = :waiting
+  if @wait.forbids(@draft, edit @hosts, turn.kind, host, site, edit rng) {
+    @wait.begin(@draft)
     return false
   }
 
@@ -125,7 +124,7 @@ fn Grower.add_followers_and_links(edit self, newest: Int, edit rng: Rng) {
 
   var room = newest
   while room < @draft.plan.rooms.size {
-    for follower in copy @pairs.followers_of(@draft.needs.kind_of(room)) {
+    for follower in @pairs.followers_of(@draft.needs.kind_of(room)) {
       @add_follower(room, follower, edit rng)
     }
 
@@ -153,10 +152,10 @@ fn Grower.add_follower(edit self, host: Int, follower: Follower, edit rng: Rng) 
   }
 
   site = @hosts.find_follower_site(@draft, kind, host, edit rng) else return
-  if not @would_wall_in(kind, host, site, edit rng) { @build(kind, host, site) }
+  if not @wait.forbids(@draft, edit @hosts, kind, host, site, edit rng) { @build(kind, host, site) }
 }
 
-// Says whether a kind has placed a smaller share of its rooms than another has.
+// Says whether a kind has placed a smaller fraction of its rooms than another has.
 fn Grower.is_behind(self, kind: Int, other: Int) -> Bool {
   i128(@draft.placed[kind]) * @draft.wishes.kinds[other].count
     < i128(@draft.placed[other]) * @draft.wishes.kinds[kind].count
@@ -165,7 +164,7 @@ fn Grower.is_behind(self, kind: Int, other: Int) -> Bool {
 // Returns the first turn that isn't over, and whose kind has space.
 fn Grower.earliest_with_space(edit self, among: [Turn], edit rng: Rng) -> Turn? {
   for turn in among {
-    if @is_over(turn) or @is_waiting(turn.kind) { continue }
+    if @is_over(turn) or @wait.holds_back(@draft, turn.kind) { continue }
     if @hosts.have_space_for(@draft, turn.kind, edit rng) { return turn }
   }
 
@@ -181,5 +180,4 @@ fn Grower.build(edit self, kind: Int, host: Int, site: Site) {
 
   @draft.add_room(kind, host, site)
   @hosts.add(@draft, site.passage.last.at)
-  if @dead_ends is :waiting and not @graph.dead_ends[kind] { @dead_ends = :wary }
 }
