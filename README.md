@@ -136,7 +136,7 @@ Among hundreds of beds, a few may take a nook with no space for a bath, and be l
 | `corridor_percent` | 0 | How often a corridor is tried before a shared door. With 0, there's only a corridor where no shared door will do. |
 | `attempts` | 20 | How many plans may be grown in search of one that meets every wish. If any of them leaves a room out, the later attempts use smaller sizes, so to fill an outline with rooms of all sizes, use 1. |
 
-`grow` fails with a `WishError` only if the list makes no sense, as when it names an unknown kind or has a negative number. Asking for too much is fine. A kind that's too large for the outline is left out, and the others get the plan that they'd have had without it.
+`grow` fails with a `WishError` only if the list makes no sense, as when it names an unknown kind or has a negative number. Asking for too much is fine. A kind that's too large for the outline is left out, and the others get the plan that they'd have had with a count of 0 for it.
 
 ## What you get back
 | In the `Outcome` | What it holds |

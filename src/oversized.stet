@@ -1,4 +1,4 @@
-// Takes what no plan could have out of a wish list, so that it has no say in the search.
+// Takes what no plan could have out of a wish list, so that the search doesn't strive for it.
 
 import ./entrances { fits_at_entrance }
 import ./geometry { Point, Rect }

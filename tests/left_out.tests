@@ -83,8 +83,9 @@ fn expect_giant_harmless_for(seed: Int) {
   outcome = floorplan.grow(wishes, outline, edit rng, options)
   expect_rules(outcome, wishes, outline)
   others = Wishes { kinds: wishes.kinds.filter(listed => listed.name != "giant") }
-  expect rank_on_rooms(outcome, others)
-    <= rank_on_rooms(floorplan.grow(without, outline, edit twin, options), others)
+  with_none = floorplan.grow(without, outline, edit twin, options)
+  expect rank_on_rooms(outcome, others) <= rank_on_rooms(with_none, others)
+  expect every_cell(outcome.plan).all(at => outcome.plan.cell(at) == with_none.plan.cell(at))
 }
 
 test "a kind that's too large for the outline costs the others nothing, for any seed" (seed: Int) {
